@@ -1,0 +1,83 @@
+// One stretch of a trip, and what it costs. Every cost on the page is worked out here.
+import ./clock { Hour }
+import ./load { Load }
+import ./roads { Km }
+import ./towns { Town }
+import ./truck { Truck }
+
+// Where the truck is, and when.
+pub data Spot { town: Town, hour: Hour }
+
+// A leg with no load is an empty run, or a wait if it stays in one town.
+pub type Leg {
+  pub readonly start: Spot,
+  pub readonly end: Spot,
+  pub readonly load: Load?,
+  pub readonly diesel: Int,
+  pub readonly wear: Int,
+  pub readonly crew: Int,
+}
+  claim @start.hour <= @end.hour and @diesel >= 0 and @wear >= 0 and @crew >= 0
+  // No kilometre is free, loaded or not.
+  claim if roads.route(@start.town, @end.town).km > 0 { @diesel > 0 }
+  // A load is paid for only by carrying it all the way.
+  claim if @load is some(load) { load.from == @start.town and load.to == @end.town }
+
+fn Leg.new(truck: Truck, start: Spot, end: Spot, load: Load?) -> Leg {
+  proved require start.hour <= end.hour
+  proved require if load is some(cargo) { cargo.from == start.town and cargo.to == end.town }
+  spec distance = roads.route(start.town, end.town).km
+  spec mileage = if load is none { truck.empty_mileage } else { truck.loaded_mileage }
+
+  // The diesel and the wear cover the whole distance, and are rounded up by less than a rupee.
+  claim 0
+    <= result.diesel * mileage.units * 10 - distance * truck.diesel_price.units
+    < mileage.units * 10
+  claim 0 <= result.wear * 100 - distance * truck.wear_per_km.units < 100
+
+  km = roads.route(start.town, end.town).km
+  diesel = truck.diesel_for(km, load is not none)
+  crew = truck.crew_between(start.hour, end.hour)
+  Leg { start, end, load, diesel, wear: truck.wear_for(km), crew }
+}
+
+pub fn wait(truck: Truck, start: Spot, hours: Size) -> Leg {
+  Leg(truck, start, Spot { town: start.town, hour: start.hour + hours }, none)
+}
+
+pub fn empty_run(truck: Truck, start: Spot, to: Town) -> Leg {
+  hours = truck.hours_to_drive(roads.route(start.town, to).km)
+  Leg(truck, start, Spot { town: to, hour: start.hour + hours }, none)
+}
+
+pub fn Leg.km(self) -> Km { roads.route(@start.town, @end.town).km }
+pub fn Leg.tolls(self) -> Int { roads.route(@start.town, @end.town).tolls }
+pub fn Leg.hours(self) -> Int { @end.hour - @start.hour }
+pub fn Leg.freight(self) -> Int { @load?.price else 0 }
+pub fn Leg.cost(self) -> Int { @diesel + @wear + @tolls() + @crew }
+pub fn Leg.profit(self) -> Int { @freight() - @cost() }
+
+pub type Kind = loaded | empty | waiting
+
+pub fn Leg.kind(self) -> Kind {
+  if @load is not none { :loaded } else if @start.town == @end.town { :waiting } else { :empty }
+}
+
+// All that taking a load involves. If it's picked up where the truck stands, `approach` has no
+// length and costs nothing.
+pub data Haul { approach: Leg, carry: Leg }
+
+pub fn haul(truck: Truck, start: Spot, load: Load) -> Haul {
+  spec tolls = roads.route(start.town, load.from).tolls + roads.route(load.from, load.to).tolls
+
+  // A load never looks as if it pays more than is left after the empty run to it and every toll.
+  claim result.profit() <= load.price - tolls - result.approach.diesel - result.carry.diesel
+
+  approach = empty_run(truck, start, load.from)
+  hours = truck.handling_hours + truck.hours_to_drive(roads.route(load.from, load.to).km)
+  end = Spot { town: load.to, hour: approach.end.hour + hours }
+  Haul { approach, carry: Leg(truck, approach.end, end, load) }
+}
+
+pub fn Haul.cost(self) -> Int { @approach.cost() + @carry.cost() }
+pub fn Haul.profit(self) -> Int { @carry.freight() - @cost() }

@@ -1,0 +1,7 @@
+import ./towns { Town }
+import ./truck { Tonnes }
+
+pub type Price = Int where 1 <= it <= 10_000_000, "Enter from ₹1 to ₹1 crore."
+
+// `price` is what the owner is paid for the whole load.
+pub data Load { goods: Text, from: Town, to: Town, tonnes: Tonnes, price: Price }
