@@ -1,0 +1,62 @@
+// What the owner has stated, and the limits that it puts on a load.
+import time
+
+import ./clock { Hour, hours_a_day }
+import ./leg { Leg, Spot }
+import ./load { Load }
+import ./roads
+import ./towns { Town }
+import ./truck { Truck }
+
+pub const max_days = 21
+
+pub type Days = Int where 1 <= it <= max_days
+
+// The truck has to be home by 8 pm on the last of its `days`, which include `first_day`.
+pub data Plan { truck: Truck, home: Town, first_day: time.Date, days: Days }
+
+pub type Obstacle = too_heavy | too_late
+
+pub fn Plan.deadline(self) -> Hour { @days * hours_a_day }
+
+pub fn Plan.way_home(self, spot: Spot) -> Leg { leg.empty_run(@truck, spot, @home) }
+
+pub fn Plan.can_get_home(self, spot: Spot) -> Bool {
+  claim result == (spot.hour + driving_hours(self, spot.town, @home) <= @days * 12)
+
+  @way_home(spot).end.hour <= @deadline()
+}
+
+// Why a truck at `spot` mustn't take this load, if there's a reason.
+pub fn Plan.obstacle(self, spot: Spot, load: Load) -> Obstacle? {
+  claim (result is none) == is_allowed(self, spot, load)
+  claim (result == :too_heavy) == (load.tonnes > @truck.capacity)
+
+  if load.tonnes > @truck.capacity { return :too_heavy }
+  if not @can_get_home(leg.haul(@truck, spot, load).carry.end) { return :too_late }
+  none
+}
+
+pub spec fn driving_hours(plan: Plan, from: Town, to: Town) -> Int {
+  (roads.route(from, to).km * 12 + plan.truck.pace - 1) / plan.truck.pace
+}
+
+// The brief's rule, stated from the road table alone: the load fits, and there's time to fetch it,
+// load it, carry it, unload it and drive home.
+pub spec fn is_allowed(plan: Plan, spot: Spot, load: Load) -> Bool {
+  driving = driving_hours(plan, spot.town, load.from)
+    + driving_hours(plan, load.from, load.to)
+    + driving_hours(plan, load.to, plan.home)
+  load.tonnes <= plan.truck.capacity
+    and spot.hour + driving + plan.truck.handling_hours <= plan.days * 12
+}
+
+// An allowed load never leaves the driver more road than his pace covers in the hours he has.
+pub proof fn never_needs_speeding(plan: Plan, spot: Spot, load: Load) {
+  require is_allowed(plan, spot, load)
+
+  spec km = roads.route(spot.town, load.from).km
+    + roads.route(load.from, load.to).km
+    + roads.route(load.to, plan.home).km
+  claim km * 12 <= (plan.days * 12 - spot.hour - plan.truck.handling_hours) * plan.truck.pace
+}

@@ -1,0 +1,22 @@
+import time
+
+import ./leg { Spot }
+import ./load { Load, Price }
+import ./plan { Days, Plan }
+import ./towns { Town }
+import ./truck { Tonnes, Truck }
+
+pub const at_home = Spot { town: :nagpur, hour: 0 }
+
+pub fn plan_of(days: Days) -> Plan {
+  Plan {
+    truck: Truck {},
+    home: :nagpur,
+    first_day: time.Date { year: 2027, month: 1, day: 4 },
+    days,
+  }
+}
+
+pub fn rice(from: Town, to: Town, price: Price, tonnes: Tonnes = 15.0) -> Load {
+  Load { goods: "Rice", from, to, tonnes, price }
+}

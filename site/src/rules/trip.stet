@@ -1,0 +1,80 @@
+// What has really happened so far. Nothing here knows of the forecast, so no hoped-for rupee can
+// reach the books.
+import ./leg { Leg, Spot }
+import ./load { Load }
+import ./plan { Days, Obstacle, Plan, driving_hours, is_allowed }
+import ./towns { Town }
+import ./truck { Truck }
+
+pub type Trip {
+  pub readonly plan: Plan,
+  pub readonly start: Spot,
+  pub readonly now: Spot,
+  pub readonly legs: List<Leg>,
+}
+  // Whatever the owner has chosen, he can still get home on time.
+  claim @now.hour + driving_hours(@plan, @now.town, @plan.home) <= @plan.days * 12
+  // The legs join up, so no kilometre and no hour is missing from the books.
+  claim if @legs.is_empty() {
+    @now == @start
+  } else {
+    @legs[0].start == @start and @legs[@legs.size - 1].end == @now
+  }
+  claim every i in 1..@legs.size { @legs[i].start == @legs[i - 1].end }
+
+// Returns none if home is already too far away.
+pub fn begin(plan: Plan, start: Spot) -> Trip? {
+  if not plan.can_get_home(start) { return none }
+  Trip { plan, start, now: start, legs: [] }
+}
+
+pub fn Trip.freight(self) -> Int { @legs.sum(each => each.freight()) }
+pub fn Trip.cost(self) -> Int { @legs.sum(each => each.cost()) }
+pub fn Trip.booked(self) -> Int { @freight() - @cost() }
+
+pub fn Trip.carry(edit self, load: Load) {
+  claim succeeds == is_allowed(old @plan, old @now, load)
+  claim if fails { identical(self, old self) }
+  claim if succeeds {
+    @freight() == old @freight() + load.price and @now.town == load.to
+  }
+
+  claim if succeeds {
+    @cost() == old @cost() + leg.haul(@plan.truck, old @now, load).cost()
+  }
+
+  if @plan.obstacle(@now, load) is some(obstacle) { fail obstacle }
+  haul = leg.haul(@plan.truck, @now, load)
+  if load.from != @now.town { @legs.push(haul.approach) }
+  @legs.push(haul.carry)
+  @now = haul.carry.end
+}
+
+pub fn Trip.drive_empty(edit self, to: Town) {
+  claim @freight() == old @freight() and @booked() <= old @booked()
+
+  @add_if_in_time(leg.empty_run(@plan.truck, @now, to))
+}
+
+pub fn Trip.wait(edit self, hours: Size) {
+  claim @freight() == old @freight() and @booked() <= old @booked()
+
+  @add_if_in_time(leg.wait(@plan.truck, @now, hours))
+}
+
+// New costs apply from now on, and what's booked stays as it was.
+pub fn Trip.revise(edit self, truck: Truck, days: Days) {
+  claim @legs == old @legs
+
+  revised = Plan { ..@plan, truck, days }
+  if not revised.can_get_home(@now) { fail Obstacle.too_late }
+  @plan = revised
+}
+
+fn Trip.add_if_in_time(edit self, next: Leg) {
+  proved require next.start == @now
+
+  if not @plan.can_get_home(next.end) { fail Obstacle.too_late }
+  @legs.push(next)
+  @now = next.end
+}

@@ -1,0 +1,42 @@
+import ./samples { at_home, plan_of, rice }
+
+fn trip_of(days: Days) -> Trip {
+  begin(plan_of(days), at_home) else panic("it starts at home")
+}
+
+test "the books hold the freight, less every leg's cost" {
+  var trip = trip_of(9)
+  trip.carry(rice(:raipur, :cuttack, 30_000))
+  trip.wait(4)
+  trip.drive_empty(:raipur)
+  expect trip.legs.map(each => each.kind()) == [:empty, :loaded, :waiting, :empty]
+  expect trip.freight() == 30_000
+  expect trip.booked() == 1024 - 4 * 150 - (9936 + 2160 + 1800 + 17 * 150)
+}
+
+test "neither a wait nor an empty run may strand the truck" {
+  var trip = trip_of(3)
+  trip.drive_empty(:hyderabad)
+  expect trip.drive_empty(:chennai) fails Obstacle.too_late
+  expect trip.wait(7) fails Obstacle.too_late
+  trip.wait(6)
+  trip.drive_empty(:nagpur)
+  expect trip.now == Spot { town: :nagpur, hour: 36 }
+}
+
+test "new costs apply only to later legs" {
+  var trip = trip_of(3)
+  trip.wait(2)
+  trip.revise(Truck { crew_per_day: 2400 }, 3)
+  trip.wait(2)
+  expect trip.cost() == 300 + 400
+}
+
+test "a pace or a deadline that can't get the truck home is refused" {
+  expect begin(plan_of(1), Spot { town: :hyderabad, hour: 0 }) is none
+  var trip = trip_of(3)
+  trip.drive_empty(:hyderabad)
+  expect trip.revise(Truck {}, 2) fails Obstacle.too_late
+  expect trip.revise(Truck { pace: 250 }, 3) fails Obstacle.too_late
+  expect trip.plan == plan_of(3)
+}
