@@ -65,6 +65,9 @@ pub fn Forecast.choices(self, spot: Spot) -> List<Choice> {
   found
 }
 
+// Home has to be in reach of `spot`, as it always is for a Trip.
+pub fn Forecast.best_choice(self, spot: Spot) -> Choice { @choices(spot)[0] }
+
 // The owner takes the best load that's offered, if it beats `fallback`. So going from the worst
 // such load to the best, each one replaces whatever came before it as often as it's offered.
 fn Forecast.before_calls(self, spot: Spot, prospects: [Prospect], fallback: Outlook) -> Outlook {

@@ -1,0 +1,56 @@
+import ./load { Price }
+import ./samples { at_home, plan_of, rice }
+import ./towns { Town }
+
+// With two days to get home from here, no later call can be taken. So the choice is between an
+// empty run for ₹15,850 and a load to Nagpur, which costs ₹19,050 to haul.
+const hyderabad = Spot { town: :hyderabad, hour: 0 }
+
+fn worth_of(advice: Advice) -> Worth {
+  :valued(worth) = advice else panic("it was ruled out")
+  worth
+}
+
+fn homeward(price: Price, rivals: [Load] = []) -> Worth {
+  worth_of(advise(Forecast(plan_of(2)), hyderabad, rice(:hyderabad, :nagpur, price), rivals))
+}
+
+test "a load that loses money is worth taking if running home empty loses more" {
+  expect homeward(10_000) == Worth {
+    verdict: :accept,
+    after: Outlook {},
+    edge: 6800,
+    break_even: 3200,
+    counteroffer: 10_500,
+  }
+}
+
+test "the verdict turns at the break-even price, and again where haggling won't reach it" {
+  expect [3200, 3199, 2783, 2782].map(price => homeward(price).verdict)
+    == [:accept, :counter, :counter, :pass]
+  expect homeward(2000).counteroffer == 3500
+}
+
+test "a better offer raises the bar, unless it's ruled out" {
+  expect homeward(10_000, rivals: [rice(:hyderabad, :nagpur, 20_000)]).break_even == 20_000
+  expect homeward(10_000, rivals: [rice(:hyderabad, :nagpur, 10_000)]).verdict == :accept
+  forbidden = [rice(:hyderabad, :nagpur, 90_000, tonnes: 17.0), rice(:hyderabad, :kochi, 900_000)]
+  expect homeward(10_000, rivals: forbidden) == homeward(10_000)
+}
+
+test "a high rate to a town with no freight is worse than a low one to a busy town" {
+  forecast = Forecast(plan_of(10))
+  patna = rice(:nagpur, :patna, 55 * 980)
+  mumbai = rice(:nagpur, :mumbai, 48 * 800)
+  expect worth_of(advise(forecast, at_home, patna, [])).edge
+    < worth_of(advise(forecast, at_home, mumbai, [])).edge
+}
+
+test "a load is recommended at its counteroffer" (from: Town, to: Town, price: u16) {
+  forecast = Forecast(plan_of(12))
+  load = rice(from, to, Int(price) + 1)
+  rivals = [rice(:nagpur, :mumbai, 45_000)]
+  :valued(worth) = advise(forecast, at_home, load, rivals) else return
+  raised = Load { ..load, price: worth.counteroffer }
+  expect worth_of(advise(forecast, at_home, raised, rivals)).verdict == :accept
+}
