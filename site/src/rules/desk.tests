@@ -1,0 +1,52 @@
+import ./plan { Obstacle }
+import ./samples { at_home, plan_of, rice }
+
+fn desk_with(seed: u32?) -> Desk {
+  Desk(trip.begin(plan_of(9), at_home) else panic("it starts at home"), seed)
+}
+
+test "taking one offer lets the others lapse, and it can't be taken twice" {
+  var desk = desk_with(none)
+  desk.apply(:enter(rice(:nagpur, :pune, 30_000)))
+  desk.apply(:enter(rice(:nagpur, :mumbai, 40_000)))
+  desk.apply(:accept(1))
+  expect desk.offers.is_empty() and desk.trip.freight() == 40_000
+  expect desk.apply(:accept(1)) fails Refusal.offer_gone
+}
+
+test "the best allowed offer is recommended, and the next best once that's passed" {
+  var desk = desk_with(none)
+  forecast = Forecast(desk.trip.plan)
+  desk.apply(:enter(rice(:nagpur, :mumbai, 99_000, tonnes: 20.0)))
+  desk.apply(:enter(rice(:nagpur, :mumbai, 60_000)))
+  desk.apply(:enter(rice(:nagpur, :mumbai, 70_000)))
+  expect desk.recommended(forecast)?.id == 2
+  desk.apply(:pass(2))
+  expect desk.recommended(forecast)?.id == 1
+  desk.apply(:pass(1))
+  expect desk.recommended(forecast) is none
+  expect desk.apply(:accept(0)) fails Obstacle.too_heavy
+}
+
+test "a made-up broker agrees up to his limit, and answers only once" {
+  for (ask, price, broker) in [
+    (33_000, 33_000, Broker.agreed),
+    (31_000, 31_000, Broker.agreed),
+    (33_001, 33_000, Broker.firm),
+  ] {
+    var offer = Offer { id: 0, load: rice(:nagpur, :pune, 30_000), broker: :made_up(33_000) }
+    offer.haggle(ask)
+    offer.haggle(32_000)
+    expect offer.load.price == price and offer.broker == broker
+  }
+}
+
+test "a trip ends only at home, and then nothing more can be done" {
+  var desk = desk_with(1)
+  desk.apply(:move(:drive(:raipur)))
+  expect desk.apply(:move(:finish)) fails Refusal.not_home
+  desk.apply(:move(:drive(:nagpur)))
+  desk.apply(:move(:finish))
+  expect desk.offers.is_empty()
+  expect desk.apply(:wait_an_hour) fails Refusal.trip_over
+}
