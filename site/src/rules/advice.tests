@@ -47,6 +47,7 @@ test "a high rate to a town with no freight is worse than a low one to a busy to
 }
 
 test "a load is recommended at its counteroffer" (from: Town, to: Town, price: u16) {
+  if from == to { return }
   forecast = Forecast(plan_of(12))
   load = rice(from, to, Int(price) + 1)
   rivals = [rice(:nagpur, :mumbai, 45_000)]

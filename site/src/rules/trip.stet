@@ -1,6 +1,6 @@
 // What has really happened so far. Nothing here knows of the forecast, so no hoped-for rupee can
 // reach the books.
-import ./leg { Leg, Spot }
+import ./leg { Kind, Leg, Spot }
 import ./load { Load }
 import ./plan { Days, Obstacle, Plan, driving_hours, is_allowed }
 import ./towns { Town }
@@ -31,6 +31,17 @@ pub fn begin(plan: Plan, start: Spot) -> Trip? {
 pub fn Trip.freight(self) -> Int { @legs.sum(each => each.freight()) }
 pub fn Trip.cost(self) -> Int { @legs.sum(each => each.cost()) }
 pub fn Trip.booked(self) -> Int { @freight() - @cost() }
+
+pub fn Trip.km(self, kind: Kind) -> Int {
+  @legs.filter(each => each.kind() == kind).sum(each => Int(each.km()))
+}
+
+pub fn Trip.idle_hours(self) -> Int {
+  @legs.filter(each => each.kind() == :waiting).sum(each => each.hours())
+}
+
+// How long the truck can stand before it has to start for home.
+pub fn Trip.spare_hours(self) -> Int { @plan.deadline() - @plan.way_home(@now).end.hour }
 
 pub fn Trip.carry(edit self, load: Load) {
   claim succeeds == is_allowed(old @plan, old @now, load)

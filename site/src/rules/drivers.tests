@@ -1,0 +1,30 @@
+import ./samples { at_home, plan_of }
+
+fn many_trips(driver: Driver, forecast: Forecast) -> List<Trip> {
+  fresh = trip.begin(forecast.plan, at_home) else panic("it starts at home")
+  List.filled_by(2000, seed => drive(driver, Desk(fresh, u32(seed)), forecast))
+}
+
+fn average(trips: [Trip], figure: fn(Trip) -> Int) -> F64 {
+  F64(trips.sum(figure)) / F64(trips.size)
+}
+
+test "trips that follow the advice average what the forecast says" {
+  set_time_limit(120s)
+  forecast = Forecast(plan_of(10))
+  hoped = forecast.at(at_home) else panic("it starts at home")
+  trips = many_trips(:follows_advice, forecast)
+
+  // Each margin is three or four standard errors.
+  expect (average(trips, each => each.booked()) - hoped.profit).abs() < 1000.0
+  expect (average(trips, each => each.idle_hours()) - hoped.idle_hours).abs() < 1.0
+  expect (average(trips, each => each.km(:empty)) - hoped.empty_km).abs() < 20.0
+}
+
+test "following the advice earns more than chasing the highest rate" {
+  set_time_limit(120s)
+  forecast = Forecast(plan_of(10))
+  advised = average(many_trips(:follows_advice, forecast), each => each.booked())
+  chased = average(many_trips(:chases_rates, forecast), each => each.booked())
+  expect advised > chased + 10_000.0
+}
