@@ -108,4 +108,8 @@ fn Outlook.mixed(self, other: Outlook, share: F64) -> Outlook {
   }
 }
 
-pub fn Outlook.rupees(self) -> Int { @profit.round().to_int() else panic("an average is finite") }
+pub fn Outlook.rupees(self) -> Int { rounded(@profit) }
+pub fn Outlook.likely_wait(self) -> Int { rounded(@idle_hours) }
+pub fn Outlook.likely_empty_km(self) -> Int { rounded(@empty_km / 10.0) * 10 }
+
+fn rounded(average: F64) -> Int { average.round().to_int() else panic("an average is finite") }

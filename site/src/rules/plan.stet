@@ -11,13 +11,19 @@ import ./truck { Truck }
 pub const max_days = 21
 
 pub type Days = Int where 1 <= it <= max_days
+pub type FirstDay = time.Date where it.year <= 9000
 
 // The truck has to be home by 8 pm on the last of its `days`, which include `first_day`.
-pub data Plan { truck: Truck, home: Town, first_day: time.Date, days: Days }
+pub data Plan { truck: Truck, home: Town, first_day: FirstDay, days: Days }
 
 pub type Obstacle = too_heavy | too_late
 
 pub fn Plan.deadline(self) -> Hour { @days * hours_a_day }
+
+// `day` counts from zero.
+pub fn Plan.date(self, day: Int) -> time.Date {
+  @first_day.plus_days(day) else panic("a trip is far from the calendar's end")
+}
 
 pub fn Plan.way_home(self, spot: Spot) -> Leg { leg.empty_run(@truck, spot, @home) }
 

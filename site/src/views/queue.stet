@@ -1,0 +1,58 @@
+// The open offers, in the order that they were heard.
+import ../rules/advice { Advice }
+import ../rules/desk { Offer }
+import ../state
+import ../words
+
+pub table Stamp | label: Str  | tone: Literal {
+  accept        | "Take"      | "tone-take"
+  counter       | "Counter"   | "tone-counter"
+  pass          | "Pass"      | "tone-pass"
+  too_heavy     | "Too heavy" | "tone-ruled-out"
+  too_late      | "Home late" | "tone-ruled-out"
+}
+
+pub fn stamp_for(advice: Advice) -> Stamp {
+  match advice {
+    :ruled_out(:too_heavy) => :too_heavy
+    :ruled_out(:too_late) => :too_late
+    :valued(worth) => match worth.verdict {
+      :accept => :accept
+      :counter => :counter
+      :pass => :pass
+    }
+  }
+}
+
+pub view Queue() {
+  <section class="queue" aria-label="Offers">
+    <header>
+      <h2>"Offers on the line"</h2>
+    </header>
+    <ol>
+      for offer in state.desk.offers { <li><Ticket offer={offer}/></li> }
+    </ol>
+  </section>
+}
+
+view Ticket(offer: Offer) {
+  live advice = state.desk.advice_on(offer, state.forecast)
+  live stamp = stamp_for(@advice)
+
+  <button
+    class="plain ticket {@stamp.tone}"
+    aria-pressed={state.selected?.id == offer.id}
+    on.click={state.select(offer.id)}
+  >
+    <strong class="lane">{words.lane(offer.load)}</strong>
+    <strong class="price">{words.rupees(offer.load.price)}</strong>
+    <small class="goods">"{offer.load.goods}, {words.tonnes(offer.load.tonnes)}"</small>
+    <small class="rate">"{words.rupees(offer.load.rate_per_km())} a km"</small>
+    <span class="verdict">
+      <span class="stamp">{@stamp.label}</span>
+      if @advice is :valued(worth) {
+        <span class="edge">"{words.signed(worth.edge)} against passing"</span>
+      }
+    </span>
+  </button>
+}

@@ -1,0 +1,37 @@
+// Where the truck stands, with what's booked and what's only hoped for side by side.
+import ../state
+import ../words
+
+// What following the advice should bring from now on. An open offer isn't booked until it's taken.
+live hoped = if state.recommended is some(offer)
+    and state.desk.advice_on(offer, state.forecast) is :valued(worth) {
+  state.best_choice.outlook.rupees() + worth.edge
+} else {
+  state.best_choice.outlook.rupees()
+}
+
+pub view Summary() {
+  <dl class="summary">
+    trip = state.trip
+    <div id="now">
+      <dt>"The truck is in"</dt>
+      <dd class="figure">{trip.now.town.label}</dd>
+      <dd>{words.start_time(trip.plan, trip.now.hour)}</dd>
+    </div>
+    <div id="deadline">
+      <dt>"Home to {trip.plan.home.label} by"</dt>
+      <dd class="figure">{words.date(trip.plan, trip.plan.days - 1)}</dd>
+      <dd>"{words.span(trip.spare_hours())} to spare"</dd>
+    </div>
+    <div id="booked" class="sure">
+      <dt>"Booked"</dt>
+      <dd class="figure">{words.rupees(trip.booked())}</dd>
+      <dd>"{words.rupees(trip.freight())} freight, less {words.rupees(trip.cost())} costs"</dd>
+    </div>
+    <div id="hoped" class="hoped">
+      <dt>"Hoped for"</dt>
+      <dd class="figure">{words.rupees(@hoped)}</dd>
+      <dd>"An average, from now until home"</dd>
+    </div>
+  </dl>
+}

@@ -1,0 +1,72 @@
+// How figures and times are written on the page.
+import zone
+
+import ./rules/clock { Hour, day_starts_at, hours_a_day }
+import ./rules/load { Load }
+import ./rules/plan { Plan }
+import ./rules/truck { Tonnes }
+
+// Groups the digits as in India, so a lakh is 1,00,000.
+fn grouped(number: Int) -> Text {
+  if number < 1000 { return "{number}" }
+  var text = (number % 1000).zero_pad(3), rest = number / 1000
+  while rest >= 100 {
+    text = "{(rest % 100).zero_pad(2)},{text}"
+    rest /= 100
+  }
+
+  "{rest},{text}"
+}
+
+pub fn rupees(amount: Int) -> Text {
+  if amount < 0 { "−₹{grouped(-amount)}" } else { "₹{grouped(amount)}" }
+}
+
+pub fn signed(amount: Int) -> Text {
+  if amount > 0 { "+{rupees(amount)}" } else { rupees(amount) }
+}
+
+pub fn km(distance: Int) -> Text { "{grouped(distance)} km" }
+
+pub fn tonnes(weight: Tonnes) -> Text {
+  if weight.units % 10 == 0 { "{weight.units / 10} t" } else { "{weight} t" }
+}
+
+pub fn lane(load: Load) -> Text { "{load.from.label} → {load.to.label}" }
+
+// A length of working time, in which twelve hours make a day.
+pub fn span(hours: Int) -> Text {
+  (days, rest) = (hours / hours_a_day, hours % hours_a_day)
+  if days == 0 { return "{rest} h" }
+  whole = days.with_noun("day", "days")
+  if rest == 0 { whole } else { "{whole} {rest} h" }
+}
+
+// `day` counts from zero.
+pub fn date(plan: Plan, day: Int) -> Text {
+  zone.format("%a %-d %b", plan.date(day).start_of_day())
+}
+
+pub fn short_date(plan: Plan, day: Int) -> Text {
+  zone.format("%a %-d", plan.date(day).start_of_day())
+}
+
+// The hour between two days is the morning for something that starts then, unless the trip is over.
+pub fn start_time(plan: Plan, hour: Hour) -> Text {
+  if hour == plan.deadline() { return end_time(plan, hour) }
+  time_on(plan, hour / hours_a_day, hour)
+}
+
+// The hour between two days is the evening for something that ends then.
+pub fn end_time(plan: Plan, hour: Hour) -> Text {
+  time_on(plan, max(hour - 1, 0) / hours_a_day, hour)
+}
+
+pub fn time_of_day(hours_worked: Int) -> Text {
+  hour = day_starts_at + hours_worked
+  "{(hour + 11) % 12 + 1} {if hour < 12 { "am" } else { "pm" }}"
+}
+
+fn time_on(plan: Plan, day: Int, hour: Hour) -> Text {
+  "{date(plan, day)}, {time_of_day(hour - day * hours_a_day)}"
+}
