@@ -14,7 +14,7 @@
   --hope: light-dark(#5b44a8, #bcaaf7);
 }
 
-body { background: var(--paper) }
+html, body { background: var(--paper) }
 h2 { font-size: 1.05rem }
 
 .figure { font-family: var(--font-heading); font-weight: 700; font-variant-numeric: lining-nums }
@@ -33,3 +33,12 @@ h2 { font-size: 1.05rem }
   background: repeating-linear-gradient(135deg, color-mix(in srgb, var(--hope) 7%, transparent) 0 6px, transparent 0 12px);
   color: var(--hope);
 }
+
+/* A card that gives advice under a colored heading. */
+.decision { display: grid; gap: 0.8rem; padding: 0 1rem 1rem }
+.decision > header {
+  margin-inline: -1rem;
+  padding: 0.7rem 1rem 0.8rem;
+  background: color-mix(in srgb, var(--tone) 10%, var(--card));
+}
+.decision > header h2 { margin-block: 0.1rem 0.2rem; color: var(--tone); font-size: 1.6rem }

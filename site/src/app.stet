@@ -1,5 +1,8 @@
 import icons { Icon }
+import widgets/toasts
 
+import ./state
+import ./views/offer_card { OfferCard }
 import ./views/queue { Queue }
 import ./views/summary { Summary }
 
@@ -10,6 +13,7 @@ view Page() {
       <Summary/>
       <div class="board">
         <Queue/>
+        if state.selected is some(offer) { <OfferCard offer={offer}/> }
       </div>
     </main>
     <footer>
@@ -18,6 +22,7 @@ view Page() {
         "The roads, tolls and typical offers are made up, so treat what's hoped for as a guide."
       </p>
     </footer>
+    <toasts.ToastList/>
   </div>
 }
 
@@ -28,6 +33,11 @@ view Masthead() {
         <h1><Icon name={icons.truck}/>"Take This Load"</h1>
         <p>"A load is only as good as the town where it leaves you."</p>
       </hgroup>
+      <div class="row">
+        <button disabled={not state.can_undo} on.click={state.undo_step()}>
+          <Icon name={icons.undo_2}/>"Undo"
+        </button>
+      </div>
     </div>
   </header>
 }

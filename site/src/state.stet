@@ -1,8 +1,10 @@
 // What the page knows, and the only ways to change it.
 import locale
 import time
+import extra/undo
+import widgets/toasts
 
-import ./rules/desk { Desk }
+import ./rules/desk { Desk, Step }
 import ./rules/forecast { Forecast }
 import ./rules/leg { Spot }
 import ./rules/plan { Plan }
@@ -14,7 +16,9 @@ const sample_seed = 904
 
 pub var desk = sample_desk()
 var selected_id: Int? = none
+var history = undo.History<Desk>.new()
 
+pub live can_undo = @history.can_undo()
 pub live trip = @desk.trip
 pub live plan = @trip.plan
 pub live forecast = Forecast(@plan)
@@ -32,3 +36,16 @@ fn sample_desk() -> Desk {
 }
 
 pub fn select(id: Int) { @selected_id = id }
+
+pub fn apply(step: Step) {
+  var next = @desk
+  next.apply(step) catch _ {
+    toasts.show("The trip has moved on, so that can't be done now.", kind: :warning)
+    return
+  }
+
+  @history.record(@desk)
+  @desk = next
+}
+
+pub fn undo_step() { @history.undo(edit @desk) }

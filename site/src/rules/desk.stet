@@ -1,10 +1,10 @@
 // A trip together with the offers that are open now, and all that the owner can do about them.
-import ./advice { Advice }
+import ./advice { Advice, Worth }
 import ./clock
 import ./forecast { Forecast, Move }
 import ./load { Load, Price }
 import ./market
-import ./plan { Days }
+import ./plan { Days, is_allowed }
 import ./trip { Trip }
 import ./truck { Truck }
 
@@ -67,9 +67,17 @@ pub fn Desk.apply(edit self, step: Step) {
 pub fn Desk.advice_on(self, offer: Offer, forecast: Forecast) -> Advice {
   // A forecast for some other truck or deadline would apply the wrong limits.
   require forecast.plan == @trip.plan
+  claim (result is :valued(_)) == is_allowed(@trip.plan, @trip.now, offer.load)
 
   rivals = @offers.filter(other => other.id != offer.id).map(other => other.load)
-  advice.advise(forecast, @trip.now, offer.load, rivals)
+  advised = advice.advise(forecast, @trip.now, offer.load, rivals)
+
+  // There's no use in countering a broker who has already answered.
+  if advised is :valued(worth) and worth.verdict == :counter and offer.is_settled() {
+    return :valued(Worth { ..worth, verdict: :pass })
+  }
+
+  advised
 }
 
 pub fn Desk.recommended(self, forecast: Forecast) -> Offer? {
@@ -98,6 +106,8 @@ fn Desk.finish(edit self) {
   @offers.clear()
   @is_finished = true
 }
+
+pub fn Offer.is_settled(self) -> Bool { @broker is :agreed | :firm }
 
 fn Offer.haggle(edit self, ask: Int) {
   :made_up(limit) = @broker else return

@@ -42,7 +42,10 @@ view Ticket(offer: Offer) {
   <button
     class="plain ticket {@stamp.tone}"
     aria-pressed={state.selected?.id == offer.id}
-    on.click={state.select(offer.id)}
+    on.click={
+      state.select(offer.id)
+      Window.scroll_into_view("verdict")
+    }
   >
     <strong class="lane">{words.lane(offer.load)}</strong>
     <strong class="price">{words.rupees(offer.load.price)}</strong>

@@ -1,0 +1,9 @@
+.sides { display: grid; grid-template-columns: repeat(auto-fit, minmax(13rem, 1fr)); gap: 0.6rem }
+
+.counteroffer { display: flex; flex-wrap: wrap; align-items: center; gap: 0.4rem 0.9rem; min-height: 3.3rem }
+.counteroffer h3 { font: 600 0.8rem var(--font-sans) }
+.counteroffer .figure { font-size: 1.35rem }
+.floor { flex: 1 1 8rem; color: var(--muted-foreground); font-size: 0.85rem }
+
+footer { display: flex; gap: 0.6rem }
+footer :global(button) { flex: 1; min-height: 2.8rem; font-size: 1rem }

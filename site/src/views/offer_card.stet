@@ -1,0 +1,125 @@
+// The selected offer: the advice on it, the reasons, and the buttons to answer it.
+import icons { Icon }
+
+import ../rules/advice { Worth }
+import ../rules/desk { Offer }
+import ../rules/leg { Haul }
+import ../rules/load { Load }
+import ../rules/plan { Obstacle }
+import ../state
+import ../words
+import ./queue { stamp_for }
+import ./reckoning { HopedFor, Ledger }
+import ./step_button { StepButton }
+
+pub view OfferCard(offer: Offer) {
+  live advice = state.desk.advice_on(offer, state.forecast)
+  live stamp = stamp_for(@advice)
+  live haul = leg.haul(state.plan.truck, state.trip.now, offer.load)
+
+  <article class="panel decision {@stamp.tone}" aria-label="Selected offer">
+    <header id="verdict" aria-live="polite">
+      <small>
+        "{words.lane(offer.load)} · {words.km(offer.load.km())} · {words.rupees(offer.load.price)}"
+      </small>
+      match @advice {
+        :ruled_out(obstacle) => <RuledOut obstacle={obstacle} load={offer.load} haul={@haul}/>
+        :valued(worth) => <Verdict worth={worth} haul={@haul}/>
+      }
+    </header>
+    if @advice is :valued(worth) {
+      <div class="sides"><Ledger haul={@haul}/><HopedFor haul={@haul} after={worth.after}/></div>
+      <Counteroffer offer={offer} worth={worth}/>
+    }
+    <footer>
+      if @advice is :valued(_) {
+        <StepButton step={:accept(offer.id)} class.primary={@stamp == :accept}>
+          "Take this load"
+        </StepButton>
+      }
+      <StepButton step={:pass(offer.id)} class.primary={@stamp != :accept and @stamp != :counter}>
+        "Pass"
+      </StepButton>
+    </footer>
+  </article>
+}
+
+view RuledOut(obstacle: Obstacle, load: Load, haul: Haul) {
+  truck = state.plan.truck
+
+  match obstacle {
+    :too_heavy => {
+      <h2>"Too heavy for your truck"</h2>
+      <p>
+        "It weighs {words.tonnes(load.tonnes)}, and you can carry {words.tonnes(truck.capacity)}. No price changes that."
+      </p>
+    }
+    :too_late => {
+      late_by = state.plan.way_home(haul.carry.end).end.hour - state.plan.deadline()
+      <h2>"You'd be home late"</h2>
+      <p>
+        "At {words.km(truck.pace)} a day, you'd miss your deadline by {words.span(late_by)}, "
+        "even with no other load or wait. No price changes that."
+      </p>
+    }
+  }
+}
+
+view Verdict(worth: Worth, haul: Haul) {
+  <h2>
+    match worth.verdict {
+      :accept => "Take it"
+      :counter => "Counter at {words.rupees(worth.counteroffer)}"
+      :pass => "Let this one go"
+    }
+  </h2>
+  <p>{reason(worth, haul)}</p>
+}
+
+fn reason(worth: Worth, haul: Haul) -> Text {
+  is_profitable = haul.profit() >= 0
+  is_better = worth.edge >= 0
+  itself = "It {if is_profitable { "clears" } else { "loses" }} {words.rupees(haul.profit().abs())}"
+  link = if is_profitable == is_better { "and" } else { "but" }
+  outcome = "{words.rupees(worth.edge.abs())} {if is_better { "better" } else { "worse" }} off"
+  rival = if is_better and worth.verdict != :accept {
+    " Another offer does better still."
+  } else {
+    ""
+  }
+
+  "{itself}, {link} on average you'd get home {outcome} than by passing on every offer.{rival}"
+}
+
+view Counteroffer(offer: Offer, worth: Worth) {
+  <section class="counteroffer" aria-label="Counteroffer">
+    if not offer.is_settled() {
+      <div>
+        <h3>"Counteroffer"</h3>
+        <p class="figure">{words.rupees(worth.counteroffer)}</p>
+      </div>
+    }
+    <p class="floor">
+      if worth.break_even > 0 {
+        "Below {words.rupees(worth.break_even)}, you have a better choice."
+      } else {
+        "It's your best choice at any price."
+      }
+    </p>
+    match offer.broker {
+      :real => {}
+      :made_up(_) => <StepButton
+        step={:haggle(offer.id, worth.counteroffer)}
+        class.primary={worth.verdict == :counter}
+      >
+        <Icon name={icons.phone}/>"Ask for it"
+      </StepButton>
+      :agreed => <p role="status" class="badge success">
+        "Agreed at {words.rupees(offer.load.price)}"
+      </p>
+      :firm => <p role="status" class="badge warning">
+        "Last price: {words.rupees(offer.load.price)}"
+      </p>
+    }
+  </section>
+}

@@ -1,0 +1,49 @@
+import test_tabs { css, open_tab }
+
+with test_tabs
+
+test "the first offer shows what it books apart from what's hoped for" {
+  tab = open_tab("/")
+  expect tab.texts(css("#verdict h2")) == ["Let this one go"]
+
+  // 980 km at ₹23 of diesel and ₹4 of wear, and 30 hours of driving and 6 of handling at ₹150.
+  expect tab.texts(css("#ledger dd")) == ["₹59,000", "−₹26,460", "−₹3,600", "−₹5,400", "₹23,540"]
+
+  // 196 litres at ₹92, then ₹3,920 of wear, ₹3,600 of tolls and ₹4,500 for the crew.
+  expect tab.is_visible("If no load comes, it's 980 km home empty, for ₹30,052.")
+}
+
+test "taking a load books it, and Undo takes it back" {
+  tab = open_tab("/")
+  tab.click(css(".ticket.tone-take"))
+  tab.click("Take this load")
+  expect tab.texts(css("#booked dd")) == ["₹8,550", "₹27,600 freight, less ₹19,050 costs"]
+  expect tab.texts(css("#now .figure")) == ["Hyderabad"]
+  tab.click("Undo")
+  expect tab.texts(css("#booked .figure")) == ["₹0"]
+  expect tab.count(css(".ticket")) == 5 and tab.is_disabled("Undo")
+}
+
+test "passing brings up the next offer, and one that's too heavy can't be taken or priced" {
+  tab = open_tab("/")
+  expect tab.is_visible("Take this load") and tab.is_visible("Ask for it")
+  tab.click("Pass")
+  expect tab.is_visible("It weighs 22 t, and you can carry 16 t. No price changes that.")
+  expect not tab.is_visible("Take this load") and not tab.is_visible("Ask for it")
+}
+
+test "a double click passes only one offer" {
+  tab = open_tab("/")
+  tab.double_click("Pass")
+  expect tab.count(css(".ticket")) == 4
+}
+
+test "a broker who won't meet the counteroffer names his last price" {
+  tab = open_tab("/")
+  tab.click(css(".ticket.tone-counter"))
+  expect tab.texts(css("#verdict h2")) == ["Counter at ₹37,500"]
+  tab.click("Ask for it")
+  expect tab.is_visible("Last price: ₹36,450") and not tab.is_visible("Ask for it")
+  expect tab.texts(css("#verdict h2")) == ["Let this one go"]
+  expect tab.texts(css("#booked .figure")) == ["₹0"]
+}
