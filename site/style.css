@@ -23,6 +23,7 @@ h2 { font-size: 1.05rem }
 .tone-take { --tone: var(--take) }
 .tone-counter { --tone: var(--counter) }
 .tone-pass { --tone: var(--pass) }
+.tone-hope { --tone: var(--hope) }
 .tone-ruled-out { --tone: var(--muted-foreground) }
 
 /* Booked money is always solid, and hoped-for money is always violet and hatched. */

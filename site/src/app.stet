@@ -2,6 +2,8 @@ import icons { Icon }
 import widgets/toasts
 
 import ./state
+import ./views/homecoming { Homecoming }
+import ./views/moves_card { MovesCard }
 import ./views/offer_card { OfferCard }
 import ./views/queue { Queue }
 import ./views/summary { Summary }
@@ -11,9 +13,13 @@ view Page() {
     <Masthead/>
     <main>
       <Summary/>
-      <div class="board">
-        <Queue/>
-        if state.selected is some(offer) { <OfferCard offer={offer}/> }
+      <div class="board" tabindex="-1">
+        if state.desk.is_finished {
+          <Homecoming/>
+        } else {
+          <Queue/>
+          if state.selected is some(offer) { <OfferCard offer={offer}/> } else { <MovesCard/> }
+        }
       </div>
     </main>
     <footer>

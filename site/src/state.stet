@@ -14,8 +14,10 @@ import ./rules/truck { Truck }
 // The sample's first call is the kind of trap that the page is for: a high rate to Patna.
 const sample_seed = 904
 
+pub type Selection = first | offer(id: Int) | no_load
+
 pub var desk = sample_desk()
-var selected_id: Int? = none
+var selection = Selection.first
 var history = undo.History<Desk>.new()
 
 pub live can_undo = @history.can_undo()
@@ -25,8 +27,12 @@ pub live forecast = Forecast(@plan)
 pub live best_choice = @forecast.best_choice(@trip.now)
 pub live recommended = @desk.recommended(@forecast)
 
-pub live selected =
-  @desk.offers.first_where(offer => offer.id == @selected_id) else @desk.offers.first()
+// This is none when the owner is looking at what he can do without a load.
+pub live selected = match @selection {
+  :first => @desk.offers.first()
+  :offer(id) => @desk.offers.first_where(offer => offer.id == id) else @desk.offers.first()
+  :no_load => none
+}
 
 pub fn today() -> time.Date { locale.local_date(Clock.now()) else time.date(Clock.now()) }
 
@@ -35,7 +41,7 @@ fn sample_desk() -> Desk {
   Desk(begin(sample, Spot { town: :nagpur, hour: 0 }) else panic("it starts at home"), sample_seed)
 }
 
-pub fn select(id: Int) { @selected_id = id }
+pub fn select(chosen: Selection) { @selection = chosen }
 
 pub fn apply(step: Step) {
   var next = @desk
@@ -44,6 +50,7 @@ pub fn apply(step: Step) {
     return
   }
 
+  if next.trip.now != @trip.now { @selection = :first }
   @history.record(@desk)
   @desk = next
 }

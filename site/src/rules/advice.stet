@@ -62,7 +62,7 @@ fn edge_of(forecast: Forecast, spot: Spot, load: Load) -> Int? {
 }
 
 // Taking no load is always a choice, and has an edge of zero.
-fn best_edge(forecast: Forecast, spot: Spot, loads: [Load]) -> Int {
+pub fn best_edge(forecast: Forecast, spot: Spot, loads: [Load]) -> Int {
   max(0, loads.map(load => edge_of(forecast, spot, load) else 0).max() else 0)
 }
 

@@ -86,6 +86,14 @@ pub fn Desk.recommended(self, forecast: Forecast) -> Offer? {
   )
 }
 
+// What following the advice should bring from now on. An open offer isn't booked until it's taken,
+// so it counts here.
+pub fn Desk.hoped_for(self, forecast: Forecast) -> Int {
+  if @is_finished { return 0 }
+  forecast.best_choice(@trip.now).outlook.rupees()
+    + advice.best_edge(forecast, @trip.now, @offers.map(offer => offer.load))
+}
+
 // No broker holds a load, so the open offers lapse whenever time moves on.
 fn Desk.hear_calls(edit self) {
   @offers.clear()

@@ -17,7 +17,7 @@ pub view OfferCard(offer: Offer) {
   live stamp = stamp_for(@advice)
   live haul = leg.haul(state.plan.truck, state.trip.now, offer.load)
 
-  <article class="panel decision {@stamp.tone}" aria-label="Selected offer">
+  <article id="decision" class="panel decision {@stamp.tone}" aria-label="Selected offer">
     <header id="verdict" aria-live="polite">
       <small>
         "{words.lane(offer.load)} · {words.km(offer.load.km())} · {words.rupees(offer.load.price)}"

@@ -21,7 +21,7 @@ test "taking a load books it, and Undo takes it back" {
   expect tab.texts(css("#now .figure")) == ["Hyderabad"]
   tab.click("Undo")
   expect tab.texts(css("#booked .figure")) == ["₹0"]
-  expect tab.count(css(".ticket")) == 5 and tab.is_disabled("Undo")
+  expect tab.count(css("li .ticket")) == 5 and tab.is_disabled("Undo")
 }
 
 test "passing brings up the next offer, and one that's too heavy can't be taken or priced" {
@@ -35,7 +35,7 @@ test "passing brings up the next offer, and one that's too heavy can't be taken 
 test "a double click passes only one offer" {
   tab = open_tab("/")
   tab.double_click("Pass")
-  expect tab.count(css(".ticket")) == 4
+  expect tab.count(css("li .ticket")) == 4
 }
 
 test "a broker who won't meet the counteroffer names his last price" {

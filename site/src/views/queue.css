@@ -37,3 +37,15 @@ small { color: var(--muted-foreground) }
   letter-spacing: 0.06em;
   text-transform: uppercase;
 }
+
+.no-load { grid-template-columns: 1fr; border-style: dashed; background: none }
+.silence {
+  display: grid;
+  justify-items: center;
+  gap: 0.5rem;
+  padding: 1.2rem;
+  border: 1px dashed var(--input);
+  border-radius: var(--radius);
+  color: var(--muted-foreground);
+  text-align: center;
+}

@@ -1,8 +1,12 @@
 // The open offers, in the order that they were heard.
+import icons { Icon }
+
 import ../rules/advice { Advice }
+import ../rules/clock
 import ../rules/desk { Offer }
-import ../state
+import ../state { Selection }
 import ../words
+import ./moves_card { move_label }
 
 pub table Stamp | label: Str  | tone: Literal {
   accept        | "Take"      | "tone-take"
@@ -32,6 +36,7 @@ pub view Queue() {
     <ol>
       for offer in state.desk.offers { <li><Ticket offer={offer}/></li> }
     </ol>
+    if state.desk.offers.is_empty() { <Silence/> } else { <NoLoadTicket/> }
   </section>
 }
 
@@ -42,10 +47,7 @@ view Ticket(offer: Offer) {
   <button
     class="plain ticket {@stamp.tone}"
     aria-pressed={state.selected?.id == offer.id}
-    on.click={
-      state.select(offer.id)
-      Window.scroll_into_view("verdict")
-    }
+    on.click={show(:offer(offer.id))}
   >
     <strong class="lane">{words.lane(offer.load)}</strong>
     <strong class="price">{words.rupees(offer.load.price)}</strong>
@@ -58,4 +60,34 @@ view Ticket(offer: Offer) {
       }
     </span>
   </button>
+}
+
+view NoLoadTicket() {
+  <button
+    class="plain ticket no-load tone-hope"
+    aria-pressed={state.selected is none}
+    on.click={show(:no_load)}
+  >
+    <strong>"Pass on them all"</strong>
+    <small>{move_label(state.trip, state.best_choice.move)}</small>
+  </button>
+}
+
+view Silence() {
+  <p class="silence">
+    <Icon name={icons.phone_off}/>
+    if state.desk.seed is none {
+      "When a broker rings, add his offer here."
+    } else if clock.is_calling_time(state.trip.now.hour) {
+      "Nothing is on offer in {state.trip.now.town.label} this round."
+    } else {
+      "Brokers ring at 8 am and 2 pm."
+    }
+  </p>
+}
+
+// On a phone the advice is below the queue, and may be out of sight.
+fn show(selection: Selection) {
+  state.select(selection)
+  Window.scroll_into_view("decision")
 }

@@ -2,14 +2,6 @@
 import ../state
 import ../words
 
-// What following the advice should bring from now on. An open offer isn't booked until it's taken.
-live hoped = if state.recommended is some(offer)
-    and state.desk.advice_on(offer, state.forecast) is :valued(worth) {
-  state.best_choice.outlook.rupees() + worth.edge
-} else {
-  state.best_choice.outlook.rupees()
-}
-
 pub view Summary() {
   <dl class="summary">
     trip = state.trip
@@ -30,7 +22,7 @@ pub view Summary() {
     </div>
     <div id="hoped" class="hoped">
       <dt>"Hoped for"</dt>
-      <dd class="figure">{words.rupees(@hoped)}</dd>
+      <dd class="figure">{words.rupees(state.desk.hoped_for(state.forecast))}</dd>
       <dd>"An average, from now until home"</dd>
     </div>
   </dl>

@@ -1,0 +1,84 @@
+// What the owner can do without a load: wait, move on empty, or go home.
+import ../rules/clock
+import ../rules/forecast { Choice, Move }
+import ../rules/leg
+import ../rules/trip { Trip }
+import ../state
+import ../words
+import ./step_button { StepButton }
+
+// Waiting and going home are listed wherever they rank, and other towns only if they rank this
+// high.
+const shortlist_size = 3
+
+pub view MovesCard() {
+  live choices = state.forecast.choices(state.trip.now)
+
+  <article id="decision" class="panel decision tone-hope" aria-label="Without a load">
+    best = state.best_choice
+    <header id="verdict" aria-live="polite">
+      <small>"Without a load, your best move is to"</small>
+      <h2>{move_label(state.trip, best.move)}</h2>
+      <p>
+        if best.move == :finish {
+          "More calls aren't likely to pay for the wait."
+        } else {
+          "Before you're home, expect about {words.span(best.outlook.likely_wait())} of waiting "
+          "and {words.km(best.outlook.likely_empty_km())} empty."
+        }
+      </p>
+    </header>
+    <ul>
+      for rank, choice in @choices key rank {
+        if rank < shortlist_size
+            or choice.move is not :drive(_)
+            or choice.move == :drive(state.plan.home) {
+          <MoveRow choice={choice} is_best={rank == 0}/>
+        }
+      }
+    </ul>
+    if state.trip.spare_hours() > 0 {
+      <p><button class="link" on.click={state.apply(:wait_an_hour)}>"Wait just an hour"</button></p>
+    }
+  </article>
+}
+
+view MoveRow(choice: Choice, is_best: Bool) {
+  <li class="move">
+    <div>
+      <StepButton step={:move(choice.move)} class.primary={is_best}>
+        {move_label(state.trip, choice.move)}
+      </StepButton>
+      <small>{move_detail(state.trip, choice.move)}</small>
+    </div>
+    <p class="hoped">
+      <strong>{words.rupees(choice.outlook.rupees())}</strong><span>"hoped for"</span>
+    </p>
+  </li>
+}
+
+pub fn move_label(trip: Trip, move: Move) -> Text {
+  match move {
+    :finish => "End the trip"
+    :wait => {
+      hour = trip.now.hour + clock.hours_until_next_calls(trip.now.hour)
+      "Wait for the {words.time_of_day(hour % clock.hours_a_day)} calls"
+    }
+    :drive(town) if town == trip.plan.home => "Drive home empty"
+    :drive(town) => "Drive empty to {town.label}"
+  }
+}
+
+fn move_detail(trip: Trip, move: Move) -> Text {
+  match move {
+    :finish => "You're home, and the costs stop."
+    :wait => {
+      stay = leg.wait(trip.plan.truck, trip.now, clock.hours_until_next_calls(trip.now.hour))
+      "{words.span(stay.hours())}, costing {words.rupees(stay.cost())}"
+    }
+    :drive(town) => {
+      run = leg.empty_run(trip.plan.truck, trip.now, town)
+      "{words.km(run.km())} in {words.span(run.hours())}, costing {words.rupees(run.cost())}"
+    }
+  }
+}

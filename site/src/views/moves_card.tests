@@ -1,0 +1,53 @@
+import test_tabs { css, open_tab }
+
+import ./steps { go_without_a_load, take_the_oranges }
+
+with test_tabs
+
+test "waiting moves the clock, pays the crew and lets the offers lapse" {
+  tab = open_tab("/")
+  before = tab.texts(css(".ticket .price"))
+  go_without_a_load(tab, "Wait for the 2 pm calls")
+  expect tab.texts(css("#now dd")) == ["Nagpur", "Mon 1 Mar, 2 pm"]
+  expect tab.texts(css("#booked .figure")) == ["−₹900"]
+  expect tab.texts(css(".ticket .price")) != before
+  go_without_a_load(tab, "Wait just an hour")
+  expect tab.texts(css("#deadline dd")) == ["Wed 10 Mar", "9 days 5 h to spare"]
+  expect tab.is_visible("Brokers ring at 8 am and 2 pm.")
+}
+
+test "when the time runs out, driving home is the only move left" {
+  tab = open_tab("/")
+  take_the_oranges(tab)
+
+  // Of 120 hours, the load took 21 and the way home takes 15.
+  for _ in 0..84 { go_without_a_load(tab, "Wait just an hour") }
+  expect not tab.is_visible("Wait just an hour")
+  expect tab.texts(css(".move button")) == ["Drive home empty"]
+  expect tab.texts(css(".move small")) == ["500 km in 1 day 3 h, costing ₹15,850"]
+  expect tab.texts(css(".move strong")) == ["−₹15,850"]
+  expect tab.texts(css("#hoped .figure")) == ["−₹15,850"]
+  tab.click("Drive home empty")
+  go_without_a_load(tab, "End the trip")
+  expect tab.is_visible("Home on time: Wed 10 Mar, 8 pm")
+  expect tab.is_visible("This trip lost ₹19,900")
+  expect tab.texts(css("#verdict p")) == ["500 km loaded, 500 km empty and 7 days waiting"]
+  expect tab.texts(css("#hoped .figure")) == ["₹0"]
+}
+
+test "pressing what's advised each time earns what the comparison says the advice earns" {
+  tab = open_tab("/")
+  while tab.count(css(".result")) == 0 {
+    if tab.count(css(".ticket.tone-take")) > 0 {
+      tab.click(css(".ticket.tone-take"))
+    } else if tab.is_visible("Pass on them all") {
+      tab.click(css(".no-load"))
+    }
+
+    tab.click(css("#decision .primary"))
+  }
+
+  [mine, advised, chased] = tab.texts(css(".result .figure")) else panic("there are three ways")
+  expect mine == advised and mine != chased
+  expect tab.texts(css("#booked .figure")) == [mine]
+}

@@ -1,0 +1,12 @@
+// Steps that several page tests share. In a test, the sample trip starts on Monday 1 March 2027.
+import test_tabs { BrowserTab, css }
+
+pub fn take_the_oranges(tab: BrowserTab) {
+  tab.click(css(".lane", text: "Nagpur → Hyderabad"))
+  tab.click("Take this load")
+}
+
+pub fn go_without_a_load(tab: BrowserTab, move: Str) {
+  if tab.is_visible("Pass on them all") { tab.click(css(".no-load")) }
+  tab.click(move)
+}
