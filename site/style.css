@@ -16,6 +16,7 @@
 
 html, body { background: var(--paper) }
 h2 { font-size: 1.05rem }
+p { margin: 0 }
 
 .figure { font-family: var(--font-heading); font-weight: 700; font-variant-numeric: lining-nums }
 .panel { border: 1px solid var(--border); border-radius: var(--radius); background: var(--card); overflow: clip }

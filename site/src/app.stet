@@ -3,6 +3,7 @@ import widgets/toasts
 
 import ./state
 import ./views/homecoming { Homecoming }
+import ./views/map { RoadMap }
 import ./views/moves_card { MovesCard }
 import ./views/offer_card { OfferCard }
 import ./views/queue { Queue }
@@ -20,6 +21,7 @@ view Page() {
           <Queue/>
           if state.selected is some(offer) { <OfferCard offer={offer}/> } else { <MovesCard/> }
         }
+        <RoadMap/>
       </div>
     </main>
     <footer>

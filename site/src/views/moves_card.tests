@@ -21,7 +21,12 @@ test "when the time runs out, driving home is the only move left" {
   take_the_oranges(tab)
 
   // Of 120 hours, the load took 21 and the way home takes 15.
-  for _ in 0..84 { go_without_a_load(tab, "Wait just an hour") }
+  for _ in 0..7 {
+    go_without_a_load(tab, "Wait for the 8 am calls")
+    go_without_a_load(tab, "Wait for the 2 pm calls")
+  }
+
+  for _ in 0..3 { go_without_a_load(tab, "Wait just an hour") }
   expect not tab.is_visible("Wait just an hour")
   expect tab.texts(css(".move button")) == ["Drive home empty"]
   expect tab.texts(css(".move small")) == ["500 km in 1 day 3 h, costing ₹15,850"]

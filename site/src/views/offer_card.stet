@@ -8,6 +8,7 @@ import ../rules/load { Load }
 import ../rules/plan { Obstacle }
 import ../state
 import ../words
+import ./balance { Balance }
 import ./queue { stamp_for }
 import ./reckoning { HopedFor, Ledger }
 import ./step_button { StepButton }
@@ -28,6 +29,12 @@ pub view OfferCard(offer: Offer) {
       }
     </header>
     if @advice is :valued(worth) {
+      <Balance
+        town={offer.load.to.label}
+        booked={@haul.profit()}
+        after={worth.after.rupees()}
+        passing={state.best_choice.outlook.rupees()}
+      />
       <div class="sides"><Ledger haul={@haul}/><HopedFor haul={@haul} after={worth.after}/></div>
       <Counteroffer offer={offer} worth={worth}/>
     }

@@ -1,5 +1,9 @@
 import test_tabs { css, open_tab }
 
+import ../rules/forecast { Forecast }
+import ../rules/leg { Spot }
+import ../rules/samples { plan_of }
+
 with test_tabs
 
 test "the first offer shows what it books apart from what's hoped for" {
@@ -11,6 +15,24 @@ test "the first offer shows what it books apart from what's hoped for" {
 
   // 196 litres at ₹92, then ₹3,920 of wear, ₹3,600 of tolls and ₹4,500 for the crew.
   expect tab.is_visible("If no load comes, it's 980 km home empty, for ₹30,052.")
+}
+
+test "the hoped-for figures are the forecast's, and the chart adds up to the verdict" {
+  patna = Forecast(plan_of(10)).at(Spot { town: :patna, hour: 36 }) else panic("it's in reach")
+  expect (patna.likely_wait(), patna.likely_empty_km(), patna.rupees()) == (14, 580, -12_550)
+
+  tab = open_tab("/")
+  expect tab.texts(css("#after dd")) == ["Scarce", "1 day 2 h", "580 km", "−₹12,550"]
+  expect tab.texts(css("#balance strong")) == ["+₹23,540", "−₹12,550", "+₹19,895"]
+  expect tab.has_text(
+    css("#verdict p"),
+    "It clears ₹23,540, but on average you'd get home ₹8,905 worse off",
+  )
+  expect tab.attribute(css(".bar.falls"), "style") == "left: 46%; width: 53%;"
+
+  // The oranges are ₹1,980 better than the ₹19,895 that passing is worth.
+  expect tab.texts(css(".tone-take .edge")) == ["+₹1,980 against passing"]
+  expect tab.texts(css("#hoped .figure")) == ["₹21,875"]
 }
 
 test "taking a load books it, and Undo takes it back" {

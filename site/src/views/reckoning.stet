@@ -37,7 +37,6 @@ pub view HopedFor(haul: Haul, after: Outlook) {
       <Line label="Likely waiting" figure={words.span(after.likely_wait())}/>
       <Line label="Likely empty" figure={words.km(after.likely_empty_km())}/>
       <Line class="total" label="Rest of the trip" figure={words.rupees(after.rupees())}/>
-      <Line label="If you pass instead" figure={words.rupees(state.best_choice.outlook.rupees())}/>
     </dl>
     if way_home.km() > 0 {
       <p>
