@@ -44,3 +44,5 @@ p { margin: 0 }
   background: color-mix(in srgb, var(--tone) 10%, var(--card));
 }
 .decision > header h2 { margin-block: 0.1rem 0.2rem; color: var(--tone); font-size: 1.6rem }
+
+.field-grid { display: grid; grid-template-columns: repeat(2, minmax(0, 1fr)); gap: 0.7rem 0.9rem; align-items: end }

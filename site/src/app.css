@@ -6,7 +6,7 @@ main { display: grid; grid-template-columns: minmax(0, 1fr); gap: 0.9rem; paddin
 .masthead > div { justify-content: space-between; padding-block: 0.7rem }
 .masthead p { margin: 0; color: inherit }
 .masthead .row { --gap: 0.4rem }
-.masthead button { border-color: #fff5; background: transparent; color: inherit }
+.masthead button { border: 1px solid #fff5; background: transparent; color: inherit }
 .masthead button:hover:enabled { background: #fff2 }
 h1 {
   display: flex;

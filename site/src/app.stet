@@ -8,6 +8,8 @@ import ./views/moves_card { MovesCard }
 import ./views/offer_card { OfferCard }
 import ./views/queue { Queue }
 import ./views/summary { Summary }
+import ./views/trip_form { TripForm }
+import ./views/truck_form { TruckForm }
 
 view Page() {
   <div>
@@ -35,6 +37,9 @@ view Page() {
 }
 
 view Masthead() {
+  var is_editing_truck = false
+  var is_starting_trip = false
+
   <header class="masthead">
     <div>
       <hgroup>
@@ -45,7 +50,13 @@ view Masthead() {
         <button disabled={not state.can_undo} on.click={state.undo_step()}>
           <Icon name={icons.undo_2}/>"Undo"
         </button>
+        <button on.click={@is_editing_truck = true}>
+          <Icon name={icons.fuel}/>"Costs and deadline"
+        </button>
+        <button on.click={@is_starting_trip = true}><Icon name={icons.route}/>"New trip"</button>
       </div>
     </div>
   </header>
+  if @is_editing_truck { <TruckForm on.close={@is_editing_truck = false}/> }
+  if @is_starting_trip { <TripForm on.close={@is_starting_trip = false}/> }
 }

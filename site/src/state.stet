@@ -8,7 +8,7 @@ import ./rules/desk { Desk, Step }
 import ./rules/forecast { Forecast }
 import ./rules/leg { Spot }
 import ./rules/plan { Plan }
-import ./rules/trip { begin }
+import ./rules/trip { Trip, begin }
 import ./rules/truck { Truck }
 
 // The sample's first call is the kind of trap that the page is for: a high rate to Patna.
@@ -50,6 +50,15 @@ pub fn apply(step: Step) {
     return
   }
 
+  replace_desk(next)
+}
+
+pub fn start_trip(fresh: Trip, is_practice: Bool) {
+  replace_desk(Desk(fresh, if is_practice { u32(Random.below(1 << 32)) } else { none }))
+  @selection = :first
+}
+
+fn replace_desk(take next: Desk) {
   if next.trip.now != @trip.now { @selection = :first }
   @history.record(@desk)
   @desk = next

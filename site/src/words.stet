@@ -2,6 +2,7 @@
 import zone
 
 import ./rules/clock { Hour, day_starts_at, hours_a_day }
+import ./rules/leg { Spot }
 import ./rules/load { Load }
 import ./rules/plan { Plan }
 import ./rules/truck { Tonnes }
@@ -40,6 +41,11 @@ pub fn span(hours: Int) -> Text {
   if days == 0 { return "{rest} h" }
   whole = days.with_noun("day", "days")
   if rest == 0 { whole } else { "{whole} {rest} h" }
+}
+
+pub fn too_far(plan: Plan, spot: Spot) -> Text {
+  late_by = span(-plan.spare_hours(spot))
+  "At {km(plan.truck.pace)} a day, you'd be home {late_by} late even if you left at once."
 }
 
 // `day` counts from zero.

@@ -46,7 +46,8 @@ pub fn Desk.apply(edit self, step: Step) {
   // Only a load that's taken adds to the freight that's booked.
   claim if step is not :accept(_) { @trip.freight() == old @trip.freight() }
 
-  if @is_finished { fail Refusal.trip_over }
+  // The truck can still be changed afterward, since the next trip starts with it.
+  if @is_finished and step is not :revise(_, _) { fail Refusal.trip_over }
   before = @trip.now
   match step {
     :accept(id) => @trip.carry(@offers[@position(id)].load)

@@ -27,10 +27,13 @@ pub fn Plan.date(self, day: Int) -> time.Date {
 
 pub fn Plan.way_home(self, spot: Spot) -> Leg { leg.empty_run(@truck, spot, @home) }
 
+// How long a truck at `spot` can stand before it has to start for home.
+pub fn Plan.spare_hours(self, spot: Spot) -> Int { @deadline() - @way_home(spot).end.hour }
+
 pub fn Plan.can_get_home(self, spot: Spot) -> Bool {
   claim result == (spot.hour + driving_hours(self, spot.town, @home) <= @days * 12)
 
-  @way_home(spot).end.hour <= @deadline()
+  @spare_hours(spot) >= 0
 }
 
 // Why a truck at `spot` mustn't take this load, if there's a reason.

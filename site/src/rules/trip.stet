@@ -40,8 +40,7 @@ pub fn Trip.idle_hours(self) -> Int {
   @legs.filter(each => each.kind() == :waiting).sum(each => each.hours())
 }
 
-// How long the truck can stand before it has to start for home.
-pub fn Trip.spare_hours(self) -> Int { @plan.deadline() - @plan.way_home(@now).end.hour }
+pub fn Trip.spare_hours(self) -> Int { @plan.spare_hours(@now) }
 
 pub fn Trip.carry(edit self, load: Load) {
   claim succeeds == is_allowed(old @plan, old @now, load)

@@ -62,7 +62,7 @@ view RuledOut(obstacle: Obstacle, load: Load, haul: Haul) {
       </p>
     }
     :too_late => {
-      late_by = state.plan.way_home(haul.carry.end).end.hour - state.plan.deadline()
+      late_by = -state.plan.spare_hours(haul.carry.end)
       <h2>"You'd be home late"</h2>
       <p>
         "At {words.km(truck.pace)} a day, you'd miss your deadline by {words.span(late_by)}, "

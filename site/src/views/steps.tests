@@ -6,6 +6,12 @@ pub fn take_the_oranges(tab: BrowserTab) {
   tab.click("Take this load")
 }
 
+pub fn change_setting(tab: BrowserTab, label: Str, text: Str) {
+  tab.click("Costs and deadline")
+  tab.type(label, text)
+  tab.click("Save")
+}
+
 pub fn go_without_a_load(tab: BrowserTab, move: Str) {
   if tab.is_visible("Pass on them all") { tab.click(css(".no-load")) }
   tab.click(move)

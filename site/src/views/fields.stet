@@ -1,0 +1,29 @@
+// Fields that several forms share.
+import time
+
+import ../rules/plan { Days, max_days }
+import ../rules/towns { Town }
+
+pub const deadline_hint = "Choose a day to be home that makes the trip 1 to {max_days} days long."
+
+// Counts both the first day and the last.
+pub fn days_through(first: time.Date, last: time.Date?) -> Days? {
+  Days.of((try last).day_number() - first.day_number() + 1)
+}
+
+pub view TownField(label: Str, edit town: Town) {
+  <label>
+    {label}
+    <select value={edit @town}>
+      for choice in Town.all { <option value={choice.name}>{choice.label}</option> }
+    </select>
+  </label>
+}
+
+pub view FormEnd(problem: Str, submit: Str, on.cancel) {
+  if not problem.is_empty() { <p role="alert" class="alert danger">{problem}</p> }
+  <footer>
+    <button type="button" on.click={on.cancel()}>"Cancel"</button>
+    <button class="primary">{submit}</button>
+  </footer>
+}

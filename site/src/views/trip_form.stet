@@ -1,0 +1,68 @@
+// Starts a new trip with the same truck.
+import time
+import widgets/dialog
+
+import ../rules/clock { Hour, hours_a_day }
+import ../rules/leg { Spot }
+import ../rules/plan { FirstDay, Plan }
+import ../rules/trip { begin }
+import ../state
+import ../words
+import ./fields { FormEnd, TownField, days_through, deadline_hint }
+
+pub view TripForm(on.close) {
+  var town = state.plan.home
+  var home = state.plan.home
+  var first_day: FirstDay? = state.today()
+  var hour: Hour = 0
+  var last_day: time.Date? = state.today().plus_days(state.plan.days - 1)
+  var is_practice = state.desk.seed is not none
+  var problem = ""
+
+  fn start() {
+    first = @first_day else return
+    days = days_through(first, @last_day) else {
+      @problem = deadline_hint
+      return
+    }
+
+    stated = Plan { truck: state.plan.truck, home: @home, first_day: first, days }
+    spot = Spot { town: @town, hour: @hour }
+    fresh = begin(stated, spot) else {
+      @problem = words.too_far(stated, spot)
+      return
+    }
+
+    state.start_trip(fresh, @is_practice)
+    on.close()
+  }
+
+  <dialog.Dialog aria-label="Start a new trip" on.close={on.close()}>
+    <form on.submit={start()}>
+      <h2>"Start a new trip"</h2>
+      <div class="field-grid">
+        <TownField label="The truck is empty in" town={edit @town}/>
+        <TownField label="Home is" town={edit @home}/>
+        <label>"Free on" <input type="date" required value={edit @first_day}/></label>
+        <label>
+          "Free from"
+          <select value={edit @hour}>
+            for choice in 0..hours_a_day {
+              <option value="{choice}">{words.time_of_day(choice)}</option>
+            }
+          </select>
+        </label>
+        <label>"Home by 8 pm on" <input type="date" required value={edit @last_day}/></label>
+      </div>
+      <label>
+        <input type="checkbox" role="switch" checked={edit @is_practice}/>
+        "Make up calls for practice"
+      </label>
+      <small class="muted">
+        "Turn that off to weigh only the offers that you add."
+        if not state.trip.legs.is_empty() { " The new trip replaces the present trip sheet." }
+      </small>
+      <FormEnd problem={@problem} submit="Start" on.cancel={on.close()}/>
+    </form>
+  </dialog.Dialog>
+}
