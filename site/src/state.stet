@@ -51,6 +51,7 @@ pub fn apply(step: Step) {
   }
 
   replace_desk(next)
+  if step is :enter(_) and @desk.offers.last() is some(added) { @selection = :offer(added.id) }
 }
 
 pub fn start_trip(fresh: Trip, is_practice: Bool) {

@@ -5,5 +5,5 @@
 .counteroffer .figure { font-size: 1.35rem }
 .floor { flex: 1 1 8rem; color: var(--muted-foreground); font-size: 0.85rem }
 
-footer { display: flex; gap: 0.6rem }
-footer :global(button) { flex: 1; min-height: 2.8rem; font-size: 1rem }
+footer { display: flex; flex-wrap: wrap; gap: 0.6rem }
+footer > :global(button) { flex: 1 1 8rem; min-height: 2.8rem; font-size: 1rem }

@@ -4,11 +4,12 @@ import icons { Icon }
 import ../rules/advice { Worth }
 import ../rules/desk { Offer }
 import ../rules/leg { Haul }
-import ../rules/load { Load }
+import ../rules/load { Load, Price }
 import ../rules/plan { Obstacle }
 import ../state
 import ../words
 import ./balance { Balance }
+import ./offer_form { OfferForm }
 import ./queue { stamp_for }
 import ./reckoning { HopedFor, Ledger }
 import ./step_button { StepButton }
@@ -22,6 +23,7 @@ pub view OfferCard(offer: Offer) {
     <header id="verdict" aria-live="polite">
       <small>
         "{words.lane(offer.load)} · {words.km(offer.load.km())} · {words.rupees(offer.load.price)}"
+        if offer.broker != :real { " · a practice call" }
       </small>
       match @advice {
         :ruled_out(obstacle) => <RuledOut obstacle={obstacle} load={offer.load} haul={@haul}/>
@@ -47,6 +49,7 @@ pub view OfferCard(offer: Offer) {
       <StepButton step={:pass(offer.id)} class.primary={@stamp != :accept and @stamp != :counter}>
         "Pass"
       </StepButton>
+      if offer.broker == :real { <EditButton key={offer.id} offer={offer}/> }
     </footer>
   </article>
 }
@@ -114,7 +117,7 @@ view Counteroffer(offer: Offer, worth: Worth) {
       }
     </p>
     match offer.broker {
-      :real => {}
+      :real => <AgreedButton offer={offer} worth={worth}/>
       :made_up(_) => <StepButton
         step={:haggle(offer.id, worth.counteroffer)}
         class.primary={worth.verdict == :counter}
@@ -129,4 +132,25 @@ view Counteroffer(offer: Offer, worth: Worth) {
       </p>
     }
   </section>
+}
+
+// The owner does the haggling on the phone, and says here how it went.
+view AgreedButton(offer: Offer, worth: Worth) {
+  if Price.of(worth.counteroffer) is some(price) {
+    <StepButton
+      step={:correct(offer.id, Load { ..offer.load, price })}
+      class.primary={worth.verdict == :counter}
+    >
+      "He agreed"
+    </StepButton>
+  }
+}
+
+view EditButton(offer: Offer) {
+  var is_editing = false
+
+  <button on.click={@is_editing = true}>"Edit offer"</button>
+  if @is_editing {
+    <OfferForm existing={offer} on.close={@is_editing = false}/>
+  }
 }

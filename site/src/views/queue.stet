@@ -7,6 +7,7 @@ import ../rules/desk { Offer }
 import ../state { Selection }
 import ../words
 import ./moves_card { move_label }
+import ./offer_form { OfferForm }
 
 pub table Stamp | label: Str  | tone: Literal {
   accept        | "Take"      | "tone-take"
@@ -29,10 +30,16 @@ pub fn stamp_for(advice: Advice) -> Stamp {
 }
 
 pub view Queue() {
+  var is_adding = false
+
   <section class="queue" aria-label="Offers">
     <header>
       <h2>"Offers on the line"</h2>
+      <button class="small" on.click={@is_adding = true}>
+        <Icon name={icons.plus}/>"Add an offer"
+      </button>
     </header>
+    if @is_adding { <OfferForm on.close={@is_adding = false}/> }
     <ol>
       for offer in state.desk.offers { <li><Ticket offer={offer}/></li> }
     </ol>
