@@ -15,6 +15,7 @@ view Page() {
   <div>
     <Masthead/>
     <main>
+      <Welcome/>
       <Summary/>
       <div class="board" tabindex="-1">
         if state.desk.is_finished {
@@ -59,4 +60,17 @@ view Masthead() {
   </header>
   if @is_editing_truck { <TruckForm on.close={@is_editing_truck = false}/> }
   if @is_starting_trip { <TripForm on.close={@is_starting_trip = false}/> }
+}
+
+view Welcome() {
+  if state.is_unreadable {
+    <p class="alert warning" role="alert">
+      "The trip that was saved here couldn't be read, so this is the sample."
+    </p>
+  } else if state.is_sample {
+    <p class="welcome">
+      <strong>"This is a sample trip. "</strong>
+      "Take or pass each offer and get home with the most money, or enter your own costs above."
+    </p>
+  }
 }

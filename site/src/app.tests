@@ -1,4 +1,6 @@
-import test_tabs { css, open_tab }
+import test_tabs { becomes_true, css, open_tab, role }
+
+import ./views/steps { change_setting, take_the_oranges }
 
 with test_tabs
 
@@ -9,4 +11,41 @@ test "the sample queue recommends a modest load over the highest rate" {
     == ["₹60 a km", "₹55 a km", "₹55 a km", "₹51 a km", "₹41 a km"]
   expect tab.texts(css(".ticket .stamp")) == ["Pass", "Too heavy", "Take", "Pass", "Counter"]
   expect tab.texts(css("#booked dd")) == ["₹0", "₹0 freight, less ₹0 costs"]
+}
+
+test "a trip outlasts a reload" {
+  tab = open_tab("/")
+  expect tab.is_visible("This is a sample trip.")
+  change_setting(tab, "Crew and food, ₹ a day", "2400")
+  take_the_oranges(tab)
+  before = tab.texts(css("main"))
+  tab.reload()
+  expect tab.texts(css("main")) == before
+  expect tab.texts(css("#booked .figure")) == ["₹7,500"]
+  expect not tab.is_visible("This is a sample trip.")
+}
+
+test "two tabs share one trip, and neither can undo the other's step" {
+  (first, second) = (open_tab("/"), open_tab("/"))
+  first.click("Pass")
+  take_the_oranges(second)
+  expect becomes_true(1s, () => first.texts(css("#booked .figure")) == ["₹8,550"])
+  expect first.is_disabled("Undo")
+}
+
+test "a saved trip that breaks the rules isn't believed" {
+  tab = open_tab("/")
+  take_the_oranges(tab)
+  text = tab.stored(:local, "desk") else panic("it was saved")
+  tab.store(:local, "desk", text.replace(`"days":10`, `"days":2`))
+  tab.reload()
+  expect tab.has_text(role(:alert), "couldn't be read")
+  expect tab.texts(css("#booked .figure")) == ["₹0"]
+}
+
+test "the page still works when nothing can be saved" {
+  tab = open_tab("/")
+  tab.set_storage_full(true)
+  take_the_oranges(tab)
+  expect tab.texts(css("#booked .figure")) == ["₹8,550"]
 }

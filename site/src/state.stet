@@ -1,5 +1,6 @@
 // What the page knows, and the only ways to change it.
 import locale
+import storage
 import time
 import extra/undo
 import widgets/toasts
@@ -16,10 +17,16 @@ const sample_seed = 904
 
 pub type Selection = first | offer(id: Int) | no_load
 
-pub var desk = sample_desk()
+var sample = sample_desk()
 var selection = Selection.first
 var history = undo.History<Desk>.new()
 
+// Undo mustn't erase what was done in another tab.
+live saved = storage.slot("desk", @sample, on.outside_change: @history.clear())
+
+pub live desk = @saved.value
+pub live is_sample = @saved.found is none
+pub live is_unreadable = @saved.is_unreadable
 pub live can_undo = @history.can_undo()
 pub live trip = @desk.trip
 pub live plan = @trip.plan
@@ -37,14 +44,14 @@ pub live selected = match @selection {
 pub fn today() -> time.Date { locale.local_date(Clock.now()) else time.date(Clock.now()) }
 
 fn sample_desk() -> Desk {
-  sample = Plan { truck: Truck {}, home: :nagpur, first_day: today(), days: 10 }
-  Desk(begin(sample, Spot { town: :nagpur, hour: 0 }) else panic("it starts at home"), sample_seed)
+  stated = Plan { truck: Truck {}, home: :nagpur, first_day: today(), days: 10 }
+  Desk(begin(stated, Spot { town: :nagpur, hour: 0 }) else panic("it starts at home"), sample_seed)
 }
 
 pub fn select(chosen: Selection) { @selection = chosen }
 
 pub fn apply(step: Step) {
-  var next = @desk
+  var next = copy @desk
   next.apply(step) catch _ {
     toasts.show("The trip has moved on, so that can't be done now.", kind: :warning)
     return
@@ -59,10 +66,13 @@ pub fn start_trip(fresh: Trip, is_practice: Bool) {
   @selection = :first
 }
 
-fn replace_desk(take next: Desk) {
+fn replace_desk(next: Desk) {
   if next.trip.now != @trip.now { @selection = :first }
   @history.record(@desk)
-  @desk = next
+  @saved.set(next)
 }
 
-pub fn undo_step() { @history.undo(edit @desk) }
+pub fn undo_step() {
+  var earlier = copy @desk
+  if @history.undo(edit earlier) { @saved.set(earlier) }
+}

@@ -1,4 +1,6 @@
 // A trip together with the offers that are open now, and all that the owner can do about them.
+import json { Json }
+
 import ./advice { Advice, Worth }
 import ./clock
 import ./forecast { Forecast, Move }
@@ -35,6 +37,8 @@ pub type Desk {
   next_id: Int = 0,
 }
   claim if @is_finished { @trip.now.town == @trip.plan.home }
+
+pub Desk is Json
 
 pub fn Desk.new(trip: Trip, seed: u32?) -> Desk {
   var desk = Desk { trip, seed }

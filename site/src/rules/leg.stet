@@ -1,4 +1,6 @@
 // One stretch of a trip, and what it costs. Every cost on the page is worked out here.
+import json { Json }
+
 import ./clock { Hour }
 import ./load { Load }
 import ./roads { Km }
@@ -22,6 +24,8 @@ pub type Leg {
   claim if roads.route(@start.town, @end.town).km > 0 { @diesel > 0 }
   // A load is paid for only by carrying it all the way.
   claim if @load is some(load) { load.from == @start.town and load.to == @end.town }
+
+pub Leg is Json
 
 fn Leg.new(truck: Truck, start: Spot, end: Spot, load: Load?) -> Leg {
   proved require start.hour <= end.hour

@@ -1,5 +1,7 @@
 // What has really happened so far. Nothing here knows of the forecast, so no hoped-for rupee can
 // reach the books.
+import json { Json }
+
 import ./leg { Kind, Leg, Spot }
 import ./load { Load }
 import ./plan { Days, Obstacle, Plan, driving_hours, is_allowed }
@@ -21,6 +23,8 @@ pub type Trip {
     @legs[0].start == @start and @legs[@legs.size - 1].end == @now
   }
   claim every i in 1..@legs.size { @legs[i].start == @legs[i - 1].end }
+
+pub Trip is Json
 
 // Returns none if home is already too far away.
 pub fn begin(plan: Plan, start: Spot) -> Trip? {
