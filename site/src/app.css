@@ -36,3 +36,4 @@ footer { padding: 0 1rem 2rem; color: var(--muted-foreground); font-size: 0.85re
 
 @media (width < 70rem) { .board { grid-template-columns: 18rem minmax(0, 1fr) } }
 @media (width < 46rem) { .board { grid-template-columns: minmax(0, 1fr) } }
+@media print { .masthead, .welcome, footer, main :global([role="tablist"]) { display: none } }

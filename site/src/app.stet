@@ -1,4 +1,5 @@
 import icons { Icon }
+import widgets/tabs
 import widgets/toasts
 
 import ./state
@@ -9,23 +10,37 @@ import ./views/offer_card { OfferCard }
 import ./views/queue { Queue }
 import ./views/summary { Summary }
 import ./views/trip_form { TripForm }
+import ./views/trip_sheet { TripSheet }
 import ./views/truck_form { TruckForm }
 
+table Screen | label: Str {
+  offers     | "Offers"
+  sheet      | "Trip sheet"
+}
+
 view Page() {
+  var screen = Screen.offers
+
   <div>
     <Masthead/>
     <main>
       <Welcome/>
       <Summary/>
-      <div class="board" tabindex="-1">
-        if state.desk.is_finished {
-          <Homecoming/>
-        } else {
-          <Queue/>
-          if state.selected is some(offer) { <OfferCard offer={offer}/> } else { <MovesCard/> }
+      <tabs.Tabs
+        id="screens"
+        aria-label="Screens"
+        items={Screen.all}
+        selected={@screen}
+        on.select={@screen = value}
+      >
+        view label(choice) { {choice.label} }
+      </tabs.Tabs>
+      <tabs.Panel id="screens">
+        match @screen {
+          :offers => <Board/>
+          :sheet => <TripSheet/>
         }
-        <RoadMap/>
-      </div>
+      </tabs.Panel>
     </main>
     <footer>
       <p class="slogan" aria-hidden="true">"Horn " <span>"OK"</span> " Please"</p>
@@ -34,6 +49,18 @@ view Page() {
       </p>
     </footer>
     <toasts.ToastList/>
+  </div>
+}
+
+view Board() {
+  <div class="board" tabindex="-1">
+    if state.desk.is_finished {
+      <Homecoming/>
+    } else {
+      <Queue/>
+      if state.selected is some(offer) { <OfferCard offer={offer}/> } else { <MovesCard/> }
+    }
+    <RoadMap/>
   </div>
 }
 

@@ -9,3 +9,5 @@ dd.figure { font-size: 1.55rem; line-height: 1.25 }
   .summary > div { padding: 0.4rem 0.7rem }
   dd.figure { font-size: 1.25rem }
 }
+
+@media print { .summary { display: none } }

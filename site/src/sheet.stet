@@ -1,0 +1,89 @@
+// The trip sheet's rows and its text. It's made from the trip alone, so it holds only what's
+// booked.
+import fields
+
+import ./rules/leg { Kind, Leg }
+import ./rules/plan { Plan }
+import ./rules/trip { Trip }
+import ./words
+
+pub data Row {
+  id: Int,
+  // The row of totals has no kind.
+  kind: Kind?,
+  title: Text,
+  cargo: Text,
+  times: Text,
+  km: Int,
+  freight: Int,
+  running: Int,
+  tolls: Int,
+  crew: Int,
+  net: Int,
+}
+
+pub Row is fields.Fields
+
+// There's a row for each leg, with waits that follow one another joined, and then the totals.
+pub fn rows(trip: Trip) -> List<Row> {
+  var found = List<Row>(), first = 0
+  for last, each in trip.legs {
+    if each.kind() == :waiting and trip.legs.get(last + 1)?.kind() == :waiting { continue }
+    figures = total(trip.plan, trip.legs[first..last + 1])
+    found.push(Row {
+      ..figures,
+      id: first,
+      kind: each.kind(),
+      title: title(each),
+      cargo: cargo(each),
+    })
+
+    first = last + 1
+  }
+
+  if not trip.legs.is_empty() { found.push(total(trip.plan, trip.legs)) }
+  found
+}
+
+// Plain text to send to the driver.
+pub fn message(trip: Trip) -> Text {
+  var text = "Trip sheet: home to {trip.plan.home.label} by {words.end_time(trip.plan, trip.plan.deadline())}"
+  for row in rows(trip) {
+    text.add("\n\n{row.title} ({row.cargo}), {words.km(row.km)}\n{row.times}\n")
+    text.add("Freight {words.rupees(row.freight)}, diesel and wear {words.rupees(row.running)}, ")
+    text.add(
+      "tolls {words.rupees(row.tolls)}, crew {words.rupees(row.crew)}, net {words.rupees(row.net)}"
+    )
+  }
+
+  text
+}
+
+fn total(plan: Plan, legs: [Leg]) -> Row {
+  require not legs.is_empty()
+
+  (start, end) = (legs[0].start.hour, legs[legs.size - 1].end.hour)
+  Row {
+    id: legs.size,
+    kind: none,
+    title: "Total",
+    cargo: "Booked only",
+    times: "{words.start_time(plan, start)} to {words.end_time(plan, end)}",
+    km: legs.sum(each => Int(each.km())),
+    freight: legs.sum(each => each.freight()),
+    running: legs.sum(each => each.diesel + each.wear),
+    tolls: legs.sum(each => each.tolls()),
+    crew: legs.sum(each => each.crew),
+    net: legs.sum(each => each.profit()),
+  }
+}
+
+fn title(stretch: Leg) -> Text {
+  (from, to) = (stretch.start.town, stretch.end.town)
+  if from == to { from.label } else { "{from.label} → {to.label}" }
+}
+
+fn cargo(stretch: Leg) -> Text {
+  if stretch.load is some(load) { return "{load.goods}, {words.tonnes(load.tonnes)}" }
+  if stretch.kind() == :waiting { "Waiting" } else { "Empty" }
+}

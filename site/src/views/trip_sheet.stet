@@ -1,0 +1,74 @@
+import icons { Icon }
+import extra/data_table { column }
+import widgets/toasts
+
+import ../sheet { Row }
+import ../state
+import ../words
+
+action copy_sheet() {
+  skip if running
+
+  if await Clipboard.write(sheet.message(state.trip)) {
+    toasts.show("The trip sheet is copied.", kind: :success)
+  } else {
+    toasts.show("This browser wouldn't copy it.", kind: :error)
+  }
+}
+
+pub view TripSheet() {
+  live rows = sheet.rows(state.trip)
+  live columns = [
+    ("title", "Leg"), ("times", "When"), ("km", "Distance"), ("freight", "Freight"),
+    ("running", "Diesel and wear"), ("tolls", "Tolls"), ("crew", "Crew"), ("net", "Net"),
+  ].map(((field, label)) => column(field, label, sortable: false))
+  live table = data_table.table(@rows, row => "{row.id}", @columns, is_paged: false)
+
+  <section id="sheet" class="stack">
+    <header class="row">
+      <hgroup>
+        <h2>
+          "Trip sheet" if state.desk.seed is not none { " for a practice trip" }
+        </h2>
+        <p>
+          "Only what's booked is here, at the costs that you stated. Nothing hoped for is counted."
+        </p>
+      </hgroup>
+      <button class="end" disabled={@rows.is_empty()} on.click={copy_sheet()}>
+        <Icon name={icons.clipboard}/>"Copy as a message"
+      </button>
+      <button disabled={@rows.is_empty()} on.click={Window.print()}>
+        <Icon name={icons.printer}/>"Print"
+      </button>
+    </header>
+    <data_table.Table
+      table={@table}
+      label="Trip sheet"
+      empty="Nothing is booked yet. Take a load, and it shows here."
+    >
+      view cell(row, field) { <Cell row={row} field={field}/> }
+    </data_table.Table>
+    way_home = state.plan.way_home(state.trip.now)
+    if way_home.km() > 0 {
+      <p class="alert warning">
+        "You aren't home yet. With no more loads, the {words.km(way_home.km())} home would cost "
+        "{words.rupees(way_home.cost())}, and the trip would end at {words.rupees(state.trip.booked() - way_home.cost())}."
+      </p>
+    }
+  </section>
+}
+
+view Cell(row: Row, field: Str) {
+  match field {
+    "title" => <span class="leg kind-{row.kind?.name else "total"}">
+      <strong>{row.title}</strong>" "<small>{row.cargo}</small>
+    </span>
+    "times" => "{row.times}"
+    "km" => "{words.km(row.km)}"
+    "freight" => "{words.rupees(row.freight)}"
+    "running" => "{words.rupees(row.running)}"
+    "tolls" => "{words.rupees(row.tolls)}"
+    "crew" => "{words.rupees(row.crew)}"
+    else => <strong class.danger={row.net < 0}>{words.rupees(row.net)}</strong>
+  }
+}

@@ -1,0 +1,49 @@
+import test_tabs { css, open_tab, role }
+
+import ./steps { add_offer, go_without_a_load, take_the_oranges }
+
+with test_tabs
+
+test "the sheet lists every leg, joins the waits and adds them all up" {
+  tab = open_tab("/")
+  add_offer(tab, "Raipur", "Cuttack", "30000")
+  tab.click("Take this load")
+  go_without_a_load(tab, "Wait just an hour")
+  go_without_a_load(tab, "Wait for the 8 am calls")
+  tab.click(role(:tab, "Trip sheet"))
+  expect tab.texts(css("#sheet tbody td")).chunks(8).map(cells => cells.join("|")) == [
+    "Nagpur → Raipur Empty|Mon 1 Mar, 8 am to Mon 1 Mar, 5 pm|290 km|₹0|₹6,496|₹1,300|₹1,350|−₹9,146",
+    "Raipur → Cuttack Goods, 15 t|Mon 1 Mar, 5 pm to Wed 3 Mar, 4 pm|540 km|₹30,000|₹14,580|₹1,800|₹3,450|₹10,170",
+    "Cuttack Waiting|Wed 3 Mar, 4 pm to Wed 3 Mar, 8 pm|0 km|₹0|₹0|₹0|₹600|−₹600",
+    "Total Booked only|Mon 1 Mar, 8 am to Wed 3 Mar, 8 pm|830 km|₹30,000|₹21,076|₹3,100|₹5,400|₹424",
+  ]
+  expect tab.texts(css("#booked .figure")) == ["₹424"]
+
+  // 166 litres at ₹92, then ₹3,320 of wear, ₹3,100 of tolls and 25 hours at ₹150.
+  expect tab.has_text(
+    css("#sheet .alert"),
+    "the 830 km home would cost ₹25,442, and the trip would end at −₹25,018.",
+  )
+}
+
+test "the sheet can be copied once something is booked" {
+  tab = open_tab("/")
+  tab.click(role(:tab, "Trip sheet"))
+  expect tab.is_visible("Nothing is booked yet. Take a load, and it shows here.")
+  expect tab.is_disabled("Copy as a message")
+  tab.click(role(:tab, "Offers"))
+  take_the_oranges(tab)
+  tab.click(role(:tab, "Trip sheet"))
+  tab.click("Copy as a message")
+  expect tab.copied() == """
+    Trip sheet: home to Nagpur by Wed 10 Mar, 8 pm
+
+    Nagpur → Hyderabad (Oranges, 14 t), 500 km
+    Mon 1 Mar, 8 am to Tue 2 Mar, 5 pm
+    Freight ₹27,600, diesel and wear ₹13,500, tolls ₹2,400, crew ₹3,150, net ₹8,550
+
+    Total (Booked only), 500 km
+    Mon 1 Mar, 8 am to Tue 2 Mar, 5 pm
+    Freight ₹27,600, diesel and wear ₹13,500, tolls ₹2,400, crew ₹3,150, net ₹8,550
+    """
+}
