@@ -8,7 +8,9 @@ import ./views/map { RoadMap }
 import ./views/moves_card { MovesCard }
 import ./views/offer_card { OfferCard }
 import ./views/queue { Queue }
+import ./views/rate_book { RateBook }
 import ./views/summary { Summary }
+import ./views/town_values { TownValues }
 import ./views/trip_form { TripForm }
 import ./views/trip_sheet { TripSheet }
 import ./views/truck_form { TruckForm }
@@ -16,6 +18,8 @@ import ./views/truck_form { TruckForm }
 table Screen | label: Str {
   offers     | "Offers"
   sheet      | "Trip sheet"
+  values     | "Town values"
+  rates      | "Rates"
 }
 
 view Page() {
@@ -39,6 +43,8 @@ view Page() {
         match @screen {
           :offers => <Board/>
           :sheet => <TripSheet/>
+          :values => <TownValues/>
+          :rates => <RateBook/>
         }
       </tabs.Panel>
     </main>
