@@ -5,7 +5,7 @@
 :root {
   --font-heading: Rockwell, "Roboto Slab", Georgia, "DejaVu Serif", serif;
   --radius: 0.6rem;
-  --paper: light-dark(#fbf5e9, #191613);
+  --background: light-dark(#fbf5e9, #191613);
   --lacquer: #8f1d1a;
   --marigold: #ffc233;
   --take: light-dark(#17703c, #62d08d);
@@ -14,9 +14,8 @@
   --hope: light-dark(#5b44a8, #bcaaf7);
 }
 
-html, body { background: var(--paper) }
 h2 { font-size: 1.05rem }
-p { margin: 0 }
+h2, h3, p { margin: 0 }
 
 .figure { font-family: var(--font-heading); font-weight: 700; font-variant-numeric: lining-nums }
 .panel { border: 1px solid var(--border); border-radius: var(--radius); background: var(--card); overflow: clip }
@@ -46,3 +45,6 @@ p { margin: 0 }
 .decision > header h2 { margin-block: 0.1rem 0.2rem; color: var(--tone); font-size: 1.6rem }
 
 .field-grid { display: grid; grid-template-columns: repeat(2, minmax(0, 1fr)); gap: 0.7rem 0.9rem; align-items: end }
+
+/* The trip sheet is too wide for an upright page. */
+@page { size: landscape }

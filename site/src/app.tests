@@ -49,3 +49,14 @@ test "the page still works when nothing can be saved" {
   take_the_oranges(tab)
   expect tab.texts(css("#booked .figure")) == ["₹8,550"]
 }
+
+test "every screen fits a phone" {
+  tab = open_tab("/")
+  tab.resize(360, 740)
+  expect not tab.overflows_horizontally(css("html"))
+  take_the_oranges(tab)
+  for screen in Screen.all {
+    tab.click(role(:tab, screen.label))
+    expect not tab.overflows_horizontally(css("html"))
+  }
+}

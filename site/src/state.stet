@@ -32,7 +32,6 @@ pub live trip = @desk.trip
 pub live plan = @trip.plan
 pub live forecast = Forecast(@plan)
 pub live best_choice = @forecast.best_choice(@trip.now)
-pub live recommended = @desk.recommended(@forecast)
 
 // This is none when the owner is looking at what he can do without a load.
 pub live selected = match @selection {

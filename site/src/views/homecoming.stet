@@ -4,8 +4,11 @@ import ../rules/drivers { drive }
 import ../rules/trip { Trip, begin }
 import ../state
 import ../words
+import ./trip_form { TripForm }
 
 pub view Homecoming() {
+  var is_starting = false
+
   trip = state.trip
   is_ahead = trip.booked() >= 0
 
@@ -20,19 +23,23 @@ pub view Homecoming() {
     if state.desk.seed is some(seed) and begin(trip.plan, trip.start) is some(fresh) {
       <Comparison fresh={Desk(fresh, seed)}/>
     }
+    <p><button class="primary" on.click={@is_starting = true}>"Plan the next trip"</button></p>
   </article>
+  if @is_starting { <TripForm on.close={@is_starting = false}/> }
 }
 
 view Comparison(fresh: Desk) {
   live advised = drive(:follows_advice, fresh, state.forecast)
   live chased = drive(:chases_rates, fresh, state.forecast)
-  live scale = max(state.trip.booked().abs(), max(@advised.booked().abs(), @chased.booked().abs()))
+  live amounts = [0, state.trip.booked(), @advised.booked(), @chased.booked()]
+  live low = @amounts.min() else 0
+  live range = max((@amounts.max() else 0) - @low, 1)
 
   <h3>"The same days and the same brokers, driven three ways"</h3>
   <ul>
-    <Result label="Your way" trip={state.trip} scale={@scale}/>
-    <Result label="Always following the advice" trip={@advised} scale={@scale}/>
-    <Result label="Always taking the best rate a km" trip={@chased} scale={@scale}/>
+    <Result label="Your way" trip={state.trip} low={@low} range={@range}/>
+    <Result label="Always following the advice" trip={@advised} low={@low} range={@range}/>
+    <Result label="Always taking the best rate a km" trip={@chased} low={@low} range={@range}/>
   </ul>
   <small>
     "The other two never haggle, and the last goes home if one wait brings no load. "
@@ -40,14 +47,16 @@ view Comparison(fresh: Desk) {
   </small>
 }
 
-view Result(label: Str, trip: Trip, scale: Int) {
+// The bars share one scale, which starts at `low` rupees and covers `range` of them.
+view Result(label: Str, trip: Trip, low: Int, range: Int) {
   <li class="result">
     <span>{label}</span>
     <strong class="figure">{words.rupees(trip.booked())}</strong>
     <div
       class="bar"
       class.loss={trip.booked() < 0}
-      style.width="{trip.booked().abs() * 100 / max(scale, 1)}%"
+      style.margin-left="{(min(trip.booked(), 0) - low) * 100 / range}%"
+      style.width="{trip.booked().abs() * 100 / range}%"
     ></div>
     <small>{mileage(trip)}</small>
   </li>

@@ -55,4 +55,8 @@ test "pressing what's advised each time earns what the comparison says the advic
   [mine, advised, chased] = tab.texts(css(".result .figure")) else panic("there are three ways")
   expect mine == advised and mine != chased
   expect tab.texts(css("#booked .figure")) == [mine]
+
+  tab.click("Plan the next trip")
+  tab.click("Start")
+  expect tab.texts(css("#booked .figure")) == ["₹0"] and tab.is_visible("Offers on the line")
 }

@@ -5,5 +5,15 @@
 .counteroffer .figure { font-size: 1.35rem }
 .floor { flex: 1 1 8rem; color: var(--muted-foreground); font-size: 0.85rem }
 
-footer { display: flex; flex-wrap: wrap; gap: 0.6rem }
+/* The answer stays in reach while the reasons scroll by. */
+footer {
+  position: sticky;
+  bottom: 0;
+  display: flex;
+  flex-wrap: wrap;
+  gap: 0.6rem;
+  margin-block: -0.5rem;
+  padding-block: 0.5rem;
+  background: var(--card);
+}
 footer > :global(button) { flex: 1 1 8rem; min-height: 2.8rem; font-size: 1rem }

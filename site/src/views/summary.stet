@@ -8,7 +8,13 @@ pub view Summary() {
     <div id="now">
       <dt>"The truck is in"</dt>
       <dd class="figure">{trip.now.town.label}</dd>
-      <dd>{words.start_time(trip.plan, trip.now.hour)}</dd>
+      <dd>
+        if state.desk.is_finished {
+          "{words.end_time(trip.plan, trip.now.hour)}"
+        } else {
+          "{words.start_time(trip.plan, trip.now.hour)}"
+        }
+      </dd>
     </div>
     <div id="deadline">
       <dt>"Home to {trip.plan.home.label} by"</dt>

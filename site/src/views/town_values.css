@@ -4,6 +4,7 @@ section :global(td:has(.value)) { padding-inline: 2px }
 
 .value {
   --tint: var(--hope);
+  --strength: 0%;
   display: block;
   padding: 0.2rem 0.6rem;
   border-radius: 0.25rem;

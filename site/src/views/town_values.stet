@@ -36,7 +36,7 @@ pub view TownValues() {
     <hgroup>
       <h2>"What you can hope for from each town"</h2>
       <p>
-        "Read it from the right. On the last day, all that's left is to drive home. Each day before "
+        "Read it from the right. At the end, all that's left is to drive home. Each day before "
         "that is worth the best of taking a load, waiting or moving on empty, averaged over the "
         "calls that may come. A dash means that home is out of reach."
       </p>
@@ -63,6 +63,6 @@ view Value(amount: Int?) {
       {words.rupees(rupees)}
     </span>
   } else {
-    <span class="muted">"–"</span>
+    <span class="value muted">"–"</span>
   }
 }

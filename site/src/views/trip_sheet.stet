@@ -19,9 +19,15 @@ action copy_sheet() {
 pub view TripSheet() {
   live rows = sheet.rows(state.trip)
   live columns = [
-    ("title", "Leg"), ("times", "When"), ("km", "Distance"), ("freight", "Freight"),
-    ("running", "Diesel and wear"), ("tolls", "Tolls"), ("crew", "Crew"), ("net", "Net"),
-  ].map(((field, label)) => column(field, label, sortable: false))
+    column("title", "Leg", sortable: false, width: 210, cell_class: "wrap"),
+    column("times", "When", sortable: false, width: 170, cell_class: "wrap"),
+    column("km", "Distance", sortable: false),
+    column("freight", "Freight", sortable: false),
+    column("running", "Diesel, wear", sortable: false),
+    column("tolls", "Tolls", sortable: false),
+    column("crew", "Crew", sortable: false),
+    column("net", "Net", sortable: false),
+  ]
   live table = data_table.table(@rows, row => "{row.id}", @columns, is_paged: false)
 
   <section id="sheet" class="stack">
