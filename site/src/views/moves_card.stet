@@ -12,6 +12,7 @@ import ./step_button { StepButton }
 const shortlist_size = 3
 
 pub view MovesCard() {
+  var shows_all = false
   live choices = state.forecast.choices(state.trip.now)
 
   <article id="decision" class="panel decision tone-hope" aria-label="Without a load">
@@ -30,16 +31,22 @@ pub view MovesCard() {
     </header>
     <ul>
       for rank, choice in @choices key rank {
-        if rank < shortlist_size
+        if @shows_all
+            or rank < shortlist_size
             or choice.move is not :drive(_)
             or choice.move == :drive(state.plan.home) {
           <MoveRow choice={choice} is_best={rank == 0}/>
         }
       }
     </ul>
-    if state.trip.spare_hours() > 0 {
-      <p><button class="link" on.click={state.apply(:wait_an_hour)}>"Wait just an hour"</button></p>
-    }
+    <p class="row">
+      if state.trip.spare_hours() > 0 {
+        <button class="link" on.click={state.apply(:wait_an_hour)}>"Wait just an hour"</button>
+      }
+      if not @shows_all and @choices.size > shortlist_size {
+        <button class="link end" on.click={@shows_all = true}>"Show every town in reach"</button>
+      }
+    </p>
   </article>
 }
 

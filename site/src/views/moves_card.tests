@@ -60,3 +60,10 @@ test "pressing what's advised each time earns what the comparison says the advic
   tab.click("Start")
   expect tab.texts(css("#booked .figure")) == ["₹0"] and tab.is_visible("Offers on the line")
 }
+
+test "the owner can drive to a town that isn't on the shortlist" {
+  tab = open_tab("/")
+  go_without_a_load(tab, "Show every town in reach")
+  tab.click("Drive empty to Patna")
+  expect tab.texts(css("#booked dd")) == ["−₹30,052", "₹0 freight, less ₹30,052 costs"]
+}
