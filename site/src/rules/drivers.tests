@@ -1,4 +1,8 @@
+import ./leg { Spot }
+import ./plan { Days, Plan }
 import ./samples { at_home, plan_of }
+import ./towns { Town }
+import ./truck { Truck }
 
 fn many_trips(driver: Driver, forecast: Forecast) -> List<Trip> {
   fresh = trip.begin(forecast.plan, at_home) else panic("it starts at home")
@@ -27,4 +31,19 @@ test "following the advice earns more than chasing the highest rate" {
   advised = average(many_trips(:follows_advice, forecast), each => each.booked())
   chased = average(many_trips(:chases_rates, forecast), each => each.booked())
   expect advised > chased + 10_000.0
+}
+
+test "any truck can be driven home from anywhere in reach" (
+  driver: Driver,
+  truck: Truck,
+  town: Town,
+  days: Days,
+  seed: u32,
+) {
+  set_time_limit(120s)
+  stated = Plan { ..plan_of(days), truck }
+  fresh = trip.begin(stated, Spot { town, hour: 0 }) else return
+  done = drive(driver, Desk(fresh, seed), Forecast(stated))
+  expect done.now.town == :nagpur and done.now.hour <= days * 12
+  expect done.km(:loaded) + done.km(:empty) <= days * truck.pace
 }

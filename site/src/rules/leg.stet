@@ -50,6 +50,10 @@ pub fn wait(truck: Truck, start: Spot, hours: Size) -> Leg {
 }
 
 pub fn empty_run(truck: Truck, start: Spot, to: Town) -> Leg {
+  claim result.start == start and result.end.town == to
+  claim result.profit()
+    == -(result.diesel + result.wear + result.crew + roads.route(start.town, to).tolls)
+
   hours = truck.hours_to_drive(roads.route(start.town, to).km)
   Leg(truck, start, Spot { town: to, hour: start.hour + hours }, none)
 }
@@ -76,6 +80,7 @@ pub fn haul(truck: Truck, start: Spot, load: Load) -> Haul {
 
   // A load never looks as if it pays more than is left after the empty run to it and every toll.
   claim result.profit() <= load.price - tolls - result.approach.diesel - result.carry.diesel
+  claim result.profit() == load.price - result.approach.cost() - result.carry.cost()
 
   approach = empty_run(truck, start, load.from)
   hours = truck.handling_hours + truck.hours_to_drive(roads.route(load.from, load.to).km)

@@ -66,6 +66,9 @@ pub fn Trip.carry(edit self, load: Load) {
 
 pub fn Trip.drive_empty(edit self, to: Town) {
   claim @freight() == old @freight() and @booked() <= old @booked()
+  claim if succeeds {
+    @booked() == old @booked() + leg.empty_run(@plan.truck, old @now, to).profit()
+  }
 
   @add_if_in_time(leg.empty_run(@plan.truck, @now, to))
 }
