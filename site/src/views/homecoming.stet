@@ -55,8 +55,8 @@ view Result(label: Str, trip: Trip, low: Int, range: Int) {
     <div
       class="bar"
       class.loss={trip.booked() < 0}
-      style.margin-left="{(min(trip.booked(), 0) - low) * 100 / range}%"
-      style.width="{trip.booked().abs() * 100 / range}%"
+      style.margin-left="{F64(min(trip.booked(), 0) - low) * 100.0 / F64(range)}%"
+      style.width="{F64(trip.booked().abs()) * 100.0 / F64(range)}%"
     ></div>
     <small>{mileage(trip)}</small>
   </li>

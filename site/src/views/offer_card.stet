@@ -37,8 +37,8 @@ pub view OfferCard(offer: Offer) {
         after={worth.after.rupees()}
         passing={state.best_choice.outlook.rupees()}
       />
-      <div class="sides"><Ledger haul={@haul}/><HopedFor haul={@haul} after={worth.after}/></div>
       <Counteroffer offer={offer} worth={worth}/>
+      <div class="sides"><Ledger haul={@haul}/><HopedFor haul={@haul} after={worth.after}/></div>
     }
     <footer>
       if @advice is :valued(_) {

@@ -20,7 +20,7 @@ pub view TripSheet() {
   live rows = sheet.rows(state.trip)
   live columns = [
     column("title", "Leg", sortable: false, width: 210, cell_class: "wrap"),
-    column("times", "When", sortable: false, width: 170, cell_class: "wrap"),
+    column("times", "When", sortable: false, width: 300, cell_class: "wrap"),
     column("km", "Distance", sortable: false),
     column("freight", "Freight", sortable: false),
     column("running", "Diesel, wear", sortable: false),
