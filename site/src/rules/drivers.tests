@@ -1,6 +1,6 @@
 import ./leg { Spot }
 import ./plan { Days, Plan }
-import ./samples { at_home, plan_of }
+import ./samples { at_home, plan_of, rice }
 import ./towns { Town }
 import ./truck { Truck }
 
@@ -46,4 +46,12 @@ test "any truck can be driven home from anywhere in reach" (
   done = drive(driver, Desk(fresh, seed), Forecast(stated))
   expect done.now.town == :nagpur and done.now.hour <= days * 12
   expect done.km(:loaded) + done.km(:empty) <= days * truck.pace
+}
+
+test "the rate chaser takes the best rate a km that's allowed, and not the biggest price" {
+  var queue = Desk(trip.begin(plan_of(10), at_home) else panic("it starts at home"), none)
+  queue.apply(:enter(rice(:nagpur, :mumbai, 50 * 800)))
+  queue.apply(:enter(rice(:nagpur, :hyderabad, 60 * 500)))
+  queue.apply(:enter(rice(:nagpur, :hyderabad, 70 * 500, tonnes: 20.0)))
+  expect chasing_step(queue) == :accept(1)
 }

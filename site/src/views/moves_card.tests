@@ -32,6 +32,8 @@ test "when the time runs out, driving home is the only move left" {
   expect tab.texts(css(".move small")) == ["500 km in 1 day 3 h, costing ₹15,850"]
   expect tab.texts(css(".move strong")) == ["−₹15,850"]
   expect tab.texts(css("#hoped .figure")) == ["−₹15,850"]
+  expect tab.texts(css("#verdict p"))
+    == ["Before you're home, expect about 0 h of waiting and 500 km empty."]
   tab.click("Drive home empty")
   go_without_a_load(tab, "End the trip")
   expect tab.is_visible("Home on time: Wed 10 Mar, 8 pm")
