@@ -1,4 +1,5 @@
-// The made-up road table, and the shortest route between any two towns.
+// The made-up road table, and the route between any two towns. That's the shortest one, or if
+// several are as short, the one with the lowest tolls.
 import ./towns { Town }
 
 pub type Km = Int where 0 <= it <= 100_000
@@ -61,7 +62,7 @@ pub fn route(from: Town, to: Town) -> Route {
   routes[Int(to)][Int(from)]
 }
 
-// Every town along the shortest route, with both ends.
+// Every town along the route, with both ends.
 pub fn towns_along(from: Town, to: Town) -> List<Town> {
   var towns: List<Town> = [from], at = from
   while at != to {
@@ -72,7 +73,7 @@ pub fn towns_along(from: Town, to: Town) -> List<Town> {
   towns
 }
 
-// The shortest route from each town to `goal`, by the Bellman-Ford method.
+// The route from each town to `goal`, by the Bellman-Ford method.
 fn routes_to(goal: Town) -> List<Route> {
   var best: List<Route?> = Town.all.map(_ => none)
   best[Int(goal)] = Route { km: 0, tolls: 0, next: goal }
@@ -80,12 +81,34 @@ fn routes_to(goal: Town) -> List<Route> {
     for link in all {
       for (from, next) in [(link.from, link.to), (link.to, link.from)] {
         rest = best[Int(next)] else continue
-        km = link.km + rest.km
-        if best[Int(from)] is some(known) and known.km <= km { continue }
-        best[Int(from)] = Route { km, tolls: link.toll + rest.tolls, next }
+        (km, tolls) = (link.km + rest.km, link.toll + rest.tolls)
+        if best[Int(from)] is some(known) and (known.km, known.tolls) <= (km, tolls) { continue }
+        best[Int(from)] = Route { km, tolls, next }
       }
     }
   }
 
   best.map(found => found else panic("a town has no road to {goal.label}"))
 }
+
+// A route is one of the roads out of its town, followed by the route from that road's other end,
+// and no other road out of the town would do better. Since every road has some length, it follows
+// that a route's figures are the sums of its roads', and that no way at all beats it.
+fn is_best_route(from: Town, to: Town) -> Bool {
+  chosen = route(from, to)
+  if from == to { return chosen.km == 0 and chosen.tolls == 0 }
+
+  ways = all.filter(link => from == link.from or from == link.to).map(link => {
+    next = if from == link.from { link.to } else { link.from }
+    Route { km: link.km + route(next, to).km, tolls: link.toll + route(next, to).tolls, next }
+  })
+
+  ways.has(chosen)
+    and ways.all(way => way.km > chosen.km or (way.km == chosen.km and way.tolls >= chosen.tolls))
+}
+
+// The build works this out, for every pair of towns.
+const are_routes_best: Bool =
+  all.all(link => link.km > 0) and Town.all.all(from => Town.all.all(to => is_best_route(from, to)))
+
+pub proof fn every_route_is_the_best() { claim are_routes_best }

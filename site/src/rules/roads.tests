@@ -20,3 +20,26 @@ test "every road is the shortest way between its ends" {
     expect route(link.from, link.to) == Route { km: link.km, tolls: link.toll, next: link.to }
   }
 }
+
+test "of two routes that are as short, the one with the lower tolls is driven" {
+  // By Bengaluru it's 1,190 km too, with tolls of ₹5,700.
+  expect towns_along(:pune, :chennai) == [:pune, :hyderabad, :chennai]
+  expect towns_along(:chennai, :pune) == [:chennai, :hyderabad, :pune]
+  expect route(:pune, :chennai) == Route { km: 1190, tolls: 5000, next: :hyderabad }
+}
+
+test "a shorter route is driven even if its tolls are higher" {
+  // By Pune it's 860 km, with tolls of ₹4,000.
+  expect route(:nagpur, :mumbai) == Route { km: 800, tolls: 4400, next: :mumbai }
+}
+
+test "no detour that's as short has lower tolls" {
+  for from in Town.all {
+    for to in Town.all {
+      for via in Town.all {
+        (direct, first, second) = (route(from, to), route(from, via), route(via, to))
+        if first.km + second.km == direct.km { expect direct.tolls <= first.tolls + second.tolls }
+      }
+    }
+  }
+}
