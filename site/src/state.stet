@@ -61,6 +61,9 @@ pub fn apply(step: Step) {
 }
 
 pub fn start_trip(fresh: Trip, is_practice: Bool) {
+  // A new trip is weighed against the owner's own truck.
+  proved require fresh.plan.truck == @plan.truck
+
   replace_desk(Desk(fresh, if is_practice { u32(Random.below(1 << 32)) } else { none }))
   @selection = :first
 }

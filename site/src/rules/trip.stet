@@ -28,6 +28,12 @@ pub Trip is Json
 
 // Returns none if home is already too far away.
 pub fn begin(plan: Plan, start: Spot) -> Trip? {
+  claim (result is none)
+    == (start.hour + driving_hours(plan, start.town, plan.home) > plan.days * 12)
+  claim if result is some(fresh) {
+    fresh.plan == plan and fresh.now == start and fresh.legs.is_empty()
+  }
+
   if not plan.can_get_home(start) { return none }
   Trip { plan, start, now: start, legs: [] }
 }

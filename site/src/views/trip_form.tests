@@ -1,6 +1,6 @@
-import test_tabs { css, open_tab }
+import test_tabs { becomes_true, css, open_tab }
 
-import ./steps { take_the_oranges }
+import ./steps { add_offer, change_setting, go_without_a_load, take_the_oranges }
 
 with test_tabs
 
@@ -26,4 +26,65 @@ test "a new trip starts anywhere in reach of home, and Undo brings back the old 
 
   tab.click("Undo")
   expect tab.texts(css("#booked .figure")) == ["₹8,550"]
+}
+
+// No figure here is the sample truck's, and no two are alike.
+const small_truck = [
+  ("Capacity, tonnes", "9.5"),
+  ("Pace, km a day", "490"),
+  ("Hours to load and unload", "3"),
+  ("Km a litre, loaded", "3.5"),
+  ("Km a litre, empty", "7.5"),
+  ("Diesel, ₹ a litre", "100.55"),
+  ("Tyres and wear, ₹ a km", "2.25"),
+  ("Crew and food, ₹ a day", "1200"),
+]
+
+test "a new trip keeps the owner's truck, and refuses what it can't carry" {
+  tab = open_tab("/")
+  for (label, figure) in small_truck { change_setting(tab, label, figure) }
+  button = each("New trip", "Plan the next trip")
+  if button == "Plan the next trip" { go_without_a_load(tab, "End the trip") }
+  tab.click(button)
+  tab.click("Start")
+
+  add_offer(tab, "Nagpur", "Mumbai", "90000")
+  expect tab.is_visible("It weighs 15 t, and you can carry 9.5 t. No price changes that.")
+  tab.click("Costs and deadline")
+  for (label, figure) in small_truck { expect tab.value(label) == figure }
+}
+
+test "a truck that's changed after a trip has ended is the next trip's" {
+  tab = open_tab("/")
+  go_without_a_load(tab, "End the trip")
+  change_setting(tab, "Pace, km a day", "200")
+  tab.click("Plan the next trip")
+  tab.type("The truck is empty in", "Hyderabad")
+  tab.type("Home by 8 pm on", "2027-03-02")
+  tab.click("Start")
+  expect tab.is_visible("At 200 km a day, you'd be home 6 h late even if you left at once.")
+}
+
+test "a new trip is offered with the last one's home, length and kind of calls" {
+  tab = open_tab("/")
+  tab.click("New trip")
+  tab.type("Home is", "Raipur")
+  tab.type("Home by 8 pm on", "2027-03-04")
+  tab.click("Make up calls for practice")
+  tab.click("Start")
+  tab.click("New trip")
+  tab.click("Start")
+  expect tab.texts(css("#now dd")) == ["Raipur", "Mon 1 Mar, 8 am"]
+  expect tab.texts(css("#deadline dd")) == ["Thu 4 Mar", "4 days to spare"]
+  expect tab.is_visible("When a broker rings, add his offer here.")
+}
+
+test "a new trip starts with the truck that another tab entered while the form was open" {
+  (first, second) = (open_tab("/"), open_tab("/"))
+  first.click("New trip")
+  change_setting(second, "Capacity, tonnes", "9")
+  expect becomes_true(1s, () => first.count(css(".ticket.tone-ruled-out")) == 5)
+  first.click("Start")
+  add_offer(first, "Nagpur", "Mumbai", "90000")
+  expect first.is_visible("It weighs 15 t, and you can carry 9 t. No price changes that.")
 }
