@@ -27,17 +27,25 @@ pub type Leg {
 
 pub Leg is Json
 
+// What a leg has to be charged at this truck's rates, stated from the road table alone.
+pub spec fn is_charged(stretch: Leg, truck: Truck) -> Bool {
+  distance = roads.route(stretch.start.town, stretch.end.town).km
+  mileage = if stretch.load is none { truck.empty_mileage } else { truck.loaded_mileage }
+  hours = stretch.end.hour - stretch.start.hour
+
+  // The diesel and the wear cover the whole distance, and are rounded up by less than a rupee. The
+  // crew is paid for every hour, to within a rupee.
+  0
+      <= stretch.diesel * mileage.units * 10 - distance * truck.diesel_price.units
+      < mileage.units * 10
+    and 0 <= stretch.wear * 100 - distance * truck.wear_per_km.units < 100
+    and -12 < stretch.crew * 12 - hours * truck.crew_per_day < 12
+}
+
 fn Leg.new(truck: Truck, start: Spot, end: Spot, load: Load?) -> Leg {
   proved require start.hour <= end.hour
   proved require if load is some(cargo) { cargo.from == start.town and cargo.to == end.town }
-  spec distance = roads.route(start.town, end.town).km
-  spec mileage = if load is none { truck.empty_mileage } else { truck.loaded_mileage }
-
-  // The diesel and the wear cover the whole distance, and are rounded up by less than a rupee.
-  claim 0
-    <= result.diesel * mileage.units * 10 - distance * truck.diesel_price.units
-    < mileage.units * 10
-  claim 0 <= result.wear * 100 - distance * truck.wear_per_km.units < 100
+  claim is_charged(result, truck)
 
   km = roads.route(start.town, end.town).km
   diesel = truck.diesel_for(km, load is not none)
@@ -46,11 +54,16 @@ fn Leg.new(truck: Truck, start: Spot, end: Spot, load: Load?) -> Leg {
 }
 
 pub fn wait(truck: Truck, start: Spot, hours: Size) -> Leg {
+  claim result.start == start and result.load is none and is_charged(result, truck)
+  claim result.end.town == start.town and result.end.hour == start.hour + hours
+
   Leg(truck, start, Spot { town: start.town, hour: start.hour + hours }, none)
 }
 
 pub fn empty_run(truck: Truck, start: Spot, to: Town) -> Leg {
   claim result.start == start and result.end.town == to
+  claim result.load is none and is_charged(result, truck)
+  claim result.end.hour == start.hour + truck.hours_to_drive(roads.route(start.town, to).km)
   claim result.profit()
     == -(result.diesel + result.wear + result.crew + roads.route(start.town, to).tolls)
 
@@ -81,6 +94,13 @@ pub fn haul(truck: Truck, start: Spot, load: Load) -> Haul {
   // A load never looks as if it pays more than is left after the empty run to it and every toll.
   claim result.profit() <= load.price - tolls - result.approach.diesel - result.carry.diesel
   claim result.profit() == load.price - result.approach.cost() - result.carry.cost()
+
+  // The truck runs empty to the pickup, and carries this very load from there.
+  claim result.approach == empty_run(truck, start, load.from)
+  claim result.carry.start == result.approach.end and result.carry.load == load
+  claim is_charged(result.carry, truck)
+  claim result.carry.hours()
+    == truck.handling_hours + truck.hours_to_drive(roads.route(load.from, load.to).km)
 
   approach = empty_run(truck, start, load.from)
   hours = truck.handling_hours + truck.hours_to_drive(roads.route(load.from, load.to).km)

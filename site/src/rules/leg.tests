@@ -31,3 +31,13 @@ test "a day's wait costs the day rate, even an hour at a time" (truck: Truck) {
   for hour in 0..12 { total += wait(truck, Spot { town: :pune, hour }, 1).cost() }
   expect total == truck.crew_per_day
 }
+
+test "diesel and wear are rounded up to a rupee" {
+  // 290 km at 4.7 km a litre and ₹91.37 come to ₹5,637.72, and at ₹3.33 a km to ₹965.70.
+  run = empty_run(
+    Truck { empty_mileage: 4.7, diesel_price: 91.37, wear_per_km: 3.33 },
+    nagpur,
+    :raipur,
+  )
+  expect (run.diesel, run.wear) == (5638, 966)
+}

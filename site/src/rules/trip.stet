@@ -63,6 +63,8 @@ pub fn Trip.carry(edit self, load: Load) {
     @cost() == old @cost() + leg.haul(@plan.truck, old @now, load).cost()
   }
 
+  claim if succeeds { has_hauled(old self, self, load) }
+
   if @plan.obstacle(@now, load) is some(obstacle) { fail obstacle }
   haul = leg.haul(@plan.truck, @now, load)
   if load.from != @now.town { @legs.push(haul.approach) }
@@ -76,18 +78,28 @@ pub fn Trip.drive_empty(edit self, to: Town) {
     @booked() == old @booked() + leg.empty_run(@plan.truck, old @now, to).profit()
   }
 
+  spec run = leg.empty_run(old @plan.truck, old @now, to)
+  claim succeeds == old @plan.can_get_home(run.end)
+  claim if succeeds { has_added(old self, self, [run]) } else { identical(self, old self) }
+
   @add_if_in_time(leg.empty_run(@plan.truck, @now, to))
 }
 
 pub fn Trip.wait(edit self, hours: Size) {
   claim @freight() == old @freight() and @booked() <= old @booked()
 
+  spec stay = leg.wait(old @plan.truck, old @now, hours)
+  claim succeeds == old @plan.can_get_home(stay.end)
+  claim if succeeds { has_added(old self, self, [stay]) } else { identical(self, old self) }
+
   @add_if_in_time(leg.wait(@plan.truck, @now, hours))
 }
 
 // New costs apply from now on, and what's booked stays as it was.
 pub fn Trip.revise(edit self, truck: Truck, days: Days) {
-  claim @legs == old @legs
+  claim @legs == old @legs and @now == old @now and @start == old @start
+  claim succeeds == Plan { ..old @plan, truck, days }.can_get_home(@now)
+  claim @plan == if succeeds { Plan { ..old @plan, truck, days } } else { old @plan }
 
   revised = Plan { ..@plan, truck, days }
   if not revised.can_get_home(@now) { fail Obstacle.too_late }
@@ -100,4 +112,19 @@ fn Trip.add_if_in_time(edit self, next: Leg) {
   if not @plan.can_get_home(next.end) { fail Obstacle.too_late }
   @legs.push(next)
   @now = next.end
+}
+
+// The books have gained just these legs, and nothing that was booked or stated has changed.
+pub spec fn has_added(before: Trip, after: Trip, added: [Leg]) -> Bool {
+  after.legs == before.legs + added and after.plan == before.plan and after.start == before.start
+}
+
+// The books have gained this load, and the empty run to it if it's in another town.
+pub spec fn has_hauled(before: Trip, after: Trip, load: Load) -> Bool {
+  haul = leg.haul(before.plan.truck, before.now, load)
+  if load.from == before.now.town {
+    has_added(before, after, [haul.carry])
+  } else {
+    has_added(before, after, [haul.approach, haul.carry])
+  }
 }
