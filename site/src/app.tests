@@ -43,6 +43,15 @@ test "a saved trip that breaks the rules isn't believed" {
   expect tab.texts(css("#booked .figure")) == ["₹0"]
 }
 
+test "a saved queue in which two offers share an id isn't believed" {
+  tab = open_tab("/")
+  tab.click("Pass")
+  text = tab.stored(:local, "desk") else panic("it was saved")
+  tab.store(:local, "desk", text.replace(`"id":2`, `"id":1`))
+  tab.reload()
+  expect tab.has_text(role(:alert), "couldn't be read")
+}
+
 test "the page still works when nothing can be saved" {
   tab = open_tab("/")
   tab.set_storage_full(true)

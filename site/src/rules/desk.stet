@@ -4,10 +4,11 @@ import json { Json }
 import ./advice { Advice, Worth }
 import ./clock
 import ./forecast { Forecast, Move }
+import ./leg
 import ./load { Load, Price }
 import ./market
-import ./plan { Days, is_allowed }
-import ./trip { Trip }
+import ./plan { Days, Plan, is_allowed }
+import ./trip { Trip, has_added, has_hauled }
 import ./truck { Truck }
 
 // A real broker's offer was entered by the owner. A made-up one answers one counteroffer, and then
@@ -37,10 +38,18 @@ pub type Desk {
   next_id: Int = 0,
 }
   claim if @is_finished { @trip.now.town == @trip.plan.home }
+  // An id names just one offer.
+  claim every offer in @offers { offer.id < @next_id }
+  // allow(slow-guard): a queue holds a handful of offers.
+  claim every later in 0..@offers.size {
+    every earlier in 0..later { @offers[earlier].id != @offers[later].id }
+  }
 
 pub Desk is Json
 
 pub fn Desk.new(trip: Trip, seed: u32?) -> Desk {
+  claim result.trip == trip and result.seed == seed and not result.is_finished
+
   var desk = Desk { trip, seed }
   desk.hear_calls()
   desk
@@ -49,6 +58,29 @@ pub fn Desk.new(trip: Trip, seed: u32?) -> Desk {
 pub fn Desk.apply(edit self, step: Step) {
   // Only a load that's taken adds to the freight that's booked.
   claim if step is not :accept(_) { @trip.freight() == old @trip.freight() }
+  claim succeeds == is_possible(old self, step)
+  claim if fails { identical(self, old self) }
+  claim @is_finished == (old @is_finished or (succeeds and step == :move(:finish)))
+
+  // Taking an offer books that very load, at the price and the costs of the haul that's shown.
+  claim if step is :accept(id) and succeeds {
+    every offer in old @offers {
+      if offer.id == id { is_booked(old @trip, @trip, offer.load) }
+    }
+  }
+
+  // Talk costs nothing, and takes no time.
+  claim if step is :pass(_) | :haggle(_, _) | :enter(_) | :correct(_, _) {
+    identical(@trip, old @trip) and @is_finished == old @is_finished
+  }
+
+  claim if succeeds { has_taken_step(old @trip, @trip, step) }
+  claim if succeeds and @trip.now == old @trip.now { has_updated_queue(old @offers, @offers, step) }
+
+  // No offer outlasts the hour and the town that it was heard in.
+  claim if @trip.now != old @trip.now {
+    every offer in @offers { offer.id >= old @next_id }
+  }
 
   // The truck can still be changed afterward, since the next trip starts with it.
   if @is_finished and step is not :revise(_, _) { fail Refusal.trip_over }
@@ -126,4 +158,76 @@ fn Offer.haggle(edit self, ask: Int) {
   :made_up(limit) = @broker else return
   @load.price = min(ask, limit)
   @broker = if ask <= limit { :agreed } else { :firm }
+}
+
+spec fn is_possible(desk: Desk, step: Step) -> Bool {
+  (stated, now) = (desk.trip.plan, desk.trip.now)
+  if desk.is_finished and step is not :revise(_, _) { return false }
+  match step {
+    :accept(id) => any offer in desk.offers {
+      offer.id == id and is_allowed(stated, now, offer.load)
+    }
+    :pass(id) | :haggle(id, _) | :correct(id, _) => any offer in desk.offers { offer.id == id }
+    :enter(_) => true
+    :move(:finish) => now.town == stated.home
+    :move(:wait) => stated.spare_hours(now) >= 6 - now.hour % 6
+    :move(:drive(town)) => stated.can_get_home(leg.empty_run(stated.truck, now, town).end)
+    :wait_an_hour => stated.spare_hours(now) >= 1
+    :revise(truck, days) => Plan { ..stated, truck, days }.can_get_home(now)
+  }
+}
+
+spec fn is_booked(before: Trip, after: Trip, load: Load) -> Bool {
+  has_hauled(before, after, load)
+    and after.freight() == before.freight() + load.price
+    and after.cost() == before.cost() + leg.haul(before.plan.truck, before.now, load).cost()
+}
+
+// What a step that isn't about an offer does to the trip.
+spec fn has_taken_step(before: Trip, after: Trip, step: Step) -> Bool {
+  (rates, now) = (before.plan.truck, before.now)
+  match step {
+    :move(:drive(town)) => has_added(before, after, [leg.empty_run(rates, now, town)])
+    :move(:wait) => has_added(before, after, [leg.wait(rates, now, 6 - now.hour % 6)])
+    :wait_an_hour => has_added(before, after, [leg.wait(rates, now, 1)])
+    :move(:finish) => after == before
+    :revise(truck, days) => after.plan == Plan { ..before.plan, truck, days }
+      and after.legs == before.legs
+      and after.now == now
+    else => true
+  }
+}
+
+// A step changes only the offer that it names.
+spec fn has_updated_queue(before: [Offer], after: [Offer], step: Step) -> Bool {
+  match step {
+    :pass(id) => any i in 0..before.size {
+      before[i].id == id and after == before[..i] + before[i + 1..]
+    }
+    :enter(load) => after.size == before.size + 1
+      and after[..before.size] == before
+      and after[before.size].load == load
+      and after[before.size].broker == :real
+    :correct(id, load) => after.size == before.size and every i in 0..before.size {
+      after[i] == if before[i].id == id { Offer { ..before[i], load } } else { before[i] }
+    }
+    :haggle(id, ask) => after.size == before.size and every i in 0..before.size {
+      if before[i].id == id {
+        has_answered(before[i], after[i], ask)
+      } else {
+        after[i] == before[i]
+      }
+    }
+    :revise(_, _) => after == before
+    else => true
+  }
+}
+
+// A made-up broker pays what's asked or else his limit, for the same load, and answers only once.
+spec fn has_answered(before: Offer, after: Offer, ask: Int) -> Bool {
+  :made_up(limit) = before.broker else return after == before
+  after.load.price == min(ask, limit)
+    and after.broker == (if ask <= limit { Broker.agreed } else { Broker.firm })
+    and after.id == before.id
+    and after.load == Load { ..before.load, price: after.load.price }
 }

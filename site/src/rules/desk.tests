@@ -50,3 +50,44 @@ test "a trip ends only at home, and then nothing more can be done" {
   expect desk.offers.is_empty()
   expect desk.apply(:wait_an_hour) fails Refusal.trip_over
 }
+
+test "talk about one offer leaves the books, the clock and the other offers alone" {
+  var desk = desk_with(904)
+  desk.apply(:move(:wait))
+  desk.apply(:enter(rice(:nagpur, :pune, 30_000)))
+  desk.apply(:enter(rice(:nagpur, :mumbai, 40_000)))
+  before = copy desk
+  (call, entered) = (desk.offers[0], desk.offers[desk.offers.size - 2])
+  expect call.broker is :made_up(_)
+
+  (step, id) = each(
+    (Step.pass(entered.id), entered.id),
+    (Step.haggle(call.id, 99_000), call.id),
+    (Step.correct(entered.id, rice(:raipur, :pune, 50_000)), entered.id),
+    (Step.enter(rice(:raipur, :pune, 50_000)), desk.next_id),
+  )
+  desk.apply(step)
+  expect desk.trip == before.trip and desk.offers != before.offers
+  expect desk.offers.filter(offer => offer.id != id)
+    == before.offers.filter(offer => offer.id != id)
+}
+
+test "an offer is booked by its id and at its latest price, wherever it is in the queue" {
+  var desk = desk_with(none)
+  desk.apply(:enter(rice(:nagpur, :pune, 10_000)))
+  desk.apply(:enter(rice(:raipur, :cuttack, 20_000)))
+  desk.apply(:enter(rice(:nagpur, :mumbai, 40_000)))
+  desk.apply(:pass(0))
+  desk.apply(:correct(1, rice(:raipur, :cuttack, 30_000)))
+  desk.apply(:accept(1))
+  expect desk.trip.legs.map(stretch => stretch.load) == [none, rice(:raipur, :cuttack, 30_000)]
+  expect desk.trip.booked() == 1024
+}
+
+test "an offer that has lapsed isn't mistaken for a later one" {
+  var desk = desk_with(none)
+  desk.apply(:enter(rice(:nagpur, :pune, 30_000)))
+  desk.apply(:wait_an_hour)
+  desk.apply(:enter(rice(:nagpur, :mumbai, 40_000)))
+  expect desk.apply(:accept(0)) fails Refusal.offer_gone
+}

@@ -40,6 +40,9 @@ pub fn prospects(town: Town) -> List<Prospect> {
 // The calls depend only on the seed, the town and the hour. So Undo can't fish for better ones, and
 // two ways of driving a trip can be compared on the same luck.
 pub fn calls(seed: u32, spot: Spot) -> List<Call> {
+  // Asking for more never costs the owner the price that he was offered.
+  claim every call in result { call.limit >= call.load.price }
+
   if not clock.is_calling_time(spot.hour) { return [] }
 
   var rng = random.stream(seed, spot.hour * Town.all.size + Int(spot.town))

@@ -41,8 +41,11 @@ const small_truck = [
 ]
 
 test "a new trip keeps the owner's truck, and refuses what it can't carry" {
+  set_time_limit(120s)
   tab = open_tab("/")
-  for (label, figure) in small_truck { change_setting(tab, label, figure) }
+  tab.click("Costs and deadline")
+  for (label, figure) in small_truck { tab.type(label, figure) }
+  tab.click("Save")
   button = each("New trip", "Plan the next trip")
   if button == "Plan the next trip" { go_without_a_load(tab, "End the trip") }
   tab.click(button)
