@@ -2,7 +2,7 @@
 // allows, so no mistake in it can get a forbidden one recommended.
 import ./forecast { Forecast, Outlook }
 import ./leg { Spot }
-import ./load { Load }
+import ./load { Load, Price }
 import ./plan { Obstacle, is_allowed }
 
 // Prices are haggled in steps of this many rupees.
@@ -42,6 +42,19 @@ pub fn advise(forecast: Forecast, spot: Spot, load: Load, rivals: [Load]) -> Adv
     worth.counteroffer > load.price and worth.counteroffer >= worth.break_even
   }
 
+  // Each figure is the one that README.md describes.
+  claim if result is :valued(worth) {
+    identical(some(worth.after), forecast.at(leg.haul(forecast.plan.truck, spot, load).carry.end))
+      and worth.edge == gain(forecast, spot, load)
+      and is_best_gain(worth.break_even - load.price + worth.edge, forecast, spot, rivals)
+      and is_counteroffer(worth.counteroffer, load.price, worth.break_even)
+  }
+
+  claim if result is :valued(worth) {
+    (worth.verdict == :accept) == (worth.break_even <= load.price)
+      and (worth.verdict == :pass) == (worth.break_even * 100 > load.price * 115)
+  }
+
   if forecast.plan.obstacle(spot, load) is some(obstacle) { return :ruled_out(obstacle) }
 
   (edge, after) = weigh(forecast, spot, load)
@@ -63,6 +76,8 @@ fn edge_of(forecast: Forecast, spot: Spot, load: Load) -> Int? {
 
 // Taking no load is always a choice, and has an edge of zero.
 pub fn best_edge(forecast: Forecast, spot: Spot, loads: [Load]) -> Int {
+  claim is_best_gain(result, forecast, spot, loads)
+
   max(0, loads.map(load => edge_of(forecast, spot, load) else 0).max() else 0)
 }
 
@@ -80,4 +95,43 @@ fn verdict_at(price: Int, break_even: Int) -> Verdict {
 
 fn counteroffer(price: Int, break_even: Int) -> Int {
   max(break_even, (price * (100 + least_raise)).ceil_div(100)).ceil_div(price_step) * price_step
+}
+
+// What a load books and what's hoped for after it, less what's hoped for with no load. It's nothing
+// if the load isn't allowed.
+pub spec fn gain(forecast: Forecast, spot: Spot, load: Load) -> Int {
+  if not is_allowed(forecast.plan, spot, load) { return 0 }
+  haul = leg.haul(forecast.plan.truck, spot, load)
+  after = forecast.at(haul.carry.end) else return 0
+  load.price - haul.cost() + after.rupees() - forecast.best_choice(spot).outlook.rupees()
+}
+
+// `best` is what the best of these loads gains, or zero if passing on them all is better.
+pub spec fn is_best_gain(best: Int, forecast: Forecast, spot: Spot, loads: [Load]) -> Bool {
+  best >= 0
+    and every load in loads { gain(forecast, spot, load) <= best }
+    and (best == 0 or any load in loads { gain(forecast, spot, load) == best })
+}
+
+// `ask` is the lowest multiple of ₹500 that breaks even and is at least 5% above the offer.
+pub spec fn is_counteroffer(ask: Int, price: Int, break_even: Int) -> Bool {
+  ask % 500 == 0
+    and ask >= break_even
+    and ask * 100 >= price * 105
+    and (ask - 500 < break_even or (ask - 500) * 100 < price * 105)
+}
+
+// The break-even price is the same whatever is offered, so a broker who meets it gets "Take", and
+// one who offers a rupee less doesn't.
+pub proof fn break_even_is_where_the_verdict_turns(
+  forecast: Forecast,
+  spot: Spot,
+  load: Load,
+  rivals: [Load],
+  price: Price,
+) {
+  claim if advise(forecast, spot, load, rivals) returns :valued(first)
+      and advise(forecast, spot, Load { ..load, price }, rivals) returns again {
+    again is :valued(second) and (second.verdict == :accept) == (price >= first.break_even)
+  }
 }

@@ -55,3 +55,12 @@ test "a load is recommended at its counteroffer" (from: Town, to: Town, price: u
   raised = Load { ..load, price: worth.counteroffer }
   expect worth_of(advise(forecast, at_home, raised, rivals)).verdict == :accept
 }
+
+test "a counteroffer is the break-even price or 5% more than the offer, rounded up to ₹500" {
+  expect [20_000, 20_001, 3000].map(price => homeward(price).counteroffer) == [21_000, 21_500, 3500]
+  rivals = [rice(:hyderabad, :nagpur, 23_000)]
+  expect homeward(20_000, rivals: rivals).counteroffer == 23_000
+
+  // That's just 15% more, which is still worth asking for.
+  expect [20_000, 19_999].map(price => homeward(price, rivals: rivals).verdict) == [:counter, :pass]
+}

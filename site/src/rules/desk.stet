@@ -1,7 +1,7 @@
 // A trip together with the offers that are open now, and all that the owner can do about them.
 import json { Json }
 
-import ./advice { Advice, Worth }
+import ./advice { Advice, Worth, gain, is_best_gain, is_counteroffer }
 import ./clock
 import ./forecast { Forecast, Move }
 import ./leg
@@ -105,6 +105,42 @@ pub fn Desk.advice_on(self, offer: Offer, forecast: Forecast) -> Advice {
   // A forecast for some other truck or deadline would apply the wrong limits.
   require forecast.plan == @trip.plan
   claim (result is :valued(_)) == is_allowed(@trip.plan, @trip.now, offer.load)
+  claim (result == :ruled_out(:too_heavy)) == (offer.load.tonnes > @trip.plan.truck.capacity)
+
+  // "Take" goes to just those offers that do at least as well as passing and as the rest of the
+  // queue, whether or not the broker has answered.
+  claim if result is :valued(worth) {
+    (worth.verdict == :accept) == is_best_offer(self, offer, forecast)
+  }
+
+  // Of the others, "Counter" goes to those that 15% more would put right, if he can still be asked.
+  claim if result is :valued(worth) {
+    (worth.verdict == :counter)
+      == (offer.load.price < worth.break_even
+        and worth.break_even * 100 <= offer.load.price * 115
+        and offer.broker is :real | :made_up(_))
+  }
+
+  // At the break-even price, the offer would tie with the best of the other choices.
+  claim if result is :valued(worth) {
+    next_best = worth.break_even - offer.load.price + worth.edge
+    worth.edge == gain(forecast, @trip.now, offer.load)
+      and next_best >= 0
+      and every other in @offers {
+        other.id == offer.id or gain(forecast, @trip.now, other.load) <= next_best
+      }
+      and (next_best == 0 or any other in @offers {
+        other.id != offer.id and gain(forecast, @trip.now, other.load) == next_best
+      })
+  }
+
+  claim if result is :valued(worth) {
+    is_counteroffer(worth.counteroffer, offer.load.price, worth.break_even)
+      and identical(
+        some(worth.after),
+        forecast.at(leg.haul(@trip.plan.truck, @trip.now, offer.load).carry.end),
+      )
+  }
 
   rivals = @offers.filter(other => other.id != offer.id).map(other => other.load)
   advised = advice.advise(forecast, @trip.now, offer.load, rivals)
@@ -118,6 +154,10 @@ pub fn Desk.advice_on(self, offer: Offer, forecast: Forecast) -> Advice {
 }
 
 pub fn Desk.recommended(self, forecast: Forecast) -> Offer? {
+  claim if result is some(offer) {
+    is_allowed(@trip.plan, @trip.now, offer.load) and is_best_offer(self, offer, forecast)
+  }
+
   @offers.first_where(
     offer => @advice_on(offer, forecast) is :valued(worth) and worth.verdict == :accept
   )
@@ -126,6 +166,14 @@ pub fn Desk.recommended(self, forecast: Forecast) -> Offer? {
 // What following the advice should bring from now on. An open offer isn't booked until it's taken,
 // so it counts here.
 pub fn Desk.hoped_for(self, forecast: Forecast) -> Int {
+  // It's made of the forecast and the open offers, so nothing that's booked is in it.
+  claim if @is_finished {
+    result == 0
+  } else {
+    passing = forecast.best_choice(@trip.now).outlook.rupees()
+    is_best_gain(result - passing, forecast, @trip.now, @offers.map(offer => offer.load))
+  }
+
   if @is_finished { return 0 }
   forecast.best_choice(@trip.now).outlook.rupees()
     + advice.best_edge(forecast, @trip.now, @offers.map(offer => offer.load))
@@ -158,6 +206,13 @@ fn Offer.haggle(edit self, ask: Int) {
   :made_up(limit) = @broker else return
   @load.price = min(ask, limit)
   @broker = if ask <= limit { :agreed } else { :firm }
+}
+
+spec fn is_best_offer(desk: Desk, offer: Offer, forecast: Forecast) -> Bool {
+  own = gain(forecast, desk.trip.now, offer.load)
+  own >= 0 and every other in desk.offers {
+    other.id == offer.id or gain(forecast, desk.trip.now, other.load) <= own
+  }
 }
 
 spec fn is_possible(desk: Desk, step: Step) -> Bool {

@@ -1,3 +1,5 @@
+import ./advice { Verdict }
+import ./leg { Spot }
 import ./plan { Obstacle }
 import ./samples { at_home, plan_of, rice }
 
@@ -90,4 +92,35 @@ test "an offer that has lapsed isn't mistaken for a later one" {
   desk.apply(:wait_an_hour)
   desk.apply(:enter(rice(:nagpur, :mumbai, 40_000)))
   expect desk.apply(:accept(0)) fails Refusal.offer_gone
+}
+
+test "a broker's answer turns Counter into Pass, and changes no other verdict" {
+  // As advice.tests works out, a load home from here breaks even at ₹3,200.
+  fresh = trip.begin(plan_of(2), Spot { town: :hyderabad, hour: 0 }) else panic("it's in reach")
+  (desk, forecast) = (Desk(fresh, none), Forecast(fresh.plan))
+  (broker, expected) = each(
+    (Broker.real, [Verdict.accept, :counter, :pass]),
+    (Broker.made_up(4000), [Verdict.accept, :counter, :pass]),
+    (Broker.agreed, [Verdict.accept, :pass, :pass]),
+    (Broker.firm, [Verdict.accept, :pass, :pass]),
+  )
+
+  for i, price in [3200, 3199, 2782] {
+    offer = Offer { id: 0, load: rice(:hyderabad, :nagpur, price), broker }
+    expect desk.advice_on(offer, forecast) is :valued(worth) and worth.verdict == expected[i]
+  }
+}
+
+test "an offer is weighed against the others in the queue, and not against itself" {
+  fresh = trip.begin(plan_of(2), Spot { town: :hyderabad, hour: 0 }) else panic("it's in reach")
+  var desk = Desk(fresh, none)
+  forecast = Forecast(fresh.plan)
+  for price in [9000, 20_000, 12_000] { desk.apply(:enter(rice(:hyderabad, :nagpur, price))) }
+  for i, break_even in [20_000, 12_000, 20_000] {
+    expect desk.advice_on(desk.offers[i], forecast) is :valued(worth)
+      and worth.break_even == break_even
+  }
+
+  // Only one of them can be taken, and it costs ₹19,050 to haul.
+  expect desk.hoped_for(forecast) == 950
 }

@@ -3,6 +3,7 @@ import test_tabs { css, open_tab }
 import ../rules/forecast { Forecast }
 import ../rules/leg { Spot }
 import ../rules/samples { plan_of }
+import ./steps { add_offer, change_setting, take_the_oranges }
 
 with test_tabs
 
@@ -68,4 +69,54 @@ test "a broker who won't meet the counteroffer names his last price" {
   expect tab.is_visible("Last price: ₹36,450") and not tab.is_visible("Ask for it")
   expect tab.texts(css("#verdict h2")) == ["Let this one go"]
   expect tab.texts(css("#booked .figure")) == ["₹0"]
+}
+
+test "the best offer keeps its Take when the broker won't pay more" {
+  tab = open_tab("/")
+  tab.click(css(".ticket.tone-take"))
+  expect tab.texts(css(".counteroffer .figure")) == ["₹29,000"]
+  tab.click("Ask for it")
+  expect tab.is_visible("Last price: ₹27,600") and tab.count(css(".counteroffer .figure")) == 0
+  expect tab.texts(css("#verdict h2")) == ["Take it"]
+  expect tab.texts(css(".tone-take .price")) == ["₹27,600"]
+}
+
+test "a broker who meets the counteroffer gets a Take, and is booked at that price" {
+  tab = open_tab("/")
+  tab.click(css(".ticket.tone-take"))
+  tab.click("Pass")
+  tab.click(css(".lane", text: "Nagpur → Mumbai"))
+
+  // The cotton is ₹2,152 worse than passing at ₹33,150.
+  expect tab.is_visible("Below ₹35,302, you have a better choice.")
+  expect tab.texts(css("#verdict h2")) == ["Counter at ₹35,500"]
+  tab.click("Ask for it")
+  expect tab.is_visible("Agreed at ₹35,500")
+  expect tab.texts(css("#verdict h2")) == ["Take it"]
+  expect tab.texts(css("#now dd")) == ["Nagpur", "Mon 1 Mar, 8 am"]
+  expect tab.texts(css("#booked dd")) == ["₹0", "₹0 freight, less ₹0 costs"]
+
+  // 800 km at ₹27, ₹4,400 of tolls and 30 hours at ₹150.
+  tab.click("Take this load")
+  expect tab.texts(css("#booked dd")) == ["₹5,000", "₹35,500 freight, less ₹30,500 costs"]
+}
+
+test "in the middle of a trip and at new costs, a load is booked just as its ledger showed" {
+  tab = open_tab("/")
+  take_the_oranges(tab)
+  change_setting(tab, "Diesel, ₹ a litre", "100")
+  add_offer(tab, "Pune", "Chennai", "70000")
+  add_offer(tab, "Hyderabad", "Nagpur", "25000")
+  tab.click(css(".price", text: "₹70,000"))
+
+  // It's 560 km empty at ₹24 and 1,190 km loaded at ₹29, in 17, 36 and 6 hours. The tolls are
+  // ₹2,300 to Pune, and ₹5,000 from there by Hyderabad.
+  expect tab.texts(css("#ledger dd"))
+    == ["₹70,000", "−₹13,440", "−₹34,510", "−₹7,300", "−₹8,850", "₹5,900"]
+  expect tab.is_visible("Unloaded by Sun 7 Mar, 4 pm.")
+
+  // The oranges had brought ₹27,600, and cost ₹19,050.
+  tab.click("Take this load")
+  expect tab.texts(css("#booked dd")) == ["₹14,450", "₹97,600 freight, less ₹83,150 costs"]
+  expect tab.texts(css("#now dd")) == ["Chennai", "Sun 7 Mar, 4 pm"]
 }
