@@ -26,8 +26,21 @@ pub Row is fields.Fields
 
 // There's a row for each leg, with waits that follow one another joined, and then the totals.
 pub fn rows(trip: Trip) -> List<Row> {
+  claim result.is_empty() == trip.legs.is_empty()
+  claim every row in result { row.net == row.freight - row.running - row.tolls - row.crew }
+
+  // The total is what's booked, and the rows above it add up to that.
+  claim if result.last() is some(totals) {
+    totals.net == trip.booked() and totals.freight == trip.freight()
+  }
+
+  claim net_of_legs(result) == trip.booked()
+
   var found = List<Row>(), first = 0
   for last, each in trip.legs {
+    invariant 0 <= first <= last and (first == last or last < trip.legs.size)
+    invariant net_of_legs(found) == trip.legs[..first].sum(stretch => stretch.profit())
+
     if each.kind() == :waiting and trip.legs.get(last + 1)?.kind() == :waiting { continue }
     figures = total(trip.plan, trip.legs[first..last + 1])
     found.push(Row {
@@ -61,6 +74,7 @@ pub fn message(trip: Trip) -> Text {
 
 fn total(plan: Plan, legs: [Leg]) -> Row {
   require not legs.is_empty()
+  claim result.net == result.freight - result.running - result.tolls - result.crew
 
   (start, end) = (legs[0].start.hour, legs[legs.size - 1].end.hour)
   Row {
@@ -86,4 +100,8 @@ fn title(stretch: Leg) -> Text {
 fn cargo(stretch: Leg) -> Text {
   if stretch.load is some(load) { return "{load.goods}, {words.tonnes(load.tonnes)}" }
   if stretch.kind() == :waiting { "Waiting" } else { "Empty" }
+}
+
+spec fn net_of_legs(listed: [Row]) -> Int {
+  listed.sum(row => if row.kind is none { 0 } else { row.net })
 }
