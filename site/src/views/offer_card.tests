@@ -3,7 +3,7 @@ import test_tabs { css, open_tab }
 import ../rules/forecast { Forecast }
 import ../rules/leg { Spot }
 import ../rules/samples { plan_of }
-import ./steps { add_offer, change_setting, take_the_oranges }
+import ./steps { add_offer, change_setting, start_small_in_hyderabad, take_the_oranges }
 
 with test_tabs
 
@@ -119,4 +119,64 @@ test "in the middle of a trip and at new costs, a load is booked just as its led
   tab.click("Take this load")
   expect tab.texts(css("#booked dd")) == ["₹14,450", "₹97,600 freight, less ₹83,150 costs"]
   expect tab.texts(css("#now dd")) == ["Chennai", "Sun 7 Mar, 4 pm"]
+}
+
+// README.md works this one through.
+test "every figure on an offer counts the empty runs before and after it" {
+  tab = open_tab("/")
+  start_small_in_hyderabad(tab)
+  add_offer(tab, "Pune", "Mumbai", "30000", tonnes: "5")
+  expect tab.texts(css("#ledger div")) == [
+    "Freight ₹30,000",
+    "560 km empty to pickup −₹12,544",
+    "Diesel and wear, loaded −₹4,050",
+    "Tolls −₹3,400",
+    "Crew, 2 days 4 h −₹4,200",
+    "This load ₹5,806",
+  ]
+  expect tab.texts(css("#after dd")) == ["Busy", "0 h", "800 km", "−₹25,920"]
+  expect tab.is_visible("If no load comes, it's 800 km home empty, for ₹25,920.")
+  expect tab.texts(css("#balance strong")) == ["+₹5,806", "−₹25,920", "−₹15,850"]
+  expect tab.texts(css(".ticket .verdict")) == ["Counter −₹4,264 against passing"]
+  expect tab.texts(css("#verdict p")) == [
+    "It clears ₹5,806, but on average you'd get home ₹4,264 worse off than by passing on every offer.",
+  ]
+  expect tab.is_visible("Below ₹34,264, you have a better choice.")
+  expect tab.texts(css("#verdict h2")) == ["Counter at ₹34,500"]
+  expect tab.texts(css("#decision .primary")) == ["He agreed"]
+}
+
+test "an offer that beats passing is still let go for a better one" {
+  tab = open_tab("/")
+  start_small_in_hyderabad(tab)
+  add_offer(tab, "Pune", "Mumbai", "50000", tonnes: "5")
+  expect tab.texts(css("#decision .primary")) == ["Take this load"]
+  expect not tab.has_text(css("#verdict"), "Another offer does better still.")
+  add_offer(tab, "Pune", "Mumbai", "40000", tonnes: "5")
+  expect tab.texts(css(".stamp")) == ["Take", "Pass"]
+  expect tab.has_text(css("#verdict"), "₹5,736 better off")
+  expect tab.has_text(css("#verdict"), "Another offer does better still.")
+  expect tab.is_visible("Below ₹50,000, you have a better choice.")
+  expect tab.texts(css("#decision .primary")) == ["Pass"]
+}
+
+test "a load that would bring the truck home late is stamped so, whatever it pays" {
+  tab = open_tab("/")
+  start_small_in_hyderabad(tab)
+  change_setting(tab, "Home by 8 pm on", "2027-03-04")
+
+  // It takes 17 hours to fetch, 11 to carry and 24 to come home, and there are 48.
+  add_offer(tab, "Pune", "Mumbai", "1,00,00,000", tonnes: "5")
+  expect tab.texts(css(".ticket .verdict")) == ["Home late"]
+  expect tab.has_text(css("#verdict"), "you'd miss your deadline by 4 h,")
+  expect tab.texts(css("#decision button")) == ["Pass", "Edit offer"]
+  expect tab.texts(css("#hoped .figure")) == ["−₹15,850"]
+}
+
+test "a load that costs less to haul than running home empty has no break-even price" {
+  tab = open_tab("/")
+  start_small_in_hyderabad(tab)
+  change_setting(tab, "Km a litre, loaded", "10")
+  add_offer(tab, "Hyderabad", "Nagpur", "1", tonnes: "5")
+  expect tab.is_visible("It's your best choice at any price.")
 }

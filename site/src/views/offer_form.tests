@@ -59,3 +59,20 @@ test "an offer that goes nowhere, or has no price, isn't added" {
   tab.press("escape")
   expect tab.count(css("li .ticket")) == 5
 }
+
+test "correcting an offer's price keeps the rest of it, and books nothing" {
+  tab = open_tab("/")
+  add_offer(tab, "Raipur", "Cuttack", "30000", tonnes: "7.5")
+  for (label, text) in [("Goods (optional)", "Rice"), ("Price to you, ₹", "32300")] {
+    tab.click("Edit offer")
+    tab.type(label, text)
+    tab.click("Weigh it up")
+  }
+
+  // That's ₹59.81 for each of the 540 km.
+  expect tab.texts(css(".ticket[aria-pressed=true] > :not(.verdict)"))
+    == ["Raipur → Cuttack", "₹32,300", "Rice, 7.5 t", "₹60 a km"]
+  expect tab.count(css("li .ticket")) == 6
+  expect tab.texts(css("#now dd")) == ["Nagpur", "Mon 1 Mar, 8 am"]
+  expect tab.texts(css("#booked dd")) == ["₹0", "₹0 freight, less ₹0 costs"]
+}

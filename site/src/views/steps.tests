@@ -12,11 +12,11 @@ pub fn change_setting(tab: BrowserTab, label: Str, text: Str) {
   tab.click("Save")
 }
 
-pub fn add_offer(tab: BrowserTab, from: Str, to: Str, price: Str) {
+pub fn add_offer(tab: BrowserTab, from: Str, to: Str, price: Str, tonnes: Str = "15") {
   tab.click("Add an offer")
   tab.type("Pick up in", from)
   tab.type("Drop in", to)
-  tab.type("Weight, tonnes", "15")
+  tab.type("Weight, tonnes", tonnes)
   tab.type("Price to you, ₹", price)
   tab.click("Weigh it up")
 }
@@ -24,4 +24,14 @@ pub fn add_offer(tab: BrowserTab, from: Str, to: Str, price: Str) {
 pub fn go_without_a_load(tab: BrowserTab, move: Str) {
   if tab.is_visible("Pass on them all") { tab.click(css(".no-load")) }
   tab.click(move)
+}
+
+// No typical load fits a 6-tonne truck, so all that it can hope for is the empty run home, and
+// every figure can be worked out by hand. From Hyderabad to Nagpur, that run costs ₹15,850.
+pub fn start_small_in_hyderabad(tab: BrowserTab) {
+  change_setting(tab, "Capacity, tonnes", "6")
+  tab.click("New trip")
+  tab.type("The truck is empty in", "Hyderabad")
+  tab.click("Make up calls for practice")
+  tab.click("Start")
 }

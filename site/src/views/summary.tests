@@ -1,0 +1,17 @@
+import test_tabs { css, open_tab }
+
+import ./steps { add_offer, start_small_in_hyderabad }
+
+test "an offer is only hoped for until it's taken, and is then only booked" with test_tabs {
+  tab = open_tab("/")
+  start_small_in_hyderabad(tab)
+  expect tab.texts(css("#booked .figure, #hoped .figure")) == ["₹0", "−₹15,850"]
+
+  // It costs ₹24,194 to fetch and carry, and the run home from Mumbai costs ₹25,920.
+  add_offer(tab, "Pune", "Mumbai", "60000", tonnes: "5")
+  expect tab.texts(css("#booked .figure, #hoped .figure")) == ["₹0", "₹9,886"]
+  tab.click("Take this load")
+  expect tab.texts(css("#booked .figure, #hoped .figure")) == ["₹35,806", "−₹25,920"]
+  tab.click("Drive home empty")
+  expect tab.texts(css("#booked .figure, #hoped .figure")) == ["₹9,886", "₹0"]
+}
