@@ -1,4 +1,4 @@
-import test_tabs { becomes_true, css, open_tab, role }
+import test_tabs { becomes_true, css, open_blank_tab, open_tab, role }
 
 import ./views/steps { change_setting, take_the_oranges }
 
@@ -11,6 +11,19 @@ test "the sample queue recommends a modest load over the highest rate" {
     == ["₹60 a km", "₹55 a km", "₹55 a km", "₹51 a km", "₹41 a km"]
   expect tab.texts(css(".ticket .stamp")) == ["Pass", "Too heavy", "Take", "Pass", "Counter"]
   expect tab.texts(css("#booked dd")) == ["₹0", "₹0 freight, less ₹0 costs"]
+}
+
+test "the dates are the owner's own, wherever he is" {
+  // The test's clock says 9 am on 1 March in UTC.
+  (zone_name, first, last) = each(
+    ("Asia/Kolkata", "Mon 1 Mar, 8 am", "Wed 10 Mar"),
+    ("Pacific/Honolulu", "Sun 28 Feb, 8 am", "Tue 9 Mar"),
+  )
+  tab = open_blank_tab()
+  tab.set_time_zone(zone_name)
+  tab.visit("/")
+  expect tab.texts(css("#now dd")) == ["Nagpur", first]
+  expect tab.texts(css("#deadline .figure")) == [last]
 }
 
 test "a trip outlasts a reload" {

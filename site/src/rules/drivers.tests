@@ -55,3 +55,10 @@ test "the rate chaser takes the best rate a km that's allowed, and not the bigge
   queue.apply(:enter(rice(:nagpur, :hyderabad, 70 * 500, tonnes: 20.0)))
   expect chasing_step(queue) == :accept(1)
 }
+
+test "with no load, the rate chaser waits for one round of calls before he goes home or stops" {
+  away = trip.begin(plan_of(10), Spot { town: :hyderabad, hour: 0 }) else panic("it's in reach")
+  done = drive(:chases_rates, Desk(away, none), Forecast(away.plan))
+  expect done.legs.map(stretch => (stretch.end.town, stretch.end.hour))
+    == [(:hyderabad, 6), (:nagpur, 21), (:nagpur, 24)]
+}

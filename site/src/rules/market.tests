@@ -21,3 +21,9 @@ test "calls come as often as the table says" {
   // Six loads at three rates, each with a chance of 15%, make 2.7 calls a round.
   expect 2550 <= heard <= 2850
 }
+
+test "a made-up broker adds at most 15% if he's pressed" (seed: u32, town: Town) {
+  for call in calls(seed, Spot { town, hour: 0 }) {
+    expect call.limit * 100 <= call.load.price * 115
+  }
+}

@@ -1,6 +1,8 @@
 import test_tabs { css, open_tab }
 
-import ./steps { go_without_a_load, take_the_oranges }
+import ../rules/forecast { Forecast }
+import ../rules/samples { at_home, plan_of }
+import ./steps { go_without_a_load, start_small_in_hyderabad, take_the_oranges }
 
 with test_tabs
 
@@ -68,4 +70,40 @@ test "the owner can drive to a town that isn't on the shortlist" {
   go_without_a_load(tab, "Show every town in reach")
   tab.click("Drive empty to Patna")
   expect tab.texts(css("#booked dd")) == ["−₹30,052", "₹0 freight, less ₹30,052 costs"]
+}
+
+test "each move shows its own cost and what's hoped for after it" {
+  tab = open_tab("/")
+  start_small_in_hyderabad(tab)
+  expect tab.texts(css(".move"))[..2] == [
+    "Drive home empty 500 km in 1 day 3 h, costing ₹15,850 −₹15,850 hoped for",
+    "Wait for the 2 pm calls 6 h, costing ₹900 −₹16,750 hoped for",
+  ]
+}
+
+test "the best move gives the forecast's likely wait and empty run" {
+  best = Forecast(plan_of(10)).best_choice(at_home).outlook
+  expect (best.likely_wait(), best.likely_empty_km()) == (24, 240)
+
+  tab = open_tab("/")
+  tab.click(css(".no-load"))
+  expect tab.texts(css("#verdict p"))
+    == ["Before you're home, expect about 2 days of waiting and 240 km empty."]
+}
+
+test "going home is listed even when it ranks low" {
+  tab = open_tab("/")
+  tab.click("New trip")
+  tab.type("The truck is empty in", "Delhi")
+  tab.type("Home is", "Kochi")
+  tab.type("Home by 8 pm on", "2027-03-21")
+  tab.click("Make up calls for practice")
+  tab.click("Start")
+  expect tab.texts(css(".move button"))[3..] == ["Drive home empty"]
+}
+
+test "once the clock has moved, the first of the new offers is shown" {
+  tab = open_tab("/")
+  go_without_a_load(tab, "Wait for the 2 pm calls")
+  expect tab.attribute(css("li:first-child .ticket"), "aria-pressed") == "true"
 }

@@ -91,3 +91,30 @@ test "a new trip starts with the truck that another tab entered while the form w
   add_offer(first, "Nagpur", "Mumbai", "90000")
   expect first.is_visible("It weighs 15 t, and you can carry 9 t. No price changes that.")
 }
+
+test "a trip may last 21 days and no more, however far ahead it starts" {
+  tab = open_tab("/")
+  tab.click("New trip")
+  tab.type("Free on", "9000-12-31")
+  for day in ["9000-12-30", "9001-01-21"] {
+    tab.type("Home by 8 pm on", day)
+    tab.click("Start")
+    expect tab.is_visible(deadline_hint)
+  }
+
+  tab.type("Home by 8 pm on", "9001-01-20")
+  tab.click("Start")
+  expect tab.texts(css("#deadline dd")) == ["Tue 20 Jan", "21 days to spare"]
+}
+
+test "each practice trip has its own calls" {
+  tab = open_tab("/")
+  var queues = Set<List<Text>>()
+  for _ in 0..3 {
+    tab.click("New trip")
+    tab.click("Start")
+    queues.add(tab.texts(css(".ticket .price")))
+  }
+
+  expect queues.size > 1
+}
