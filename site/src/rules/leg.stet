@@ -75,7 +75,14 @@ pub fn Leg.km(self) -> Km { roads.route(@start.town, @end.town).km }
 pub fn Leg.tolls(self) -> Int { roads.route(@start.town, @end.town).tolls }
 pub fn Leg.hours(self) -> Int { @end.hour - @start.hour }
 pub fn Leg.freight(self) -> Int { @load?.price else 0 }
-pub fn Leg.cost(self) -> Int { @diesel + @wear + @tolls() + @crew }
+
+pub fn Leg.cost(self) -> Int {
+  // The other claims lean on this total, so nothing may drop out of it, loaded or empty.
+  claim result == @diesel + @wear + @crew + roads.route(@start.town, @end.town).tolls
+
+  @diesel + @wear + @tolls() + @crew
+}
+
 pub fn Leg.profit(self) -> Int { @freight() - @cost() }
 
 pub type Kind = loaded | empty | waiting
