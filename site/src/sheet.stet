@@ -39,6 +39,7 @@ pub fn rows(trip: Trip) -> List<Row> {
   var found = List<Row>(), first = 0
   for last, each in trip.legs {
     invariant 0 <= first <= last and (first == last or last < trip.legs.size)
+    invariant every row in found { row.net == row.freight - row.running - row.tolls - row.crew }
     invariant net_of_legs(found) == trip.legs[..first].sum(stretch => stretch.profit())
 
     if each.kind() == :waiting and trip.legs.get(last + 1)?.kind() == :waiting { continue }
@@ -75,6 +76,8 @@ pub fn message(trip: Trip) -> Text {
 fn total(plan: Plan, legs: [Leg]) -> Row {
   require not legs.is_empty()
   claim result.net == result.freight - result.running - result.tolls - result.crew
+  claim result.freight == legs.sum(each => each.freight())
+  claim result.net == result.freight - legs.sum(each => each.cost())
 
   (start, end) = (legs[0].start.hour, legs[legs.size - 1].end.hour)
   Row {
