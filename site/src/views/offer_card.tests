@@ -1,4 +1,4 @@
-import test_tabs { css, open_tab }
+import test_tabs { css, open_tab, wait }
 
 import ../rules/forecast { Forecast }
 import ../rules/leg { Spot }
@@ -179,4 +179,17 @@ test "a load that costs less to haul than running home empty has no break-even p
   change_setting(tab, "Km a litre, loaded", "10")
   add_offer(tab, "Hyderabad", "Nagpur", "1", tonnes: "5")
   expect tab.is_visible("It's your best choice at any price.")
+}
+
+test "on a real trip, a load isn't recommended once the time for it has really gone" {
+  monday = open_tab("/")
+  start_small_in_hyderabad(monday)
+  change_setting(monday, "Home by 8 pm on", "2027-03-05")
+  monday.close()
+  wait(72h)
+
+  // Fetching it, carrying it and coming home take 52 hours, and under 23 are left.
+  thursday = open_tab("/")
+  add_offer(thursday, "Pune", "Mumbai", "60000", tonnes: "5")
+  expect thursday.texts(css(".ticket .verdict")) == ["Home late"]
 }
