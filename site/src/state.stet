@@ -1,10 +1,11 @@
 // What the page knows, and the only ways to change it.
-import locale
 import storage
+import tab
 import time
 import extra/undo
 import widgets/toasts
 
+import ./rules/clock
 import ./rules/desk { Desk, Step }
 import ./rules/forecast { Forecast }
 import ./rules/leg { Spot }
@@ -17,6 +18,7 @@ const sample_seed = 904
 
 pub type Selection = first | offer(id: Int) | no_load
 
+var local_time = read_local_time()
 var sample = sample_desk()
 var selection = Selection.first
 var history = undo.History<Desk>.new()
@@ -33,6 +35,12 @@ pub live plan = @trip.plan
 pub live forecast = Forecast(@plan)
 pub live best_choice = @forecast.best_choice(@trip.now)
 
+// The real clock, counted as the trip counts its hours.
+pub live real_hour = clock.first_hour_from(
+  time.days_between(@plan.first_day, time.date(@local_time)),
+  time.time_of_day(@local_time).ms_since_midnight() / 60_000,
+)
+
 // This is none when the owner is looking at what he can do without a load.
 pub live selected = match @selection {
   :first => @desk.offers.first()
@@ -40,7 +48,22 @@ pub live selected = match @selection {
   :no_load => none
 }
 
-pub fn today() -> time.Date { locale.local_date(Clock.now()) else time.date(Clock.now()) }
+// A phone stops the timers of a page that's out of sight.
+task keep_time {
+  run while tab.visible
+
+  loop {
+    @local_time = read_local_time()
+    await sleep(30s)
+  }
+}
+
+// The moment whose date and time in UTC are the owner's own now.
+fn read_local_time() -> Moment {
+  Clock.now() + Duration.from_ms(Window.utc_offset_minutes() * 60_000)
+}
+
+pub fn today() -> time.Date { time.date(read_local_time()) }
 
 fn sample_desk() -> Desk {
   stated = Plan { truck: Truck {}, home: :nagpur, first_day: today(), days: 10 }

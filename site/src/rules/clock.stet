@@ -14,4 +14,18 @@ pub fn hours_until_next_calls(hour: Hour) -> Size {
   hours_between_calls - hour % hours_between_calls
 }
 
+// The first working hour that hasn't yet gone by, at this minute of a trip's `day`, which counts
+// from zero. It rounds up, so that no plan counts on time that's gone.
+pub fn first_hour_from(day: Int, minute: Int) -> Hour {
+  require 0 <= minute < 24 * 60
+  claim minute_of(result) >= day * 24 * 60 + minute
+  claim result == 0 or minute_of(result - 1) < day * 24 * 60 + minute
+
+  worked = (minute.ceil_div(60) - day_starts_at).clamp(0, hours_a_day)
+  max(0, day * hours_a_day + worked)
+}
+
+// When a working hour starts, in minutes from the midnight before the trip.
+spec fn minute_of(hour: Int) -> Int { (hour / 12 * 24 + 8 + hour % 12) * 60 }
+
 expect [0, 1, 5, 6, 11].map(hour => hours_until_next_calls(hour)) == [6, 5, 1, 6, 1]

@@ -2,9 +2,9 @@
 import json { Json }
 
 import ./advice { Advice, Worth, gain, is_best_gain, is_counteroffer }
-import ./clock
+import ./clock { Hour }
 import ./forecast { Forecast, Move }
-import ./leg
+import ./leg { Spot }
 import ./load { Load, Price }
 import ./market
 import ./plan { Days, Plan, is_allowed }
@@ -101,11 +101,18 @@ pub fn Desk.apply(edit self, step: Step) {
   if @trip.now != before { @hear_calls() }
 }
 
-pub fn Desk.advice_on(self, offer: Offer, forecast: Forecast) -> Advice {
+// `real_hour` is the time by the real clock, which a practice trip ignores.
+pub fn Desk.advice_on(self, offer: Offer, forecast: Forecast, real_hour: Hour) -> Advice {
   // A forecast for some other truck or deadline would apply the wrong limits.
   require forecast.plan == @trip.plan
   claim (result is :valued(_)) == is_allowed(@trip.plan, @trip.now, offer.load)
   claim (result == :ruled_out(:too_heavy)) == (offer.load.tonnes > @trip.plan.truck.capacity)
+
+  // However little the owner has recorded, he's never sent after a load that he couldn't start on
+  // now and still be home on time.
+  claim if result is :valued(_) and @seed is none {
+    is_allowed(@trip.plan, Spot { town: @trip.now.town, hour: real_hour }, offer.load)
+  }
 
   // "Take" goes to just those offers that do at least as well as passing and as the rest of the
   // queue, whether or not the broker has answered.
@@ -153,13 +160,15 @@ pub fn Desk.advice_on(self, offer: Offer, forecast: Forecast) -> Advice {
   advised
 }
 
+// The offer to take, if the trip's clock is up to date.
 pub fn Desk.recommended(self, forecast: Forecast) -> Offer? {
   claim if result is some(offer) {
     is_allowed(@trip.plan, @trip.now, offer.load) and is_best_offer(self, offer, forecast)
   }
 
   @offers.first_where(
-    offer => @advice_on(offer, forecast) is :valued(worth) and worth.verdict == :accept
+    offer => @advice_on(offer, forecast, @trip.now.hour) is :valued(worth)
+      and worth.verdict == :accept
   )
 }
 

@@ -107,7 +107,7 @@ test "a broker's answer turns Counter into Pass, and changes no other verdict" {
 
   for i, price in [3200, 3199, 2782] {
     offer = Offer { id: 0, load: rice(:hyderabad, :nagpur, price), broker }
-    expect desk.advice_on(offer, forecast) is :valued(worth) and worth.verdict == expected[i]
+    expect desk.advice_on(offer, forecast, 0) is :valued(worth) and worth.verdict == expected[i]
   }
 }
 
@@ -117,7 +117,7 @@ test "an offer is weighed against the others in the queue, and not against itsel
   forecast = Forecast(fresh.plan)
   for price in [9000, 20_000, 12_000] { desk.apply(:enter(rice(:hyderabad, :nagpur, price))) }
   for i, break_even in [20_000, 12_000, 20_000] {
-    expect desk.advice_on(desk.offers[i], forecast) is :valued(worth)
+    expect desk.advice_on(desk.offers[i], forecast, 0) is :valued(worth)
       and worth.break_even == break_even
   }
 

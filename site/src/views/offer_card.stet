@@ -15,7 +15,7 @@ import ./reckoning { HopedFor, Ledger }
 import ./step_button { StepButton }
 
 pub view OfferCard(offer: Offer) {
-  live advice = state.desk.advice_on(offer, state.forecast)
+  live advice = state.desk.advice_on(offer, state.forecast, state.real_hour)
   live stamp = stamp_for(@advice)
   live haul = leg.haul(state.plan.truck, state.trip.now, offer.load)
 

@@ -48,7 +48,7 @@ pub view Queue() {
 }
 
 view Ticket(offer: Offer) {
-  live advice = state.desk.advice_on(offer, state.forecast)
+  live advice = state.desk.advice_on(offer, state.forecast, state.real_hour)
   live stamp = stamp_for(@advice)
 
   <button
