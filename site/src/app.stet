@@ -14,6 +14,7 @@ import ./views/town_values { TownValues }
 import ./views/trip_form { TripForm }
 import ./views/trip_sheet { TripSheet }
 import ./views/truck_form { TruckForm }
+import ./words
 
 table Screen | label: Str {
   offers     | "Offers"
@@ -29,6 +30,7 @@ view Page() {
     <Masthead/>
     <main>
       <Welcome/>
+      <ClockWarning/>
       <Summary/>
       <tabs.Tabs
         id="screens"
@@ -104,6 +106,24 @@ view Welcome() {
     <p class="welcome">
       <strong>"This is a sample trip. "</strong>
       "Take or pass each offer and get home with the most money, or enter your own costs above."
+    </p>
+  }
+}
+
+view ClockWarning() {
+  // The real hour is rounded up, so its last hour may not be over.
+  behind = state.real_spot.hour - state.trip.now.hour - 1
+  spare = state.plan.spare_hours(state.real_spot)
+
+  if behind > 0 and not state.desk.is_finished {
+    <p id="behind" class="alert warning">
+      "The trip's clock is over {words.span(behind)} behind the real one. "
+      "Record your waiting and driving before you add an offer. "
+      if spare >= 0 {
+        "From {state.real_spot.town.label}, you really have {words.span(spare)} to spare."
+      } else {
+        {words.too_far(state.plan, state.real_spot)}
+      }
     </p>
   }
 }

@@ -1,6 +1,8 @@
-import test_tabs { becomes_true, css, open_blank_tab, open_tab, role }
+import test_tabs { becomes_true, css, open_blank_tab, open_tab, role, wait }
 
-import ./views/steps { change_setting, take_the_oranges }
+import ./views/steps {
+  change_setting, go_without_a_load, start_small_in_hyderabad, take_the_oranges,
+}
 
 with test_tabs
 
@@ -24,6 +26,35 @@ test "the dates are the owner's own, wherever he is" {
   tab.visit("/")
   expect tab.texts(css("#now dd")) == ["Nagpur", first]
   expect tab.texts(css("#deadline .figure")) == [last]
+}
+
+test "a real trip says how far its clock is behind the owner's own" {
+  // It's 2:30 pm in India, and the way home takes 15 of the trip's 120 hours.
+  tab = open_blank_tab()
+  tab.set_time_zone("Asia/Kolkata")
+  tab.visit("/")
+  start_small_in_hyderabad(tab)
+  expect tab.has_text(css("#behind"), "The trip's clock is over 6 h behind the real one.")
+  expect tab.has_text(css("#behind"), "From Hyderabad, you really have 8 days 2 h to spare.")
+  go_without_a_load(tab, "Wait for the 2 pm calls")
+  expect tab.count(css("#behind")) == 0
+
+  tab.hide()
+  wait(24h * 9)
+  tab.show()
+  expect tab.has_text(css("#behind"), "you'd be home 10 h late even if you left at once.")
+  go_without_a_load(tab, "Drive home empty")
+  go_without_a_load(tab, "End the trip")
+  expect tab.count(css("#behind")) == 0
+}
+
+test "a practice trip takes no notice of the real clock" {
+  tab = open_tab("/")
+  before = tab.texts(css("main"))
+  tab.hide()
+  wait(24h * 30)
+  tab.show()
+  expect tab.texts(css("main")) == before
 }
 
 test "a trip outlasts a reload" {

@@ -41,6 +41,8 @@ pub live real_hour = clock.first_hour_from(
   time.time_of_day(@local_time).ms_since_midnight() / 60_000,
 )
 
+pub live real_spot = @desk.real_spot(@real_hour)
+
 // This is none when the owner is looking at what he can do without a load.
 pub live selected = match @selection {
   :first => @desk.offers.first()

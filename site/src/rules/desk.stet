@@ -105,7 +105,8 @@ pub fn Desk.apply(edit self, step: Step) {
 pub fn Desk.advice_on(self, offer: Offer, forecast: Forecast, real_hour: Hour) -> Advice {
   // A forecast for some other truck or deadline would apply the wrong limits.
   require forecast.plan == @trip.plan
-  claim (result is :valued(_)) == is_allowed(@trip.plan, @trip.now, offer.load)
+  claim (result is :valued(_) | :missed) == is_allowed(@trip.plan, @trip.now, offer.load)
+  claim (result == :missed) == is_missed(self, offer.load, real_hour)
   claim (result == :ruled_out(:too_heavy)) == (offer.load.tonnes > @trip.plan.truck.capacity)
 
   // However little the owner has recorded, he's never sent after a load that he couldn't start on
@@ -117,7 +118,7 @@ pub fn Desk.advice_on(self, offer: Offer, forecast: Forecast, real_hour: Hour) -
   // "Take" goes to just those offers that do at least as well as passing and as the rest of the
   // queue, whether or not the broker has answered.
   claim if result is :valued(worth) {
-    (worth.verdict == :accept) == is_best_offer(self, offer, forecast)
+    (worth.verdict == :accept) == is_best_offer(self, offer, forecast, real_hour)
   }
 
   // Of the others, "Counter" goes to those that 15% more would put right, if he can still be asked.
@@ -134,10 +135,14 @@ pub fn Desk.advice_on(self, offer: Offer, forecast: Forecast, real_hour: Hour) -
     worth.edge == gain(forecast, @trip.now, offer.load)
       and next_best >= 0
       and every other in @offers {
-        other.id == offer.id or gain(forecast, @trip.now, other.load) <= next_best
+        other.id == offer.id
+          or is_missed(self, other.load, real_hour)
+          or gain(forecast, @trip.now, other.load) <= next_best
       }
       and (next_best == 0 or any other in @offers {
-        other.id != offer.id and gain(forecast, @trip.now, other.load) == next_best
+        other.id != offer.id
+          and not is_missed(self, other.load, real_hour)
+          and gain(forecast, @trip.now, other.load) == next_best
       })
   }
 
@@ -149,8 +154,8 @@ pub fn Desk.advice_on(self, offer: Offer, forecast: Forecast, real_hour: Hour) -
       )
   }
 
-  rivals = @offers.filter(other => other.id != offer.id).map(other => other.load)
-  advised = advice.advise(forecast, @trip.now, offer.load, rivals)
+  if @has_missed(offer.load, real_hour) { return :missed }
+  advised = advice.advise(forecast, @trip.now, offer.load, @rivals(offer, real_hour))
 
   // There's no use in countering a broker who has already answered.
   if advised is :valued(worth) and worth.verdict == :counter and offer.is_settled() {
@@ -163,7 +168,8 @@ pub fn Desk.advice_on(self, offer: Offer, forecast: Forecast, real_hour: Hour) -
 // The offer to take, if the trip's clock is up to date.
 pub fn Desk.recommended(self, forecast: Forecast) -> Offer? {
   claim if result is some(offer) {
-    is_allowed(@trip.plan, @trip.now, offer.load) and is_best_offer(self, offer, forecast)
+    is_allowed(@trip.plan, @trip.now, offer.load)
+      and is_best_offer(self, offer, forecast, @trip.now.hour)
   }
 
   @offers.first_where(
@@ -174,18 +180,47 @@ pub fn Desk.recommended(self, forecast: Forecast) -> Offer? {
 
 // What following the advice should bring from now on. An open offer isn't booked until it's taken,
 // so it counts here.
-pub fn Desk.hoped_for(self, forecast: Forecast) -> Int {
+pub fn Desk.hoped_for(self, forecast: Forecast, real_hour: Hour) -> Int {
   // It's made of the forecast and the open offers, so nothing that's booked is in it.
   claim if @is_finished {
     result == 0
   } else {
     passing = forecast.best_choice(@trip.now).outlook.rupees()
-    is_best_gain(result - passing, forecast, @trip.now, @offers.map(offer => offer.load))
+    loads = @offers.map(offer => offer.load).filter(load => not is_missed(self, load, real_hour))
+    is_best_gain(result - passing, forecast, @trip.now, loads)
   }
 
   if @is_finished { return 0 }
-  forecast.best_choice(@trip.now).outlook.rupees()
-    + advice.best_edge(forecast, @trip.now, @offers.map(offer => offer.load))
+  open = @offers.map(offer => offer.load).filter(load => not @has_missed(load, real_hour))
+  forecast.best_choice(@trip.now).outlook.rupees() + advice.best_edge(forecast, @trip.now, open)
+}
+
+// Where the truck is, at the time by the real clock. A practice trip has only its own.
+pub fn Desk.real_spot(self, real_hour: Hour) -> Spot {
+  if @seed is none { Spot { ..@trip.now, hour: real_hour } } else { @trip.now }
+}
+
+// The other loads that could be taken in place of this offer.
+fn Desk.rivals(self, offer: Offer, real_hour: Hour) -> List<Load> {
+  claim every other in @offers {
+    other.id == offer.id or is_missed(self, other.load, real_hour) or result.has(other.load)
+  }
+
+  claim every load in result {
+    not is_missed(self, load, real_hour)
+      and any other in @offers { other.id != offer.id and other.load == load }
+  }
+
+  @offers
+    .filter(other => other.id != offer.id and not @has_missed(other.load, real_hour))
+    .map(other => other.load)
+}
+
+fn Desk.has_missed(self, load: Load, real_hour: Hour) -> Bool {
+  claim result == is_missed(self, load, real_hour)
+
+  @trip.plan.obstacle(@trip.now, load) is none
+    and @trip.plan.obstacle(@real_spot(real_hour), load) is not none
 }
 
 // No broker holds a load, so the open offers lapse whenever time moves on.
@@ -217,10 +252,18 @@ fn Offer.haggle(edit self, ask: Int) {
   @broker = if ask <= limit { :agreed } else { :firm }
 }
 
-spec fn is_best_offer(desk: Desk, offer: Offer, forecast: Forecast) -> Bool {
+spec fn is_missed(desk: Desk, load: Load, real_hour: Hour) -> Bool {
+  desk.seed is none
+    and is_allowed(desk.trip.plan, desk.trip.now, load)
+    and not is_allowed(desk.trip.plan, Spot { town: desk.trip.now.town, hour: real_hour }, load)
+}
+
+spec fn is_best_offer(desk: Desk, offer: Offer, forecast: Forecast, real_hour: Hour) -> Bool {
   own = gain(forecast, desk.trip.now, offer.load)
   own >= 0 and every other in desk.offers {
-    other.id == offer.id or gain(forecast, desk.trip.now, other.load) <= own
+    other.id == offer.id
+      or is_missed(desk, other.load, real_hour)
+      or gain(forecast, desk.trip.now, other.load) <= own
   }
 }
 

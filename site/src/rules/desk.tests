@@ -122,5 +122,5 @@ test "an offer is weighed against the others in the queue, and not against itsel
   }
 
   // Only one of them can be taken, and it costs ₹19,050 to haul.
-  expect desk.hoped_for(forecast) == 950
+  expect desk.hoped_for(forecast, 0) == 950
 }

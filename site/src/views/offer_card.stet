@@ -27,6 +27,7 @@ pub view OfferCard(offer: Offer) {
       </small>
       match @advice {
         :ruled_out(obstacle) => <RuledOut obstacle={obstacle} load={offer.load} haul={@haul}/>
+        :missed => <Missed load={offer.load}/>
         :valued(worth) => <Verdict worth={worth} haul={@haul}/>
       }
     </header>
@@ -45,6 +46,8 @@ pub view OfferCard(offer: Offer) {
         <StepButton step={:accept(offer.id)} class.primary={@stamp == :accept}>
           "Take this load"
         </StepButton>
+      } else if @advice == :missed {
+        <StepButton step={:accept(offer.id)}>"I took it in time"</StepButton>
       }
       <StepButton step={:pass(offer.id)} class.primary={@stamp != :accept and @stamp != :counter}>
         "Pass"
@@ -73,6 +76,16 @@ view RuledOut(obstacle: Obstacle, load: Load, haul: Haul) {
       </p>
     }
   }
+}
+
+view Missed(load: Load) {
+  haul = leg.haul(state.plan.truck, state.real_spot, load)
+
+  <h2>"It's too late for this one"</h2>
+  <p>
+    "There was time on {words.start_time(state.plan, state.trip.now.hour)}. Starting now, you'd "
+    "miss your deadline by {words.span(-state.plan.spare_hours(haul.carry.end))}."
+  </p>
 }
 
 view Verdict(worth: Worth, haul: Haul) {

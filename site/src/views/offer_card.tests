@@ -193,3 +193,25 @@ test "on a real trip, a load isn't recommended once the time for it has really g
   add_offer(thursday, "Pune", "Mumbai", "60000", tonnes: "5")
   expect thursday.texts(css(".ticket .verdict")) == ["Home late"]
 }
+
+test "an open offer turns late as time passes, stops being a rival, and can still be recorded" {
+  tab = open_tab("/")
+  start_small_in_hyderabad(tab)
+  change_setting(tab, "Home by 8 pm on", "2027-03-05")
+  add_offer(tab, "Hyderabad", "Nagpur", "10000", tonnes: "5")
+  add_offer(tab, "Pune", "Mumbai", "60000", tonnes: "5")
+
+  // The second takes 52 of the 60 hours, so it has to be started by 4 pm. It's now 9 am.
+  wait(6h + 58m)
+  expect tab.texts(css(".stamp")) == ["Pass", "Take"]
+  wait(4m)
+  expect tab.texts(css(".stamp")) == ["Take", "Home late"]
+  expect tab.texts(css("#verdict p"))
+    == ["There was time on Mon 1 Mar, 8 am. Starting now, you'd miss your deadline by 1 h."]
+  expect tab.texts(css("#decision button")) == ["I took it in time", "Pass", "Edit offer"]
+
+  // The first costs ₹19,050 to haul.
+  expect tab.texts(css("#hoped .figure")) == ["−₹9,050"]
+  tab.click("I took it in time")
+  expect tab.texts(css("#booked .figure")) == ["₹35,806"]
+}

@@ -28,7 +28,7 @@ pub view Summary() {
     </div>
     <div id="hoped" class="hoped">
       <dt>"Hoped for"</dt>
-      <dd class="figure">{words.rupees(state.desk.hoped_for(state.forecast))}</dd>
+      <dd class="figure">{words.rupees(state.desk.hoped_for(state.forecast, state.real_hour))}</dd>
       <dd>"An average, from now until home"</dd>
     </div>
   </dl>
