@@ -77,6 +77,18 @@ test "two tabs share one trip, and neither can undo the other's step" {
   expect first.is_disabled("Undo")
 }
 
+test "a tab that slept through another's step doesn't erase it" {
+  tab = open_tab("/")
+  take_the_oranges(tab)
+  booked = tab.stored(:local, "desk")
+  tab.click("Undo")
+
+  tab.store(:local, "desk", booked, is_heard: false)
+  tab.click("Pass")
+  tab.reload()
+  expect tab.texts(css("#booked .figure")) == ["₹8,550"]
+}
+
 test "a saved trip that breaks the rules isn't believed" {
   tab = open_tab("/")
   take_the_oranges(tab)
