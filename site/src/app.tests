@@ -1,7 +1,7 @@
 import test_tabs { becomes_true, css, open_blank_tab, open_tab, role, wait }
 
 import ./views/steps {
-  change_setting, go_without_a_load, start_small_in_hyderabad, take_the_oranges,
+  add_offer, change_setting, go_without_a_load, start_small_in_hyderabad, take_the_oranges,
 }
 
 with test_tabs
@@ -87,6 +87,31 @@ test "a tab that slept through another's step doesn't erase it" {
   tab.click("Pass")
   tab.reload()
   expect tab.texts(css("#booked .figure")) == ["₹8,550"]
+}
+
+test "nothing that a sleepy tab does is saved over a trip that it hasn't seen" {
+  set_time_limit(120s)
+  tab = open_tab("/")
+  change_setting(tab, "Capacity, tonnes", "9")
+  unseen = tab.stored(:local, "desk")
+  change_setting(tab, "Capacity, tonnes", "16")
+
+  tab.store(:local, "desk", unseen, is_heard: false)
+  match each("step", "move", "offer", "costs", "trip", "undo") {
+    "step" => tab.click("Take this load")
+    "move" => go_without_a_load(tab, "Wait just an hour")
+    "offer" => add_offer(tab, "Nagpur", "Pune", "30000")
+    "costs" => change_setting(tab, "Pace, km a day", "500")
+    "trip" => {
+      tab.click("New trip")
+      tab.click("Start")
+    }
+    else => tab.click("Undo")
+  }
+
+  expect tab.stored(:local, "desk") == unseen
+  expect tab.texts(css(".stamp")) == List.filled(5, "Too heavy")
+  expect tab.is_visible("The trip has moved on, so that can't be done now.")
 }
 
 test "a saved trip that breaks the rules isn't believed" {
