@@ -114,6 +114,24 @@ test "nothing that a sleepy tab does is saved over a trip that it hasn't seen" {
   expect tab.is_visible("The trip has moved on, so that can't be done now.")
 }
 
+test "a tab shows the newest trip as it wakes, and keeps an offer that it had to refuse" {
+  tab = open_tab("/")
+  take_the_oranges(tab)
+  booked = tab.stored(:local, "desk")
+  tab.click("Undo")
+  unbooked = tab.stored(:local, "desk")
+
+  tab.hide()
+  tab.store(:local, "desk", booked, is_heard: false)
+  tab.show()
+  expect tab.texts(css("#booked .figure")) == ["₹8,550"]
+
+  tab.store(:local, "desk", unbooked, is_heard: false)
+  add_offer(tab, "Nagpur", "Pune", "30000")
+  tab.click("Weigh it up")
+  expect tab.texts(css(".ticket .price")).last() == "₹30,000"
+}
+
 test "a saved trip that breaks the rules isn't believed" {
   tab = open_tab("/")
   take_the_oranges(tab)
@@ -138,6 +156,20 @@ test "the page still works when nothing can be saved" {
   tab.set_storage_full(true)
   take_the_oranges(tab)
   expect tab.texts(css("#booked .figure")) == ["₹8,550"]
+}
+
+test "steps that couldn't be saved are kept, and saved once there's room" {
+  tab = open_tab("/")
+  tab.click("Pass")
+  tab.set_storage_full(true)
+  take_the_oranges(tab)
+  tab.hide()
+  tab.show()
+  go_without_a_load(tab, "Wait just an hour")
+  tab.set_storage_full(false)
+  go_without_a_load(tab, "Wait just an hour")
+  tab.reload()
+  expect tab.texts(css("#booked .figure")) == ["₹8,250"]
 }
 
 test "every screen fits a phone" {

@@ -18,6 +18,8 @@ const sample_seed = 904
 
 pub type Selection = first | offer(id: Int) | no_load
 
+type Unseen {}
+
 var local_time = read_local_time()
 var sample = sample_desk()
 var selection = Selection.first
@@ -50,10 +52,11 @@ pub live selected = match @selection {
   :no_load => none
 }
 
-// A phone stops the timers of a page that's out of sight.
-task keep_time {
+// A phone freezes a page that's out of sight, which then misses the time and other tabs' saves.
+task keep_up {
   run while tab.visible
 
+  @saved.read_again()
   loop {
     @local_time = read_local_time()
     await sleep(30s)
@@ -74,32 +77,58 @@ fn sample_desk() -> Desk {
 
 pub fn select(chosen: Selection) { @selection = chosen }
 
-pub fn apply(step: Step) {
+// Returns false, having told the owner, if the step can't be taken.
+pub fn apply(step: Step) -> ignorable Bool {
   var next = copy @desk
   next.apply(step) catch _ {
-    toasts.show("The trip has moved on, so that can't be done now.", kind: :warning)
-    return
+    say_moved_on()
+    return false
   }
 
-  replace_desk(next)
+  if not replace_desk(next) { return false }
   if step is :enter(_) and @desk.offers.last() is some(added) { @selection = :offer(added.id) }
+  true
 }
 
-pub fn start_trip(fresh: Trip, is_practice: Bool) {
+pub fn start_trip(fresh: Trip, is_practice: Bool) -> Bool {
   // A new trip is weighed against the owner's own truck.
   proved require fresh.plan.truck == @plan.truck
 
-  replace_desk(Desk(fresh, if is_practice { u32(Random.below(1 << 32)) } else { none }))
+  seed: u32? = if is_practice { u32(Random.below(1 << 32)) } else { none }
+  if not replace_desk(Desk(fresh, seed)) { return false }
   @selection = :first
+  true
 }
 
-fn replace_desk(next: Desk) {
-  if next.trip.now != @trip.now { @selection = :first }
-  @history.record(@desk)
-  @saved.set(next)
+fn replace_desk(next: Desk) -> Bool {
+  before = copy @desk
+  if not save(next) { return false }
+  if next.trip.now != before.trip.now { @selection = :first }
+  @history.record(before)
+  true
 }
 
 pub fn undo_step() {
   var earlier = copy @desk
-  if @history.undo(edit earlier) { @saved.set(earlier) }
+  if @history.undo(edit earlier) { _ = save(earlier) }
+}
+
+// A tab that has been frozen may have missed another's saves, so this only replaces the trip that's
+// shown. Otherwise it shows the newer one, and returns false.
+fn save(next: Desk) -> Bool {
+  shown = copy @desk
+  @saved.change(it => {
+    if it != shown { fail Unseen {} }
+    it = copy next
+  }) catch _ {
+    @saved.read_again()
+    say_moved_on()
+    return false
+  }
+
+  true
+}
+
+fn say_moved_on() {
+  toasts.show("The trip has moved on, so that can't be done now.", kind: :warning)
 }

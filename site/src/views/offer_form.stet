@@ -2,7 +2,7 @@
 import unicode
 import widgets/dialog
 
-import ../rules/desk { Offer }
+import ../rules/desk { Offer, Step }
 import ../rules/load { Load, Price }
 import ../rules/towns { Town }
 import ../rules/truck { Tonnes }
@@ -33,8 +33,8 @@ pub view OfferForm(existing: Offer? = none, on.close) {
       price: amount,
     }
 
-    state.apply(if existing is some(offer) { :correct(offer.id, load) } else { :enter(load) })
-    on.close()
+    step: Step = if existing is some(offer) { :correct(offer.id, load) } else { :enter(load) }
+    if state.apply(step) { on.close() }
   }
 
   <dialog.Dialog aria-label="What did the broker offer?" on.close={on.close()}>

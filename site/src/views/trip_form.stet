@@ -33,8 +33,7 @@ pub view TripForm(on.close) {
       return
     }
 
-    state.start_trip(fresh, @is_practice)
-    on.close()
+    if state.start_trip(fresh, @is_practice) { on.close() }
   }
 
   <dialog.Dialog aria-label="Start a new trip" on.close={on.close()}>

@@ -48,8 +48,7 @@ pub view TruckForm(on.close) {
       return
     }
 
-    state.apply(:revise(truck, days))
-    on.close()
+    if state.apply(:revise(truck, days)) { on.close() }
   }
 
   <dialog.Dialog aria-label="Your costs and deadline" on.close={on.close()}>
