@@ -1,4 +1,4 @@
-import test_tabs { css, open_tab, role }
+import test_tabs { becomes_true, css, open_tab, role }
 
 import ./steps { change_setting, take_the_oranges }
 
@@ -60,4 +60,14 @@ test "dearer diesel leaves what's booked alone" {
   change_setting(tab, "Diesel, ₹ a litre", "120")
   expect tab.texts(css("#booked .figure")) == ["₹8,550"]
   expect tab.texts(css("#hoped .figure")) != hoped
+}
+
+test "a form that was left open doesn't bring back the capacity that another tab lowered" {
+  (first, second) = (open_tab("/"), open_tab("/"))
+  first.click("Costs and deadline")
+  change_setting(second, "Capacity, tonnes", "9")
+  expect becomes_true(1s, () => first.count(css(".ticket.tone-ruled-out")) == 5)
+  first.type("Diesel, ₹ a litre", "93")
+  first.click("Save")
+  expect first.texts(css(".stamp")) == List.filled(5, "Too heavy")
 }
