@@ -6,6 +6,9 @@ import ../rules/towns { Town }
 
 pub const deadline_hint = "Choose a day to be home that makes the trip 1 to {max_days} days long."
 
+// A form saves all its fields, so one that's out of date would undo the other tab's change.
+pub const changed_hint = "This was changed in another tab. Cancel, and open it again."
+
 // Counts both the first day and the last.
 pub fn days_through(first: time.Date, last: time.Date?) -> Days? {
   Days.of((try last).day_number() - first.day_number() + 1)

@@ -7,9 +7,10 @@ import ../rules/load { Load, Price }
 import ../rules/towns { Town }
 import ../rules/truck { Tonnes }
 import ../state
-import ./fields { FormEnd, TownField }
+import ./fields { FormEnd, TownField, changed_hint }
 
 pub view OfferForm(existing: Offer? = none, on.close) {
+  var opened_on = existing
   var from: Town = existing?.load.from else state.trip.now.town
   var to: Town = existing?.load.to else state.plan.home
   var tonnes: Tonnes? = existing?.load.tonnes
@@ -18,6 +19,11 @@ pub view OfferForm(existing: Offer? = none, on.close) {
   var problem = ""
 
   fn save() {
+    if existing != @opened_on {
+      @problem = changed_hint
+      return
+    }
+
     (some(weight), some(amount)) = (@tonnes, @price) else return
     if @from == @to {
       @problem = "Choose two different towns."

@@ -8,9 +8,10 @@ import ../rules/truck {
 }
 import ../state
 import ../words
-import ./fields { FormEnd, days_through, deadline_hint }
+import ./fields { FormEnd, changed_hint, days_through, deadline_hint }
 
 pub view TruckForm(on.close) {
+  var opened_on = state.plan
   var last_day: time.Date? = state.plan.date(state.plan.days - 1)
   var capacity: Tonnes? = state.plan.truck.capacity
   var pace: KmADay? = state.plan.truck.pace
@@ -36,6 +37,11 @@ pub view TruckForm(on.close) {
   }
 
   fn save() {
+    if state.plan != @opened_on {
+      @problem = changed_hint
+      return
+    }
+
     truck = entered_truck() else return
     days = days_through(state.plan.first_day, @last_day) else {
       @problem = deadline_hint
