@@ -41,3 +41,22 @@ test "a form isn't held up by another tab's change to something else" {
   first.click(submit)
   expect not first.is_visible(role(:dialog))
 }
+
+test "a press beside a form keeps what's been typed, and Escape still closes it" {
+  set_time_limit(120s)
+  (button, label, text) = each(
+    ("Costs and deadline", "Pace, km a day", "450"),
+    ("New trip", "Home by 8 pm on", "2027-03-05"),
+    ("Add an offer", "Price to you, ₹", "61000"),
+  )
+
+  tab = open_tab("/")
+  tab.click(button)
+  tab.type(label, text)
+  tab.point_at(css("dialog"), -30.0, 20.0)
+  tab.pointer_down()
+  tab.pointer_up()
+  expect tab.count(css("dialog")) == 1 and tab.value(label) == text
+  tab.press("escape")
+  expect tab.count(css("dialog")) == 0
+}
