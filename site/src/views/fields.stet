@@ -1,5 +1,6 @@
 // Fields that several forms share.
 import time
+import widgets/dialog
 
 import ../rules/plan { Days, max_days }
 import ../rules/towns { Town }
@@ -21,6 +22,16 @@ pub view TownField(label: Str, edit town: Town) {
       for choice in Town.all { <option value={choice.name}>{choice.label}</option> }
     </select>
   </label>
+}
+
+// A plain Dialog closes at a press outside it, which would throw away what's been typed.
+pub view FormDialog(title: Str, children: view(), on.submit, on.close) {
+  <dialog.AlertDialog role="dialog" aria-label={title} on.close={on.close()}>
+    <form on.submit={on.submit()}>
+      <h2>{title}</h2>
+      children()
+    </form>
+  </dialog.AlertDialog>
 }
 
 pub view FormEnd(problem: Str, submit: Str, on.cancel) {

@@ -1,13 +1,12 @@
 // Enters an offer that the owner has really heard, or corrects one.
 import unicode
-import widgets/dialog
 
 import ../rules/desk { Offer, Step }
 import ../rules/load { Load, Price }
 import ../rules/towns { Town }
 import ../rules/truck { Tonnes }
 import ../state
-import ./fields { FormEnd, TownField, changed_hint }
+import ./fields { FormDialog, FormEnd, TownField, changed_hint }
 
 pub view OfferForm(existing: Offer? = none, on.close) {
   var opened_on = existing
@@ -43,17 +42,14 @@ pub view OfferForm(existing: Offer? = none, on.close) {
     if state.apply(step) { on.close() }
   }
 
-  <dialog.Dialog aria-label="What did the broker offer?" on.close={on.close()}>
-    <form on.submit={save()}>
-      <h2>"What did the broker offer?"</h2>
-      <div class="field-grid">
-        <TownField label="Pick up in" town={edit @from}/>
-        <TownField label="Drop in" town={edit @to}/>
-        <label>"Weight, tonnes" <input inputmode="decimal" required value={edit @tonnes}/></label>
-        <label>"Price to you, ₹" <input inputmode="numeric" required value={edit @price}/></label>
-      </div>
-      <label>"Goods (optional)" <input maxlength="40" value={edit @goods}/></label>
-      <FormEnd problem={@problem} submit="Weigh it up" on.cancel={on.close()}/>
-    </form>
-  </dialog.Dialog>
+  <FormDialog title="What did the broker offer?" on.submit={save()} on.close={on.close()}>
+    <div class="field-grid">
+      <TownField label="Pick up in" town={edit @from}/>
+      <TownField label="Drop in" town={edit @to}/>
+      <label>"Weight, tonnes" <input inputmode="decimal" required value={edit @tonnes}/></label>
+      <label>"Price to you, ₹" <input inputmode="numeric" required value={edit @price}/></label>
+    </div>
+    <label>"Goods (optional)" <input maxlength="40" value={edit @goods}/></label>
+    <FormEnd problem={@problem} submit="Weigh it up" on.cancel={on.close()}/>
+  </FormDialog>
 }

@@ -1,6 +1,5 @@
 // Starts a new trip with the same truck.
 import time
-import widgets/dialog
 
 import ../rules/clock { Hour, hours_a_day }
 import ../rules/leg { Spot }
@@ -8,7 +7,7 @@ import ../rules/plan { FirstDay, Plan }
 import ../rules/trip { begin }
 import ../state
 import ../words
-import ./fields { FormEnd, TownField, days_through, deadline_hint }
+import ./fields { FormDialog, FormEnd, TownField, days_through, deadline_hint }
 
 pub view TripForm(on.close) {
   var town = state.plan.home
@@ -36,32 +35,29 @@ pub view TripForm(on.close) {
     if state.start_trip(fresh, @is_practice) { on.close() }
   }
 
-  <dialog.Dialog aria-label="Start a new trip" on.close={on.close()}>
-    <form on.submit={start()}>
-      <h2>"Start a new trip"</h2>
-      <div class="field-grid">
-        <TownField label="The truck is empty in" town={edit @town}/>
-        <TownField label="Home is" town={edit @home}/>
-        <label>"Free on" <input type="date" required value={edit @first_day}/></label>
-        <label>
-          "Free from"
-          <select value={edit @hour}>
-            for choice in 0..hours_a_day {
-              <option value="{choice}">{words.time_of_day(choice)}</option>
-            }
-          </select>
-        </label>
-        <label>"Home by 8 pm on" <input type="date" required value={edit @last_day}/></label>
-      </div>
+  <FormDialog title="Start a new trip" on.submit={start()} on.close={on.close()}>
+    <div class="field-grid">
+      <TownField label="The truck is empty in" town={edit @town}/>
+      <TownField label="Home is" town={edit @home}/>
+      <label>"Free on" <input type="date" required value={edit @first_day}/></label>
       <label>
-        <input type="checkbox" role="switch" checked={edit @is_practice}/>
-        "Make up calls for practice"
+        "Free from"
+        <select value={edit @hour}>
+          for choice in 0..hours_a_day {
+            <option value="{choice}">{words.time_of_day(choice)}</option>
+          }
+        </select>
       </label>
-      <small class="muted">
-        "Turn that off to weigh only the offers that you add."
-        if not state.trip.legs.is_empty() { " The new trip replaces the present trip sheet." }
-      </small>
-      <FormEnd problem={@problem} submit="Start" on.cancel={on.close()}/>
-    </form>
-  </dialog.Dialog>
+      <label>"Home by 8 pm on" <input type="date" required value={edit @last_day}/></label>
+    </div>
+    <label>
+      <input type="checkbox" role="switch" checked={edit @is_practice}/>
+      "Make up calls for practice"
+    </label>
+    <small class="muted">
+      "Turn that off to weigh only the offers that you add."
+      if not state.trip.legs.is_empty() { " The new trip replaces the present trip sheet." }
+    </small>
+    <FormEnd problem={@problem} submit="Start" on.cancel={on.close()}/>
+  </FormDialog>
 }

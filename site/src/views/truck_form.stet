@@ -1,6 +1,5 @@
 // The owner's costs and deadline, which can change in the middle of a trip.
 import time
-import widgets/dialog
 
 import ../rules/plan { Plan }
 import ../rules/truck {
@@ -8,7 +7,7 @@ import ../rules/truck {
 }
 import ../state
 import ../words
-import ./fields { FormEnd, changed_hint, days_through, deadline_hint }
+import ./fields { FormDialog, FormEnd, changed_hint, days_through, deadline_hint }
 
 pub view TruckForm(on.close) {
   var opened_on = state.plan
@@ -57,39 +56,36 @@ pub view TruckForm(on.close) {
     if state.apply(:revise(truck, days)) { on.close() }
   }
 
-  <dialog.Dialog aria-label="Your costs and deadline" on.close={on.close()}>
-    <form on.submit={save()}>
-      <h2>"Your costs and deadline"</h2>
-      <div class="field-grid">
-        <label>"Home by 8 pm on" <input type="date" required value={edit @last_day}/></label>
-        <label>"Pace, km a day" <input inputmode="numeric" required value={edit @pace}/></label>
-        <label>
-          "Capacity, tonnes" <input inputmode="decimal" required value={edit @capacity}/>
-        </label>
-        <label>
-          "Hours to load and unload"
-          <input inputmode="numeric" required value={edit @handling_hours}/>
-        </label>
-        <label>
-          "Km a litre, loaded" <input inputmode="decimal" required value={edit @loaded_mileage}/>
-        </label>
-        <label>
-          "Km a litre, empty" <input inputmode="decimal" required value={edit @empty_mileage}/>
-        </label>
-        <label>
-          "Diesel, ₹ a litre" <input inputmode="decimal" required value={edit @diesel_price}/>
-        </label>
-        <label>
-          "Tyres and wear, ₹ a km" <input inputmode="decimal" required value={edit @wear_per_km}/>
-        </label>
-        <label>
-          "Crew and food, ₹ a day" <input inputmode="numeric" required value={edit @crew_per_day}/>
-        </label>
-      </div>
-      <small class="muted">
-        "A working day runs from 8 am to 8 pm. New costs don't change what's already booked."
-      </small>
-      <FormEnd problem={@problem} submit="Save" on.cancel={on.close()}/>
-    </form>
-  </dialog.Dialog>
+  <FormDialog title="Your costs and deadline" on.submit={save()} on.close={on.close()}>
+    <div class="field-grid">
+      <label>"Home by 8 pm on" <input type="date" required value={edit @last_day}/></label>
+      <label>"Pace, km a day" <input inputmode="numeric" required value={edit @pace}/></label>
+      <label>
+        "Capacity, tonnes" <input inputmode="decimal" required value={edit @capacity}/>
+      </label>
+      <label>
+        "Hours to load and unload"
+        <input inputmode="numeric" required value={edit @handling_hours}/>
+      </label>
+      <label>
+        "Km a litre, loaded" <input inputmode="decimal" required value={edit @loaded_mileage}/>
+      </label>
+      <label>
+        "Km a litre, empty" <input inputmode="decimal" required value={edit @empty_mileage}/>
+      </label>
+      <label>
+        "Diesel, ₹ a litre" <input inputmode="decimal" required value={edit @diesel_price}/>
+      </label>
+      <label>
+        "Tyres and wear, ₹ a km" <input inputmode="decimal" required value={edit @wear_per_km}/>
+      </label>
+      <label>
+        "Crew and food, ₹ a day" <input inputmode="numeric" required value={edit @crew_per_day}/>
+      </label>
+    </div>
+    <small class="muted">
+      "A working day runs from 8 am to 8 pm. New costs don't change what's already booked."
+    </small>
+    <FormEnd problem={@problem} submit="Save" on.cancel={on.close()}/>
+  </FormDialog>
 }
