@@ -1,9 +1,12 @@
 import json
 import test_tabs { css, open_tab }
 
+import ../rules/drivers { Driver }
 import ../rules/forecast { Forecast }
 import ../rules/leg { Spot }
-import ../rules/samples { plan_of }
+import ../rules/plan { Plan }
+import ../rules/samples { at_home, plan_of }
+import ../rules/truck { Truck }
 import ./steps { change_setting, go_without_a_load, take_the_oranges }
 
 test "a practice trip is compared with two others from the same start" with test_tabs {
@@ -31,4 +34,34 @@ test "costs that are entered for the next trip don't change the last one's compa
   before = tab.texts(css(".result .figure"))
   change_setting(tab, "Diesel, ₹ a litre", "200")
   expect before.size == 3 and tab.texts(css(".result .figure")) == before
+}
+
+test "a trip is compared only on the terms that all of it was driven on" with test_tabs {
+  set_time_limit(120s)
+  (label, text, terms) = each(
+    ("Diesel, ₹ a litre", "80", Plan { ..plan_of(10), truck: Truck { diesel_price: 80.0 } }),
+    ("Home by 8 pm on", "2027-03-07", plan_of(7)),
+  )
+  changed = each("before", "during", "after")
+
+  tab = open_tab("/")
+  if changed == "before" { change_setting(tab, label, text) }
+  take_the_oranges(tab)
+  if changed == "during" { change_setting(tab, label, text) }
+  go_without_a_load(tab, "Drive home empty")
+  go_without_a_load(tab, "End the trip")
+  if changed == "after" { change_setting(tab, label, text) }
+
+  shown = tab.texts(css(".result .figure"))
+  match changed {
+    "before" => expect shown[1..] == other_two(terms)
+    "after" => expect shown[1..] == other_two(plan_of(10))
+    else => expect shown.is_empty()
+  }
+}
+
+// What the two drivers make of the sample's calls.
+fn other_two(terms: Plan) -> List<Text> {
+  fresh = Desk(begin(terms, at_home) else panic("it starts at home"), 904)
+  Driver.all.map(driver => words.rupees(drive(driver, fresh, Forecast(terms)).booked()))
 }
