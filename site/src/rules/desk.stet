@@ -35,6 +35,8 @@ pub type Desk {
   pub readonly seed: u32?,
   pub readonly offers: List<Offer> = [],
   pub readonly is_finished: Bool = false,
+  // The costs and the deadline that every leg was driven under, or none if they weren't all alike.
+  pub readonly terms: Plan? = none,
   next_id: Int = 0,
 }
   claim if @is_finished { @trip.now.town == @trip.plan.home }
@@ -50,7 +52,8 @@ pub Desk is Json
 pub fn Desk.new(trip: Trip, seed: u32?) -> Desk {
   claim result.trip == trip and result.seed == seed and not result.is_finished
 
-  var desk = Desk { trip, seed }
+  terms: Plan? = if trip.legs.is_empty() { trip.plan } else { none }
+  var desk = Desk { trip, seed, terms }
   desk.hear_calls()
   desk
 }
@@ -95,7 +98,7 @@ pub fn Desk.apply(edit self, step: Step) {
     :move(:wait) => @trip.wait(clock.hours_until_next_calls(before.hour))
     :move(:drive(town)) => @trip.drive_empty(town)
     :wait_an_hour => @trip.wait(1)
-    :revise(truck, days) => @trip.revise(truck, days)
+    :revise(truck, days) => @revise(truck, days)
   }
 
   if @trip.now != before { @hear_calls() }
@@ -236,6 +239,16 @@ fn Desk.add(edit self, load: Load, broker: Broker) {
 
 fn Desk.position(self, id: Int) -> Int {
   @offers.find_where(offer => offer.id == id) else fail Refusal.offer_gone
+}
+
+fn Desk.revise(edit self, truck: Truck, days: Days) {
+  @trip.revise(truck, days)
+  if @is_finished { return }
+  if @trip.legs.is_empty() {
+    @terms = @trip.plan
+  } else if @terms != @trip.plan {
+    @terms = none
+  }
 }
 
 fn Desk.finish(edit self) {

@@ -1,6 +1,7 @@
 // The end of a trip.
 import ../rules/desk { Desk }
 import ../rules/drivers { drive }
+import ../rules/forecast { Forecast }
 import ../rules/trip { Trip, begin }
 import ../state
 import ../words
@@ -20,8 +21,14 @@ pub view Homecoming() {
       </h2>
       <p>{mileage(trip)}</p>
     </header>
-    if state.desk.seed is some(seed) and begin(trip.plan, trip.start) is some(fresh) {
-      <Comparison fresh={Desk(fresh, seed)}/>
+    if state.desk.seed is some(seed) {
+      if state.desk.terms is some(terms) and begin(terms, trip.start) is some(fresh) {
+        <Comparison fresh={Desk(fresh, seed)}/>
+      } else {
+        <small>
+          "A trip is compared with others only if its costs and deadline never changed."
+        </small>
+      }
     }
     <p><button class="primary" on.click={@is_starting = true}>"Plan the next trip"</button></p>
   </article>
@@ -29,8 +36,9 @@ pub view Homecoming() {
 }
 
 view Comparison(fresh: Desk) {
-  live advised = drive(:follows_advice, fresh, state.forecast)
-  live chased = drive(:chases_rates, fresh, state.forecast)
+  live forecast = Forecast(fresh.trip.plan)
+  live advised = drive(:follows_advice, fresh, @forecast)
+  live chased = drive(:chases_rates, fresh, @forecast)
   live amounts = [0, state.trip.booked(), @advised.booked(), @chased.booked()]
   live low = @amounts.min() else 0
   live range = max((@amounts.max() else 0) - @low, 1)
