@@ -47,3 +47,11 @@ test "the sheet can be copied once something is booked" {
     Freight ₹27,600, diesel and wear ₹13,500, tolls ₹2,400, crew ₹3,150, net ₹8,550
     """
 }
+
+test "a copied sheet doesn't leave out the empty run home" {
+  tab = open_tab("/")
+  take_the_oranges(tab)
+  tab.click(role(:tab, "Trip sheet"))
+  tab.click("Copy as a message")
+  expect tab.copied() is some(text) and text.contains("the trip would end at −₹7,300")
+}
