@@ -1,6 +1,6 @@
 import test_tabs { css, open_tab, role }
 
-import ./steps { add_offer, go_without_a_load, take_the_oranges }
+import ./steps { add_offer, go_without_a_load, start_small_in_hyderabad, take_the_oranges }
 
 with test_tabs
 
@@ -54,4 +54,21 @@ test "a copied sheet doesn't leave out the empty run home" {
   tab.click(role(:tab, "Trip sheet"))
   tab.click("Copy as a message")
   expect tab.copied() is some(text) and text.contains("the trip would end at −₹7,300")
+}
+
+test "a copied sheet has the heading, the figures and the warning of the one on screen" {
+  set_time_limit(120s)
+  (is_real, is_home) = (each(false, true), each(false, true))
+  tab = open_tab("/")
+  if is_real { start_small_in_hyderabad(tab) }
+  add_offer(tab, "Raipur", "Cuttack", "30000", tonnes: "5")
+  tab.click("Take this load")
+  if is_home { go_without_a_load(tab, "Drive home empty") }
+  tab.click(role(:tab, "Trip sheet"))
+  tab.click("Copy as a message")
+
+  text = tab.copied() else panic("it was copied")
+  shown = tab.texts(css("#sheet :is(h2, td:not(:first-child), .leg > *, .alert)"))
+  expect shown.filter(part => not text.contains(part)) == []
+  expect text.contains("practice") != is_real and text.contains("aren't home") != is_home
 }
