@@ -1,5 +1,5 @@
-// The trip sheet's rows and its text. It's made from the trip alone, so it holds only what's
-// booked.
+// The trip sheet's rows and its text. It's made from the trip alone, so it holds nothing that's
+// hoped for.
 import fields
 
 import ./rules/leg { Kind, Leg }
@@ -59,9 +59,22 @@ pub fn rows(trip: Trip) -> List<Row> {
   found
 }
 
+pub fn heading(is_practice: Bool) -> Str {
+  if is_practice { "Trip sheet for a practice trip" } else { "Trip sheet" }
+}
+
+// The total leaves out the way home until that's been driven.
+pub fn warning(trip: Trip) -> Text? {
+  way_home = trip.plan.way_home(trip.now)
+  if way_home.km() == 0 { return none }
+  "You aren't home yet. With no more loads, the {words.km(way_home.km())} home would cost "
+    + "{words.rupees(way_home.cost())}, and the trip would end at {words.rupees(trip.booked() - way_home.cost())}."
+}
+
 // Plain text to send to the driver.
-pub fn message(trip: Trip) -> Text {
-  var text = "Trip sheet: home to {trip.plan.home.label} by {words.end_time(trip.plan, trip.plan.deadline())}"
+pub fn message(trip: Trip, is_practice: Bool) -> Text {
+  deadline = words.end_time(trip.plan, trip.plan.deadline())
+  var text = "{heading(is_practice)}: home to {trip.plan.home.label} by {deadline}"
   for row in rows(trip) {
     text.add("\n\n{row.title} ({row.cargo}), {words.km(row.km)}\n{row.times}\n")
     text.add("Freight {words.rupees(row.freight)}, diesel and wear {words.rupees(row.running)}, ")
@@ -70,6 +83,7 @@ pub fn message(trip: Trip) -> Text {
     )
   }
 
+  if warning(trip) is some(note) { text.add("\n\n{note}") }
   text
 }
 

@@ -30,6 +30,7 @@ live saved = storage.slot("desk", @sample, on.outside_change: @history.clear())
 
 pub live desk = @saved.value
 pub live is_sample = @saved.found is none
+pub live is_practice = @desk.seed is not none
 pub live is_unreadable = @saved.is_unreadable
 pub live can_undo = @history.can_undo()
 pub live trip = @desk.trip

@@ -15,7 +15,7 @@ pub view TripForm(on.close) {
   var first_day: FirstDay? = state.today()
   var hour: Hour = 0
   var last_day: time.Date? = state.today().plus_days(state.plan.days - 1)
-  var is_practice = state.desk.seed is not none
+  var is_practice = state.is_practice
   var problem = ""
 
   fn start() {

@@ -9,7 +9,7 @@ import ../words
 action copy_sheet() {
   skip if running
 
-  if await Clipboard.write(sheet.message(state.trip)) {
+  if await Clipboard.write(sheet.message(state.trip, state.is_practice)) {
     toasts.show("The trip sheet is copied.", kind: :success)
   } else {
     toasts.show("This browser wouldn't copy it.", kind: :error)
@@ -33,9 +33,7 @@ pub view TripSheet() {
   <section id="sheet" class="stack">
     <header class="row">
       <hgroup>
-        <h2>
-          "Trip sheet" if state.desk.seed is not none { " for a practice trip" }
-        </h2>
+        <h2>{sheet.heading(state.is_practice)}</h2>
         <p>
           "Only what's booked is here, at the costs that you stated. Nothing hoped for is counted."
         </p>
@@ -54,13 +52,7 @@ pub view TripSheet() {
     >
       view cell(row, field) { <Cell row={row} field={field}/> }
     </data_table.Table>
-    way_home = state.plan.way_home(state.trip.now)
-    if way_home.km() > 0 {
-      <p class="alert warning">
-        "You aren't home yet. With no more loads, the {words.km(way_home.km())} home would cost "
-        "{words.rupees(way_home.cost())}, and the trip would end at {words.rupees(state.trip.booked() - way_home.cost())}."
-      </p>
-    }
+    if sheet.warning(state.trip) is some(note) { <p class="alert warning">{note}</p> }
   </section>
 }
 

@@ -36,7 +36,7 @@ test "the sheet can be copied once something is booked" {
   tab.click(role(:tab, "Trip sheet"))
   tab.click("Copy as a message")
   expect tab.copied() == """
-    Trip sheet: home to Nagpur by Wed 10 Mar, 8 pm
+    Trip sheet for a practice trip: home to Nagpur by Wed 10 Mar, 8 pm
 
     Nagpur → Hyderabad (Oranges, 14 t), 500 km
     Mon 1 Mar, 8 am to Tue 2 Mar, 5 pm
@@ -45,6 +45,8 @@ test "the sheet can be copied once something is booked" {
     Total (Booked only), 500 km
     Mon 1 Mar, 8 am to Tue 2 Mar, 5 pm
     Freight ₹27,600, diesel and wear ₹13,500, tolls ₹2,400, crew ₹3,150, net ₹8,550
+
+    You aren't home yet. With no more loads, the 500 km home would cost ₹15,850, and the trip would end at −₹7,300.
     """
 }
 
