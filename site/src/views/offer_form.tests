@@ -76,3 +76,11 @@ test "correcting an offer's price keeps the rest of it, and books nothing" {
   expect tab.texts(css("#now dd")) == ["Nagpur", "Mon 1 Mar, 8 am"]
   expect tab.texts(css("#booked dd")) == ["₹0", "₹0 freight, less ₹0 costs"]
 }
+
+test "the owner is told when his real offer is weighed against made-up calls" {
+  tab = open_tab("/")
+  change_setting(tab, "Diesel, ₹ a litre", "92.01")
+  add_offer(tab, "Nagpur", "Hyderabad", "26000")
+  expect tab.has_text(css("#verdict"), "Another offer does better still.")
+  expect tab.has_text(css(".queue"), "made-up calls")
+}
