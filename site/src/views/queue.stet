@@ -40,6 +40,12 @@ pub view Queue() {
       </button>
     </header>
     if @is_adding { <OfferForm on.close={@is_adding = false}/> }
+    if state.is_practice {
+      <small>
+        "This trip has made-up calls, and any offer that you add competes with them. "
+        "For real offers, turn them off under New trip."
+      </small>
+    }
     <ol>
       for offer in state.desk.offers { <li><Ticket offer={offer}/></li> }
     </ol>
