@@ -90,6 +90,8 @@ pub fn message(trip: Trip, is_practice: Bool) -> Text {
 fn total(plan: Plan, legs: [Leg]) -> Row {
   require not legs.is_empty()
   claim result.net == result.freight - result.running - result.tolls - result.crew
+  claim result.tolls == legs.sum(each => each.tolls())
+    and result.crew == legs.sum(each => each.crew)
   claim result.freight == legs.sum(each => each.freight())
   claim result.net == result.freight - legs.sum(each => each.cost())
 

@@ -51,6 +51,7 @@ pub Desk is Json
 
 pub fn Desk.new(trip: Trip, seed: u32?) -> Desk {
   claim result.trip == trip and result.seed == seed and not result.is_finished
+  claim if seed is none { result.offers.is_empty() }
 
   terms: Plan? = if trip.legs.is_empty() { trip.plan } else { none }
   var desk = Desk { trip, seed, terms }
@@ -84,6 +85,10 @@ pub fn Desk.apply(edit self, step: Step) {
   claim if @trip.now != old @trip.now {
     every offer in @offers { offer.id >= old @next_id }
   }
+
+  // A real trip stays real, and gets no made-up call.
+  claim @seed == old @seed
+  claim if @seed is none and @trip.now != old @trip.now { @offers.is_empty() }
 
   // The truck can still be changed afterward, since the next trip starts with it.
   if @is_finished and step is not :revise(_, _) { fail Refusal.trip_over }
@@ -175,6 +180,13 @@ pub fn Desk.recommended(self, forecast: Forecast) -> Offer? {
       and is_best_offer(self, offer, forecast, @trip.now.hour)
   }
 
+  claim if result is none {
+    every offer in @offers {
+      not (is_allowed(@trip.plan, @trip.now, offer.load)
+        and is_best_offer(self, offer, forecast, @trip.now.hour))
+    }
+  }
+
   @offers.first_where(
     offer => @advice_on(offer, forecast, @trip.now.hour) is :valued(worth)
       and worth.verdict == :accept
@@ -244,11 +256,7 @@ fn Desk.position(self, id: Int) -> Int {
 fn Desk.revise(edit self, truck: Truck, days: Days) {
   @trip.revise(truck, days)
   if @is_finished { return }
-  if @trip.legs.is_empty() {
-    @terms = @trip.plan
-  } else if @terms != @trip.plan {
-    @terms = none
-  }
+  if @trip.legs.is_empty() { @terms = @trip.plan } else if @terms != @trip.plan { @terms = none }
 }
 
 fn Desk.finish(edit self) {
