@@ -140,6 +140,10 @@ test "a saved trip that breaks the rules isn't believed" {
   tab.reload()
   expect tab.has_text(role(:alert), "couldn't be read")
   expect tab.texts(css("#booked .figure")) == ["₹0"]
+
+  take_the_oranges(tab)
+  expect tab.texts(css("#booked .figure")) == ["₹8,550"]
+  expect tab.stored(:local, "desk.unread") == text.replace(`"days":10`, `"days":2`)
 }
 
 test "a saved queue in which two offers share an id isn't believed" {

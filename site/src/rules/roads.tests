@@ -43,3 +43,12 @@ test "no detour that's as short has lower tolls" {
     }
   }
 }
+
+// A saved leg keeps its towns, and reads its distance and tolls from the table. So editing a road
+// would change what old trips have booked, and could leave one unreadable. Save those figures with
+// each leg before you change this test.
+test "the roads are those that saved trips were booked on" {
+  routes_between = Town.all.flat_map(from => Town.all.map(to => route(from, to)))
+  expect routes_between.sum(way => Int(way.km)) == 538760
+  expect routes_between.sum(way => Int(way.tolls)) == 2234000
+}
