@@ -109,7 +109,7 @@ test "nothing that a sleepy tab does is saved over a trip that it hasn't seen" {
     else => tab.click("Undo")
   }
 
-  expect tab.stored(:local, "desk") == unseen
+  expect tab.stored(:local, "desk") == unseen and tab.is_disabled("Undo")
   expect tab.texts(css(".stamp")) == List.filled(5, "Too heavy")
   expect tab.is_visible("The trip has moved on, so that can't be done now.")
 }
