@@ -1,5 +1,5 @@
 // Steps that several page tests share. In a test, the sample trip starts on Monday 1 March 2027.
-import test_tabs { BrowserTab, css }
+import test_tabs { BrowserTab, css, open_tab, wait }
 
 pub fn take_the_oranges(tab: BrowserTab) {
   tab.click(css(".lane", text: "Nagpur → Hyderabad"))
@@ -34,4 +34,23 @@ pub fn start_small_in_hyderabad(tab: BrowserTab) {
   tab.type("The truck is empty in", "Hyderabad")
   tab.click("Make up calls for practice")
   tab.click("Start")
+}
+
+// The sample's truck on a real trip. It's empty in Hyderabad from Monday at 8 am, and has to be home
+// in Nagpur by Friday, which is 60 working hours. It's now 9 am.
+pub fn open_real_trip() -> BrowserTab {
+  tab = open_tab("/")
+  tab.click("New trip")
+  tab.type("The truck is empty in", "Hyderabad")
+  tab.type("Home by 8 pm on", "2027-03-05")
+  tab.click("Make up calls for practice")
+  tab.click("Start")
+  tab
+}
+
+// The page is out of sight meanwhile, so that it isn't woken twice a minute.
+pub fn put_away_for(tab: BrowserTab, time: Duration) {
+  tab.hide()
+  wait(time)
+  tab.show()
 }
