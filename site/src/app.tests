@@ -43,7 +43,7 @@ test "a real trip says how far its clock is behind the owner's own" {
   wait(24h * 9)
   tab.show()
   expect tab.has_text(css("#behind"), "you'd be home 10 h late even if you left at once.")
-  go_without_a_load(tab, "Drive home empty")
+  tab.click("Record it as begun on Tue 2 Mar, 8 am")
   go_without_a_load(tab, "End the trip")
   expect tab.count(css("#behind")) == 0
 }

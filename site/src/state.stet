@@ -46,6 +46,10 @@ pub live real_hour = clock.first_hour_from(
 
 pub live real_spot = @desk.real_spot(@real_hour)
 
+// All advice is worked out from here, and whatever the truck sets out on starts here.
+pub live now = @desk.now(@real_hour)
+pub live is_behind = @now != @trip.now
+
 // This is none when the owner is looking at what he can do without a load.
 pub live selected = match @selection {
   :first => @desk.offers.first()
@@ -81,7 +85,7 @@ pub fn select(chosen: Selection) { @selection = chosen }
 // Returns false, having told the owner, if the step can't be taken.
 pub fn apply(step: Step) -> ignorable Bool {
   var next = copy @desk
-  next.apply(step) catch _ {
+  next.apply(step, @real_hour) catch _ {
     say_moved_on()
     return false
   }

@@ -1,10 +1,20 @@
 // How a real trip follows the real clock.
 import json
-import test_tabs { BrowserTab, css }
+import test_tabs { BrowserTab, css, role }
 
 import ./views/steps { add_offer, go_without_a_load, open_real_trip, put_away_for }
 
 with test_tabs
+
+const record_late = "Record it as begun on Mon 1 Mar, 8 am"
+
+// What each row of the trip sheet is, when it was, and what it netted.
+fn sheet_rows(tab: BrowserTab) -> List<Text> {
+  tab.click(role(:tab, "Trip sheet"))
+  cells = tab.texts(css("#sheet tbody td:is(:has(.leg), :nth-child(2), :nth-child(8))"))
+  tab.click(role(:tab, "Offers"))
+  cells.chunks(3).map(row => row.join("|"))
+}
 
 fn saved_trip(tab: BrowserTab) -> Trip {
   json.decode_saved<Desk>(tab.stored(:local, "desk") else panic("it was saved")).trip
@@ -15,19 +25,73 @@ test "a load that's taken on Tuesday leaves no time for one that needed Monday" 
   put_away_for(tab, 24h)
   add_offer(tab, "Hyderabad", "Pune", "45000", tonnes: "14")
   tab.click("Take this load")
+  expect sheet_rows(tab) == [
+    "Hyderabad Waiting|Mon 1 Mar, 8 am to Tue 2 Mar, 9 am|−₹1,950",
+    "Hyderabad → Pune Goods, 14 t|Tue 2 Mar, 9 am to Wed 3 Mar, 8 pm|₹24,130",
+    "Total Booked only|Mon 1 Mar, 8 am to Wed 3 Mar, 8 pm|₹22,180",
+  ]
+  expect tab.texts(css("#booked .figure")) == ["₹22,180"]
+
   add_offer(tab, "Pune", "Nagpur", "33000")
   expect tab.texts(css(".ticket .verdict")) == ["Home late"]
   expect tab.has_text(css("#verdict"), "you'd miss your deadline by 4 h,")
+
+  tab.click("Undo")
+  tab.click("Undo")
+  expect tab.texts(css("#booked .figure")) == ["₹0"] and sheet_rows(tab) == []
+  expect tab.texts(css(".ticket .price")) == ["₹45,000"]
+}
+
+test "a load that's recorded late begins at the trip's clock, with no wait" {
+  tab = open_real_trip()
+  put_away_for(tab, 24h)
+  add_offer(tab, "Hyderabad", "Pune", "45000", tonnes: "14")
+  expect tab.texts(css("#decision .primary")) == ["Take this load"]
+  tab.click(record_late)
+  expect sheet_rows(tab) == [
+    "Hyderabad → Pune Goods, 14 t|Mon 1 Mar, 8 am to Tue 2 Mar, 7 pm|₹24,130",
+    "Total Booked only|Mon 1 Mar, 8 am to Tue 2 Mar, 7 pm|₹24,130",
+  ]
+
+  // The trip's clock is now ahead of the real one, so there's nothing to record late.
+  add_offer(tab, "Pune", "Nagpur", "33000")
+  expect tab.texts(css(".ticket .verdict")) == ["Take +₹15,189 against passing"]
+  expect tab.count(css("#late")) == 0
+}
+
+test "a load can't be recorded late if the trip's clock didn't allow it" {
+  tab = open_real_trip()
+  (to, tonnes, count) = each(("Pune", "16", 1), ("Pune", "17", 0), ("Delhi", "16", 0))
+  add_offer(tab, "Hyderabad", to, "45000", tonnes: tonnes)
+  expect tab.count(css("#late")) == count
+}
+
+test "an empty run can be recorded late to just those towns that the trip's clock allows" {
+  tab = open_real_trip()
+  put_away_for(tab, 96h)
+  expect tab.value(css("#late select")) == "nagpur"
+
+  // Home by way of Cuttack takes 58 of the 60 hours, and by way of Kanpur it would take 63.
+  expect tab.texts(css("#late option")).join(" ")
+    == "Bengaluru Chennai Cuttack Indore Jabalpur Jagdalpur Mumbai Nagpur Pune Raipur Vizag"
+  tab.type(css("#late select"), "Pune")
+  tab.click(record_late)
+  expect sheet_rows(tab)[0] == "Hyderabad → Pune Empty|Mon 1 Mar, 8 am to Tue 2 Mar, 1 pm|−₹17,394"
+
+  // He's no longer offered the town that he's in, and the next run begins where that one ended.
+  expect tab.value(css("#late select")) == "nagpur"
+  tab.click("Record it as begun on Tue 2 Mar, 1 pm")
+  expect tab.texts(css("#now .figure")) == ["Nagpur"]
 }
 
 test "whatever he sets out on starts now, after a paid wait that the same Undo takes back" {
   set_time_limit(120s)
 
   // That's Monday at 9 am, Monday night, and Tuesday at 11:20 am.
-  (away, now) = each((0h, 1), (14h, 12), (26h + 20m, 16))
+  (away, start) = each((0h, 1), (14h, 12), (26h + 20m, 16))
   button = each("Take this load", "Drive home empty", "Wait just an hour", "calls")
   tab = open_real_trip()
-  add_offer(tab, "Hyderabad", "Pune", "45000")
+  add_offer(tab, "Hyderabad", "Nagpur", "25000")
   put_away_for(tab, away)
   before = tab.stored(:local, "desk")
   match button {
@@ -37,8 +101,9 @@ test "whatever he sets out on starts now, after a paid wait that the same Undo t
   }
 
   legs = saved_trip(tab).legs
-  expect legs.map(stretch => stretch.start) == [0, now].map(hour => Spot { town: :hyderabad, hour })
-  expect legs[0].cost() == now * 150
+  expect legs.map(stretch => stretch.start)
+    == [0, start].map(hour => Spot { town: :hyderabad, hour })
+  expect legs[0].cost() == start * 150
   tab.click("Undo")
   expect tab.stored(:local, "desk") == before
 }

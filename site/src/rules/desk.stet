@@ -4,11 +4,12 @@ import json { Json }
 import ./advice { Advice, Worth, gain, is_best_gain, is_counteroffer }
 import ./clock { Hour }
 import ./forecast { Forecast, Move }
-import ./leg { Spot }
+import ./leg { Leg, Spot }
 import ./load { Load, Price }
 import ./market
 import ./plan { Days, Plan, is_allowed }
-import ./trip { Trip, has_added, has_hauled }
+import ./towns { Town }
+import ./trip { Trip, has_added }
 import ./truck { Truck }
 
 // A real broker's offer was entered by the owner. A made-up one answers one counteroffer, and then
@@ -26,6 +27,14 @@ pub type Step =
   | move(Move)
   | wait_an_hour
   | revise(Truck, Days)
+  // He's recording these late, so they began at the trip's clock.
+  | took_earlier(id: Int)
+  | drove_earlier(Town)
+
+// Whether the truck sets out now, after the hours that it has stood unrecorded.
+pub fn Step.starts_now(self) -> Bool {
+  self is :accept(_) | :move(:wait | :drive(_)) | :wait_an_hour
+}
 
 pub type Refusal = offer_gone | not_home | trip_over
 
@@ -59,17 +68,39 @@ pub fn Desk.new(trip: Trip, seed: u32?) -> Desk {
   desk
 }
 
-pub fn Desk.apply(edit self, step: Step) {
+// Where the truck is taken to be. On a real trip, it has stood in its town since the trip's clock
+// stopped. `real_hour` is the time by the real clock, which a practice or a finished trip ignores.
+pub fn Desk.now(self, real_hour: Hour) -> Spot {
+  claim result.town == @trip.now.town
+  claim if @seed is none and not @is_finished {
+    result.hour == max(@trip.now.hour, real_hour)
+  } else {
+    result.hour == @trip.now.hour
+  }
+
+  if @seed is not none or @is_finished or real_hour <= @trip.now.hour { return @trip.now }
+  Spot { ..@trip.now, hour: real_hour }
+}
+
+pub fn Desk.apply(edit self, step: Step, real_hour: Hour) {
+  spec now = old @now(real_hour)
+
   // Only a load that's taken adds to the freight that's booked.
-  claim if step is not :accept(_) { @trip.freight() == old @trip.freight() }
-  claim succeeds == is_possible(old self, step)
+  claim if step is not :accept(_) | :took_earlier(_) { @trip.freight() == old @trip.freight() }
+  claim succeeds == is_possible(old self, step, now)
   claim if fails { identical(self, old self) }
   claim @is_finished == (old @is_finished or (succeeds and step == :move(:finish)))
 
   // Taking an offer books that very load, at the price and the costs of the haul that's shown.
   claim if step is :accept(id) and succeeds {
     every offer in old @offers {
-      if offer.id == id { is_booked(old @trip, @trip, offer.load) }
+      if offer.id == id { is_booked(old @trip, @trip, now, offer.load) }
+    }
+  }
+
+  claim if step is :took_earlier(id) and succeeds {
+    every offer in old @offers {
+      if offer.id == id { is_booked(old @trip, @trip, old @trip.now, offer.load) }
     }
   }
 
@@ -78,7 +109,7 @@ pub fn Desk.apply(edit self, step: Step) {
     identical(@trip, old @trip) and @is_finished == old @is_finished
   }
 
-  claim if succeeds { has_taken_step(old @trip, @trip, step) }
+  claim if succeeds { has_taken_step(old @trip, @trip, step, now) }
   claim if succeeds and @trip.now == old @trip.now { has_updated_queue(old @offers, @offers, step) }
 
   // No offer outlasts the hour and the town that it was heard in.
@@ -92,24 +123,30 @@ pub fn Desk.apply(edit self, step: Step) {
 
   // The truck can still be changed afterward, since the next trip starts with it.
   if @is_finished and step is not :revise(_, _) { fail Refusal.trip_over }
-  before = @trip.now
+
+  // The step is tried on a copy, so that one that's refused doesn't leave its wait booked.
+  var next = copy @trip
+  unrecorded = @now(real_hour).hour - next.now.hour
+  if step.starts_now() and unrecorded > 0 { next.wait(unrecorded) }
   match step {
-    :accept(id) => @trip.carry(@offers[@position(id)].load)
+    :accept(id) | :took_earlier(id) => next.carry(@offers[@position(id)].load)
     :pass(id) => _ = @offers.remove(@position(id))
     :haggle(id, ask) => @offers[@position(id)].haggle(ask)
     :enter(load) => @add(load, :real)
     :correct(id, load) => @offers[@position(id)].load = load
     :move(:finish) => @finish()
-    :move(:wait) => @trip.wait(clock.hours_until_next_calls(before.hour))
-    :move(:drive(town)) => @trip.drive_empty(town)
-    :wait_an_hour => @trip.wait(1)
-    :revise(truck, days) => @revise(truck, days)
+    :move(:wait) => next.wait(clock.hours_until_next_calls(next.now.hour))
+    :move(:drive(town)) | :drove_earlier(town) => next.drive_empty(town)
+    :wait_an_hour => next.wait(1)
+    :revise(truck, days) => next.revise(truck, days)
   }
 
-  if @trip.now != before { @hear_calls() }
+  has_moved = next.now != @trip.now
+  @trip = next
+  if step is :revise(_, _) { @update_terms() }
+  if has_moved { @hear_calls() }
 }
 
-// `real_hour` is the time by the real clock, which a practice trip ignores.
 pub fn Desk.advice_on(self, offer: Offer, forecast: Forecast, real_hour: Hour) -> Advice {
   // A forecast for some other truck or deadline would apply the wrong limits.
   require forecast.plan == @trip.plan
@@ -253,8 +290,7 @@ fn Desk.position(self, id: Int) -> Int {
   @offers.find_where(offer => offer.id == id) else fail Refusal.offer_gone
 }
 
-fn Desk.revise(edit self, truck: Truck, days: Days) {
-  @trip.revise(truck, days)
+fn Desk.update_terms(edit self) {
   if @is_finished { return }
   if @trip.legs.is_empty() { @terms = @trip.plan } else if @terms != @trip.plan { @terms = none }
 }
@@ -288,40 +324,55 @@ spec fn is_best_offer(desk: Desk, offer: Offer, forecast: Forecast, real_hour: H
   }
 }
 
-spec fn is_possible(desk: Desk, step: Step) -> Bool {
-  (stated, now) = (desk.trip.plan, desk.trip.now)
+spec fn is_possible(desk: Desk, step: Step, now: Spot) -> Bool {
+  (stated, recorded) = (desk.trip.plan, desk.trip.now)
   if desk.is_finished and step is not :revise(_, _) { return false }
   match step {
     :accept(id) => any offer in desk.offers {
       offer.id == id and is_allowed(stated, now, offer.load)
+    }
+    :took_earlier(id) => any offer in desk.offers {
+      offer.id == id and is_allowed(stated, recorded, offer.load)
     }
     :pass(id) | :haggle(id, _) | :correct(id, _) => any offer in desk.offers { offer.id == id }
     :enter(_) => true
     :move(:finish) => now.town == stated.home
     :move(:wait) => stated.spare_hours(now) >= 6 - now.hour % 6
     :move(:drive(town)) => stated.can_get_home(leg.empty_run(stated.truck, now, town).end)
+    :drove_earlier(town) => stated.can_get_home(leg.empty_run(stated.truck, recorded, town).end)
     :wait_an_hour => stated.spare_hours(now) >= 1
-    :revise(truck, days) => Plan { ..stated, truck, days }.can_get_home(now)
+    :revise(truck, days) => Plan { ..stated, truck, days }.can_get_home(recorded)
   }
 }
 
-spec fn is_booked(before: Trip, after: Trip, load: Load) -> Bool {
-  has_hauled(before, after, load)
+// The wait from the trip's clock to `start`, if there's any time between them.
+spec fn waited(trip: Trip, start: Spot) -> [Leg] {
+  if start.hour <= trip.now.hour { return [] }
+  [leg.wait(trip.plan.truck, trip.now, start.hour - trip.now.hour)]
+}
+
+// The books have gained the wait until `start`, any empty run to the load, and the load.
+spec fn is_booked(before: Trip, after: Trip, start: Spot, load: Load) -> Bool {
+  haul = leg.haul(before.plan.truck, start, load)
+  stood = waited(before, start)
+  fetched: [Leg] = if load.from == start.town { [] } else { [haul.approach] }
+  has_added(before, after, stood + fetched + [haul.carry])
     and after.freight() == before.freight() + load.price
-    and after.cost() == before.cost() + leg.haul(before.plan.truck, before.now, load).cost()
+    and after.cost() == before.cost() + stood.sum(stay => stay.cost()) + haul.cost()
 }
 
 // What a step that isn't about an offer does to the trip.
-spec fn has_taken_step(before: Trip, after: Trip, step: Step) -> Bool {
-  (rates, now) = (before.plan.truck, before.now)
+spec fn has_taken_step(before: Trip, after: Trip, step: Step, now: Spot) -> Bool {
+  (rates, stood) = (before.plan.truck, waited(before, now))
   match step {
-    :move(:drive(town)) => has_added(before, after, [leg.empty_run(rates, now, town)])
-    :move(:wait) => has_added(before, after, [leg.wait(rates, now, 6 - now.hour % 6)])
-    :wait_an_hour => has_added(before, after, [leg.wait(rates, now, 1)])
+    :move(:drive(town)) => has_added(before, after, stood + [leg.empty_run(rates, now, town)])
+    :drove_earlier(town) => has_added(before, after, [leg.empty_run(rates, before.now, town)])
+    :move(:wait) => has_added(before, after, stood + [leg.wait(rates, now, 6 - now.hour % 6)])
+    :wait_an_hour => has_added(before, after, stood + [leg.wait(rates, now, 1)])
     :move(:finish) => after == before
     :revise(truck, days) => after.plan == Plan { ..before.plan, truck, days }
       and after.legs == before.legs
-      and after.now == now
+      and after.now == before.now
     else => true
   }
 }

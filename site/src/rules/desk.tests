@@ -9,25 +9,25 @@ fn desk_with(seed: u32?) -> Desk {
 
 test "taking one offer lets the others lapse, and it can't be taken twice" {
   var desk = desk_with(none)
-  desk.apply(:enter(rice(:nagpur, :pune, 30_000)))
-  desk.apply(:enter(rice(:nagpur, :mumbai, 40_000)))
-  desk.apply(:accept(1))
+  desk.apply(:enter(rice(:nagpur, :pune, 30_000)), 0)
+  desk.apply(:enter(rice(:nagpur, :mumbai, 40_000)), 0)
+  desk.apply(:accept(1), 0)
   expect desk.offers.is_empty() and desk.trip.freight() == 40_000
-  expect desk.apply(:accept(1)) fails Refusal.offer_gone
+  expect desk.apply(:accept(1), 0) fails Refusal.offer_gone
 }
 
 test "the best allowed offer is recommended, and the next best once that's passed" {
   var desk = desk_with(none)
   forecast = Forecast(desk.trip.plan)
-  desk.apply(:enter(rice(:nagpur, :mumbai, 99_000, tonnes: 20.0)))
-  desk.apply(:enter(rice(:nagpur, :mumbai, 60_000)))
-  desk.apply(:enter(rice(:nagpur, :mumbai, 70_000)))
+  desk.apply(:enter(rice(:nagpur, :mumbai, 99_000, tonnes: 20.0)), 0)
+  desk.apply(:enter(rice(:nagpur, :mumbai, 60_000)), 0)
+  desk.apply(:enter(rice(:nagpur, :mumbai, 70_000)), 0)
   expect desk.recommended(forecast)?.id == 2
-  desk.apply(:pass(2))
+  desk.apply(:pass(2), 0)
   expect desk.recommended(forecast)?.id == 1
-  desk.apply(:pass(1))
+  desk.apply(:pass(1), 0)
   expect desk.recommended(forecast) is none
-  expect desk.apply(:accept(0)) fails Obstacle.too_heavy
+  expect desk.apply(:accept(0), 0) fails Obstacle.too_heavy
 }
 
 test "a made-up broker agrees up to his limit, and answers only once" {
@@ -45,19 +45,19 @@ test "a made-up broker agrees up to his limit, and answers only once" {
 
 test "a trip ends only at home, and then nothing more can be done" {
   var desk = desk_with(1)
-  desk.apply(:move(:drive(:raipur)))
-  expect desk.apply(:move(:finish)) fails Refusal.not_home
-  desk.apply(:move(:drive(:nagpur)))
-  desk.apply(:move(:finish))
+  desk.apply(:move(:drive(:raipur)), 0)
+  expect desk.apply(:move(:finish), 0) fails Refusal.not_home
+  desk.apply(:move(:drive(:nagpur)), 0)
+  desk.apply(:move(:finish), 0)
   expect desk.offers.is_empty()
-  expect desk.apply(:wait_an_hour) fails Refusal.trip_over
+  expect desk.apply(:wait_an_hour, 0) fails Refusal.trip_over
 }
 
 test "talk about one offer leaves the books, the clock and the other offers alone" {
   var desk = desk_with(904)
-  desk.apply(:move(:wait))
-  desk.apply(:enter(rice(:nagpur, :pune, 30_000)))
-  desk.apply(:enter(rice(:nagpur, :mumbai, 40_000)))
+  desk.apply(:move(:wait), 0)
+  desk.apply(:enter(rice(:nagpur, :pune, 30_000)), 0)
+  desk.apply(:enter(rice(:nagpur, :mumbai, 40_000)), 0)
   before = copy desk
   (call, entered) = (desk.offers[0], desk.offers[desk.offers.size - 2])
   expect call.broker is :made_up(_)
@@ -68,7 +68,7 @@ test "talk about one offer leaves the books, the clock and the other offers alon
     (Step.correct(entered.id, rice(:raipur, :pune, 50_000)), entered.id),
     (Step.enter(rice(:raipur, :pune, 50_000)), desk.next_id),
   )
-  desk.apply(step)
+  desk.apply(step, 0)
   expect desk.trip == before.trip and desk.offers != before.offers
   expect desk.offers.filter(offer => offer.id != id)
     == before.offers.filter(offer => offer.id != id)
@@ -76,22 +76,22 @@ test "talk about one offer leaves the books, the clock and the other offers alon
 
 test "an offer is booked by its id and at its latest price, wherever it is in the queue" {
   var desk = desk_with(none)
-  desk.apply(:enter(rice(:nagpur, :pune, 10_000)))
-  desk.apply(:enter(rice(:raipur, :cuttack, 20_000)))
-  desk.apply(:enter(rice(:nagpur, :mumbai, 40_000)))
-  desk.apply(:pass(0))
-  desk.apply(:correct(1, rice(:raipur, :cuttack, 30_000)))
-  desk.apply(:accept(1))
+  desk.apply(:enter(rice(:nagpur, :pune, 10_000)), 0)
+  desk.apply(:enter(rice(:raipur, :cuttack, 20_000)), 0)
+  desk.apply(:enter(rice(:nagpur, :mumbai, 40_000)), 0)
+  desk.apply(:pass(0), 0)
+  desk.apply(:correct(1, rice(:raipur, :cuttack, 30_000)), 0)
+  desk.apply(:accept(1), 0)
   expect desk.trip.legs.map(stretch => stretch.load) == [none, rice(:raipur, :cuttack, 30_000)]
   expect desk.trip.booked() == 1024
 }
 
 test "an offer that has lapsed isn't mistaken for a later one" {
   var desk = desk_with(none)
-  desk.apply(:enter(rice(:nagpur, :pune, 30_000)))
-  desk.apply(:wait_an_hour)
-  desk.apply(:enter(rice(:nagpur, :mumbai, 40_000)))
-  expect desk.apply(:accept(0)) fails Refusal.offer_gone
+  desk.apply(:enter(rice(:nagpur, :pune, 30_000)), 0)
+  desk.apply(:wait_an_hour, 0)
+  desk.apply(:enter(rice(:nagpur, :mumbai, 40_000)), 0)
+  expect desk.apply(:accept(0), 0) fails Refusal.offer_gone
 }
 
 test "a broker's answer turns Counter into Pass, and changes no other verdict" {
@@ -115,7 +115,7 @@ test "an offer is weighed against the others in the queue, and not against itsel
   fresh = trip.begin(plan_of(2), Spot { town: :hyderabad, hour: 0 }) else panic("it's in reach")
   var desk = Desk(fresh, none)
   forecast = Forecast(fresh.plan)
-  for price in [9000, 20_000, 12_000] { desk.apply(:enter(rice(:hyderabad, :nagpur, price))) }
+  for price in [9000, 20_000, 12_000] { desk.apply(:enter(rice(:hyderabad, :nagpur, price)), 0) }
   for i, break_even in [20_000, 12_000, 20_000] {
     expect desk.advice_on(desk.offers[i], forecast, 0) is :valued(worth)
       and worth.break_even == break_even
@@ -138,4 +138,17 @@ test "a trip that was saved before its terms were kept is read as it was" {
   desk = json.decode_saved<Desk>(text)
   expect desk.trip.booked() == 8550 and desk.terms is none
   expect desk.offers.map(offer => offer.load.price) == [21_000]
+}
+
+test "a step that's refused doesn't book the wait before it" {
+  fresh = trip.begin(plan_of(5), Spot { town: :hyderabad, hour: 0 }) else panic("it's in reach")
+  var desk = Desk(fresh, none)
+  desk.apply(:enter(rice(:hyderabad, :nagpur, 12_000)), 0)
+  before = copy desk
+
+  // The way home takes 15 of the 60 hours, so the wait alone would be allowed until hour 45.
+  real_hour = each(45, 46, 1000)
+  step = each(Step.accept(0), Step.move(:wait), Step.move(:drive(:pune)), Step.wait_an_hour)
+  expect desk.apply(step, real_hour) fails Obstacle.too_late
+  expect desk == before
 }

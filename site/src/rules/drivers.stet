@@ -14,7 +14,9 @@ pub fn drive(driver: Driver, take desk: Desk, forecast: Forecast) -> Trip {
       :chases_rates => chasing_step(desk)
     }
 
-    desk.apply(step) catch _ { panic("a driver chooses only steps that are allowed") }
+    desk.apply(step, desk.trip.now.hour) catch _ {
+      panic("a driver chooses only steps that are allowed")
+    }
   }
 
   desk.trip

@@ -50,9 +50,9 @@ test "any truck can be driven home from anywhere in reach" (
 
 test "the rate chaser takes the best rate a km that's allowed, and not the biggest price" {
   var queue = Desk(trip.begin(plan_of(10), at_home) else panic("it starts at home"), none)
-  queue.apply(:enter(rice(:nagpur, :mumbai, 50 * 800)))
-  queue.apply(:enter(rice(:nagpur, :hyderabad, 60 * 500)))
-  queue.apply(:enter(rice(:nagpur, :hyderabad, 70 * 500, tonnes: 20.0)))
+  queue.apply(:enter(rice(:nagpur, :mumbai, 50 * 800)), 0)
+  queue.apply(:enter(rice(:nagpur, :hyderabad, 60 * 500)), 0)
+  queue.apply(:enter(rice(:nagpur, :hyderabad, 70 * 500, tonnes: 20.0)), 0)
   expect chasing_step(queue) == :accept(1)
 }
 

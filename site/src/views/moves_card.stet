@@ -2,10 +2,11 @@
 import ../rules/clock
 import ../rules/forecast { Choice, Move }
 import ../rules/leg
+import ../rules/towns { Town }
 import ../rules/trip { Trip }
 import ../state
 import ../words
-import ./step_button { StepButton }
+import ./step_button { LateRecord, StepButton }
 
 // Waiting and going home are listed wherever they rank, and other towns only if they rank this
 // high.
@@ -47,7 +48,29 @@ pub view MovesCard() {
         <button class="link end" on.click={@shows_all = true}>"Show every town in reach"</button>
       }
     </p>
+    if state.is_behind { <LateRun/> }
   </article>
+}
+
+// It lists every town that the trip's clock allows, even one that it's now too late to start for.
+view LateRun() {
+  var chosen = state.plan.home
+  live towns = Town.all.filter(town => {
+    run = leg.empty_run(state.plan.truck, state.trip.now, town)
+    town != run.start.town and state.plan.can_get_home(run.end)
+  })
+  live goal: Town? = if @towns.has(@chosen) { @chosen } else { @towns.first() }
+
+  if @goal is some(goal) {
+    <LateRecord step={:drove_earlier(goal)}>
+      <label>
+        "Left earlier, empty, for"
+        <select value={goal} on.change={@chosen = value}>
+          for town in @towns { <option value={town.name}>{town.label}</option> }
+        </select>
+      </label>
+    </LateRecord>
+  }
 }
 
 view MoveRow(choice: Choice, is_best: Bool) {

@@ -12,7 +12,7 @@ import ./balance { Balance }
 import ./offer_form { OfferForm }
 import ./queue { stamp_for }
 import ./reckoning { HopedFor, Ledger }
-import ./step_button { StepButton }
+import ./step_button { LateRecord, StepButton }
 
 pub view OfferCard(offer: Offer) {
   live advice = state.desk.advice_on(offer, state.forecast, state.real_hour)
@@ -46,14 +46,15 @@ pub view OfferCard(offer: Offer) {
         <StepButton step={:accept(offer.id)} class.primary={@stamp == :accept}>
           "Take this load"
         </StepButton>
-      } else if @advice == :missed {
-        <StepButton step={:accept(offer.id)}>"I took it in time"</StepButton>
       }
       <StepButton step={:pass(offer.id)} class.primary={@stamp != :accept and @stamp != :counter}>
         "Pass"
       </StepButton>
       if offer.broker == :real { <EditButton key={offer.id} offer={offer}/> }
     </footer>
+    if state.is_behind and state.plan.obstacle(state.trip.now, offer.load) is none {
+      <LateRecord step={:took_earlier(offer.id)}>"Took this load earlier?"</LateRecord>
+    }
   </article>
 }
 

@@ -208,10 +208,11 @@ test "an open offer turns late as time passes, stops being a rival, and can stil
   expect tab.texts(css(".stamp")) == ["Take", "Home late"]
   expect tab.texts(css("#verdict p"))
     == ["There was time on Mon 1 Mar, 8 am. Starting now, you'd miss your deadline by 1 h."]
-  expect tab.texts(css("#decision button")) == ["I took it in time", "Pass", "Edit offer"]
+  expect tab.texts(css("#decision button"))
+    == ["Pass", "Edit offer", "Record it as begun on Mon 1 Mar, 8 am"]
 
   // The first costs ₹19,050 to haul.
   expect tab.texts(css("#hoped .figure")) == ["−₹9,050"]
-  tab.click("I took it in time")
+  tab.click("Record it as begun on Mon 1 Mar, 8 am")
   expect tab.texts(css("#booked .figure")) == ["₹35,806"]
 }

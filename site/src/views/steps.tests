@@ -36,8 +36,8 @@ pub fn start_small_in_hyderabad(tab: BrowserTab) {
   tab.click("Start")
 }
 
-// The sample's truck on a real trip. It's empty in Hyderabad from Monday at 8 am, and has to be home
-// in Nagpur by Friday, which is 60 working hours. It's now 9 am.
+// The sample's truck on a real trip. It's empty in Hyderabad from Monday at 8 am, and has to be
+// home in Nagpur by Friday, which is 60 working hours. It's now 9 am.
 pub fn open_real_trip() -> BrowserTab {
   tab = open_tab("/")
   tab.click("New trip")

@@ -10,8 +10,10 @@ test "an offer is only hoped for until it's taken, and is then only booked" with
   // It costs ₹24,194 to fetch and carry, and the run home from Mumbai costs ₹25,920.
   add_offer(tab, "Pune", "Mumbai", "60000", tonnes: "5")
   expect tab.texts(css("#booked .figure, #hoped .figure")) == ["₹0", "₹9,886"]
+
+  // The hour that he has stood since 8 am costs ₹150.
   tab.click("Take this load")
-  expect tab.texts(css("#booked .figure, #hoped .figure")) == ["₹35,806", "−₹25,920"]
+  expect tab.texts(css("#booked .figure, #hoped .figure")) == ["₹35,656", "−₹25,920"]
   tab.click("Drive home empty")
-  expect tab.texts(css("#booked .figure, #hoped .figure")) == ["₹9,886", "₹0"]
+  expect tab.texts(css("#booked .figure, #hoped .figure")) == ["₹9,736", "₹0"]
 }
