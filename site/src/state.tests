@@ -107,3 +107,26 @@ test "whatever he sets out on starts now, after a paid wait that the same Undo t
   tab.click("Undo")
   expect tab.stored(:local, "desk") == before
 }
+
+test "with no time to spare, the only move is to drive home, and ending the trip books no wait" {
+  tab = open_real_trip()
+  put_away_for(tab, 80h)
+  expect tab.texts(css(".move"))
+    == ["Drive home empty 500 km in 1 day 3 h, costing ₹15,850 −₹15,850 hoped for"]
+  expect not tab.is_visible("Wait just an hour")
+  expect tab.texts(css("#now dd")) == ["Hyderabad", "Thu 4 Mar, 5 pm"]
+  expect tab.texts(css("#deadline dd")) == ["Fri 5 Mar", "0 h to spare"]
+  expect tab.texts(css("#booked .figure, #hoped .figure")) == ["₹0", "−₹15,850"]
+
+  tab.click("Drive home empty")
+  expect sheet_rows(tab) == [
+    "Hyderabad Waiting|Mon 1 Mar, 8 am to Thu 4 Mar, 5 pm|−₹6,750",
+    "Hyderabad → Nagpur Empty|Thu 4 Mar, 5 pm to Fri 5 Mar, 8 pm|−₹15,850",
+    "Total Booked only|Mon 1 Mar, 8 am to Fri 5 Mar, 8 pm|−₹22,600",
+  ]
+
+  put_away_for(tab, 72h)
+  tab.click("End the trip")
+  expect tab.texts(css("#booked .figure, #hoped .figure")) == ["−₹22,600", "₹0"]
+  expect tab.texts(css("#now dd")) == ["Nagpur", "Fri 5 Mar, 8 pm"]
+}
