@@ -16,8 +16,20 @@ fn sheet_rows(tab: BrowserTab) -> List<Text> {
   cells.chunks(3).map(row => row.join("|"))
 }
 
-fn saved_trip(tab: BrowserTab) -> Trip {
-  json.decode_saved<Desk>(tab.stored(:local, "desk") else panic("it was saved")).trip
+fn saved_desk(tab: BrowserTab) -> Desk {
+  json.decode_saved<Desk>(tab.stored(:local, "desk") else panic("it was saved"))
+}
+
+// All that the page advises, which leaves out what's booked and the ways to record things late.
+fn all_advice(tab: BrowserTab) -> List<Text> {
+  var shown = List<Text>()
+  for ticket in ["li:first-child .ticket", "li:last-child .ticket", ".no-load"] {
+    if tab.count(css(ticket)) > 0 { tab.click(css(ticket)) }
+    shown.append(tab.texts(css("#now, #deadline, #hoped, .queue, #decision > :not(#late)")))
+    shown.push("{tab.count(css(".route"))} routes on the map")
+  }
+
+  shown
 }
 
 test "a load that's taken on Tuesday leaves no time for one that needed Monday" {
@@ -100,7 +112,7 @@ test "whatever he sets out on starts now, after a paid wait that the same Undo t
     else => go_without_a_load(tab, button)
   }
 
-  legs = saved_trip(tab).legs
+  legs = saved_desk(tab).trip.legs
   expect legs.map(stretch => stretch.start)
     == [0, start].map(hour => Spot { town: :hyderabad, hour })
   expect legs[0].cost() == start * 150
@@ -129,4 +141,21 @@ test "with no time to spare, the only move is to drive home, and ending the trip
   tab.click("End the trip")
   expect tab.texts(css("#booked .figure, #hoped .figure")) == ["−₹22,600", "₹0"]
   expect tab.texts(css("#now dd")) == ["Nagpur", "Fri 5 Mar, 8 pm"]
+}
+
+test "the page advises just what it would if he had recorded his wait until now" {
+  set_time_limit(120s)
+
+  // That's Monday at 9 am, Monday night, Tuesday at 11:20 am, and Thursday at 9 am and 5 pm.
+  (away, hours) = each((0h, 1), (14h, 12), (26h + 20m, 16), (72h, 37), (80h, 45))
+  tab = open_real_trip()
+  put_away_for(tab, away)
+  unrecorded = all_advice(tab)
+
+  var recorded = saved_desk(tab)
+  for _ in 0..hours { recorded.apply(:wait_an_hour, 0) }
+  tab.store(:local, "desk", json.encode(recorded))
+  tab.reload()
+  expect tab.texts(css("#booked .figure")) != ["₹0"]
+  expect unrecorded == all_advice(tab)
 }
