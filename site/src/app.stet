@@ -113,16 +113,13 @@ view Welcome() {
 view ClockWarning() {
   // The real hour is rounded up, so its last hour may not be over.
   behind = state.real_spot.hour - state.trip.now.hour - 1
-  spare = state.plan.spare_hours(state.real_spot)
 
   if behind > 0 and not state.desk.is_finished {
     <p id="behind" class="alert warning">
       "The trip's clock is over {words.span(behind)} behind the real one. "
       "Record your waiting and driving before you add an offer. "
-      if spare >= 0 {
-        "From {state.real_spot.town.label}, you really have {words.span(spare)} to spare."
-      } else {
-        {words.too_far(state.plan, state.real_spot)}
+      if state.is_late {
+        <strong>"Leave for home now. {words.too_far(state.plan, state.now)}"</strong>
       }
     </p>
   }

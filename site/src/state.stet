@@ -36,7 +36,6 @@ pub live can_undo = @history.can_undo()
 pub live trip = @desk.trip
 pub live plan = @trip.plan
 pub live forecast = Forecast(@plan)
-pub live best_choice = @forecast.best_choice(@trip.now)
 
 // The real clock, counted as the trip counts its hours.
 pub live real_hour = clock.first_hour_from(
@@ -49,6 +48,9 @@ pub live real_spot = @desk.real_spot(@real_hour)
 // All advice is worked out from here, and whatever the truck sets out on starts here.
 pub live now = @desk.now(@real_hour)
 pub live is_behind = @now != @trip.now
+pub live is_late = @plan.is_late(@now)
+pub live spare_hours = @plan.spare_hours(@now)
+pub live best_choice = @forecast.best_choice(@now)
 
 // This is none when the owner is looking at what he can do without a load.
 pub live selected = match @selection {

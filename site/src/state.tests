@@ -2,7 +2,7 @@
 import json
 import test_tabs { BrowserTab, css, role }
 
-import ./views/steps { add_offer, go_without_a_load, open_real_trip, put_away_for }
+import ./views/steps { add_offer, change_setting, go_without_a_load, open_real_trip, put_away_for }
 
 with test_tabs
 
@@ -158,4 +158,52 @@ test "the page advises just what it would if he had recorded his wait until now"
   tab.reload()
   expect tab.texts(css("#booked .figure")) != ["₹0"]
   expect unrecorded == all_advice(tab)
+}
+
+test "once home is out of reach, he's told to leave, and can only record things late" {
+  tab = open_real_trip()
+  put_away_for(tab, 96h)
+  expect tab.has_text(css("#behind"), "you'd be home 4 h late even if you left at once.")
+  expect tab.texts(css("#deadline dd")) == ["Fri 5 Mar", "4 h late at best"]
+  expect tab.texts(css("#verdict h2")) == ["Leave for home at once"]
+  expect tab.texts(css("#decision button")) == [record_late]
+  expect tab.texts(css("#hoped .figure")) == ["−₹15,850"]
+
+  add_offer(tab, "Hyderabad", "Nagpur", "12000", tonnes: "14")
+  expect tab.texts(css(".ticket .verdict")) == ["Home late"]
+  expect tab.texts(css("#decision button")) == ["Pass", "Edit offer", record_late]
+  expect tab.texts(css("#hoped .figure")) == ["−₹15,850"]
+
+  go_without_a_load(tab, record_late)
+  expect tab.texts(css("#booked .figure")) == ["−₹15,850"]
+  expect tab.texts(css("#now dd")) == ["Nagpur", "Fri 5 Mar, 9 am"]
+}
+
+test "a later deadline brings home back in reach, and an earlier one is missed by the real clock" {
+  tab = open_real_trip()
+  put_away_for(tab, 96h)
+  change_setting(tab, "Home by 8 pm on", "2027-03-01")
+  expect tab.is_visible("At 400 km a day, you'd be home 4 days 4 h late even if you left at once.")
+  tab.type("Home by 8 pm on", "2027-03-06")
+  tab.click("Save")
+  expect tab.texts(css("#deadline dd")) == ["Sat 6 Mar", "8 h to spare"]
+  expect tab.texts(css("#booked .figure")) == ["₹0"]
+
+  // He has stood for 49 hours.
+  tab.click("Drive home empty")
+  expect tab.texts(css("#booked .figure")) == ["−₹23,200"]
+}
+
+test "a truck at home isn't late, however long ago the deadline was" {
+  tab = open_real_trip()
+  tab.click(record_late)
+  put_away_for(tab, each(24h * 6, 24h * 400))
+  expect tab.texts(css("#deadline dd")) == ["Fri 5 Mar", "You're home"]
+  expect not tab.has_text(css("#behind"), "late")
+  expect tab.texts(css(".move")) == ["End the trip You're home, and the costs stop. ₹0 hoped for"]
+  tab.click("End the trip")
+  expect tab.texts(css("#booked .figure")) == ["−₹15,850"]
+
+  // A finished trip no longer follows the real clock.
+  expect tab.texts(css("#deadline dd")) == ["Fri 5 Mar", "3 days 9 h to spare"]
 }

@@ -237,14 +237,13 @@ pub fn Desk.hoped_for(self, forecast: Forecast, real_hour: Hour) -> Int {
   claim if @is_finished {
     result == 0
   } else {
-    passing = forecast.best_choice(@trip.now).outlook.rupees()
-    loads = @offers.map(offer => offer.load).filter(load => not is_missed(self, load, real_hour))
-    is_best_gain(result - passing, forecast, @trip.now, loads)
+    passing = forecast.best_choice(@now(real_hour)).outlook.rupees()
+    is_best_gain(result - passing, forecast, @now(real_hour), @offers.map(offer => offer.load))
   }
 
   if @is_finished { return 0 }
-  open = @offers.map(offer => offer.load).filter(load => not @has_missed(load, real_hour))
-  forecast.best_choice(@trip.now).outlook.rupees() + advice.best_edge(forecast, @trip.now, open)
+  (now, open) = (@now(real_hour), @offers.map(offer => offer.load))
+  forecast.best_choice(now).outlook.rupees() + advice.best_edge(forecast, now, open)
 }
 
 // Where the truck is, at the time by the real clock. A practice trip has only its own.

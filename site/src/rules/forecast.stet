@@ -45,12 +45,12 @@ pub fn Forecast.new(plan: Plan) -> Forecast {
 // The outlook for a truck that has just come free at `spot`, before any calls of that hour.
 pub fn Forecast.at(self, spot: Spot) -> Outlook? { try @outlooks.get(index(spot)) }
 
-// Every move that leaves time to get home, with the best first.
+// Every move that leaves time to get home, with the best first. At home, the trip can always end.
 pub fn Forecast.choices(self, spot: Spot) -> List<Choice> {
-  if not @plan.can_get_home(spot) { return [] }
-
   var found = List<Choice>()
   if spot.town == @plan.home { found.push(Choice { move: :finish, outlook: Outlook {} }) }
+  if not @plan.can_get_home(spot) { return found }
+
   for town in Town.all {
     (move, next) = if town == spot.town {
       (Move.wait, leg.wait(@plan.truck, spot, clock.hours_until_next_calls(spot.hour)))
@@ -65,8 +65,11 @@ pub fn Forecast.choices(self, spot: Spot) -> List<Choice> {
   found
 }
 
-// Home has to be in reach of `spot`, as it always is for a Trip.
-pub fn Forecast.best_choice(self, spot: Spot) -> Choice { @choices(spot)[0] }
+// A truck that's late has no choices, and should run home at once.
+pub fn Forecast.best_choice(self, spot: Spot) -> Choice {
+  if not @plan.is_late(spot) { return @choices(spot)[0] }
+  Choice { move: :drive(@plan.home), outlook: Outlook {}.including(@plan.way_home(spot)) }
+}
 
 // The owner takes the best load that's offered, if it beats `fallback`. So going from the worst
 // such load to the best, each one replaces whatever came before it as often as it's offered.

@@ -36,6 +36,9 @@ pub fn Plan.can_get_home(self, spot: Spot) -> Bool {
   @spare_hours(spot) >= 0
 }
 
+// A truck that's at home isn't late, however long it stands there.
+pub fn Plan.is_late(self, spot: Spot) -> Bool { spot.town != @home and not @can_get_home(spot) }
+
 // Why a truck at `spot` mustn't take this load, if there's a reason.
 pub fn Plan.obstacle(self, spot: Spot, load: Load) -> Obstacle? {
   claim (result is none) == is_allowed(self, spot, load)

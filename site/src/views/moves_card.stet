@@ -1,9 +1,9 @@
 // What the owner can do without a load: wait, move on empty, or go home.
 import ../rules/clock
 import ../rules/forecast { Choice, Move }
-import ../rules/leg
+import ../rules/leg { Spot }
+import ../rules/plan { Plan }
 import ../rules/towns { Town }
-import ../rules/trip { Trip }
 import ../state
 import ../words
 import ./step_button { LateRecord, StepButton }
@@ -14,15 +14,18 @@ const shortlist_size = 3
 
 pub view MovesCard() {
   var shows_all = false
-  live choices = state.forecast.choices(state.trip.now)
+  live choices = state.forecast.choices(state.now)
 
   <article id="decision" class="panel decision tone-hope" aria-label="Without a load">
     best = state.best_choice
     <header id="verdict" aria-live="polite">
       <small>"Without a load, your best move is to"</small>
-      <h2>{move_label(state.trip, best.move)}</h2>
+      <h2>{move_label(state.plan, state.now, best.move)}</h2>
       <p>
-        if best.move == :finish {
+        if state.is_late {
+          "It's {move_detail(state.plan, state.now, best.move)}. "
+          "Nothing can be booked from now until you move the deadline, under Costs and deadline."
+        } else if best.move == :finish {
           "More calls aren't likely to pay for the wait."
         } else {
           "Before you're home, expect about {words.span(best.outlook.likely_wait())} of waiting "
@@ -41,7 +44,7 @@ pub view MovesCard() {
       }
     </ul>
     <p class="row">
-      if state.trip.spare_hours() > 0 {
+      if state.spare_hours > 0 {
         <button class="link" on.click={state.apply(:wait_an_hour)}>"Wait just an hour"</button>
       }
       if not @shows_all and @choices.size > shortlist_size {
@@ -59,6 +62,7 @@ view LateRun() {
     run = leg.empty_run(state.plan.truck, state.trip.now, town)
     town != run.start.town and state.plan.can_get_home(run.end)
   })
+
   live goal: Town? = if @towns.has(@chosen) { @chosen } else { @towns.first() }
 
   if @goal is some(goal) {
@@ -77,9 +81,9 @@ view MoveRow(choice: Choice, is_best: Bool) {
   <li class="move">
     <div>
       <StepButton step={:move(choice.move)} class.primary={is_best}>
-        {move_label(state.trip, choice.move)}
+        {move_label(state.plan, state.now, choice.move)}
       </StepButton>
-      <small>{move_detail(state.trip, choice.move)}</small>
+      <small>{move_detail(state.plan, state.now, choice.move)}</small>
     </div>
     <p class="hoped">
       <strong>{words.rupees(choice.outlook.rupees())}</strong><span>"hoped for"</span>
@@ -87,27 +91,28 @@ view MoveRow(choice: Choice, is_best: Bool) {
   </li>
 }
 
-pub fn move_label(trip: Trip, move: Move) -> Text {
+pub fn move_label(plan: Plan, now: Spot, move: Move) -> Text {
   match move {
     :finish => "End the trip"
     :wait => {
-      hour = trip.now.hour + clock.hours_until_next_calls(trip.now.hour)
+      hour = now.hour + clock.hours_until_next_calls(now.hour)
       "Wait for the {words.time_of_day(hour % clock.hours_a_day)} calls"
     }
-    :drive(town) if town == trip.plan.home => "Drive home empty"
+    :drive(_) if plan.is_late(now) => "Leave for home at once"
+    :drive(town) if town == plan.home => "Drive home empty"
     :drive(town) => "Drive empty to {town.label}"
   }
 }
 
-fn move_detail(trip: Trip, move: Move) -> Text {
+fn move_detail(plan: Plan, now: Spot, move: Move) -> Text {
   match move {
     :finish => "You're home, and the costs stop."
     :wait => {
-      stay = leg.wait(trip.plan.truck, trip.now, clock.hours_until_next_calls(trip.now.hour))
+      stay = leg.wait(plan.truck, now, clock.hours_until_next_calls(now.hour))
       "{words.span(stay.hours())}, costing {words.rupees(stay.cost())}"
     }
     :drive(town) => {
-      run = leg.empty_run(trip.plan.truck, trip.now, town)
+      run = leg.empty_run(plan.truck, now, town)
       "{words.km(run.km())} in {words.span(run.hours())}, costing {words.rupees(run.cost())}"
     }
   }

@@ -77,7 +77,7 @@ test "each move shows its own cost and what's hoped for after it" {
   start_small_in_hyderabad(tab)
   expect tab.texts(css(".move"))[..2] == [
     "Drive home empty 500 km in 1 day 3 h, costing ₹15,850 −₹15,850 hoped for",
-    "Wait for the 2 pm calls 6 h, costing ₹900 −₹16,750 hoped for",
+    "Wait for the 2 pm calls 5 h, costing ₹750 −₹16,600 hoped for",
   ]
 }
 

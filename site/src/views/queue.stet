@@ -82,7 +82,7 @@ view NoLoadTicket() {
     on.click={show(:no_load)}
   >
     <strong>"Pass on them all"</strong>
-    <small>{move_label(state.trip, state.best_choice.move)}</small>
+    <small>{move_label(state.plan, state.now, state.best_choice.move)}</small>
   </button>
 }
 

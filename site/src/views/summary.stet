@@ -12,14 +12,22 @@ pub view Summary() {
         if state.desk.is_finished {
           "{words.end_time(trip.plan, trip.now.hour)}"
         } else {
-          "{words.start_time(trip.plan, trip.now.hour)}"
+          "{words.start_time(trip.plan, state.now.hour)}"
         }
       </dd>
     </div>
     <div id="deadline">
       <dt>"Home to {trip.plan.home.label} by"</dt>
       <dd class="figure">{words.date(trip.plan, trip.plan.days - 1)}</dd>
-      <dd>"{words.span(trip.spare_hours())} to spare"</dd>
+      <dd>
+        if state.is_late {
+          <strong class="danger">"{words.span(-state.spare_hours)} late at best"</strong>
+        } else if state.spare_hours < 0 {
+          "You're home"
+        } else {
+          "{words.span(state.spare_hours)} to spare"
+        }
+      </dd>
     </div>
     <div id="booked" class="sure">
       <dt>"Booked"</dt>

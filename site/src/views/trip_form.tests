@@ -77,8 +77,8 @@ test "a new trip is offered with the last one's home, length and kind of calls" 
   tab.click("Start")
   tab.click("New trip")
   tab.click("Start")
-  expect tab.texts(css("#now dd")) == ["Raipur", "Mon 1 Mar, 8 am"]
-  expect tab.texts(css("#deadline dd")) == ["Thu 4 Mar", "4 days to spare"]
+  expect tab.texts(css("#now dd")) == ["Raipur", "Mon 1 Mar, 9 am"]
+  expect tab.texts(css("#deadline dd")) == ["Thu 4 Mar", "3 days 11 h to spare"]
   expect tab.is_visible("When a broker rings, add his offer here.")
 }
 

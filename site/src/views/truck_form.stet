@@ -49,7 +49,9 @@ pub view TruckForm(on.close) {
 
     revised = Plan { ..state.plan, truck, days }
     if not revised.can_get_home(state.trip.now) {
-      @problem = words.too_far(revised, state.trip.now)
+      // A truck that's at home is late only by when it got there.
+      from = if revised.is_late(state.now) { state.now } else { state.trip.now }
+      @problem = words.too_far(revised, from)
       return
     }
 
