@@ -207,3 +207,26 @@ test "a truck at home isn't late, however long ago the deadline was" {
   // A finished trip no longer follows the real clock.
   expect tab.texts(css("#deadline dd")) == ["Fri 5 Mar", "3 days 9 h to spare"]
 }
+
+test "on Tuesday, an offer is weighed from Tuesday" {
+  tab = open_real_trip()
+  put_away_for(tab, 24h)
+  expect tab.texts(css("#deadline dd")) == ["Fri 5 Mar", "2 days 8 h to spare"]
+  expect tab.texts(css("#booked .figure, #hoped .figure")) == ["₹0", "₹474"]
+
+  add_offer(tab, "Hyderabad", "Pune", "36000", tonnes: "14")
+  expect tab.texts(css(".ticket .verdict")) == ["Pass −₹7,448 against passing"]
+  expect tab.is_visible("Below ₹43,448, you have a better choice.")
+  expect tab.texts(css(".counteroffer .figure")) == ["₹43,500"]
+  expect tab.is_visible("Unloaded by Wed 3 Mar, 8 pm.")
+}
+
+test "time that passes changes an open offer's verdict, and books nothing" {
+  tab = open_real_trip()
+  add_offer(tab, "Hyderabad", "Nagpur", "12000", tonnes: "14")
+  expect tab.texts(css(".ticket .verdict")) == ["Pass −₹9,195 against passing"]
+  before = tab.stored(:local, "desk")
+  put_away_for(tab, 72h)
+  expect tab.texts(css(".ticket .verdict")) == ["Take +₹8,800 against passing"]
+  expect tab.texts(css("#booked .figure")) == ["₹0"] and tab.stored(:local, "desk") == before
+}
