@@ -24,7 +24,7 @@ fn saved_desk(tab: BrowserTab) -> Desk {
 fn all_advice(tab: BrowserTab) -> List<Text> {
   var shown = List<Text>()
   for ticket in ["li:first-child .ticket", "li:last-child .ticket", ".no-load"] {
-    if tab.count(css(ticket)) > 0 { tab.click(css(ticket)) }
+    tab.click(css(ticket))
     shown.append(tab.texts(css("#now, #deadline, #hoped, .queue, #decision > :not(#late)")))
     shown.push("{tab.count(css(".route"))} routes on the map")
   }
@@ -149,11 +149,15 @@ test "the page advises just what it would if he had recorded his wait until now"
   // That's Monday at 9 am, Monday night, Tuesday at 11:20 am, and Thursday at 9 am and 5 pm.
   (away, hours) = each((0h, 1), (14h, 12), (26h + 20m, 16), (72h, 37), (80h, 45))
   tab = open_real_trip()
+  add_offer(tab, "Hyderabad", "Nagpur", "24000")
+  add_offer(tab, "Hyderabad", "Pune", "45000")
   put_away_for(tab, away)
   unrecorded = all_advice(tab)
 
   var recorded = saved_desk(tab)
+  loads = recorded.offers.map(offer => offer.load)
   for _ in 0..hours { recorded.apply(:wait_an_hour, 0) }
+  for load in loads { recorded.apply(:enter(load), 0) }
   tab.store(:local, "desk", json.encode(recorded))
   tab.reload()
   expect tab.texts(css("#booked .figure")) != ["₹0"]

@@ -210,6 +210,30 @@ pub fn Desk.advice_on(self, offer: Offer, forecast: Forecast, real_hour: Hour) -
   advised
 }
 
+// The advice is just what he'd get if he had recorded his wait until now, and had the same offers.
+pub proof fn an_unrecorded_wait_changes_no_advice(
+  desk: Desk,
+  recorded: Desk,
+  offer: Offer,
+  forecast: Forecast,
+  real_hour: Hour,
+) {
+  require desk.seed is none and not desk.is_finished and not recorded.is_finished
+  require desk.trip.plan == forecast.plan and recorded.trip.plan == forecast.plan
+  require recorded.trip.now == Spot { ..desk.trip.now, hour: max(desk.trip.now.hour, real_hour) }
+  require identical(recorded.offers, desk.offers)
+
+  claim if desk.advice_on(offer, forecast, real_hour) returns advised
+      and recorded.advice_on(offer, forecast, 0) returns expected {
+    identical(advised, expected)
+  }
+
+  claim if desk.hoped_for(forecast, real_hour) returns hoped
+      and recorded.hoped_for(forecast, 0) returns expected {
+    hoped == expected
+  }
+}
+
 // The offer to take, if the trip's clock is up to date.
 pub fn Desk.recommended(self, forecast: Forecast) -> Offer? {
   claim if result is some(offer) {
