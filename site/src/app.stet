@@ -112,9 +112,9 @@ view Welcome() {
 
 view ClockWarning() {
   // The real hour is rounded up, so its last hour may not be over.
-  behind = state.real_spot.hour - state.trip.now.hour - 1
+  behind = state.now.hour - state.trip.now.hour - 1
 
-  if behind > 0 and not state.desk.is_finished {
+  if behind > 0 {
     <p id="behind" class="alert warning">
       "The trip's clock is over {words.span(behind)} behind the real one. "
       "Record your waiting and driving before you add an offer. "

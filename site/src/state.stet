@@ -43,8 +43,6 @@ pub live real_hour = clock.first_hour_from(
   time.time_of_day(@local_time).ms_since_midnight() / 60_000,
 )
 
-pub live real_spot = @desk.real_spot(@real_hour)
-
 // All advice is worked out from here, and whatever the truck sets out on starts here.
 pub live now = @desk.now(@real_hour)
 pub live is_behind = @now != @trip.now

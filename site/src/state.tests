@@ -175,6 +175,7 @@ test "once home is out of reach, he's told to leave, and can only record things 
 
   add_offer(tab, "Hyderabad", "Nagpur", "12000", tonnes: "14")
   expect tab.texts(css(".ticket .verdict")) == ["Home late"]
+  expect tab.has_text(css("#verdict"), "you'd miss your deadline by 10 h,")
   expect tab.texts(css("#decision button")) == ["Pass", "Edit offer", record_late]
   expect tab.texts(css("#hoped .figure")) == ["−₹15,850"]
 

@@ -25,8 +25,7 @@ pub data Worth {
   counteroffer: Int,
 }
 
-// A load is `missed` if the trip's clock leaves time for it, but the real one doesn't.
-pub type Advice = ruled_out(Obstacle) | missed | valued(Worth)
+pub type Advice = ruled_out(Obstacle) | valued(Worth)
 
 // `rivals` are the other loads on offer now.
 pub fn advise(forecast: Forecast, spot: Spot, load: Load, rivals: [Load]) -> Advice {

@@ -150,20 +150,20 @@ pub fn Desk.apply(edit self, step: Step, real_hour: Hour) {
 pub fn Desk.advice_on(self, offer: Offer, forecast: Forecast, real_hour: Hour) -> Advice {
   // A forecast for some other truck or deadline would apply the wrong limits.
   require forecast.plan == @trip.plan
-  claim (result is :valued(_) | :missed) == is_allowed(@trip.plan, @trip.now, offer.load)
-  claim (result == :missed) == is_missed(self, offer.load, real_hour)
+  spec now = @now(real_hour)
+  claim (result is :valued(_)) == is_allowed(@trip.plan, now, offer.load)
   claim (result == :ruled_out(:too_heavy)) == (offer.load.tonnes > @trip.plan.truck.capacity)
 
   // However little the owner has recorded, he's never sent after a load that he couldn't start on
   // now and still be home on time.
-  claim if result is :valued(_) and @seed is none {
+  claim if result is :valued(_) and @seed is none and not @is_finished {
     is_allowed(@trip.plan, Spot { town: @trip.now.town, hour: real_hour }, offer.load)
   }
 
   // "Take" goes to just those offers that do at least as well as passing and as the rest of the
   // queue, whether or not the broker has answered.
   claim if result is :valued(worth) {
-    (worth.verdict == :accept) == is_best_offer(self, offer, forecast, real_hour)
+    (worth.verdict == :accept) == is_best_offer(self, offer, forecast, now)
   }
 
   // Of the others, "Counter" goes to those that 15% more would put right, if he can still be asked.
@@ -177,17 +177,13 @@ pub fn Desk.advice_on(self, offer: Offer, forecast: Forecast, real_hour: Hour) -
   // At the break-even price, the offer would tie with the best of the other choices.
   claim if result is :valued(worth) {
     next_best = worth.break_even - offer.load.price + worth.edge
-    worth.edge == gain(forecast, @trip.now, offer.load)
+    worth.edge == gain(forecast, now, offer.load)
       and next_best >= 0
       and every other in @offers {
-        other.id == offer.id
-          or is_missed(self, other.load, real_hour)
-          or gain(forecast, @trip.now, other.load) <= next_best
+        other.id == offer.id or gain(forecast, now, other.load) <= next_best
       }
       and (next_best == 0 or any other in @offers {
-        other.id != offer.id
-          and not is_missed(self, other.load, real_hour)
-          and gain(forecast, @trip.now, other.load) == next_best
+        other.id != offer.id and gain(forecast, now, other.load) == next_best
       })
   }
 
@@ -195,12 +191,11 @@ pub fn Desk.advice_on(self, offer: Offer, forecast: Forecast, real_hour: Hour) -
     is_counteroffer(worth.counteroffer, offer.load.price, worth.break_even)
       and identical(
         some(worth.after),
-        forecast.at(leg.haul(@trip.plan.truck, @trip.now, offer.load).carry.end),
+        forecast.at(leg.haul(@trip.plan.truck, now, offer.load).carry.end),
       )
   }
 
-  if @has_missed(offer.load, real_hour) { return :missed }
-  advised = advice.advise(forecast, @trip.now, offer.load, @rivals(offer, real_hour))
+  advised = advice.advise(forecast, @now(real_hour), offer.load, @rivals(offer))
 
   // There's no use in countering a broker who has already answered.
   if advised is :valued(worth) and worth.verdict == :counter and offer.is_settled() {
@@ -238,13 +233,13 @@ pub proof fn an_unrecorded_wait_changes_no_advice(
 pub fn Desk.recommended(self, forecast: Forecast) -> Offer? {
   claim if result is some(offer) {
     is_allowed(@trip.plan, @trip.now, offer.load)
-      and is_best_offer(self, offer, forecast, @trip.now.hour)
+      and is_best_offer(self, offer, forecast, @trip.now)
   }
 
   claim if result is none {
     every offer in @offers {
       not (is_allowed(@trip.plan, @trip.now, offer.load)
-        and is_best_offer(self, offer, forecast, @trip.now.hour))
+        and is_best_offer(self, offer, forecast, @trip.now))
     }
   }
 
@@ -270,32 +265,14 @@ pub fn Desk.hoped_for(self, forecast: Forecast, real_hour: Hour) -> Int {
   forecast.best_choice(now).outlook.rupees() + advice.best_edge(forecast, now, open)
 }
 
-// Where the truck is, at the time by the real clock. A practice trip has only its own.
-pub fn Desk.real_spot(self, real_hour: Hour) -> Spot {
-  if @seed is none { Spot { ..@trip.now, hour: real_hour } } else { @trip.now }
-}
-
-// The other loads that could be taken in place of this offer.
-fn Desk.rivals(self, offer: Offer, real_hour: Hour) -> List<Load> {
-  claim every other in @offers {
-    other.id == offer.id or is_missed(self, other.load, real_hour) or result.has(other.load)
-  }
-
+// The other loads in the queue.
+fn Desk.rivals(self, offer: Offer) -> List<Load> {
+  claim every other in @offers { other.id == offer.id or result.has(other.load) }
   claim every load in result {
-    not is_missed(self, load, real_hour)
-      and any other in @offers { other.id != offer.id and other.load == load }
+    any other in @offers { other.id != offer.id and other.load == load }
   }
 
-  @offers
-    .filter(other => other.id != offer.id and not @has_missed(other.load, real_hour))
-    .map(other => other.load)
-}
-
-fn Desk.has_missed(self, load: Load, real_hour: Hour) -> Bool {
-  claim result == is_missed(self, load, real_hour)
-
-  @trip.plan.obstacle(@trip.now, load) is none
-    and @trip.plan.obstacle(@real_spot(real_hour), load) is not none
+  @offers.filter(other => other.id != offer.id).map(other => other.load)
 }
 
 // No broker holds a load, so the open offers lapse whenever time moves on.
@@ -332,18 +309,10 @@ fn Offer.haggle(edit self, ask: Int) {
   @broker = if ask <= limit { :agreed } else { :firm }
 }
 
-spec fn is_missed(desk: Desk, load: Load, real_hour: Hour) -> Bool {
-  desk.seed is none
-    and is_allowed(desk.trip.plan, desk.trip.now, load)
-    and not is_allowed(desk.trip.plan, Spot { town: desk.trip.now.town, hour: real_hour }, load)
-}
-
-spec fn is_best_offer(desk: Desk, offer: Offer, forecast: Forecast, real_hour: Hour) -> Bool {
-  own = gain(forecast, desk.trip.now, offer.load)
+spec fn is_best_offer(desk: Desk, offer: Offer, forecast: Forecast, now: Spot) -> Bool {
+  own = gain(forecast, now, offer.load)
   own >= 0 and every other in desk.offers {
-    other.id == offer.id
-      or is_missed(desk, other.load, real_hour)
-      or gain(forecast, desk.trip.now, other.load) <= own
+    other.id == offer.id or gain(forecast, now, other.load) <= own
   }
 }
 

@@ -17,7 +17,7 @@ import ./step_button { LateRecord, StepButton }
 pub view OfferCard(offer: Offer) {
   live advice = state.desk.advice_on(offer, state.forecast, state.real_hour)
   live stamp = stamp_for(@advice)
-  live haul = leg.haul(state.plan.truck, state.trip.now, offer.load)
+  live haul = leg.haul(state.plan.truck, state.now, offer.load)
 
   <article id="decision" class="panel decision {@stamp.tone}" aria-label="Selected offer">
     <header id="verdict" aria-live="polite">
@@ -27,7 +27,6 @@ pub view OfferCard(offer: Offer) {
       </small>
       match @advice {
         :ruled_out(obstacle) => <RuledOut obstacle={obstacle} load={offer.load} haul={@haul}/>
-        :missed => <Missed load={offer.load}/>
         :valued(worth) => <Verdict worth={worth} haul={@haul}/>
       }
     </header>
@@ -77,16 +76,6 @@ view RuledOut(obstacle: Obstacle, load: Load, haul: Haul) {
       </p>
     }
   }
-}
-
-view Missed(load: Load) {
-  haul = leg.haul(state.plan.truck, state.real_spot, load)
-
-  <h2>"It's too late for this one"</h2>
-  <p>
-    "There was time on {words.start_time(state.plan, state.trip.now.hour)}. Starting now, you'd "
-    "miss your deadline by {words.span(-state.plan.spare_hours(haul.carry.end))}."
-  </p>
 }
 
 view Verdict(worth: Worth, haul: Haul) {

@@ -165,10 +165,10 @@ test "a load that would bring the truck home late is stamped so, whatever it pay
   start_small_in_hyderabad(tab)
   change_setting(tab, "Home by 8 pm on", "2027-03-04")
 
-  // It takes 17 hours to fetch, 11 to carry and 24 to come home, and there are 48.
+  // It takes 17 hours to fetch, 11 to carry and 24 to come home, and 47 are left.
   add_offer(tab, "Pune", "Mumbai", "1,00,00,000", tonnes: "5")
   expect tab.texts(css(".ticket .verdict")) == ["Home late"]
-  expect tab.has_text(css("#verdict"), "you'd miss your deadline by 4 h,")
+  expect tab.has_text(css("#verdict"), "you'd miss your deadline by 5 h,")
   expect tab.texts(css("#decision button")) == ["Pass", "Edit offer"]
   expect tab.texts(css("#hoped .figure")) == ["−₹15,850"]
 }
@@ -206,8 +206,9 @@ test "an open offer turns late as time passes, stops being a rival, and can stil
   expect tab.texts(css(".stamp")) == ["Pass", "Take"]
   wait(4m)
   expect tab.texts(css(".stamp")) == ["Take", "Home late"]
-  expect tab.texts(css("#verdict p"))
-    == ["There was time on Mon 1 Mar, 8 am. Starting now, you'd miss your deadline by 1 h."]
+  expect tab.texts(css("#verdict p")) == [
+    "At 400 km a day, you'd miss your deadline by 1 h, even with no other load or wait. No price changes that.",
+  ]
   expect tab.texts(css("#decision button"))
     == ["Pass", "Edit offer", "Record it as begun on Mon 1 Mar, 8 am"]
 

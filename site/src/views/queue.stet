@@ -20,7 +20,7 @@ pub table Stamp | label: Str  | tone: Literal {
 pub fn stamp_for(advice: Advice) -> Stamp {
   match advice {
     :ruled_out(:too_heavy) => :too_heavy
-    :ruled_out(:too_late) | :missed => :too_late
+    :ruled_out(:too_late) => :too_late
     :valued(worth) => match worth.verdict {
       :accept => :accept
       :counter => :counter
