@@ -111,16 +111,19 @@ view Welcome() {
 }
 
 view ClockWarning() {
-  // The real hour is rounded up, so its last hour may not be over.
-  behind = state.now.hour - state.trip.now.hour - 1
+  (recorded, now) = (state.trip.now, state.now)
+  pay = state.plan.truck.crew_between(recorded.hour, now.hour)
 
-  if behind > 0 {
+  if state.is_behind {
     <p id="behind" class="alert warning">
-      "The trip's clock is over {words.span(behind)} behind the real one. "
-      "Record your waiting and driving before you add an offer. "
       if state.is_late {
-        <strong>"Leave for home now. {words.too_far(state.plan, state.now)}"</strong>
+        <strong>"Leave for home now. {words.too_far(state.plan, now)} "</strong>
       }
+      "The trip's clock is {words.span(now.hour - recorded.hour)} behind the real one, so the truck "
+      "is taken to have stood in {now.town.label} since {words.start_time(state.plan, recorded.hour)}. "
+      "The crew's pay for that is {words.rupees(pay)}, which is neither booked nor hoped for. "
+      if now.town == state.plan.home { "Ending the trip doesn't book it. " }
+      if state.spare_hours >= 0 { "It's booked when you next take a load, drive or wait." }
     </p>
   }
 }

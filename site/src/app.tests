@@ -34,7 +34,7 @@ test "a real trip says how far its clock is behind the owner's own" {
   tab.set_time_zone("Asia/Kolkata")
   tab.visit("/")
   start_small_in_hyderabad(tab)
-  expect tab.has_text(css("#behind"), "The trip's clock is over 6 h behind the real one.")
+  expect tab.has_text(css("#behind"), "The trip's clock is 7 h behind the real one")
   expect tab.texts(css("#deadline dd")) == ["Wed 10 Mar", "8 days 2 h to spare"]
   go_without_a_load(tab, "Wait for the 8 am calls")
   expect tab.count(css("#behind")) == 0

@@ -101,23 +101,24 @@ test "whatever he sets out on starts now, after a paid wait that the same Undo t
 
   // That's Monday at 9 am, Monday night, and Tuesday at 11:20 am.
   (away, start) = each((0h, 1), (14h, 12), (26h + 20m, 16))
-  button = each("Take this load", "Drive home empty", "Wait just an hour", "calls")
   tab = open_real_trip()
   add_offer(tab, "Hyderabad", "Nagpur", "25000")
   put_away_for(tab, away)
   before = tab.stored(:local, "desk")
-  match button {
-    "Take this load" => tab.click(button)
-    "calls" => go_without_a_load(tab, css(".move button", showing: "calls"))
-    else => go_without_a_load(tab, button)
+  for button in [
+    "Take this load",
+    "Drive home empty",
+    "Wait just an hour",
+    "Wait for the 2 pm calls",
+  ] {
+    if button == "Take this load" { tab.click(button) } else { go_without_a_load(tab, button) }
+    legs = saved_desk(tab).trip.legs
+    expect legs.map(stretch => stretch.start)
+      == [0, start].map(hour => Spot { town: :hyderabad, hour })
+    expect legs[0].cost() == start * 150
+    tab.click("Undo")
+    expect tab.stored(:local, "desk") == before
   }
-
-  legs = saved_desk(tab).trip.legs
-  expect legs.map(stretch => stretch.start)
-    == [0, start].map(hour => Spot { town: :hyderabad, hour })
-  expect legs[0].cost() == start * 150
-  tab.click("Undo")
-  expect tab.stored(:local, "desk") == before
 }
 
 test "with no time to spare, the only move is to drive home, and ending the trip books no wait" {
@@ -205,6 +206,7 @@ test "a truck at home isn't late, however long ago the deadline was" {
   put_away_for(tab, each(24h * 6, 24h * 400))
   expect tab.texts(css("#deadline dd")) == ["Fri 5 Mar", "You're home"]
   expect not tab.has_text(css("#behind"), "late")
+  expect tab.has_text(css("#behind"), "Ending the trip doesn't book it.")
   expect tab.texts(css(".move")) == ["End the trip You're home, and the costs stop. ₹0 hoped for"]
   tab.click("End the trip")
   expect tab.texts(css("#booked .figure")) == ["−₹15,850"]
@@ -234,4 +236,18 @@ test "time that passes changes an open offer's verdict, and books nothing" {
   put_away_for(tab, 72h)
   expect tab.texts(css(".ticket .verdict")) == ["Take +₹8,800 against passing"]
   expect tab.texts(css("#booked .figure")) == ["₹0"] and tab.stored(:local, "desk") == before
+}
+
+test "the warning gives the crew's pay for the unrecorded hours, which the next step books" {
+  (away, behind, pay, booked) =
+    each((0h, "1 h", "₹150", "−₹16,000"), (24h, "1 day 1 h", "₹1,950", "−₹17,800"))
+  tab = open_real_trip()
+  put_away_for(tab, away)
+  expect tab.texts(css("#behind")) == [
+    "The trip's clock is {behind} behind the real one, so the truck is taken to have stood in "
+      + "Hyderabad since Mon 1 Mar, 8 am. The crew's pay for that is {pay}, which is neither booked "
+      + "nor hoped for. It's booked when you next take a load, drive or wait.",
+  ]
+  tab.click("Drive home empty")
+  expect tab.texts(css("#booked .figure")) == [booked] and tab.count(css("#behind")) == 0
 }
