@@ -84,6 +84,11 @@ pub fn select(chosen: Selection) { @selection = chosen }
 
 // Returns false, having told the owner, if the step can't be taken.
 pub fn apply(step: Step) -> ignorable Bool {
+  if step.starts_now() and has_hour_turned() {
+    toasts.show("The time has moved on, so check the advice and press again.", kind: :warning)
+    return false
+  }
+
   var next = copy @desk
   next.apply(step, @real_hour) catch _ {
     say_moved_on()
@@ -93,6 +98,13 @@ pub fn apply(step: Step) -> ignorable Bool {
   if not replace_desk(next) { return false }
   if step is :enter(_) and @desk.offers.last() is some(added) { @selection = :offer(added.id) }
   true
+}
+
+// The clock may have been read half a minute ago, or before the device went to sleep.
+fn has_hour_turned() -> Bool {
+  shown = copy @now
+  @local_time = read_local_time()
+  @now != shown
 }
 
 pub fn start_trip(fresh: Trip, is_practice: Bool) -> Bool {

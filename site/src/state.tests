@@ -1,6 +1,6 @@
 // How a real trip follows the real clock.
 import json
-import test_tabs { BrowserTab, css, role }
+import test_tabs { BrowserTab, css, role, wait }
 
 import ./views/steps { add_offer, change_setting, go_without_a_load, open_real_trip, put_away_for }
 
@@ -250,4 +250,22 @@ test "the warning gives the crew's pay for the unrecorded hours, which the next 
   ]
   tab.click("Drive home empty")
   expect tab.texts(css("#booked .figure")) == [booked] and tab.count(css("#behind")) == 0
+}
+
+test "a press isn't booked from an hour that has gone since the page last read the clock" {
+  tab = open_real_trip()
+  add_offer(tab, "Hyderabad", "Nagpur", "25000")
+
+  // The page now reads the clock at 9:00:20, 9:00:50 and 9:01:20, and the hour turns at 9:01.
+  put_away_for(tab, 20s)
+  wait(45s)
+  expect tab.texts(css("#now dd")) == ["Hyderabad", "Mon 1 Mar, 9 am"]
+  tab.click("Take this load")
+  expect tab.is_visible("The time has moved on, so check the advice and press again.")
+  expect tab.texts(css("#now dd")) == ["Hyderabad", "Mon 1 Mar, 10 am"]
+  expect tab.texts(css("#booked .figure")) == ["₹0"]
+
+  // It costs ₹19,050 to haul, after two hours' wait.
+  tab.click("Take this load")
+  expect tab.texts(css("#booked .figure")) == ["₹5,650"]
 }
