@@ -8,6 +8,7 @@ import ./leg { Spot }
 import ./load { Load, Price }
 import ./roads
 import ./towns { Town }
+import ./truck { Truck }
 
 // A broker offers a load at one of these percentages of its typical price.
 const rate_levels = [85, 100, 115]
@@ -36,6 +37,8 @@ pub fn prospects(town: Town) -> List<Prospect> {
 
   found
 }
+
+pub fn has_load_for(truck: Truck) -> Bool { lanes.all.any(load => load.tonnes <= truck.capacity) }
 
 // The calls depend only on the seed, the town and the hour. So Undo can't fish for better ones, and
 // two ways of driving a trip can be compared on the same luck.

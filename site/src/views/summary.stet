@@ -1,4 +1,5 @@
 // Where the truck stands, with what's booked and what's only hoped for side by side.
+import ../rules/market
 import ../state
 import ../words
 
@@ -38,6 +39,12 @@ pub view Summary() {
       <dt>"Hoped for"</dt>
       <dd class="figure">{words.rupees(state.desk.hoped_for(state.forecast, state.real_hour))}</dd>
       <dd>"An average, from now until home"</dd>
+      if not state.desk.is_finished and not market.has_load_for(trip.plan.truck) {
+        <dd class="warning">
+          <strong>"No typical load fits your truck, "</strong>
+          "so its offers are compared with running home empty."
+        </dd>
+      }
     </div>
   </dl>
 }

@@ -1,6 +1,8 @@
 import test_tabs { css, open_tab }
 
-import ./steps { add_offer, start_small_in_hyderabad }
+import ./steps {
+  add_offer, change_setting, go_without_a_load, open_real_trip, start_small_in_hyderabad,
+}
 
 test "an offer is only hoped for until it's taken, and is then only booked" with test_tabs {
   tab = open_tab("/")
@@ -16,4 +18,20 @@ test "an offer is only hoped for until it's taken, and is then only booked" with
   expect tab.texts(css("#booked .figure, #hoped .figure")) == ["₹35,656", "−₹25,920"]
   tab.click("Drive home empty")
   expect tab.texts(css("#booked .figure, #hoped .figure")) == ["₹9,736", "₹0"]
+}
+
+test "the page says when no typical load fits the truck" with test_tabs {
+  tab = if each(true, false) { open_real_trip() } else { open_tab("/") }
+  change_setting(tab, "Capacity, tonnes", "6.9")
+  expect tab.texts(css("#hoped .warning"))
+    == ["No typical load fits your truck, so its offers are compared with running home empty."]
+  change_setting(tab, "Capacity, tonnes", "7")
+  expect tab.count(css("#hoped .warning")) == 0
+}
+
+test "a finished trip has no offers to warn about" with test_tabs {
+  tab = open_tab("/")
+  change_setting(tab, "Capacity, tonnes", "6.9")
+  go_without_a_load(tab, "End the trip")
+  expect tab.count(css("#hoped .warning")) == 0
 }
