@@ -116,14 +116,16 @@ view ClockWarning() {
 
   if state.is_behind {
     <p id="behind" class="alert warning">
-      if state.is_late {
-        <strong>"Leave for home now. {words.too_far(state.plan, now)} "</strong>
-      }
-      "The trip's clock is {words.span(now.hour - recorded.hour)} behind the real one, so the truck "
-      "is taken to have stood in {now.town.label} since {words.start_time(state.plan, recorded.hour)}. "
-      "The crew's pay for that is {words.rupees(pay)}, which is neither booked nor hoped for. "
-      if now.town == state.plan.home { "Ending the trip doesn't book it. " }
-      if state.spare_hours >= 0 { "It's booked when you next take a load, drive or wait." }
+      <span>
+        if state.is_late {
+          <strong>"Leave for home now. {words.too_far(state.plan, now)} "</strong>
+        }
+        "The trip's clock is {words.span(now.hour - recorded.hour)} behind the real one, so the truck "
+        "is taken to have stood in {now.town.label} since {words.start_time(state.plan, recorded.hour)}. "
+        "The crew's pay for that is {words.rupees(pay)}, which is neither booked nor hoped for. "
+        if now.town == state.plan.home { "Ending the trip doesn't book it. " }
+        if state.spare_hours >= 0 { "It's booked when you next take a load, drive or wait." }
+      </span>
     </p>
   }
 }

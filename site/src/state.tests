@@ -88,12 +88,14 @@ test "an empty run can be recorded late to just those towns that the trip's cloc
     == "Bengaluru Chennai Cuttack Indore Jabalpur Jagdalpur Mumbai Nagpur Pune Raipur Vizag"
   tab.type(css("#late select"), "Pune")
   tab.click(record_late)
-  expect sheet_rows(tab)[0] == "Hyderabad → Pune Empty|Mon 1 Mar, 8 am to Tue 2 Mar, 1 pm|−₹17,394"
 
-  // He's no longer offered the town that he's in, and the next run begins where that one ended.
+  // Home is offered again, and the next run begins where that one ended.
   expect tab.value(css("#late select")) == "nagpur"
   tab.click("Record it as begun on Tue 2 Mar, 1 pm")
-  expect tab.texts(css("#now .figure")) == ["Nagpur"]
+  expect sheet_rows(tab)[..2] == [
+    "Hyderabad → Pune Empty|Mon 1 Mar, 8 am to Tue 2 Mar, 1 pm|−₹17,394",
+    "Pune → Nagpur Empty|Tue 2 Mar, 1 pm to Thu 4 Mar, 11 am|−₹22,104",
+  ]
 }
 
 test "whatever he sets out on starts now, after a paid wait that the same Undo takes back" {

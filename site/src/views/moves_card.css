@@ -6,3 +6,4 @@ small { display: block; margin-top: 0.25rem; color: var(--muted-foreground) }
 .hoped span { font-size: 0.75rem }
 label { display: flex; align-items: center; gap: 0.5rem; color: inherit; font: inherit }
 select { width: auto; font-size: inherit }
+:is(ul, .row):not(:has(*)) { display: none }

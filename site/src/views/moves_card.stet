@@ -63,7 +63,7 @@ view LateRun() {
     town != run.start.town and state.plan.can_get_home(run.end)
   })
 
-  live goal: Town? = if @towns.has(@chosen) { @chosen } else { @towns.first() }
+  live goal = [@chosen, state.plan.home].first_where(town => @towns.has(town)) else @towns.first()
 
   if @goal is some(goal) {
     <LateRecord step={:drove_earlier(goal)}>
