@@ -4,12 +4,12 @@ import json { Json }
 import ./advice { Advice, Worth, gain, is_best_gain, is_counteroffer }
 import ./clock { Hour }
 import ./forecast { Forecast, Move }
-import ./leg { Leg, Spot }
+import ./leg { Spot }
 import ./load { Load, Price }
 import ./market
 import ./plan { Days, Plan, is_allowed }
 import ./towns { Town }
-import ./trip { Trip, has_added }
+import ./trip { Trip, cost_until, has_added, has_hauled }
 import ./truck { Truck }
 
 // A real broker's offer was entered by the owner. A made-up one answers one counteroffer, and then
@@ -123,28 +123,24 @@ pub fn Desk.apply(edit self, step: Step, real_hour: Hour) {
 
   // The truck can still be changed afterward, since the next trip starts with it.
   if @is_finished and step is not :revise(_, _) { fail Refusal.trip_over }
-
-  // The step is tried on a copy, so that one that's refused doesn't leave its wait booked.
-  var next = copy @trip
-  unrecorded = @now(real_hour).hour - next.now.hour
-  if step.starts_now() and unrecorded > 0 { next.wait(unrecorded) }
+  (before, start) = (@trip.now, @now(real_hour))
+  idle = start.hour - before.hour
   match step {
-    :accept(id) | :took_earlier(id) => next.carry(@offers[@position(id)].load)
+    :accept(id) => @trip.carry(@offers[@position(id)].load, idle: idle)
+    :took_earlier(id) => @trip.carry(@offers[@position(id)].load)
     :pass(id) => _ = @offers.remove(@position(id))
     :haggle(id, ask) => @offers[@position(id)].haggle(ask)
     :enter(load) => @add(load, :real)
     :correct(id, load) => @offers[@position(id)].load = load
     :move(:finish) => @finish()
-    :move(:wait) => next.wait(clock.hours_until_next_calls(next.now.hour))
-    :move(:drive(town)) | :drove_earlier(town) => next.drive_empty(town)
-    :wait_an_hour => next.wait(1)
-    :revise(truck, days) => next.revise(truck, days)
+    :move(:wait) => @trip.wait(clock.hours_until_next_calls(start.hour), idle: idle)
+    :move(:drive(town)) => @trip.drive_empty(town, idle: idle)
+    :drove_earlier(town) => @trip.drive_empty(town)
+    :wait_an_hour => @trip.wait(1, idle: idle)
+    :revise(truck, days) => @revise(truck, days)
   }
 
-  has_moved = next.now != @trip.now
-  @trip = next
-  if step is :revise(_, _) { @update_terms() }
-  if has_moved { @hear_calls() }
+  if @trip.now != before { @hear_calls() }
 }
 
 pub fn Desk.advice_on(self, offer: Offer, forecast: Forecast, real_hour: Hour) -> Advice {
@@ -290,7 +286,8 @@ fn Desk.position(self, id: Int) -> Int {
   @offers.find_where(offer => offer.id == id) else fail Refusal.offer_gone
 }
 
-fn Desk.update_terms(edit self) {
+fn Desk.revise(edit self, truck: Truck, days: Days) {
+  @trip.revise(truck, days)
   if @is_finished { return }
   if @trip.legs.is_empty() { @terms = @trip.plan } else if @terms != @trip.plan { @terms = none }
 }
@@ -337,30 +334,21 @@ spec fn is_possible(desk: Desk, step: Step, now: Spot) -> Bool {
   }
 }
 
-// The wait from the trip's clock to `start`, if there's any time between them.
-spec fn waited(trip: Trip, start: Spot) -> [Leg] {
-  if start.hour <= trip.now.hour { return [] }
-  [leg.wait(trip.plan.truck, trip.now, start.hour - trip.now.hour)]
-}
-
-// The books have gained the wait until `start`, any empty run to the load, and the load.
 spec fn is_booked(before: Trip, after: Trip, start: Spot, load: Load) -> Bool {
   haul = leg.haul(before.plan.truck, start, load)
-  stood = waited(before, start)
-  fetched: [Leg] = if load.from == start.town { [] } else { [haul.approach] }
-  has_added(before, after, stood + fetched + [haul.carry])
+  has_hauled(before, after, start, load)
     and after.freight() == before.freight() + load.price
-    and after.cost() == before.cost() + stood.sum(stay => stay.cost()) + haul.cost()
+    and after.cost() == before.cost() + cost_until(before, start) + haul.cost()
 }
 
 // What a step that isn't about an offer does to the trip.
 spec fn has_taken_step(before: Trip, after: Trip, step: Step, now: Spot) -> Bool {
-  (rates, stood) = (before.plan.truck, waited(before, now))
+  rates = before.plan.truck
   match step {
-    :move(:drive(town)) => has_added(before, after, stood + [leg.empty_run(rates, now, town)])
+    :move(:drive(town)) => has_added(before, after, [leg.empty_run(rates, now, town)])
     :drove_earlier(town) => has_added(before, after, [leg.empty_run(rates, before.now, town)])
-    :move(:wait) => has_added(before, after, stood + [leg.wait(rates, now, 6 - now.hour % 6)])
-    :wait_an_hour => has_added(before, after, stood + [leg.wait(rates, now, 1)])
+    :move(:wait) => has_added(before, after, [leg.wait(rates, now, 6 - now.hour % 6)])
+    :wait_an_hour => has_added(before, after, [leg.wait(rates, now, 1)])
     :move(:finish) => after == before
     :revise(truck, days) => after.plan == Plan { ..before.plan, truck, days }
       and after.legs == before.legs

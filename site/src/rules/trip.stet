@@ -52,47 +52,51 @@ pub fn Trip.idle_hours(self) -> Int {
 
 pub fn Trip.spare_hours(self) -> Int { @plan.spare_hours(@now) }
 
-pub fn Trip.carry(edit self, load: Load) {
-  claim succeeds == is_allowed(old @plan, old @now, load)
+// Here and in the next two, the truck first stands for `idle` hours. That's booked as a wait,
+// unless the step is refused.
+pub fn Trip.carry(edit self, load: Load, idle: Size = 0) {
+  spec start = old @after_standing(idle)
+  claim succeeds == is_allowed(old @plan, start, load)
   claim if fails { identical(self, old self) }
   claim if succeeds {
     @freight() == old @freight() + load.price and @now.town == load.to
   }
 
   claim if succeeds {
-    @cost() == old @cost() + leg.haul(@plan.truck, old @now, load).cost()
+    @cost() == old @cost() + cost_until(old self, start) + leg.haul(@plan.truck, start, load).cost()
   }
 
-  claim if succeeds { has_hauled(old self, self, load) }
+  claim if succeeds { has_hauled(old self, self, start, load) }
 
-  if @plan.obstacle(@now, load) is some(obstacle) { fail obstacle }
-  haul = leg.haul(@plan.truck, @now, load)
+  if @plan.obstacle(@after_standing(idle), load) is some(obstacle) { fail obstacle }
+  haul = leg.haul(@plan.truck, @after_standing(idle), load)
+  if idle > 0 { @legs.push(leg.wait(@plan.truck, @now, idle)) }
   if load.from != @now.town { @legs.push(haul.approach) }
   @legs.push(haul.carry)
   @now = haul.carry.end
 }
 
-pub fn Trip.drive_empty(edit self, to: Town) {
+pub fn Trip.drive_empty(edit self, to: Town, idle: Size = 0) {
+  spec run = leg.empty_run(old @plan.truck, old @after_standing(idle), to)
   claim @freight() == old @freight() and @booked() <= old @booked()
   claim if succeeds {
-    @booked() == old @booked() + leg.empty_run(@plan.truck, old @now, to).profit()
+    @booked() == old @booked() - cost_until(old self, run.start) + run.profit()
   }
 
-  spec run = leg.empty_run(old @plan.truck, old @now, to)
   claim succeeds == old @plan.can_get_home(run.end)
   claim if succeeds { has_added(old self, self, [run]) } else { identical(self, old self) }
 
-  @add_if_in_time(leg.empty_run(@plan.truck, @now, to))
+  @add_if_in_time(idle, leg.empty_run(@plan.truck, @after_standing(idle), to))
 }
 
-pub fn Trip.wait(edit self, hours: Size) {
+pub fn Trip.wait(edit self, hours: Size, idle: Size = 0) {
   claim @freight() == old @freight() and @booked() <= old @booked()
 
-  spec stay = leg.wait(old @plan.truck, old @now, hours)
+  spec stay = leg.wait(old @plan.truck, old @after_standing(idle), hours)
   claim succeeds == old @plan.can_get_home(stay.end)
   claim if succeeds { has_added(old self, self, [stay]) } else { identical(self, old self) }
 
-  @add_if_in_time(leg.wait(@plan.truck, @now, hours))
+  @add_if_in_time(idle, leg.wait(@plan.truck, @after_standing(idle), hours))
 }
 
 // New costs apply from now on, and what's booked stays as it was.
@@ -106,23 +110,40 @@ pub fn Trip.revise(edit self, truck: Truck, days: Days) {
   @plan = revised
 }
 
-fn Trip.add_if_in_time(edit self, next: Leg) {
-  proved require next.start == @now
+fn Trip.after_standing(self, hours: Size) -> Spot { Spot { ..@now, hour: @now.hour + hours } }
+
+fn Trip.add_if_in_time(edit self, idle: Size, next: Leg) {
+  proved require next.start.town == @now.town and next.start.hour == @now.hour + idle
 
   if not @plan.can_get_home(next.end) { fail Obstacle.too_late }
+  if idle > 0 { @legs.push(leg.wait(@plan.truck, @now, idle)) }
   @legs.push(next)
   @now = next.end
 }
 
-// The books have gained just these legs, and nothing that was booked or stated has changed.
-pub spec fn has_added(before: Trip, after: Trip, added: [Leg]) -> Bool {
-  after.legs == before.legs + added and after.plan == before.plan and after.start == before.start
+// The wait from the trip's clock until `start`, if there's any time between them.
+spec fn wait_until(trip: Trip, start: Spot) -> Leg? {
+  if start.hour <= trip.now.hour { return none }
+  leg.wait(trip.plan.truck, trip.now, start.hour - trip.now.hour)
 }
 
-// The books have gained this load, and the empty run to it if it's in another town.
-pub spec fn has_hauled(before: Trip, after: Trip, load: Load) -> Bool {
-  haul = leg.haul(before.plan.truck, before.now, load)
-  if load.from == before.now.town {
+pub spec fn cost_until(trip: Trip, start: Spot) -> Int { wait_until(trip, start)?.cost() else 0 }
+
+// The books have gained just these legs and any wait before the first, and nothing that was booked
+// or stated has changed.
+pub spec fn has_added(before: Trip, after: Trip, added: [Leg]) -> Bool {
+  require not added.is_empty()
+
+  stood: [Leg] = if wait_until(before, added[0].start) is some(stay) { [stay] } else { [] }
+  after.legs == before.legs + stood + added
+    and after.plan == before.plan
+    and after.start == before.start
+}
+
+// The books have gained this load, begun at `start`, and any empty run to it.
+pub spec fn has_hauled(before: Trip, after: Trip, start: Spot, load: Load) -> Bool {
+  haul = leg.haul(before.plan.truck, start, load)
+  if load.from == start.town {
     has_added(before, after, [haul.carry])
   } else {
     has_added(before, after, [haul.approach, haul.carry])
