@@ -104,6 +104,13 @@ pub fn Desk.apply(edit self, step: Step, real_hour: Hour) {
     }
   }
 
+  // Unless he says that it began earlier, no driving is booked into hours that have really gone.
+  claim if @seed is none and step is not :took_earlier(_) | :drove_earlier(_) {
+    every i in old @trip.legs.size..@trip.legs.size {
+      @trip.legs[i].kind() == :waiting or @trip.legs[i].start.hour >= real_hour
+    }
+  }
+
   // Talk costs nothing, and takes no time.
   claim if step is :pass(_) | :haggle(_, _) | :enter(_) | :correct(_, _) {
     identical(@trip, old @trip) and @is_finished == old @is_finished
@@ -223,6 +230,28 @@ pub proof fn an_unrecorded_wait_changes_no_advice(
       and recorded.hoped_for(forecast, 0) returns expected {
     hoped == expected
   }
+}
+
+// Once home is out of reach, no load is advised, and nothing can be booked from now.
+pub proof fn a_late_truck_is_sent_nowhere(
+  desk: Desk,
+  step: Step,
+  offer: Offer,
+  forecast: Forecast,
+  real_hour: Hour,
+) {
+  spec now = desk.now(real_hour)
+
+  require forecast.plan == desk.trip.plan and not desk.trip.plan.can_get_home(now)
+
+  claim if desk.advice_on(offer, forecast, real_hour) returns advised { advised is :ruled_out(_) }
+  claim if step.starts_now() { not is_possible(desk, step, now) }
+
+  prove every load: Load { not is_allowed(desk.trip.plan, now, load) } by {
+    plan.no_load_is_a_shortcut(desk.trip.plan, now, load)
+  }
+
+  if step is :move(:drive(town)) { plan.no_detour_is_quicker(desk.trip.plan, now.town, town) }
 }
 
 // The offer to take, if the trip's clock is up to date.

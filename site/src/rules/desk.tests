@@ -152,3 +152,30 @@ test "a step that's refused doesn't book the wait before it" {
   expect desk.apply(step, real_hour) fails Obstacle.too_late
   expect desk == before
 }
+
+test "whatever he has done and however late it is, what's advised can be booked" (
+  town: Town,
+  steps: List<(Step, u8)>,
+  hour: u8,
+) {
+  var desk = Desk(trip.begin(plan_of(9), Spot { town, hour: 0 }) else return, none)
+  for (step, pressed_at) in steps {
+    if step != :move(:finish) {
+      _ = desk.apply(step, Int(pressed_at) / 2) catch _ {}
+    }
+  }
+
+  (stated, forecast, real_hour) = (desk.trip.plan, Forecast(desk.trip.plan), Int(hour))
+  now = desk.now(real_hour)
+  for choice in forecast.choices(now) {
+    var tried = copy desk
+    tried.apply(:move(choice.move), real_hour)
+  }
+
+  expect forecast.choices(now).is_empty() == stated.is_late(now)
+  if stated.is_late(now) {
+    expect desk.hoped_for(forecast, real_hour) == -stated.way_home(now).cost()
+  } else if not stated.can_get_home(now) {
+    expect now.town == stated.home and desk.hoped_for(forecast, real_hour) == 0
+  }
+}

@@ -72,3 +72,18 @@ pub proof fn never_needs_speeding(plan: Plan, spot: Spot, load: Load) {
     + roads.route(load.to, plan.home).km
   claim km * 12 <= (plan.days * 12 - spot.hour - plan.truck.handling_hours) * plan.truck.pace
 }
+
+// A truck that can't get home in time can't do it by way of another town either.
+pub proof fn no_detour_is_quicker(plan: Plan, from: Town, via: Town) {
+  claim driving_hours(plan, from, plan.home)
+    <= driving_hours(plan, from, via) + driving_hours(plan, via, plan.home)
+
+  roads.no_detour_is_shorter(from, via, plan.home)
+}
+
+pub proof fn no_load_is_a_shortcut(plan: Plan, spot: Spot, load: Load) {
+  claim if is_allowed(plan, spot, load) { plan.can_get_home(spot) }
+
+  no_detour_is_quicker(plan, spot.town, load.from)
+  no_detour_is_quicker(plan, load.from, load.to)
+}

@@ -112,3 +112,9 @@ const are_routes_best: Bool =
   all.all(link => link.km > 0) and Town.all.all(from => Town.all.all(to => is_best_route(from, to)))
 
 pub proof fn every_route_is_the_best() { claim are_routes_best }
+
+pub proof fn no_detour_is_shorter(from: Town, via: Town, to: Town) {
+  claim route(from, to).km <= route(from, via).km + route(via, to).km
+
+  prove route(from, to).km <= route(from, via).km + route(via, to).km by { cases from }
+}
