@@ -247,6 +247,7 @@ pub proof fn a_late_truck_is_sent_nowhere(
   claim if desk.advice_on(offer, forecast, real_hour) returns advised { advised is :ruled_out(_) }
   claim if step.starts_now() { not is_possible(desk, step, now) }
 
+  // Neither a load nor another town is a quicker way home.
   prove every load: Load { not is_allowed(desk.trip.plan, now, load) } by {
     plan.no_load_is_a_shortcut(desk.trip.plan, now, load)
   }

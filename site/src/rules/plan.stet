@@ -84,6 +84,7 @@ pub proof fn no_detour_is_quicker(plan: Plan, from: Town, via: Town) {
 pub proof fn no_load_is_a_shortcut(plan: Plan, spot: Spot, load: Load) {
   claim if is_allowed(plan, spot, load) { plan.can_get_home(spot) }
 
+  // The pickup is one detour, and the drop is another.
   no_detour_is_quicker(plan, spot.town, load.from)
   no_detour_is_quicker(plan, load.from, load.to)
 }
