@@ -58,6 +58,7 @@ test "a load that's recorded late begins at the trip's clock, with no wait" {
   tab = open_real_trip()
   put_away_for(tab, 24h)
   add_offer(tab, "Hyderabad", "Pune", "45000", tonnes: "14")
+  expect tab.texts(css(".ticket .verdict")) == ["Take +₹1,552 against passing"]
   expect tab.texts(css("#decision .primary")) == ["Take this load"]
   tab.click(record_late)
   expect sheet_rows(tab) == [
@@ -270,4 +271,22 @@ test "a press isn't booked from an hour that has gone since the page last read t
   // It costs ₹19,050 to haul, after two hours' wait.
   tab.click("Take this load")
   expect tab.texts(css("#booked .figure")) == ["₹5,650"]
+}
+
+test "the longest trip can be far behind the real clock, or far ahead of it" {
+  set_time_limit(120s)
+  (first, last, spare, count) = each(
+    ("1970-01-01", "1970-01-21", "20,858 days 4 h late at best", 1),
+    ("2027-02-10", "2027-03-02", "8 h to spare", 1),
+    ("9000-01-01", "9000-01-21", "19 days 9 h to spare", 0),
+  )
+
+  tab = open_real_trip()
+  tab.click("New trip")
+  tab.type("The truck is empty in", "Hyderabad")
+  tab.type("Free on", first)
+  tab.type("Home by 8 pm on", last)
+  tab.click("Start")
+  expect tab.texts(css("#deadline dd"))[1] == spare
+  expect tab.count(css("#late")) == count and tab.count(css("#behind")) == count
 }
