@@ -2,7 +2,7 @@
 // hoped for.
 import fields
 
-import ./rules/leg { Kind, Leg }
+import ./rules/leg { Kind, Leg, Spot }
 import ./rules/plan { Plan }
 import ./rules/trip { Trip }
 import ./words
@@ -63,16 +63,20 @@ pub fn heading(is_practice: Bool) -> Str {
   if is_practice { "Trip sheet for a practice trip" } else { "Trip sheet" }
 }
 
-// The total leaves out the way home until that's been driven.
-pub fn warning(trip: Trip) -> Text? {
-  way_home = trip.plan.way_home(trip.now)
+// The total leaves out the way home, and the hours that the truck has stood until `now`, until
+// they're booked.
+pub fn warning(trip: Trip, now: Spot) -> Text? {
+  way_home = trip.plan.way_home(now)
   if way_home.km() == 0 { return none }
+  pay = trip.plan.truck.crew_between(trip.now.hour, now.hour)
+  counting = if pay > 0 { ", counting {words.rupees(pay)} of unrecorded pay for the crew" } else { "" }
   "You aren't home yet. With no more loads, the {words.km(way_home.km())} home would cost "
-    + "{words.rupees(way_home.cost())}, and the trip would end at {words.rupees(trip.booked() - way_home.cost())}."
+    + "{words.rupees(way_home.cost())}, and the trip would end at "
+    + "{words.rupees(trip.booked() - pay - way_home.cost())}{counting}."
 }
 
 // Plain text to send to the driver.
-pub fn message(trip: Trip, is_practice: Bool) -> Text {
+pub fn message(trip: Trip, now: Spot, is_practice: Bool) -> Text {
   deadline = words.end_time(trip.plan, trip.plan.deadline())
   var text = "{heading(is_practice)}: home to {trip.plan.home.label} by {deadline}"
   for row in rows(trip) {
@@ -83,7 +87,7 @@ pub fn message(trip: Trip, is_practice: Bool) -> Text {
     )
   }
 
-  if warning(trip) is some(note) { text.add("\n\n{note}") }
+  if warning(trip, now) is some(note) { text.add("\n\n{note}") }
   text
 }
 

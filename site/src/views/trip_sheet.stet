@@ -9,7 +9,7 @@ import ../words
 action copy_sheet() {
   skip if running
 
-  if await Clipboard.write(sheet.message(state.trip, state.is_practice)) {
+  if await Clipboard.write(sheet.message(state.trip, state.now, state.is_practice)) {
     toasts.show("The trip sheet is copied.", kind: :success)
   } else {
     toasts.show("This browser wouldn't copy it.", kind: :error)
@@ -52,7 +52,7 @@ pub view TripSheet() {
     >
       view cell(row, field) { <Cell row={row} field={field}/> }
     </data_table.Table>
-    if sheet.warning(state.trip) is some(note) { <p class="alert warning">{note}</p> }
+    if sheet.warning(state.trip, state.now) is some(note) { <p class="alert warning">{note}</p> }
   </section>
 }
 

@@ -1,6 +1,9 @@
 import test_tabs { css, open_tab, role }
 
-import ./steps { add_offer, go_without_a_load, start_small_in_hyderabad, take_the_oranges }
+import ./steps {
+  add_offer, change_setting, go_without_a_load, open_real_trip, put_away_for,
+  start_small_in_hyderabad, take_the_oranges,
+}
 
 with test_tabs
 
@@ -73,4 +76,40 @@ test "a copied sheet has the heading, the figures and the warning of the one on 
   shown = tab.texts(css("#sheet :is(h2, td:not(:first-child), .leg > *, .alert)"))
   expect shown.filter(part => not text.contains(part)) == []
   expect text.contains("practice") != is_real and text.contains("aren't home") != is_home
+}
+
+test "what the trip would end at counts the unrecorded pay, and is what driving home then books" {
+  set_time_limit(120s)
+
+  // At ₹1,000 a day, the hours aren't all paid alike: the run home from hour 13 gets ₹1,250.
+  (day_rate, run, end, counting) = each(
+    ("1800", "₹15,850", "−₹17,800", ", counting ₹1,950 of unrecorded pay for the crew"),
+    ("1000", "₹14,850", "−₹15,933", ", counting ₹1,083 of unrecorded pay for the crew"),
+    ("0", "₹13,600", "−₹13,600", ""),
+  )
+
+  tab = open_real_trip()
+  change_setting(tab, "Crew and food, ₹ a day", day_rate)
+  put_away_for(tab, 24h)
+  tab.click(role(:tab, "Trip sheet"))
+  expect tab.texts(css("#sheet .alert")) == [
+    "You aren't home yet. With no more loads, the 500 km home would cost {run}, and the trip would end at {end}{counting}.",
+  ]
+
+  tab.click(role(:tab, "Offers"))
+  tab.click("Drive home empty")
+  expect tab.texts(css("#booked .figure")) == [end]
+}
+
+test "a copied sheet counts the unrecorded pay too, and keeps it out of the total" {
+  tab = open_real_trip()
+  tab.click("Wait just an hour")
+  put_away_for(tab, 24h)
+  tab.click(role(:tab, "Trip sheet"))
+  tab.click("Copy as a message")
+  expect tab.copied() is some(text)
+    and text.ends_with(
+      "net −₹300\n\nYou aren't home yet. With no more loads, the 500 km home would cost ₹15,850, and the "
+        + "trip would end at −₹17,800, counting ₹1,650 of unrecorded pay for the crew."
+    )
 }
