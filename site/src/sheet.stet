@@ -69,7 +69,12 @@ pub fn warning(trip: Trip, now: Spot) -> Text? {
   way_home = trip.plan.way_home(now)
   if way_home.km() == 0 { return none }
   pay = trip.plan.truck.crew_between(trip.now.hour, now.hour)
-  counting = if pay > 0 { ", counting {words.rupees(pay)} of unrecorded pay for the crew" } else { "" }
+  counting = if pay > 0 {
+    ", counting {words.rupees(pay)} of unrecorded pay for the crew"
+  } else {
+    ""
+  }
+
   "You aren't home yet. With no more loads, the {words.km(way_home.km())} home would cost "
     + "{words.rupees(way_home.cost())}, and the trip would end at "
     + "{words.rupees(trip.booked() - pay - way_home.cost())}{counting}."

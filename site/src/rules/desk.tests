@@ -138,6 +138,7 @@ test "a trip that was saved before its terms were kept is read as it was" {
   desk = json.decode_saved<Desk>(text)
   expect desk.trip.booked() == 8550 and desk.terms is none
   expect desk.offers.map(offer => offer.load.price) == [21_000]
+  expect desk.offers[0].load.ready_from is none and desk.offers[0].load.held_until is none
 }
 
 test "a step that's refused doesn't book the wait before it" {

@@ -85,6 +85,12 @@ pub fn Leg.cost(self) -> Int {
 
 pub fn Leg.profit(self) -> Int { @freight() - @cost() }
 
+// Loading begins neither before the load is ready, nor after the broker has stopped holding it.
+pub fn Leg.keeps_loading_times(self) -> Bool {
+  cargo = @load else return true
+  (cargo.ready_from else 0) <= @start.hour <= (cargo.held_until else @start.hour)
+}
+
 pub type Kind = loaded | empty | waiting
 
 pub fn Leg.kind(self) -> Kind {
@@ -92,28 +98,44 @@ pub fn Leg.kind(self) -> Kind {
 }
 
 // All that taking a load involves. If it's picked up where the truck stands, `approach` has no
-// length and costs nothing.
-pub data Haul { approach: Leg, carry: Leg }
+// length and costs nothing. `stay` is the wait at the pickup, if the load isn't ready yet.
+pub data Haul { approach: Leg, stay: Leg?, carry: Leg }
 
 pub fn haul(truck: Truck, start: Spot, load: Load) -> Haul {
   spec tolls = roads.route(start.town, load.from).tolls + roads.route(load.from, load.to).tolls
 
   // A load never looks as if it pays more than is left after the empty run to it and every toll.
   claim result.profit() <= load.price - tolls - result.approach.diesel - result.carry.diesel
-  claim result.profit() == load.price - result.approach.cost() - result.carry.cost()
+  claim result.profit()
+    == load.price - result.approach.cost() - (result.stay?.cost() else 0) - result.carry.cost()
 
-  // The truck runs empty to the pickup, and carries this very load from there.
+  // The truck runs empty to the pickup, waits just until the load is ready, and carries this very
+  // load from there.
   claim result.approach == empty_run(truck, start, load.from)
-  claim result.carry.start == result.approach.end and result.carry.load == load
+  claim result.carry.start.hour == max(result.approach.end.hour, load.ready_from else 0)
+  claim if result.stay is some(stood) {
+    stood.start == result.approach.end
+      and stood.end == result.carry.start
+      and stood.kind() == :waiting
+      and stood.hours() > 0
+      and is_charged(stood, truck)
+  } else {
+    result.carry.start == result.approach.end
+  }
+
+  claim result.carry.load == load
   claim is_charged(result.carry, truck)
   claim result.carry.hours()
     == truck.handling_hours + truck.hours_to_drive(roads.route(load.from, load.to).km)
 
   approach = empty_run(truck, start, load.from)
+  early_by = (load.ready_from else 0) - approach.end.hour
+  stay: Leg? = if early_by > 0 { wait(truck, approach.end, early_by) } else { none }
+  loading = stay?.end else approach.end
   hours = truck.handling_hours + truck.hours_to_drive(roads.route(load.from, load.to).km)
-  end = Spot { town: load.to, hour: approach.end.hour + hours }
-  Haul { approach, carry: Leg(truck, approach.end, end, load) }
+  end = Spot { town: load.to, hour: loading.hour + hours }
+  Haul { approach, stay, carry: Leg(truck, loading, end, load) }
 }
 
-pub fn Haul.cost(self) -> Int { @approach.cost() + @carry.cost() }
+pub fn Haul.cost(self) -> Int { @approach.cost() + (@stay?.cost() else 0) + @carry.cost() }
 pub fn Haul.profit(self) -> Int { @carry.freight() - @cost() }

@@ -1,11 +1,32 @@
+import ./clock { Hour, hours_a_day }
+import ./plan { max_days }
 import ./roads
 import ./towns { Town }
 import ./truck { Tonnes }
 
 pub type Price = Int where 1 <= it <= 10_000_000, "Enter from ₹1 to ₹1 crore."
 
-// `price` is what the owner is paid for the whole load.
-pub data Load { goods: Text, from: Town, to: Town, tonnes: Tonnes, price: Price } where from != to
+// A broker may name any working hour of the longest trip, even one that's past the deadline.
+pub type LoadingHour = Int where 0 <= it < max_days * hours_a_day
+
+// `price` is what the owner is paid for the whole load. Loading can begin no earlier than
+// `ready_from`, and no later than `held_until`.
+pub data Load {
+  goods: Text,
+  from: Town,
+  to: Town,
+  tonnes: Tonnes,
+  price: Price,
+  ready_from: LoadingHour? = none,
+  held_until: LoadingHour? = none,
+} where from != to and are_in_order(ready_from, held_until)
+
+pub fn are_in_order(ready_from: LoadingHour?, held_until: LoadingHour?) -> Bool {
+  held_until is not some(last) or (ready_from else 0) <= last
+}
+
+// How long after the broker's last hour a truck that comes at `hour` is, or else zero.
+pub fn Load.missed_by(self, hour: Hour) -> Int { max(0, hour - (@held_until else hour)) }
 
 pub fn Load.km(self) -> Int { roads.route(@from, @to).km }
 

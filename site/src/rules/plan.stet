@@ -16,7 +16,7 @@ pub type FirstDay = time.Date where it.year <= 9000
 // The truck has to be home by 8 pm on the last of its `days`, which include `first_day`.
 pub data Plan { truck: Truck, home: Town, first_day: FirstDay, days: Days }
 
-pub type Obstacle = too_heavy | too_late
+pub type Obstacle = too_heavy | cannot_reach | too_late
 
 pub fn Plan.deadline(self) -> Hour { @days * hours_a_day }
 
@@ -43,9 +43,13 @@ pub fn Plan.is_late(self, spot: Spot) -> Bool { spot.town != @home and not @can_
 pub fn Plan.obstacle(self, spot: Spot, load: Load) -> Obstacle? {
   claim (result is none) == is_allowed(self, spot, load)
   claim (result == :too_heavy) == (load.tonnes > @truck.capacity)
+  claim (result == :cannot_reach)
+    == (load.tonnes <= @truck.capacity and not is_in_reach(self, spot, load))
 
   if load.tonnes > @truck.capacity { return :too_heavy }
-  if not @can_get_home(leg.haul(@truck, spot, load).carry.end) { return :too_late }
+  haul = leg.haul(@truck, spot, load)
+  if load.missed_by(haul.approach.end.hour) > 0 { return :cannot_reach }
+  if not @can_get_home(haul.carry.end) { return :too_late }
   none
 }
 
@@ -53,14 +57,19 @@ pub spec fn driving_hours(plan: Plan, from: Town, to: Town) -> Int {
   (roads.route(from, to).km * 12 + plan.truck.pace - 1) / plan.truck.pace
 }
 
-// The brief's rule, stated from the road table alone: the load fits, and there's time to fetch it,
-// load it, carry it, unload it and drive home.
+// The truck can be at the pickup while the broker still holds the load.
+pub spec fn is_in_reach(plan: Plan, spot: Spot, load: Load) -> Bool {
+  load.held_until is not some(last) or spot.hour + driving_hours(plan, spot.town, load.from) <= last
+}
+
+// The brief's rule, stated from the road table alone: the load fits and is in reach, and there's
+// time to fetch it, wait until it's ready, load it, carry it, unload it and drive home.
 pub spec fn is_allowed(plan: Plan, spot: Spot, load: Load) -> Bool {
-  driving = driving_hours(plan, spot.town, load.from)
-    + driving_hours(plan, load.from, load.to)
-    + driving_hours(plan, load.to, plan.home)
+  loading = max(spot.hour + driving_hours(plan, spot.town, load.from), load.ready_from else 0)
+  driving = driving_hours(plan, load.from, load.to) + driving_hours(plan, load.to, plan.home)
   load.tonnes <= plan.truck.capacity
-    and spot.hour + driving + plan.truck.handling_hours <= plan.days * 12
+    and is_in_reach(plan, spot, load)
+    and loading + driving + plan.truck.handling_hours <= plan.days * 12
 }
 
 // An allowed load never leaves the driver more road than his pace covers in the hours he has.

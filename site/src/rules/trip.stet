@@ -23,6 +23,7 @@ pub type Trip {
     @legs[0].start == @start and @legs[@legs.size - 1].end == @now
   }
   claim every i in 1..@legs.size { @legs[i].start == @legs[i - 1].end }
+  claim every stretch in @legs { stretch.keeps_loading_times() }
 
 pub Trip is Json
 
@@ -72,6 +73,7 @@ pub fn Trip.carry(edit self, load: Load, idle: Size = 0) {
   haul = leg.haul(@plan.truck, @after_standing(idle), load)
   if idle > 0 { @legs.push(leg.wait(@plan.truck, @now, idle)) }
   if load.from != @now.town { @legs.push(haul.approach) }
+  if haul.stay is some(stay) { @legs.push(stay) }
   @legs.push(haul.carry)
   @now = haul.carry.end
 }
@@ -140,12 +142,10 @@ pub spec fn has_added(before: Trip, after: Trip, added: [Leg]) -> Bool {
     and after.start == before.start
 }
 
-// The books have gained this load, begun at `start`, and any empty run to it.
+// The books have gained this load, begun at `start`, and any empty run to it and wait for it.
 pub spec fn has_hauled(before: Trip, after: Trip, start: Spot, load: Load) -> Bool {
   haul = leg.haul(before.plan.truck, start, load)
-  if load.from == start.town {
-    has_added(before, after, [haul.carry])
-  } else {
-    has_added(before, after, [haul.approach, haul.carry])
-  }
+  run: [Leg] = if load.from == start.town { [] } else { [haul.approach] }
+  stood: [Leg] = if haul.stay is some(stay) { [stay] } else { [] }
+  has_added(before, after, run + stood + [haul.carry])
 }

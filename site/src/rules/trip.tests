@@ -40,3 +40,21 @@ test "a pace or a deadline that can't get the truck home is refused" {
   expect trip.revise(Truck { pace: 250 }, 3) fails Obstacle.too_late
   expect trip.plan == plan_of(3)
 }
+
+test "the truck drives to the pickup, and is paid to wait there until the load is ready" {
+  // It stands for two hours, and is in Raipur nine hours later.
+  (ready_from, hours) = each((0, 0), (11, 0), (12, 1), (30, 19))
+  var trip = trip_of(9)
+  trip.carry(Load { ..rice(:raipur, :cuttack, 30_000), ready_from }, idle: 2)
+  expect trip.legs.size == (if hours == 0 { 3 } else { 4 })
+  expect trip.legs[2].start == Spot { town: :raipur, hour: 11 }
+  expect trip.legs.last()?.start == Spot { town: :raipur, hour: 11 + hours }
+  expect trip.booked() == 1024 - (2 + hours) * 150
+}
+
+test "a load that can't be reached in time books nothing" {
+  var trip = trip_of(9)
+  load = Load { ..rice(:raipur, :cuttack, 30_000), held_until: 10 }
+  expect trip.carry(load, idle: 2) fails Obstacle.cannot_reach
+  expect trip == trip_of(9)
+}

@@ -67,11 +67,20 @@ view RuledOut(obstacle: Obstacle, load: Load, haul: Haul) {
         "It weighs {words.tonnes(load.tonnes)}, and you can carry {words.tonnes(truck.capacity)}. No price changes that."
       </p>
     }
+    :cannot_reach => {
+      arrival = haul.approach.end
+      <h2>"You can't reach it in time"</h2>
+      <p>
+        "Even starting now, you'd be too late to load in {arrival.town.label} by "
+        "{words.span(load.missed_by(arrival.hour))}. No price changes that."
+      </p>
+    }
     :too_late => {
       late_by = -state.plan.spare_hours(haul.carry.end)
       <h2>"You'd be home late"</h2>
       <p>
         "At {words.km(truck.pace)} a day, you'd miss your deadline by {words.span(late_by)}, "
+        if haul.stay is some(stay) { "counting {words.span(stay.hours())} until it's ready, " }
         "even with no other load or wait. No price changes that."
       </p>
     }

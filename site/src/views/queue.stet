@@ -9,17 +9,19 @@ import ../words
 import ./moves_card { move_label }
 import ./offer_form { OfferForm }
 
-pub table Stamp | label: Str  | tone: Literal {
-  accept        | "Take"      | "tone-take"
-  counter       | "Counter"   | "tone-counter"
-  pass          | "Pass"      | "tone-pass"
-  too_heavy     | "Too heavy" | "tone-ruled-out"
-  too_late      | "Home late" | "tone-ruled-out"
+pub table Stamp | label: Str    | tone: Literal {
+  accept        | "Take"        | "tone-take"
+  counter       | "Counter"     | "tone-counter"
+  pass          | "Pass"        | "tone-pass"
+  too_heavy     | "Too heavy"   | "tone-ruled-out"
+  cannot_reach  | "Can't reach" | "tone-ruled-out"
+  too_late      | "Home late"   | "tone-ruled-out"
 }
 
 pub fn stamp_for(advice: Advice) -> Stamp {
   match advice {
     :ruled_out(:too_heavy) => :too_heavy
+    :ruled_out(:cannot_reach) => :cannot_reach
     :ruled_out(:too_late) => :too_late
     :valued(worth) => match worth.verdict {
       :accept => :accept

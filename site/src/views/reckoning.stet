@@ -16,6 +16,12 @@ pub view Ledger(haul: Haul) {
           figure={words.rupees(-approach.diesel - approach.wear)}
         />
       }
+      if haul.stay is some(stay) {
+        <Line
+          label="Waiting to load, {words.span(stay.hours())}"
+          figure={words.rupees(-stay.cost())}
+        />
+      }
       <Line label="Diesel and wear, loaded" figure={words.rupees(-carry.diesel - carry.wear)}/>
       <Line label="Tolls" figure={words.rupees(-approach.tolls() - carry.tolls())}/>
       <Line
