@@ -2,19 +2,13 @@
 import json
 import test_tabs { BrowserTab, css, role, wait }
 
-import ./views/steps { add_offer, change_setting, go_without_a_load, open_real_trip, put_away_for }
+import ./views/steps {
+  add_offer, change_setting, go_without_a_load, open_real_trip, put_away_for, sheet_rows,
+}
 
 with test_tabs
 
 const record_late = "Record it as begun on Mon 1 Mar, 8 am"
-
-// What each row of the trip sheet is, when it was, and what it netted.
-fn sheet_rows(tab: BrowserTab) -> List<Text> {
-  tab.click(role(:tab, "Trip sheet"))
-  cells = tab.texts(css("#sheet tbody td:is(:has(.leg), :nth-child(2), :nth-child(8))"))
-  tab.click(role(:tab, "Offers"))
-  cells.chunks(3).map(row => row.join("|"))
-}
 
 fn saved_desk(tab: BrowserTab) -> Desk {
   json.decode_saved<Desk>(tab.stored(:local, "desk") else panic("it was saved"))
@@ -289,4 +283,35 @@ test "the longest trip can be far behind the real clock, or far ahead of it" {
   tab.click("Start")
   expect tab.texts(css("#deadline dd"))[1] == spare
   expect tab.count(css("#late")) == count and tab.count(css("#behind")) == count
+}
+
+test "a load that can't be reached now is recorded late within its loading times" {
+  tab = open_real_trip()
+  put_away_for(tab, 24h)
+  add_offer(
+    tab,
+    "Hyderabad",
+    "Pune",
+    "45000",
+    tonnes: "14",
+    ready: "Mon 1 Mar, 2 pm",
+    held: "Mon 1 Mar, 4 pm",
+  )
+  expect tab.texts(css(".ticket .verdict")) == ["Can't reach"]
+  expect tab.has_text(css("#verdict"), "too late to load in Hyderabad by 5 h.")
+  expect tab.texts(css("#decision button")) == ["Pass", "Edit offer", record_late]
+  tab.click(record_late)
+  expect sheet_rows(tab) == [
+    "Hyderabad Waiting|Mon 1 Mar, 8 am to Mon 1 Mar, 2 pm|−₹900",
+    "Hyderabad → Pune Goods, 14 t|Mon 1 Mar, 2 pm to Wed 3 Mar, 1 pm|₹24,130",
+    "Total Booked only|Mon 1 Mar, 8 am to Wed 3 Mar, 1 pm|₹23,230",
+  ]
+  expect tab.texts(css("#booked .figure")) == ["₹23,230"]
+}
+
+test "a load can't be recorded late if it couldn't be reached by the trip's clock" {
+  tab = open_real_trip()
+  (held, count) = each(("Tue 2 Mar, 12 pm", 0), ("Tue 2 Mar, 1 pm", 1))
+  add_offer(tab, "Pune", "Nagpur", "33000", held: held)
+  expect tab.count(css("#late")) == count
 }

@@ -68,6 +68,13 @@ pub fn end_time(plan: Plan, hour: Hour) -> Text {
   time_on(plan, max(hour - 1, 0) / hours_a_day, hour)
 }
 
+// The broker's times for a load. Unlike a start, one at the deadline is the morning after it.
+pub fn loading_times(plan: Plan, load: Load) -> List<Text> {
+  [("Ready from", load.ready_from), ("Held until", load.held_until)].filter_map(((label, time)) => {
+    time.map(hour => "{label} {time_on(plan, hour / hours_a_day, hour)}")
+  })
+}
+
 pub fn time_of_day(hours_worked: Int) -> Text {
   hour = day_starts_at + hours_worked
   "{(hour + 11) % 12 + 1} {if hour < 12 { "am" } else { "pm" }}"

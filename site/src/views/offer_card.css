@@ -1,3 +1,5 @@
+.time { display: block }
+
 .sides { display: grid; grid-template-columns: repeat(auto-fit, minmax(13rem, 1fr)); gap: 0.6rem }
 
 .counteroffer { display: flex; flex-wrap: wrap; align-items: center; gap: 0.4rem 0.9rem; min-height: 3.3rem }

@@ -25,6 +25,7 @@ pub view OfferCard(offer: Offer) {
         "{words.lane(offer.load)} · {words.km(offer.load.km())} · {words.rupees(offer.load.price)}"
         if offer.broker != :real { " · a practice call" }
       </small>
+      for time in words.loading_times(state.plan, offer.load) { <small class="time">{time}</small> }
       match @advice {
         :ruled_out(obstacle) => <RuledOut obstacle={obstacle} load={offer.load} haul={@haul}/>
         :valued(worth) => <Verdict worth={worth} haul={@haul}/>

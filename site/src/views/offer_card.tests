@@ -3,7 +3,10 @@ import test_tabs { css, open_tab, wait }
 import ../rules/forecast { Forecast }
 import ../rules/leg { Spot }
 import ../rules/samples { plan_of }
-import ./steps { add_offer, change_setting, start_small_in_hyderabad, take_the_oranges }
+import ./steps {
+  add_back, add_direct, add_offer, change_setting, change_time, open_real_trip, sheet_rows,
+  start_small_in_hyderabad, take_the_oranges,
+}
 
 with test_tabs
 
@@ -216,4 +219,55 @@ test "an open offer turns late as time passes, stops being a rival, and can stil
   expect tab.texts(css("#hoped .figure")) == ["−₹9,050"]
   tab.click("Record it as begun on Mon 1 Mar, 8 am")
   expect tab.texts(css("#booked .figure")) == ["₹35,806"]
+}
+
+test "the wait until a load is ready counts against the deadline, in the advice and on the sheet" {
+  tab = open_real_trip()
+  add_direct(tab)
+  expect tab.texts(css(".ticket .verdict")) == ["Take +₹2,805 against passing"]
+
+  change_time(tab, "Ready from", "Thu 4 Mar, 12 pm")
+  expect tab.texts(css(".ticket .verdict")) == ["Home late"]
+  expect tab.has_text(css("#verdict"), "deadline by 1 h, counting 3 days 3 h until it's ready,")
+  change_time(tab, "Ready from", "Thu 4 Mar, 11 am")
+  expect tab.texts(css("#verdict h2")) == ["Counter at ₹27,000"]
+
+  change_time(tab, "Ready from", "Wed 3 Mar, 8 am")
+  expect tab.texts(css(".ticket .verdict")) == ["Counter −₹645 against passing"]
+  expect tab.texts(css("#verdict h2")) == ["Counter at ₹25,500"]
+  expect tab.is_visible("Below ₹24,645, you have a better choice.")
+  expect tab.texts(css("#ledger div")) == [
+    "Freight ₹24,000",
+    "Waiting to load, 1 day 11 h −₹3,450",
+    "Diesel and wear, loaded −₹13,500",
+    "Tolls −₹2,400",
+    "Crew, 1 day 9 h −₹3,150",
+    "This load ₹1,500",
+  ]
+
+  tab.click("Take this load")
+  expect sheet_rows(tab) == [
+    "Hyderabad Waiting|Mon 1 Mar, 8 am to Tue 2 Mar, 8 pm|−₹3,600",
+    "Hyderabad → Nagpur Goods, 14 t|Wed 3 Mar, 8 am to Thu 4 Mar, 5 pm|₹4,950",
+    "Total Booked only|Mon 1 Mar, 8 am to Thu 4 Mar, 5 pm|₹1,350",
+  ]
+  expect tab.texts(css("#booked .figure")) == ["₹1,350"]
+}
+
+test "a load in another town is waited for there, and one Undo takes it all back" {
+  tab = open_real_trip()
+  add_back(tab)
+  expect tab.texts(css(".ticket .verdict")) == ["Pass −₹13,709 against passing"]
+  before = tab.stored(:local, "desk")
+  tab.click("Take this load")
+  expect sheet_rows(tab) == [
+    "Hyderabad Waiting|Mon 1 Mar, 8 am to Mon 1 Mar, 9 am|−₹150",
+    "Hyderabad → Pune Empty|Mon 1 Mar, 9 am to Tue 2 Mar, 2 pm|−₹17,394",
+    "Pune Waiting|Tue 2 Mar, 2 pm to Tue 2 Mar, 8 pm|−₹900",
+    "Pune → Nagpur Goods, 15 t|Wed 3 Mar, 8 am to Fri 5 Mar, 12 pm|₹6,730",
+    "Total Booked only|Mon 1 Mar, 8 am to Fri 5 Mar, 12 pm|−₹11,714",
+  ]
+  expect tab.texts(css("#booked .figure")) == ["−₹11,714"]
+  tab.click("Undo")
+  expect tab.stored(:local, "desk") == before and sheet_rows(tab) == []
 }

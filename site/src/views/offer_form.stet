@@ -1,12 +1,43 @@
 // Enters an offer that the owner has really heard, or corrects one.
 import unicode
 
+import ../rules/clock { Hour, hours_a_day }
 import ../rules/desk { Offer, Step }
-import ../rules/load { Load, Price }
+import ../rules/load { Load, LoadingHour, Price, are_in_order }
+import ../rules/plan { Plan, max_days }
 import ../rules/towns { Town }
 import ../rules/truck { Tonnes }
 import ../state
+import ../words
 import ./fields { FormDialog, FormEnd, TownField, changed_hint }
+
+// A loading time as it's being entered. Both parts count from zero.
+data TimeDraft { day: Int?, hour: Int? }
+
+fn draft_of(time: LoadingHour?) -> TimeDraft {
+  TimeDraft { day: time.map(it => it / hours_a_day), hour: time.map(it => it % hours_a_day) }
+}
+
+fn TimeDraft.is_half(self) -> Bool { (@day is none) != (@hour is none) }
+fn TimeDraft.time(self) -> LoadingHour? { (try @day) * hours_a_day + (try @hour) }
+
+// Why these times can't be saved, if there's a reason.
+fn times_problem(ready: TimeDraft, held: TimeDraft, plan: Plan, clock: Hour) -> Text? {
+  if ready.is_half() {
+    return "Give “Ready from” both a day and an hour, or neither."
+  }
+
+  if held.is_half() {
+    return "Give “Held until” both a day and an hour, or neither."
+  }
+
+  if not are_in_order(ready.time(), held.time()) {
+    return "“Held until” can't be before “Ready from”."
+  }
+
+  if (try held.time()) >= clock { return none }
+  "“Held until” can't be before the trip's clock, which says {words.start_time(plan, clock)}."
+}
 
 pub view OfferForm(existing: Offer? = none, on.close) {
   var opened_on = existing
@@ -15,6 +46,8 @@ pub view OfferForm(existing: Offer? = none, on.close) {
   var tonnes: Tonnes? = existing?.load.tonnes
   var price: Price? = existing?.load.price
   var goods: Text = existing?.load.goods else ""
+  var ready = draft_of(existing?.load.ready_from)
+  var held = draft_of(existing?.load.held_until)
   var problem = ""
 
   fn save() {
@@ -29,6 +62,11 @@ pub view OfferForm(existing: Offer? = none, on.close) {
       return
     }
 
+    if times_problem(@ready, @held, state.plan, state.trip.now.hour) is some(reason) {
+      @problem = reason
+      return
+    }
+
     name = unicode.trim(@goods)
     load = Load {
       goods: if name.is_empty() { "Goods" } else { name },
@@ -36,6 +74,8 @@ pub view OfferForm(existing: Offer? = none, on.close) {
       to: @to,
       tonnes: weight,
       price: amount,
+      ready_from: @ready.time(),
+      held_until: @held.time(),
     }
 
     step: Step = if existing is some(offer) { :correct(offer.id, load) } else { :enter(load) }
@@ -50,6 +90,33 @@ pub view OfferForm(existing: Offer? = none, on.close) {
       <label>"Price to you, ₹" <input inputmode="numeric" required value={edit @price}/></label>
     </div>
     <label>"Goods (optional)" <input maxlength="40" value={edit @goods}/></label>
+    <div class="field-grid">
+      <TimeField label="Ready from" draft={edit @ready}/>
+      <TimeField label="Held until" draft={edit @held}/>
+    </div>
+    <small class="muted">
+      "These are optional: the earliest and the latest that loading can begin. "
+      "A held offer stays in the queue as you move, and can be lined up after another load."
+    </small>
     <FormEnd problem={@problem} submit="Weigh it up" on.cancel={on.close()}/>
   </FormDialog>
+}
+
+view TimeField(label: Str, edit draft: TimeDraft) {
+  <label>
+    "{label}, day"
+    <select value={edit @draft.day}>
+      <option value="">"Not given"</option>
+      for day in 0..max_days {
+        <option value="{day}">{words.date(state.plan, day)}</option>
+      }
+    </select>
+  </label>
+  <label>
+    "{label}, hour"
+    <select value={edit @draft.hour}>
+      <option value="">"Not given"</option>
+      for hour in 0..hours_a_day { <option value="{hour}">{words.time_of_day(hour)}</option> }
+    </select>
+  </label>
 }

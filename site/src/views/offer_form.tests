@@ -1,6 +1,9 @@
 import test_tabs { css, open_tab, role }
 
-import ./steps { add_offer, change_setting, go_without_a_load, take_the_oranges }
+import ./steps {
+  add_back, add_offer, change_setting, change_time, go_without_a_load, open_real_trip,
+  take_the_oranges, type_time,
+}
 
 with test_tabs
 
@@ -83,4 +86,59 @@ test "the owner is told when his real offer is weighed against made-up calls" {
   add_offer(tab, "Nagpur", "Hyderabad", "26000")
   expect tab.has_text(css("#verdict"), "Another offer does better still.")
   expect tab.has_text(css(".queue"), "made-up calls")
+}
+
+test "loading times show in the queue and on the card, outlast an edit, and can be cleared" {
+  tab = open_real_trip()
+  add_back(tab)
+  tab.click("Edit offer")
+  tab.type("Price to you, ₹", "34000")
+  tab.click("Weigh it up")
+  tab.reload()
+  times: List<Text> = ["Ready from Wed 3 Mar, 8 am", "Held until Wed 3 Mar, 2 pm"]
+  expect tab.texts(css(".ticket .time")) == times and tab.texts(css("#verdict .time")) == times
+
+  // The deadline is 8 pm on Friday, which is the same working hour.
+  change_time(tab, "Held until", "Sat 6 Mar, 8 am")
+  change_time(tab, "Ready from", "Not given")
+  expect tab.texts(css(".ticket .time")) == ["Held until Sat 6 Mar, 8 am"]
+}
+
+test "a loading time is one of 21 days and 12 hours, on a practice trip too" {
+  tab = open_tab("/")
+  add_offer(tab, "Nagpur", "Pune", "30000", ready: "Mon 1 Mar, 8 am", held: "Sun 21 Mar, 7 pm")
+  expect tab.texts(css(".ticket .time"))
+    == ["Ready from Mon 1 Mar, 8 am", "Held until Sun 21 Mar, 7 pm"]
+  tab.click("Edit offer")
+  expect tab.count(css("dialog option")) == 2 * 21 + 2 * (1 + 21 + 1 + 12)
+}
+
+test "the form refuses half a time, and a hold that ends too soon" {
+  tab = open_real_trip()
+  tab.click("Wait just an hour")
+  add_back(tab)
+  before = tab.stored(:local, "desk")
+  tab.click("Edit offer")
+  for (ready, held, problem) in [
+    ("Wed 3 Mar, Not given", "Not given", "Give “Ready from” both a day and an hour, or neither."),
+    ("Not given, 8 am", "Not given", "Give “Ready from” both a day and an hour, or neither."),
+    ("Not given", "Wed 3 Mar, Not given", "Give “Held until” both a day and an hour, or neither."),
+    ("Not given", "Not given, 8 am", "Give “Held until” both a day and an hour, or neither."),
+    ("Wed 3 Mar, 4 pm", "Wed 3 Mar, 3 pm", "“Held until” can't be before “Ready from”."),
+    (
+      "Not given",
+      "Mon 1 Mar, 9 am",
+      "“Held until” can't be before the trip's clock, which says Mon 1 Mar, 10 am.",
+    ),
+  ] {
+    type_time(tab, "Ready from", ready)
+    type_time(tab, "Held until", held)
+    tab.click("Weigh it up")
+    expect tab.texts(css("dialog .alert")) == [problem] and tab.stored(:local, "desk") == before
+  }
+
+  for label in ["Ready from", "Held until"] { type_time(tab, label, "Mon 1 Mar, 10 am") }
+  tab.click("Weigh it up")
+  expect tab.texts(css(".ticket .time"))
+    == ["Ready from Mon 1 Mar, 10 am", "Held until Mon 1 Mar, 10 am"]
 }

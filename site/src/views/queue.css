@@ -24,6 +24,7 @@ li { margin: 0 }
 
 small { color: var(--muted-foreground) }
 .goods { overflow-wrap: anywhere }
+.time { grid-column: 1 / -1 }
 .price, .rate { text-align: end }
 .verdict { grid-column: 1 / -1; display: flex; align-items: center; gap: 0.5rem; margin-top: 0.3rem }
 .edge { font-size: 0.8rem; color: var(--tone) }

@@ -1,5 +1,5 @@
 // Steps that several page tests share. In a test, the sample trip starts on Monday 1 March 2027.
-import test_tabs { BrowserTab, css, open_tab, wait }
+import test_tabs { BrowserTab, css, open_tab, role, wait }
 
 pub fn take_the_oranges(tab: BrowserTab) {
   tab.click(css(".lane", text: "Nagpur → Hyderabad"))
@@ -12,13 +12,39 @@ pub fn change_setting(tab: BrowserTab, label: Str, text: Str) {
   tab.click("Save")
 }
 
-pub fn add_offer(tab: BrowserTab, from: Str, to: Str, price: Str, tonnes: Str = "15") {
+pub fn add_offer(tab: BrowserTab, from: Str, to: Str, price: Str, tonnes: Str = "15", ready: Str = "", held: Str = "") {
   tab.click("Add an offer")
   tab.type("Pick up in", from)
   tab.type("Drop in", to)
   tab.type("Weight, tonnes", tonnes)
   tab.type("Price to you, ₹", price)
+  if not ready.is_empty() { type_time(tab, "Ready from", ready) }
+  if not held.is_empty() { type_time(tab, "Held until", held) }
   tab.click("Weigh it up")
+}
+
+// `time` is written as on the page: "Wed 3 Mar, 8 am", or "Not given".
+pub fn type_time(tab: BrowserTab, label: Str, time: Str) {
+  (day, hour) = time.cut_text(", ")
+  tab.type("{label}, day", day)
+  tab.type("{label}, hour", hour else day)
+}
+
+pub fn change_time(tab: BrowserTab, label: Str, time: Str) {
+  tab.click("Edit offer")
+  type_time(tab, label, time)
+  tab.click("Weigh it up")
+}
+
+// These three offers are for the trip of `open_real_trip`.
+pub fn add_out(tab: BrowserTab) { add_offer(tab, "Hyderabad", "Pune", "24000", tonnes: "14") }
+
+pub fn add_back(tab: BrowserTab) {
+  add_offer(tab, "Pune", "Nagpur", "33000", ready: "Wed 3 Mar, 8 am", held: "Wed 3 Mar, 2 pm")
+}
+
+pub fn add_direct(tab: BrowserTab, price: Str = "24000") {
+  add_offer(tab, "Hyderabad", "Nagpur", price, tonnes: "14")
 }
 
 pub fn go_without_a_load(tab: BrowserTab, move: Str) {
@@ -53,4 +79,12 @@ pub fn put_away_for(tab: BrowserTab, time: Duration) {
   tab.hide()
   wait(time)
   tab.show()
+}
+
+// What each row of the trip sheet is, when it was, and what it netted.
+pub fn sheet_rows(tab: BrowserTab) -> List<Text> {
+  tab.click(role(:tab, "Trip sheet"))
+  cells = tab.texts(css("#sheet tbody td:is(:has(.leg), :nth-child(2), :nth-child(8))"))
+  tab.click(role(:tab, "Offers"))
+  cells.chunks(3).map(row => row.join("|"))
 }
