@@ -3,7 +3,8 @@ import json
 import test_tabs { BrowserTab, css, role, wait }
 
 import ./views/steps {
-  add_offer, change_setting, go_without_a_load, open_real_trip, put_away_for, sheet_rows,
+  add_offer, change_setting, change_time, go_without_a_load, open_real_trip, put_away_for,
+  sheet_rows,
 }
 
 with test_tabs
@@ -314,4 +315,18 @@ test "a load can't be recorded late if it couldn't be reached by the trip's cloc
   (held, count) = each(("Tue 2 Mar, 12 pm", 0), ("Tue 2 Mar, 1 pm", 1))
   add_offer(tab, "Pune", "Nagpur", "33000", held: held)
   expect tab.count(css("#late")) == count
+}
+
+test "a held offer stays in the queue through a wait that puts it out of reach" {
+  tab = open_real_trip()
+  add_offer(tab, "Pune", "Nagpur", "33000", held: "Tue 2 Mar, 1 pm")
+  expect tab.texts(css(".ticket .verdict")) == ["Can't reach"]
+  expect tab.has_text(css("#verdict"), "too late to load in Pune by 1 h.")
+  expect tab.count(css(".counteroffer")) == 0 and not tab.is_visible("Take this load")
+
+  change_time(tab, "Held until", "Tue 2 Mar, 2 pm")
+  expect tab.texts(css(".ticket .verdict")) == ["Pass −₹12,809 against passing"]
+  go_without_a_load(tab, "Wait just an hour")
+  expect tab.texts(css(".ticket .verdict")) == ["Can't reach"]
+  expect tab.has_text(css("#verdict"), "too late to load in Pune by 1 h.")
 }

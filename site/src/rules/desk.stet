@@ -119,22 +119,37 @@ pub fn Desk.apply(edit self, step: Step, real_hour: Hour) {
   claim if succeeds { has_taken_step(old @trip, @trip, step, now) }
   claim if succeeds and @trip.now == old @trip.now { has_updated_queue(old @offers, @offers, step) }
 
-  // No offer outlasts the hour and the town that it was heard in.
+  // Only a held offer outlasts the hour and the town that it was heard in, and it stays as it was.
   claim if @trip.now != old @trip.now {
-    every offer in @offers { offer.id >= old @next_id }
+    every offer in @offers {
+      offer.id >= old @next_id or ((old @offers).has(offer) and outlasts(offer, step, @trip.now))
+    }
+  }
+
+  claim if @trip.now != old @trip.now {
+    every offer in old @offers {
+      if outlasts(offer, step, @trip.now) { @offers.has(offer) }
+    }
+  }
+
+  // No load can be booked twice.
+  claim if step is :accept(id) | :took_earlier(id) and succeeds {
+    every offer in @offers { offer.id != id }
   }
 
   // A real trip stays real, and gets no made-up call.
   claim @seed == old @seed
-  claim if @seed is none and @trip.now != old @trip.now { @offers.is_empty() }
+  claim if @seed is none and @trip.now != old @trip.now {
+    every offer in @offers { (old @offers).has(offer) }
+  }
 
   // The truck can still be changed afterward, since the next trip starts with it.
   if @is_finished and step is not :revise(_, _) { fail Refusal.trip_over }
   (before, start) = (@trip.now, @now(real_hour))
   idle = start.hour - before.hour
   match step {
-    :accept(id) => @trip.carry(@offers[@position(id)].load, idle: idle)
-    :took_earlier(id) => @trip.carry(@offers[@position(id)].load)
+    :accept(id) => @carry(id, idle)
+    :took_earlier(id) => @carry(id, 0)
     :pass(id) => _ = @offers.remove(@position(id))
     :haggle(id, ask) => @offers[@position(id)].haggle(ask)
     :enter(load) => @add(load, :real)
@@ -301,9 +316,16 @@ fn Desk.rivals(self, offer: Offer) -> List<Load> {
   @offers.filter(other => other.id != offer.id).map(other => other.load)
 }
 
-// No broker holds a load, so the open offers lapse whenever time moves on.
+fn Desk.carry(edit self, id: Int, idle: Size) {
+  at = @position(id)
+  @trip.carry(@offers[at].load, idle: idle)
+  _ = @offers.remove(at)
+}
+
+// When time moves on, the open offers lapse, apart from those that are still held.
 fn Desk.hear_calls(edit self) {
-  @offers.clear()
+  hour = @trip.now.hour
+  @offers.retain(offer => offer.load.is_held() and offer.load.missed_by(hour) == 0)
   for call in market.calls(@seed else return, @trip.now) { @add(call.load, :made_up(call.limit)) }
 }
 
@@ -385,6 +407,14 @@ spec fn has_taken_step(before: Trip, after: Trip, step: Step, now: Spot) -> Bool
       and after.now == before.now
     else => true
   }
+}
+
+// The offer is held until `now` or later, and isn't the one that the step takes.
+spec fn outlasts(offer: Offer, step: Step, now: Spot) -> Bool {
+  offer.load.held_until is some(last)
+    and now.hour <= last
+    and step != :accept(offer.id)
+    and step != :took_earlier(offer.id)
 }
 
 // A step changes only the offer that it names.

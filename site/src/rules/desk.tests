@@ -1,4 +1,5 @@
 import ./advice { Verdict }
+import ./lanes
 import ./leg { Spot }
 import ./plan { Obstacle }
 import ./samples { at_home, plan_of, rice }
@@ -179,4 +180,44 @@ test "whatever he has done and however late it is, what's advised can be booked"
   } else if not stated.can_get_home(now) {
     expect now.town == stated.home and desk.hoped_for(forecast, real_hour) == 0
   }
+}
+
+test "a held offer stays through every kind of step, until the clock is past its hour" {
+  (step, ends_at) = each(
+    (Step.accept(0), 21),
+    (Step.took_earlier(0), 21),
+    (Step.move(:drive(:raipur)), 9),
+    (Step.drove_earlier(:raipur), 9),
+    (Step.move(:wait), 6),
+    (Step.wait_an_hour, 1),
+  )
+
+  var desk = desk_with(none)
+  load = rice(:nagpur, :hyderabad, 30_000)
+  desk.apply(:enter(load), 0)
+  desk.apply(:enter(Load { ..load, ready_from: 50 }), 0)
+  for held_until in [50, ends_at - 1, ends_at] {
+    desk.apply(:enter(Load { ..load, held_until }), 0)
+  }
+
+  before = copy desk.offers
+  desk.apply(step, 0)
+  expect desk.trip.now.hour == ends_at and desk.offers == [before[2], before[4]]
+}
+
+test "a held offer goes when it's taken or passed, or when the trip ends" {
+  var desk = desk_with(none)
+  desk.apply(:enter(Load { ..rice(:nagpur, :raipur, 30_000), held_until: 100 }), 0)
+  desk.apply(each(Step.accept(0), Step.took_earlier(0), Step.pass(0), Step.move(:finish)), 0)
+  expect desk.offers.is_empty()
+}
+
+test "on a practice trip, the new calls have no times, and come after what's held" {
+  var desk = desk_with(904)
+  desk.apply(:enter(Load { ..rice(:nagpur, :raipur, 30_000), held_until: 100 }), 0)
+  held = desk.offers.last()
+  desk.apply(:move(:wait), 0)
+  expect desk.offers.size > 1 and desk.offers.first() == held
+  expect desk.offers[1..].all(offer => offer.id > 5 and offer.broker is :made_up(_))
+  expect lanes.all.all(load => load.ready_from is none and load.held_until is none)
 }

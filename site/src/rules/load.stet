@@ -25,6 +25,8 @@ pub fn are_in_order(ready_from: LoadingHour?, held_until: LoadingHour?) -> Bool 
   held_until is not some(last) or (ready_from else 0) <= last
 }
 
+pub fn Load.is_held(self) -> Bool { @held_until is not none }
+
 // How long after the broker's last hour a truck that comes at `hour` is, or else zero.
 pub fn Load.missed_by(self, hour: Hour) -> Int { max(0, hour - (@held_until else hour)) }
 
