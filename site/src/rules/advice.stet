@@ -1,7 +1,8 @@
 // Whether to take a load, and what to ask for it. The forecast only ranks the loads that the plan
 // allows, so no mistake in it can get a forbidden one recommended.
-import ./forecast { Forecast, Outlook }
+import ./forecast { Forecast }
 import ./leg { Spot }
+import ./lineup { Lineup, is_best_gain, is_best_lineup, is_unbeaten }
 import ./load { Load, Price }
 import ./plan { Obstacle, is_allowed }
 
@@ -12,14 +13,13 @@ const price_step = 500
 const least_raise = 5
 const most_raise = 15
 
-pub type Verdict = accept | counter | pass
+// `next` is for a load that's worth taking after another.
+pub type Verdict = accept | next | counter | pass
 
 pub data Worth {
   verdict: Verdict,
-  // What can be hoped for between the drop and home.
-  after: Outlook,
-  // How many rupees better it is, on average, than the best move without a load.
-  edge: Int,
+  // The best lineup that includes it, whose edge is the offer's.
+  best: Lineup,
   // The price at which it ties with the next best choice, which may be another offer.
   break_even: Int,
   counteroffer: Int,
@@ -27,14 +27,12 @@ pub data Worth {
 
 pub type Advice = ruled_out(Obstacle) | valued(Worth)
 
-// `rivals` are the other loads on offer now.
+// `rivals` are the other loads on offer now, in the order that they were added.
 pub fn advise(forecast: Forecast, spot: Spot, load: Load, rivals: [Load]) -> Advice {
   // A load that's too heavy or too late gets no recommendation and no price. Every other does.
   claim (result is :valued(_)) == is_allowed(forecast.plan, spot, load)
   claim if result is :valued(worth) {
-    (worth.verdict == :accept)
-      == (worth.edge >= 0
-        and every rival in rivals { (edge_of(forecast, spot, rival) else 0) <= worth.edge })
+    (worth.verdict is :accept | :next) == is_unbeaten(worth.best.edge, forecast, spot, rivals)
   }
 
   // The owner is never told to ask for less than he's been offered, or less than he needs.
@@ -44,73 +42,40 @@ pub fn advise(forecast: Forecast, spot: Spot, load: Load, rivals: [Load]) -> Adv
 
   // Each figure is the one that README.md describes.
   claim if result is :valued(worth) {
-    identical(some(worth.after), forecast.at(leg.haul(forecast.plan.truck, spot, load).carry.end))
-      and worth.edge == gain(forecast, spot, load)
-      and is_best_gain(worth.break_even - load.price + worth.edge, forecast, spot, rivals)
+    is_best_lineup(worth.best, forecast, spot, load, rivals)
+      and is_best_gain(worth.break_even - load.price + worth.best.edge, forecast, spot, rivals)
       and is_counteroffer(worth.counteroffer, load.price, worth.break_even)
   }
 
   claim if result is :valued(worth) {
-    (worth.verdict == :accept) == (worth.break_even <= load.price)
+    (worth.verdict == :accept) == (worth.break_even <= load.price and worth.best.begins_with_it())
+      and (worth.verdict == :next)
+        == (worth.break_even <= load.price and not worth.best.begins_with_it())
       and (worth.verdict == :pass) == (worth.break_even * 100 > load.price * 115)
   }
 
   if forecast.plan.obstacle(spot, load) is some(obstacle) { return :ruled_out(obstacle) }
 
-  (edge, after) = weigh(forecast, spot, load)
-  break_even = load.price - edge + best_edge(forecast, spot, rivals)
+  best = lineup.best_with(forecast, spot, load, rivals)
+  break_even = load.price - best.edge + lineup.best_edge(forecast, spot, rivals)
   :valued(Worth {
-    verdict: verdict_at(load.price, break_even),
-    after,
-    edge,
+    verdict: verdict_at(load.price, break_even, best),
+    best,
     break_even,
     counteroffer: counteroffer(load.price, break_even),
   })
 }
 
-// This is none for a load that's ruled out.
-fn edge_of(forecast: Forecast, spot: Spot, load: Load) -> Int? {
-  if forecast.plan.obstacle(spot, load) is not none { return none }
-  weigh(forecast, spot, load).0
-}
+fn verdict_at(price: Int, break_even: Int, best: Lineup) -> Verdict {
+  if break_even <= price {
+    return if best.begins_with_it() { :accept } else { :next }
+  }
 
-// Taking no load is always a choice, and has an edge of zero.
-pub fn best_edge(forecast: Forecast, spot: Spot, loads: [Load]) -> Int {
-  claim is_best_gain(result, forecast, spot, loads)
-
-  max(0, loads.map(load => edge_of(forecast, spot, load) else 0).max() else 0)
-}
-
-// The edge of a load that the plan allows, and the outlook after it.
-fn weigh(forecast: Forecast, spot: Spot, load: Load) -> (Int, Outlook) {
-  haul = leg.haul(forecast.plan.truck, spot, load)
-  after = forecast.at(haul.carry.end) else panic("an allowed load ends in reach of home")
-  (haul.profit() + after.rupees() - forecast.best_choice(spot).outlook.rupees(), after)
-}
-
-fn verdict_at(price: Int, break_even: Int) -> Verdict {
-  if break_even <= price { return :accept }
   if break_even * 100 <= price * (100 + most_raise) { :counter } else { :pass }
 }
 
 fn counteroffer(price: Int, break_even: Int) -> Int {
   max(break_even, (price * (100 + least_raise)).ceil_div(100)).ceil_div(price_step) * price_step
-}
-
-// What a load books and what's hoped for after it, less what's hoped for with no load. It's nothing
-// if the load isn't allowed.
-pub spec fn gain(forecast: Forecast, spot: Spot, load: Load) -> Int {
-  if not is_allowed(forecast.plan, spot, load) { return 0 }
-  haul = leg.haul(forecast.plan.truck, spot, load)
-  after = forecast.at(haul.carry.end) else return 0
-  load.price - haul.cost() + after.rupees() - forecast.best_choice(spot).outlook.rupees()
-}
-
-// `best` is what the best of these loads gains, or zero if passing on them all is better.
-pub spec fn is_best_gain(best: Int, forecast: Forecast, spot: Spot, loads: [Load]) -> Bool {
-  best >= 0
-    and every load in loads { gain(forecast, spot, load) <= best }
-    and (best == 0 or any load in loads { gain(forecast, spot, load) == best })
 }
 
 // `ask` is the lowest multiple of ₹500 that breaks even and is at least 5% above the offer.
@@ -121,8 +86,8 @@ pub spec fn is_counteroffer(ask: Int, price: Int, break_even: Int) -> Bool {
     and (ask - 500 < break_even or (ask - 500) * 100 < price * 105)
 }
 
-// The break-even price is the same whatever is offered, so a broker who meets it gets "Take", and
-// one who offers a rupee less doesn't.
+// The break-even price is the same whatever is offered, so a broker who meets it gets "Take" or
+// "Next", and one who offers a rupee less doesn't.
 pub proof fn break_even_is_where_the_verdict_turns(
   forecast: Forecast,
   spot: Spot,
@@ -132,6 +97,8 @@ pub proof fn break_even_is_where_the_verdict_turns(
 ) {
   claim if advise(forecast, spot, load, rivals) returns :valued(first)
       and advise(forecast, spot, Load { ..load, price }, rivals) returns again {
-    again is :valued(second) and (second.verdict == :accept) == (price >= first.break_even)
+    again is :valued(second)
+      and (second.verdict is :accept | :next) == (price >= first.break_even)
+      and second.best.begins_with_it() == first.best.begins_with_it()
   }
 }

@@ -1,3 +1,4 @@
+import ./forecast { Outlook }
 import ./load { Price }
 import ./samples { at_home, plan_of, rice }
 import ./towns { Town }
@@ -18,8 +19,7 @@ fn homeward(price: Price, rivals: [Load] = []) -> Worth {
 test "a load that loses money is worth taking if running home empty loses more" {
   expect homeward(10_000) == Worth {
     verdict: :accept,
-    after: Outlook {},
-    edge: 6800,
+    best: Lineup { after: Outlook {}, edge: 6800 },
     break_even: 3200,
     counteroffer: 10_500,
   }
@@ -42,8 +42,8 @@ test "a high rate to a town with no freight is worse than a low one to a busy to
   forecast = Forecast(plan_of(10))
   patna = rice(:nagpur, :patna, 55 * 980)
   mumbai = rice(:nagpur, :mumbai, 48 * 800)
-  expect worth_of(advise(forecast, at_home, patna, [])).edge
-    < worth_of(advise(forecast, at_home, mumbai, [])).edge
+  expect worth_of(advise(forecast, at_home, patna, [])).best.edge
+    < worth_of(advise(forecast, at_home, mumbai, [])).best.edge
 }
 
 test "a load is recommended at its counteroffer" (from: Town, to: Town, price: u16) {

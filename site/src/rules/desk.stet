@@ -1,10 +1,11 @@
 // A trip together with the offers that are open now, and all that the owner can do about them.
 import json { Json }
 
-import ./advice { Advice, Worth, gain, is_best_gain, is_counteroffer }
+import ./advice { Advice, Worth, is_counteroffer }
 import ./clock { Hour }
 import ./forecast { Forecast, Move }
 import ./leg { Spot }
+import ./lineup { gain, is_best_gain, is_best_lineup, is_pair, is_unbeaten, pair_gain }
 import ./load { Load, Price }
 import ./market
 import ./plan { Days, Plan, is_allowed }
@@ -178,10 +179,16 @@ pub fn Desk.advice_on(self, offer: Offer, forecast: Forecast, real_hour: Hour) -
     is_allowed(@trip.plan, Spot { town: @trip.now.town, hour: real_hour }, offer.load)
   }
 
-  // "Take" goes to just those offers that do at least as well as passing and as the rest of the
-  // queue, whether or not the broker has answered.
+  // "Take" goes to just those offers that begin a lineup that does at least as well as passing and
+  // as any other in the queue, whether or not the broker has answered.
   claim if result is :valued(worth) {
     (worth.verdict == :accept) == is_best_offer(self, offer, forecast, now)
+  }
+
+  // "Next" goes to the rest of those that are paid their break-even price.
+  claim if result is :valued(worth) {
+    (worth.verdict == :next)
+      == (worth.break_even <= offer.load.price and not worth.best.begins_with_it())
   }
 
   // Of the others, "Counter" goes to those that 15% more would put right, if he can still be asked.
@@ -194,23 +201,13 @@ pub fn Desk.advice_on(self, offer: Offer, forecast: Forecast, real_hour: Hour) -
 
   // At the break-even price, the offer would tie with the best of the other choices.
   claim if result is :valued(worth) {
-    next_best = worth.break_even - offer.load.price + worth.edge
-    worth.edge == gain(forecast, now, offer.load)
-      and next_best >= 0
-      and every other in @offers {
-        other.id == offer.id or gain(forecast, now, other.load) <= next_best
-      }
-      and (next_best == 0 or any other in @offers {
-        other.id != offer.id and gain(forecast, now, other.load) == next_best
-      })
+    next_best = worth.break_even - offer.load.price + worth.best.edge
+    is_best_lineup(worth.best, forecast, now, offer.load, others(self, offer))
+      and is_best_gain(next_best, forecast, now, others(self, offer))
   }
 
   claim if result is :valued(worth) {
     is_counteroffer(worth.counteroffer, offer.load.price, worth.break_even)
-      and identical(
-        some(worth.after),
-        forecast.at(leg.haul(@trip.plan.truck, now, offer.load).carry.end),
-      )
   }
 
   advised = advice.advise(forecast, @now(real_hour), offer.load, @rivals(offer))
@@ -303,15 +300,12 @@ pub fn Desk.hoped_for(self, forecast: Forecast, real_hour: Hour) -> Int {
 
   if @is_finished { return 0 }
   (now, open) = (@now(real_hour), @offers.map(offer => offer.load))
-  forecast.best_choice(now).outlook.rupees() + advice.best_edge(forecast, now, open)
+  forecast.best_choice(now).outlook.rupees() + lineup.best_edge(forecast, now, open)
 }
 
 // The other loads in the queue.
 fn Desk.rivals(self, offer: Offer) -> List<Load> {
-  claim every other in @offers { other.id == offer.id or result.has(other.load) }
-  claim every load in result {
-    any other in @offers { other.id != offer.id and other.load == load }
-  }
+  claim result == others(self, offer)
 
   @offers.filter(other => other.id != offer.id).map(other => other.load)
 }
@@ -358,11 +352,27 @@ fn Offer.haggle(edit self, ask: Int) {
   @broker = if ask <= limit { :agreed } else { :firm }
 }
 
+// The loads of the other offers, in the order that they were added.
+spec fn others(desk: Desk, offer: Offer) -> [Load] {
+  desk.offers.filter(other => other.id != offer.id).map(other => other.load)
+}
+
+// A lineup that begins with this offer does at least as well as passing and as every other lineup.
 spec fn is_best_offer(desk: Desk, offer: Offer, forecast: Forecast, now: Spot) -> Bool {
-  own = gain(forecast, now, offer.load)
-  own >= 0 and every other in desk.offers {
-    other.id == offer.id or gain(forecast, now, other.load) <= own
+  rivals = others(desk, offer)
+  is_top(gain(forecast, now, offer.load), forecast, now, offer.load, rivals) or any next in rivals {
+    is_pair(forecast.plan, now, offer.load, next)
+      and is_top(pair_gain(forecast, now, offer.load, next), forecast, now, offer.load, rivals)
   }
+}
+
+spec fn is_top(edge: Int, forecast: Forecast, now: Spot, load: Load, rivals: [Load]) -> Bool {
+  is_unbeaten(edge, forecast, now, rivals)
+    and gain(forecast, now, load) <= edge
+    and every other in rivals {
+      pair_gain(forecast, now, load, other) <= edge
+        and pair_gain(forecast, now, other, load) <= edge
+    }
 }
 
 spec fn is_possible(desk: Desk, step: Step, now: Spot) -> Bool {

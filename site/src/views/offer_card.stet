@@ -35,11 +35,13 @@ pub view OfferCard(offer: Offer) {
       <Balance
         town={offer.load.to.label}
         booked={@haul.profit()}
-        after={worth.after.rupees()}
+        after={worth.best.after.rupees()}
         passing={state.best_choice.outlook.rupees()}
       />
       <Counteroffer offer={offer} worth={worth}/>
-      <div class="sides"><Ledger haul={@haul}/><HopedFor haul={@haul} after={worth.after}/></div>
+      <div class="sides">
+        <Ledger haul={@haul}/><HopedFor haul={@haul} after={worth.best.after}/>
+      </div>
     }
     <footer>
       if @advice is :valued(_) {
@@ -47,7 +49,7 @@ pub view OfferCard(offer: Offer) {
           "Take this load"
         </StepButton>
       }
-      <StepButton step={:pass(offer.id)} class.primary={@stamp != :accept and @stamp != :counter}>
+      <StepButton step={:pass(offer.id)} class.primary={@stamp is not :accept | :next | :counter}>
         "Pass"
       </StepButton>
       if offer.broker == :real { <EditButton key={offer.id} offer={offer}/> }
@@ -92,6 +94,7 @@ view Verdict(worth: Worth, haul: Haul) {
   <h2>
     match worth.verdict {
       :accept => "Take it"
+      :next => "Keep it for next"
       :counter => "Counter at {words.rupees(worth.counteroffer)}"
       :pass => "Let this one go"
     }
@@ -101,10 +104,10 @@ view Verdict(worth: Worth, haul: Haul) {
 
 fn reason(worth: Worth, haul: Haul) -> Text {
   is_profitable = haul.profit() >= 0
-  is_better = worth.edge >= 0
+  is_better = worth.best.edge >= 0
   itself = "It {if is_profitable { "clears" } else { "loses" }} {words.rupees(haul.profit().abs())}"
   link = if is_profitable == is_better { "and" } else { "but" }
-  outcome = "{words.rupees(worth.edge.abs())} {if is_better { "better" } else { "worse" }} off"
+  outcome = "{words.rupees(worth.best.edge.abs())} {if is_better { "better" } else { "worse" }} off"
   rival = if is_better and worth.verdict != :accept {
     " Another offer does better still."
   } else {

@@ -11,6 +11,7 @@ import ./offer_form { OfferForm }
 
 pub table Stamp | label: Str    | tone: Literal {
   accept        | "Take"        | "tone-take"
+  next | "Next" | "tone-hope"
   counter       | "Counter"     | "tone-counter"
   pass          | "Pass"        | "tone-pass"
   too_heavy     | "Too heavy"   | "tone-ruled-out"
@@ -25,6 +26,7 @@ pub fn stamp_for(advice: Advice) -> Stamp {
     :ruled_out(:too_late) => :too_late
     :valued(worth) => match worth.verdict {
       :accept => :accept
+      :next => :next
       :counter => :counter
       :pass => :pass
     }
@@ -72,7 +74,7 @@ view Ticket(offer: Offer) {
     <span class="verdict">
       <span class="stamp">{@stamp.label}</span>
       if @advice is :valued(worth) {
-        <span class="edge">"{words.signed(worth.edge)} against passing"</span>
+        <span class="edge">"{words.signed(worth.best.edge)} against passing"</span>
       }
     </span>
   </button>
