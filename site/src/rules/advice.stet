@@ -2,7 +2,7 @@
 // allows, so no mistake in it can get a forbidden one recommended.
 import ./forecast { Forecast }
 import ./leg { Spot }
-import ./lineup { Lineup, is_best_gain, is_best_lineup, is_unbeaten }
+import ./lineup { Lineup, gain, is_best_gain, is_best_lineup, is_unbeaten }
 import ./load { Load, Price }
 import ./plan { Obstacle, is_allowed }
 
@@ -20,6 +20,7 @@ pub data Worth {
   verdict: Verdict,
   // The best lineup that includes it, whose edge is the offer's.
   best: Lineup,
+  edge_alone: Int,
   // The price at which it ties with the next best choice, which may be another offer.
   break_even: Int,
   counteroffer: Int,
@@ -43,6 +44,7 @@ pub fn advise(forecast: Forecast, spot: Spot, load: Load, rivals: [Load]) -> Adv
   // Each figure is the one that README.md describes.
   claim if result is :valued(worth) {
     is_best_lineup(worth.best, forecast, spot, load, rivals)
+      and worth.edge_alone == gain(forecast, spot, load)
       and is_best_gain(worth.break_even - load.price + worth.best.edge, forecast, spot, rivals)
       and is_counteroffer(worth.counteroffer, load.price, worth.break_even)
   }
@@ -61,6 +63,7 @@ pub fn advise(forecast: Forecast, spot: Spot, load: Load, rivals: [Load]) -> Adv
   :valued(Worth {
     verdict: verdict_at(load.price, break_even, best),
     best,
+    edge_alone: lineup.best_with(forecast, spot, load, []).edge,
     break_even,
     counteroffer: counteroffer(load.price, break_even),
   })

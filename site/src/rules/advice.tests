@@ -20,6 +20,7 @@ test "a load that loses money is worth taking if running home empty loses more" 
   expect homeward(10_000) == Worth {
     verdict: :accept,
     best: Lineup { after: Outlook {}, edge: 6800 },
+    edge_alone: 6800,
     break_even: 3200,
     counteroffer: 10_500,
   }

@@ -203,6 +203,7 @@ pub fn Desk.advice_on(self, offer: Offer, forecast: Forecast, real_hour: Hour) -
   claim if result is :valued(worth) {
     next_best = worth.break_even - offer.load.price + worth.best.edge
     is_best_lineup(worth.best, forecast, now, offer.load, others(self, offer))
+      and worth.edge_alone == gain(forecast, now, offer.load)
       and is_best_gain(next_best, forecast, now, others(self, offer))
   }
 

@@ -1,14 +1,24 @@
 // A waterfall chart that weighs a load, and what follows it, against passing.
 import ../words
 
+// Only what taking the offer would book at once isn't hoped for.
+pub data Amount { label: Text, rupees: Int, is_hoped: Bool = true }
+
 data Bar { label: Text, from: Int, to: Int, is_hoped: Bool }
 
-pub view Balance(town: Str, booked: Int, after: Int, passing: Int) {
-  live bars = [
-    Bar { label: "This load", from: 0, to: booked, is_hoped: false },
-    Bar { label: "Then from {town}", from: booked, to: booked + after, is_hoped: true },
-    Bar { label: "Or pass on them all", from: 0, to: passing, is_hoped: true },
-  ]
+// Each bar starts where the one before it ended.
+fn stacked(amounts: [Amount]) -> List<Bar> {
+  var bars = List<Bar>()
+  for amount in amounts {
+    from = bars.last()?.to else 0
+    bars.push(Bar { label: amount.label, from, to: from + amount.rupees, is_hoped: amount.is_hoped })
+  }
+
+  bars
+}
+
+pub view Balance(amounts: [Amount], passing: Int) {
+  live bars = stacked(amounts) + stacked([Amount { label: "Or pass on them all", rupees: passing }])
   live low = min(0, @bars.map(bar => bar.to).min() else 0)
   live high = max(1, @bars.map(bar => bar.to).max() else 0)
 

@@ -4,12 +4,14 @@ import icons { Icon }
 import ../rules/advice { Worth }
 import ../rules/desk { Offer }
 import ../rules/leg { Haul }
+import ../rules/lineup { Pair }
 import ../rules/load { Load, Price }
 import ../rules/plan { Obstacle }
 import ../state
 import ../words
-import ./balance { Balance }
+import ./balance { Amount, Balance }
 import ./offer_form { OfferForm }
+import ./pair_plan { PairPlan }
 import ./queue { stamp_for }
 import ./reckoning { HopedFor, Ledger }
 import ./step_button { LateRecord, StepButton }
@@ -31,18 +33,7 @@ pub view OfferCard(offer: Offer) {
         :valued(worth) => <Verdict worth={worth} haul={@haul}/>
       }
     </header>
-    if @advice is :valued(worth) {
-      <Balance
-        town={offer.load.to.label}
-        booked={@haul.profit()}
-        after={worth.best.after.rupees()}
-        passing={state.best_choice.outlook.rupees()}
-      />
-      <Counteroffer offer={offer} worth={worth}/>
-      <div class="sides">
-        <Ledger haul={@haul}/><HopedFor haul={@haul} after={worth.best.after}/>
-      </div>
-    }
+    if @advice is :valued(worth) { <Reasons offer={offer} worth={worth} haul={@haul}/> }
     <footer>
       if @advice is :valued(_) {
         <StepButton step={:accept(offer.id)} class.primary={@stamp == :accept}>
@@ -99,22 +90,63 @@ view Verdict(worth: Worth, haul: Haul) {
       :pass => "Let this one go"
     }
   </h2>
-  <p>{reason(worth, haul)}</p>
+  <p>{reason(worth, loads_of(worth, haul).sum(load => load.rupees))}</p>
 }
 
-fn reason(worth: Worth, haul: Haul) -> Text {
-  is_profitable = haul.profit() >= 0
+// `profit` is what the loads of its best lineup would book.
+fn reason(worth: Worth, profit: Int) -> Text {
+  is_profitable = profit >= 0
   is_better = worth.best.edge >= 0
-  itself = "It {if is_profitable { "clears" } else { "loses" }} {words.rupees(haul.profit().abs())}"
+  itself = if worth.best.pair is some(pair) {
+    "{the_two(pair, worth.verdict == :next)} would {if is_profitable { "clear" } else { "lose" }}"
+  } else {
+    "It {if is_profitable { "clears" } else { "loses" }}"
+  }
+
   link = if is_profitable == is_better { "and" } else { "but" }
   outcome = "{words.rupees(worth.best.edge.abs())} {if is_better { "better" } else { "worse" }} off"
-  rival = if is_better and worth.verdict != :accept {
+  rival = if is_better and worth.verdict is :counter | :pass {
     " Another offer does better still."
   } else {
     ""
   }
 
-  "{itself}, {link} on average you'd get home {outcome} than by passing on every offer.{rival}"
+  "{itself} {words.rupees(profit.abs())}, {link} on average you'd get home {outcome} than by passing on every offer.{rival}"
+}
+
+fn the_two(pair: Pair, is_next: Bool) -> Text {
+  if pair.leads { return "With {words.lane(pair.second)} after it, the two" }
+  if not is_next { return "With {words.lane(pair.first)} before it, the two" }
+  "Take {words.lane(pair.first)} first ({words.cargo_and_price(pair.first)}). The two"
+}
+
+view Reasons(offer: Offer, worth: Worth, haul: Haul) {
+  (pair, after) = (worth.best.pair, worth.best.after)
+  last = pair.map(it => it.hauls(state.plan.truck, state.now).1) else haul
+  onward = Amount { label: "Then from {last.carry.end.town.label}", rupees: after.rupees() }
+
+  <Balance amounts={loads_of(worth, haul) + [onward]} passing={state.best_choice.outlook.rupees()}/>
+  <Counteroffer offer={offer} worth={worth}/>
+  if pair is some(both) { <PairPlan pair={both} edge_alone={worth.edge_alone}/> }
+  <div class="sides">
+    <Ledger haul={haul} is_out_of_turn={not worth.best.begins_with_it()}/>
+    <HopedFor haul={last} after={after}/>
+  </div>
+}
+
+// What each load of the offer's best lineup would book. `haul` is the offer alone.
+fn loads_of(worth: Worth, haul: Haul) -> List<Amount> {
+  this = Amount { label: "This load", rupees: haul.profit(), is_hoped: false }
+  pair = worth.best.pair else return [this]
+  (first, second) = pair.hauls(state.plan.truck, state.now)
+  if pair.leads {
+    return [this, Amount { label: "The second load", rupees: second.profit() }]
+  }
+
+  [
+    Amount { label: "The first load", rupees: first.profit() },
+    Amount { label: "This load, second", rupees: second.profit() },
+  ]
 }
 
 view Counteroffer(offer: Offer, worth: Worth) {
