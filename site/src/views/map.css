@@ -6,6 +6,7 @@ polyline { fill: none; stroke-linecap: round; stroke-linejoin: round }
 .road { stroke: light-dark(#dcc9a0, #4d4433); stroke-width: 1.5 }
 .way-driven { stroke: light-dark(#7fb5ae, #3c7770); stroke-width: 5 }
 .way-loaded { stroke: light-dark(#f5a300, #b97c00); stroke-width: 7 }
+.way-second { stroke: var(--hope); stroke-width: 4 }
 .way-empty { stroke: var(--pass); stroke-width: 3; stroke-dasharray: 6 6 }
 .way-homeward { stroke: var(--hope); stroke-width: 3; stroke-dasharray: 0 6 }
 

@@ -1,4 +1,5 @@
 // The roads, the trip so far, and where the selected choice would leave the truck.
+import ../rules/load { Load }
 import ../rules/roads
 import ../rules/towns { Town, Trade }
 import ../state
@@ -23,6 +24,7 @@ table Way  | label: Str {
   driven   | "Driven"
   homeward | "Way home"
   empty    | "Empty"
+  second   | "Second load"
   loaded   | "Loaded"
 }
 
@@ -48,14 +50,32 @@ fn land() -> Text {
   spell(shore + [project(31.0, 91.0), project(31.0, 67.0)])
 }
 
+// The loads of the selected offer's best lineup, in the order that they'd be carried.
+live loads = {
+  var found = List<Load>()
+  if state.selected is some(offer) {
+    advice = state.desk.advice_on(offer, state.forecast, state.real_hour)
+    found = [offer.load]
+    if advice is :valued(worth) and worth.best.pair is some(pair) {
+      found = [pair.first, pair.second]
+    }
+  }
+
+  found
+}
+
 live lines = {
   (here, home) = (state.trip.now.town, state.plan.home)
   var found =
     state.trip.legs.map(each => Line { from: each.start.town, to: each.end.town, way: :driven })
-  if state.selected?.load is some(load) {
-    found.push(Line { from: here, to: load.from, way: :empty })
-    found.push(Line { from: load.from, to: load.to, way: :loaded })
-    found.push(Line { from: load.to, to: home, way: :homeward })
+  if @loads.last() is some(last) {
+    for i, load in @loads {
+      free_in = if i == 0 { here } else { @loads[i - 1].to }
+      found.push(Line { from: free_in, to: load.from, way: :empty })
+      found.push(Line { from: load.from, to: load.to, way: if i == 0 { :loaded } else { :second } })
+    }
+
+    found.push(Line { from: last.to, to: home, way: :homeward })
   } else if not state.desk.is_finished {
     next = if state.best_choice.move is :drive(town) { town } else { here }
     found.push(Line { from: here, to: next, way: :empty })
@@ -91,7 +111,7 @@ pub view RoadMap() {
 
 view TownMark(town: Town) {
   at = place(town)
-  is_named = town == state.trip.now.town or town == state.selected?.load.to
+  is_named = town == state.trip.now.town or @loads.any(load => load.to == town)
 
   <g class="town" class.named={is_named}>
     if town == state.plan.home { <circle class="home" cx={at.x} cy={at.y} r="9.5"/> }
@@ -124,6 +144,7 @@ view Legend() {
     </p>
     <p>
       for way in Way.all.reversed() {
+        if way == :second and @loads.size < 2 { continue }
         <span>
           <svg width="24" height="12" aria-hidden="true">
             <polyline class="way-{way.name}" points="3,6 21,6"/>
