@@ -35,7 +35,9 @@ pub fn tonnes(weight: Tonnes) -> Text {
 
 pub fn lane(load: Load) -> Text { "{load.from.label} → {load.to.label}" }
 
-pub fn cargo_and_price(load: Load) -> Text { "{load.goods}, {tonnes(load.tonnes)}, for {rupees(load.price)}" }
+pub fn cargo_and_price(load: Load) -> Text {
+  "{load.goods}, {tonnes(load.tonnes)}, for {rupees(load.price)}"
+}
 
 // A length of working time, in which twelve hours make a day.
 pub fn span(hours: Int) -> Text {

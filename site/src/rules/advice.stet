@@ -2,7 +2,9 @@
 // allows, so no mistake in it can get a forbidden one recommended.
 import ./forecast { Forecast }
 import ./leg { Spot }
-import ./lineup { Lineup, gain, is_best_gain, is_best_lineup, is_unbeaten }
+import ./lineup {
+  Lineup, begins_a_best_lineup, does_no_harm, gain, is_best_gain, is_best_lineup, is_unbeaten,
+}
 import ./load { Load, Price }
 import ./plan { Obstacle, is_allowed }
 
@@ -36,6 +38,12 @@ pub fn advise(forecast: Forecast, spot: Spot, load: Load, rivals: [Load]) -> Adv
     (worth.verdict is :accept | :next) == is_unbeaten(worth.best.edge, forecast, spot, rivals)
   }
 
+  claim if result is :valued(worth) {
+    (worth.verdict == :accept) == begins_a_best_lineup(forecast, spot, load, rivals)
+  }
+
+  claim if result is :valued(worth) { does_no_harm(forecast.plan, spot, load, worth.best.pair) }
+
   // The owner is never told to ask for less than he's been offered, or less than he needs.
   claim if result is :valued(worth) {
     worth.counteroffer > load.price and worth.counteroffer >= worth.break_even
@@ -60,6 +68,15 @@ pub fn advise(forecast: Forecast, spot: Spot, load: Load, rivals: [Load]) -> Adv
 
   best = lineup.best_with(forecast, spot, load, rivals)
   break_even = load.price - best.edge + lineup.best_edge(forecast, spot, rivals)
+  proof lineup.the_best_does_no_harm(best, forecast, spot, load, rivals)
+  proof lineup.the_best_is_unbeaten(
+    best,
+    break_even - load.price + best.edge,
+    forecast,
+    spot,
+    load,
+    rivals,
+  )
   :valued(Worth {
     verdict: verdict_at(load.price, break_even, best),
     best,
@@ -103,5 +120,17 @@ pub proof fn break_even_is_where_the_verdict_turns(
     again is :valued(second)
       and (second.verdict is :accept | :next) == (price >= first.break_even)
       and second.best.begins_with_it() == first.best.begins_with_it()
+  }
+
+  if advise(forecast, spot, load, rivals) returns :valued(first)
+      and advise(forecast, spot, Load { ..load, price }, rivals) returns :valued(second) {
+    lineup.a_price_changes_no_choice(first.best, second.best, forecast, spot, load, rivals, price)
+    lineup.there_is_one_best_gain(
+      first.break_even - load.price + first.best.edge,
+      second.break_even - price + second.best.edge,
+      forecast,
+      spot,
+      rivals,
+    )
   }
 }

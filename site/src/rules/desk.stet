@@ -5,10 +5,10 @@ import ./advice { Advice, Worth, is_counteroffer }
 import ./clock { Hour }
 import ./forecast { Forecast, Move }
 import ./leg { Spot }
-import ./lineup { gain, is_best_gain, is_best_lineup, is_pair, is_unbeaten, pair_gain }
+import ./lineup { does_no_harm }
 import ./load { Load, Price }
 import ./market
-import ./plan { Days, Plan, is_allowed }
+import ./plan { Days, Plan, is_allowed, is_in_reach }
 import ./towns { Town }
 import ./trip { Trip, cost_until, has_added, has_hauled }
 import ./truck { Truck }
@@ -172,11 +172,20 @@ pub fn Desk.advice_on(self, offer: Offer, forecast: Forecast, real_hour: Hour) -
   spec now = @now(real_hour)
   claim (result is :valued(_)) == is_allowed(@trip.plan, now, offer.load)
   claim (result == :ruled_out(:too_heavy)) == (offer.load.tonnes > @trip.plan.truck.capacity)
+  claim (result == :ruled_out(:cannot_reach))
+    == (offer.load.tonnes <= @trip.plan.truck.capacity
+      and not is_in_reach(@trip.plan, now, offer.load))
 
   // However little the owner has recorded, he's never sent after a load that he couldn't start on
   // now and still be home on time.
   claim if result is :valued(_) and @seed is none and not @is_finished {
     is_allowed(@trip.plan, Spot { town: @trip.now.town, hour: real_hour }, offer.load)
+  }
+
+  // Alone or in a pair, no load that he's shown is too heavy, is loaded outside the broker's times
+  // or leaves him unable to get home on time.
+  claim if result is :valued(worth) {
+    does_no_harm(forecast.plan, now, offer.load, worth.best.pair)
   }
 
   // "Take" goes to just those offers that begin a lineup that does at least as well as passing and
@@ -199,12 +208,11 @@ pub fn Desk.advice_on(self, offer: Offer, forecast: Forecast, real_hour: Hour) -
         and offer.broker is :real | :made_up(_))
   }
 
-  // At the break-even price, the offer would tie with the best of the other choices.
+  // Its lineup, its edges and its prices are those that `advise` is proved to give, against the
+  // whole of the rest of the queue.
   claim if result is :valued(worth) {
-    next_best = worth.break_even - offer.load.price + worth.best.edge
-    is_best_lineup(worth.best, forecast, now, offer.load, others(self, offer))
-      and worth.edge_alone == gain(forecast, now, offer.load)
-      and is_best_gain(next_best, forecast, now, others(self, offer))
+    advice.advise(forecast, now, offer.load, @rivals(offer)) is :valued(weighed)
+      and identical(worth, Worth { ..weighed, verdict: worth.verdict })
   }
 
   claim if result is :valued(worth) {
@@ -265,7 +273,9 @@ pub proof fn a_late_truck_is_sent_nowhere(
     plan.no_load_is_a_shortcut(desk.trip.plan, now, load)
   }
 
-  if step is :move(:drive(town)) { plan.no_detour_is_quicker(desk.trip.plan, now.town, town) }
+  if step is :move(:drive(town)) {
+    plan.no_detour_is_quicker(desk.trip.plan, now.town, town, desk.trip.plan.home)
+  }
 }
 
 // The offer to take, if the trip's clock is up to date.
@@ -296,22 +306,30 @@ pub fn Desk.hoped_for(self, forecast: Forecast, real_hour: Hour) -> Int {
     result == 0
   } else {
     passing = forecast.best_choice(@now(real_hour)).outlook.rupees()
-    is_best_gain(result - passing, forecast, @now(real_hour), @offers.map(offer => offer.load))
+    result - passing == lineup.best_edge(forecast, @now(real_hour), @loads())
   }
 
   if @is_finished { return 0 }
-  (now, open) = (@now(real_hour), @offers.map(offer => offer.load))
-  forecast.best_choice(now).outlook.rupees() + lineup.best_edge(forecast, now, open)
+  now = @now(real_hour)
+  forecast.best_choice(now).outlook.rupees() + lineup.best_edge(forecast, now, @loads())
 }
 
-// The other loads in the queue.
+fn Desk.loads(self) -> List<Load> {
+  claim result == @offers.map(offer => offer.load)
+
+  @offers.map(offer => offer.load)
+}
+
+// The other loads in the queue, in the order that they were added.
 fn Desk.rivals(self, offer: Offer) -> List<Load> {
-  claim result == others(self, offer)
+  claim result == @offers.filter(other => other.id != offer.id).map(other => other.load)
 
   @offers.filter(other => other.id != offer.id).map(other => other.load)
 }
 
 fn Desk.carry(edit self, id: Int, idle: Size) {
+  proved require not @is_finished
+
   at = @position(id)
   @trip.carry(@offers[at].load, idle: idle)
   _ = @offers.remove(at)
@@ -353,27 +371,10 @@ fn Offer.haggle(edit self, ask: Int) {
   @broker = if ask <= limit { :agreed } else { :firm }
 }
 
-// The loads of the other offers, in the order that they were added.
-spec fn others(desk: Desk, offer: Offer) -> [Load] {
-  desk.offers.filter(other => other.id != offer.id).map(other => other.load)
-}
-
-// A lineup that begins with this offer does at least as well as passing and as every other lineup.
+// `advise` claims that this is `begins_a_best_lineup`.
 spec fn is_best_offer(desk: Desk, offer: Offer, forecast: Forecast, now: Spot) -> Bool {
-  rivals = others(desk, offer)
-  is_top(gain(forecast, now, offer.load), forecast, now, offer.load, rivals) or any next in rivals {
-    is_pair(forecast.plan, now, offer.load, next)
-      and is_top(pair_gain(forecast, now, offer.load, next), forecast, now, offer.load, rivals)
-  }
-}
-
-spec fn is_top(edge: Int, forecast: Forecast, now: Spot, load: Load, rivals: [Load]) -> Bool {
-  is_unbeaten(edge, forecast, now, rivals)
-    and gain(forecast, now, load) <= edge
-    and every other in rivals {
-      pair_gain(forecast, now, load, other) <= edge
-        and pair_gain(forecast, now, other, load) <= edge
-    }
+  advice.advise(forecast, now, offer.load, desk.rivals(offer)) is :valued(worth)
+    and worth.verdict == :accept
 }
 
 spec fn is_possible(desk: Desk, step: Step, now: Spot) -> Bool {

@@ -113,6 +113,7 @@ fn expect_plain_advice(forecast: Forecast, now: Spot, loads: [Load]) -> List<Ver
 
     :valued(worth) = advised else panic("it's allowed")
     expect (worth.verdict, worth.best.edge, worth.break_even) == (verdict, own.edge, break_even)
+    expect worth.edge_alone == plans.first_where(it => it.offers == [i])?.edge
     lined_up: List<Load> = if worth.best.pair is some(pair) {
       [pair.first, pair.second]
     } else {
@@ -121,10 +122,18 @@ fn expect_plain_advice(forecast: Forecast, now: Spot, loads: [Load]) -> List<Ver
 
     expect lined_up == own.offers.map(offer => loads[offer])
     verdicts.push(verdict)
+
+    // The load that "Next" names is a "Take", and once he has taken it this one can be booked.
+    if verdict == :next {
+      first = desk.offers[own.offers[0]]
+      expect desk.advice_on(first, forecast, now.hour) is :valued(named)
+        and named.verdict == :accept
+      var tried = copy desk
+      for offer in [first, desk.offers[i]] { tried.apply(:accept(offer.id), now.hour) }
+      expect tried.trip.booked() + now.hour * 150 + worth.best.after.rupees() - passing == own.edge
+    }
   }
 
-  // He's never told to keep a load for later without being told what to take now.
-  expect verdicts.has(:accept) or not verdicts.has(:next)
   verdicts
 }
 

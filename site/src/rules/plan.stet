@@ -62,14 +62,18 @@ pub spec fn is_in_reach(plan: Plan, spot: Spot, load: Load) -> Bool {
   load.held_until is not some(last) or spot.hour + driving_hours(plan, spot.town, load.from) <= last
 }
 
+// The truck is at the pickup, and the load is ready.
+pub spec fn loading_hour(plan: Plan, spot: Spot, load: Load) -> Int {
+  max(spot.hour + driving_hours(plan, spot.town, load.from), load.ready_from else 0)
+}
+
 // The brief's rule, stated from the road table alone: the load fits and is in reach, and there's
 // time to fetch it, wait until it's ready, load it, carry it, unload it and drive home.
 pub spec fn is_allowed(plan: Plan, spot: Spot, load: Load) -> Bool {
-  loading = max(spot.hour + driving_hours(plan, spot.town, load.from), load.ready_from else 0)
   driving = driving_hours(plan, load.from, load.to) + driving_hours(plan, load.to, plan.home)
   load.tonnes <= plan.truck.capacity
     and is_in_reach(plan, spot, load)
-    and loading + driving + plan.truck.handling_hours <= plan.days * 12
+    and loading_hour(plan, spot, load) + driving + plan.truck.handling_hours <= plan.days * 12
 }
 
 // An allowed load never leaves the driver more road than his pace covers in the hours he has.
@@ -82,18 +86,18 @@ pub proof fn never_needs_speeding(plan: Plan, spot: Spot, load: Load) {
   claim km * 12 <= (plan.days * 12 - spot.hour - plan.truck.handling_hours) * plan.truck.pace
 }
 
-// A truck that can't get home in time can't do it by way of another town either.
-pub proof fn no_detour_is_quicker(plan: Plan, from: Town, via: Town) {
-  claim driving_hours(plan, from, plan.home)
-    <= driving_hours(plan, from, via) + driving_hours(plan, via, plan.home)
+// A truck that can't get somewhere in time can't do it by way of another town either.
+pub proof fn no_detour_is_quicker(plan: Plan, from: Town, via: Town, to: Town) {
+  claim driving_hours(plan, from, to)
+    <= driving_hours(plan, from, via) + driving_hours(plan, via, to)
 
-  roads.no_detour_is_shorter(from, via, plan.home)
+  roads.no_detour_is_shorter(from, via, to)
 }
 
 pub proof fn no_load_is_a_shortcut(plan: Plan, spot: Spot, load: Load) {
   claim if is_allowed(plan, spot, load) { plan.can_get_home(spot) }
 
   // The pickup is one detour, and the drop is another.
-  no_detour_is_quicker(plan, spot.town, load.from)
-  no_detour_is_quicker(plan, load.from, load.to)
+  no_detour_is_quicker(plan, spot.town, load.from, plan.home)
+  no_detour_is_quicker(plan, load.from, load.to, plan.home)
 }

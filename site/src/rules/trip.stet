@@ -71,9 +71,14 @@ pub fn Trip.carry(edit self, load: Load, idle: Size = 0) {
 
   if @plan.obstacle(@after_standing(idle), load) is some(obstacle) { fail obstacle }
   haul = leg.haul(@plan.truck, @after_standing(idle), load)
+  spec (run, stood) = (haul.approach.cost(), haul.stay?.cost() else 0)
   if idle > 0 { @legs.push(leg.wait(@plan.truck, @now, idle)) }
+  prove @legs.sum(each => each.cost()) == old @cost() + cost_until(old self, start)
   if load.from != @now.town { @legs.push(haul.approach) }
+  prove if load.from == @now.town { run == 0 }
+  prove @legs.sum(each => each.cost()) == old @cost() + cost_until(old self, start) + run
   if haul.stay is some(stay) { @legs.push(stay) }
+  prove @legs.sum(each => each.cost()) == old @cost() + cost_until(old self, start) + run + stood
   @legs.push(haul.carry)
   @now = haul.carry.end
 }
@@ -116,6 +121,7 @@ fn Trip.after_standing(self, hours: Size) -> Spot { Spot { ..@now, hour: @now.ho
 
 fn Trip.add_if_in_time(edit self, idle: Size, next: Leg) {
   proved require next.start.town == @now.town and next.start.hour == @now.hour + idle
+  proved require next.load is none
 
   if not @plan.can_get_home(next.end) { fail Obstacle.too_late }
   if idle > 0 { @legs.push(leg.wait(@plan.truck, @now, idle)) }

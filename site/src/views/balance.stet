@@ -11,7 +11,12 @@ fn stacked(amounts: [Amount]) -> List<Bar> {
   var bars = List<Bar>()
   for amount in amounts {
     from = bars.last()?.to else 0
-    bars.push(Bar { label: amount.label, from, to: from + amount.rupees, is_hoped: amount.is_hoped })
+    bars.push(Bar {
+      label: amount.label,
+      from,
+      to: from + amount.rupees,
+      is_hoped: amount.is_hoped,
+    })
   }
 
   bars

@@ -11,7 +11,7 @@ import ./offer_form { OfferForm }
 
 pub table Stamp | label: Str    | tone: Literal {
   accept        | "Take"        | "tone-take"
-  next | "Next" | "tone-hope"
+  next          | "Next"        | "tone-hope"
   counter       | "Counter"     | "tone-counter"
   pass          | "Pass"        | "tone-pass"
   too_heavy     | "Too heavy"   | "tone-ruled-out"

@@ -8,7 +8,9 @@ import ../words
 pub view Ledger(haul: Haul, is_out_of_turn: Bool) {
   <section id="ledger">
     (approach, carry) = (haul.approach, haul.carry)
-    <h3>"Booked if you take it" if is_out_of_turn { " now, alone" }</h3>
+    <h3>
+      "Booked if you take it" if is_out_of_turn { " now, alone" }
+    </h3>
     <dl>
       <Line label="Freight" figure={words.rupees(carry.freight())}/>
       if approach.km() > 0 {

@@ -12,7 +12,15 @@ pub fn change_setting(tab: BrowserTab, label: Str, text: Str) {
   tab.click("Save")
 }
 
-pub fn add_offer(tab: BrowserTab, from: Str, to: Str, price: Str, tonnes: Str = "15", ready: Str = "", held: Str = "") {
+pub fn add_offer(
+  tab: BrowserTab,
+  from: Str,
+  to: Str,
+  price: Str,
+  tonnes: Str = "15",
+  ready: Str = "",
+  held: Str = "",
+) {
   tab.click("Add an offer")
   tab.type("Pick up in", from)
   tab.type("Drop in", to)
