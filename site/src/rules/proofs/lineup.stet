@@ -23,9 +23,7 @@ pub proof fn the_best_does_no_harm(
 
   a_haul_is_as_stated(forecast.plan, spot, load)
   if best.pair is some(pair) {
-    prove is_weighed(best, forecast, spot, pair)
     prove is_pair(forecast.plan, spot, pair.first, pair.second)
-    unfold is_pair(forecast.plan, spot, pair.first, pair.second)
     a_haul_is_as_stated(forecast.plan, spot, pair.first)
     a_haul_is_as_stated(
       forecast.plan,
@@ -49,11 +47,6 @@ pub proof fn the_best_is_unbeaten(
   claim is_unbeaten(best.edge, forecast, spot, rivals) == (without <= best.edge)
   claim begins_a_best_lineup(forecast, spot, load, rivals)
     == (without <= best.edge and best.begins_with_it())
-
-  unfold is_best_lineup(best, forecast, spot, load, rivals)
-  unfold is_best_gain(without, forecast, spot, rivals)
-  unfold begins_a_best_lineup(forecast, spot, load, rivals)
-  if best.pair is some(pair) { unfold is_weighed(best, forecast, spot, pair) }
 }
 
 pub proof fn there_is_one_best_gain(a: Int, b: Int, forecast: Forecast, spot: Spot, loads: [Load]) {
@@ -92,6 +85,11 @@ pub proof fn a_price_changes_no_choice(
 
   if before.pair is some(pair) { unfold is_weighed(before, forecast, spot, pair) }
   if after.pair is some(pair) { unfold is_weighed(after, forecast, spot, pair) }
+
+  // So the same lineups tie for the best, and the tie goes the same way.
+  prove after.edge - before.edge == price - load.price
+  prove if before.begins_with_it() { after.begins_with_it() }
+  prove if after.begins_with_it() { before.begins_with_it() }
 }
 
 // The new loads are a pair just if the first two are, and then gain `rise` more.
@@ -111,16 +109,10 @@ spec fn is_moved_by(
     }
 }
 
-proof fn a_price_changes_no_cost(stated: Plan, spot: Spot, load: Load, price: Price) {
-  claim cost_of(stated, spot, Load { ..load, price }) == cost_of(stated, spot, load)
-}
-
 proof fn a_price_moves_a_gain(forecast: Forecast, spot: Spot, load: Load, price: Price) {
   require is_allowed(forecast.plan, spot, load)
   claim gain(forecast, spot, Load { ..load, price })
     == gain(forecast, spot, load) + price - load.price
-
-  a_price_changes_no_cost(forecast.plan, spot, load, price)
 }
 
 proof fn a_price_moves_a_pair(
@@ -133,7 +125,4 @@ proof fn a_price_moves_a_pair(
   spec raised = Load { ..load, price }
   claim is_moved_by(price - load.price, forecast, spot, load, other, raised, other)
   claim is_moved_by(price - load.price, forecast, spot, other, load, other, raised)
-
-  a_price_changes_no_cost(forecast.plan, spot, load, price)
-  a_price_changes_no_cost(forecast.plan, drop_of(forecast.plan, spot, other), load, price)
 }
