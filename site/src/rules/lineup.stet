@@ -25,6 +25,9 @@ pub fn Lineup.begins_with_it(self) -> Bool { @pair?.leads else true }
 
 // The second is begun from the first's drop, as soon as that's unloaded.
 pub fn Pair.hauls(self, truck: Truck, spot: Spot) -> (Haul, Haul) {
+  claim result.0.carry.load == @first and result.0.approach.start == spot
+  claim result.1.carry.load == @second and result.1.approach.start == result.0.carry.end
+
   first = leg.haul(truck, spot, @first)
   (first, leg.haul(truck, first.carry.end, @second))
 }
