@@ -163,6 +163,11 @@ pub fn Desk.apply(edit self, step: Step, real_hour: Hour) {
     :revise(truck, days) => @revise(truck, days)
   }
 
+  // A step that moves the clock has at most taken an offer out of the queue.
+  prove if @trip.now != before {
+    every offer in @offers { (old @offers).has(offer) }
+  }
+
   if @trip.now != before { @hear_calls() }
 }
 

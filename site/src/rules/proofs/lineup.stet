@@ -89,7 +89,10 @@ pub proof fn a_price_changes_no_choice(
   // So the same lineups tie for the best, and the tie goes the same way.
   prove after.edge - before.edge == price - load.price
   prove if before.begins_with_it() { after.begins_with_it() }
-  prove if after.begins_with_it() { before.begins_with_it() }
+  if after.pair is some(pair) and pair.leads {
+    prove any other in rivals { reaches(after.edge, forecast, spot, raised, other) }
+    prove any other in rivals { reaches(before.edge, forecast, spot, load, other) }
+  }
 }
 
 // The new loads are a pair just if the first two are, and then gain `rise` more.
