@@ -168,7 +168,11 @@ pub fn Desk.apply(edit self, step: Step, real_hour: Hour) {
     every offer in @offers { (old @offers).has(offer) }
   }
 
-  if @trip.now != before { @hear_calls() }
+  spec left = @offers
+  if @trip.now != before {
+    @hear_calls()
+    prove every offer in @offers { offer.id >= old @next_id or left.has(offer) }
+  }
 }
 
 pub fn Desk.advice_on(self, offer: Offer, forecast: Forecast, real_hour: Hour) -> Advice {
