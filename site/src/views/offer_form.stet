@@ -96,7 +96,8 @@ pub view OfferForm(existing: Offer? = none, on.close) {
     </div>
     <small class="muted">
       "These are optional: the earliest and the latest that loading can begin. "
-      "A held offer stays in the queue as you move, and can be lined up after another load."
+      "A held offer stays in the queue as you move, and can be lined up after another load. "
+      "Without “Held until”, an offer leaves the queue at your next load, run or wait."
     </small>
     <FormEnd problem={@problem} submit="Weigh it up" on.cancel={on.close()}/>
   </FormDialog>

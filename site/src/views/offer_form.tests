@@ -142,3 +142,16 @@ test "the form refuses half a time, and a hold that ends too soon" {
   expect tab.texts(css(".ticket .time"))
     == ["Ready from Mon 1 Mar, 10 am", "Held until Mon 1 Mar, 10 am"]
 }
+
+test "the form says when an offer that isn't held will lapse, and it does" {
+  tab = open_real_trip()
+  add_offer(tab, "Pune", "Nagpur", "33000", ready: "Wed 3 Mar, 8 am")
+  tab.click("Edit offer")
+  expect tab.has_text(
+    role(:dialog),
+    "Without “Held until”, an offer leaves the queue at your next load, run or wait.",
+  )
+  tab.click("Cancel")
+  go_without_a_load(tab, "Wait just an hour")
+  expect tab.count(css("li .ticket")) == 0
+}
