@@ -50,8 +50,9 @@ pub live is_late = @plan.is_late(@now)
 pub live spare_hours = @plan.spare_hours(@now)
 pub live best_choice = @forecast.best_choice(@now)
 
-// This is none when the owner is looking at what he can do without a load.
+// This is none when the owner is looking at what he can do without a load, or the trip is over.
 pub live selected = match @selection {
+  _ if @desk.is_finished => none
   :first => @desk.offers.first()
   :offer(id) => @desk.offers.first_where(offer => offer.id == id) else @desk.offers.first()
   :no_load => none

@@ -366,9 +366,10 @@ fn Desk.revise(edit self, truck: Truck, days: Days) {
   if @trip.legs.is_empty() { @terms = @trip.plan } else if @terms != @trip.plan { @terms = none }
 }
 
+// A real trip's held offers are kept for the next one.
 fn Desk.finish(edit self) {
   if @trip.now.town != @trip.plan.home { fail Refusal.not_home }
-  @offers.clear()
+  if @seed is none { @offers.retain(offer => offer.load.is_held()) } else { @offers.clear() }
   @is_finished = true
 }
 

@@ -205,11 +205,29 @@ test "a held offer stays through every kind of step, until the clock is past its
   expect desk.trip.now.hour == ends_at and desk.offers == [before[2], before[4]]
 }
 
-test "a held offer goes when it's taken or passed, or when the trip ends" {
+test "a held offer goes when it's taken or passed" {
   var desk = desk_with(none)
   desk.apply(:enter(Load { ..rice(:nagpur, :raipur, 30_000), held_until: 100 }), 0)
-  desk.apply(each(Step.accept(0), Step.took_earlier(0), Step.pass(0), Step.move(:finish)), 0)
+  desk.apply(each(Step.accept(0), Step.took_earlier(0), Step.pass(0)), 0)
   expect desk.offers.is_empty()
+}
+
+test "ending a trip keeps just its held offers, and only if it's real" {
+  seed: u32? = each(none, 904)
+  var desk = desk_with(seed)
+  load = rice(:nagpur, :raipur, 90_000)
+  held = [Load { ..load, held_until: 100 }, Load { ..load, held_until: 0 }]
+  for heard in [held[0], load, Load { ..load, ready_from: 5 }, held[1]] {
+    desk.apply(:enter(heard), 0)
+  }
+
+  desk.apply(:move(:finish), 7)
+  desk.apply(:revise(desk.trip.plan.truck, 10), 7)
+  expect desk.loads() == if seed is none { held[..] } else { [] }
+  expect desk.hoped_for(Forecast(desk.trip.plan), 7) == 0
+  for offer in copy desk.offers {
+    expect desk.apply(:accept(offer.id), 7) fails Refusal.trip_over
+  }
 }
 
 test "on a practice trip, the new calls have no times, and come after what's held" {

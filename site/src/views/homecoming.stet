@@ -12,6 +12,7 @@ pub view Homecoming() {
 
   trip = state.trip
   is_ahead = trip.booked() >= 0
+  kept = state.desk.offers.size
 
   <article class="panel decision" class.tone-take={is_ahead} class.tone-pass={not is_ahead}>
     <header id="verdict">
@@ -29,6 +30,11 @@ pub view Homecoming() {
           "A trip is compared with others only if its costs and deadline never changed."
         </small>
       }
+    }
+    if kept > 0 {
+      <p id="kept">
+        "{kept.with_noun("held offer is", "held offers are")} kept for the next trip."
+      </p>
     }
     <p><button class="primary" on.click={@is_starting = true}>"Plan the next trip"</button></p>
   </article>

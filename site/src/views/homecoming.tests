@@ -7,7 +7,9 @@ import ../rules/leg { Spot }
 import ../rules/plan { Plan }
 import ../rules/samples { at_home, plan_of }
 import ../rules/truck { Truck }
-import ./steps { change_setting, go_without_a_load, take_the_oranges }
+import ./steps {
+  add_back, add_out, change_setting, go_without_a_load, open_real_trip, take_the_oranges,
+}
 
 test "a practice trip is compared with two others from the same start" with test_tabs {
   away = begin(plan_of(10), Spot { town: :hyderabad, hour: 3 }) else panic("it's in reach")
@@ -64,4 +66,24 @@ test "a trip is compared only on the terms that all of it was driven on" with te
 fn other_two(terms: Plan) -> List<Text> {
   fresh = Desk(begin(terms, at_home) else panic("it starts at home"), 904)
   Driver.all.map(driver => words.rupees(drive(driver, fresh, Forecast(terms)).booked()))
+}
+
+test "the card says how many held offers are kept, and nothing advises on them" with test_tabs {
+  set_time_limit(120s)
+  (count, said) = each(
+    (0, ""),
+    (1, "1 held offer is kept for the next trip."),
+    (2, "2 held offers are kept for the next trip."),
+  )
+
+  tab = open_real_trip()
+  for _ in 0..count { add_back(tab) }
+  go_without_a_load(tab, "Drive home empty")
+  add_out(tab)
+  go_without_a_load(tab, "End the trip")
+  tab.reload()
+  expect tab.texts(css("#kept")).join("") == said
+  expect tab.count(css(".ticket, .stamp, .route:not(.way-driven)")) == 0
+  expect tab.texts(css(".town.named")) == ["Nagpur"]
+  expect tab.texts(css("#booked .figure, #hoped .figure")) == ["−₹16,000", "₹0"]
 }
