@@ -75,7 +75,7 @@ pub fn end_time(plan: Plan, hour: Hour) -> Text {
 // The broker's times for a load. Unlike a start, one at the deadline is the morning after it.
 pub fn loading_times(plan: Plan, load: Load) -> List<Text> {
   [("Ready from", load.ready_from), ("Held until", load.held_until)].filter_map(((label, time)) => {
-    time.map(hour => "{label} {time_on(plan, hour / hours_a_day, hour)}")
+    time.map(hour => "{label} {time_on(plan, hour.floor_div(hours_a_day), hour)}")
   })
 }
 
@@ -84,6 +84,6 @@ pub fn time_of_day(hours_worked: Int) -> Text {
   "{(hour + 11) % 12 + 1} {if hour < 12 { "am" } else { "pm" }}"
 }
 
-fn time_on(plan: Plan, day: Int, hour: Hour) -> Text {
+fn time_on(plan: Plan, day: Int, hour: Int) -> Text {
   "{date(plan, day)}, {time_of_day(hour - day * hours_a_day)}"
 }

@@ -1,13 +1,16 @@
 import ./clock { Hour, hours_a_day }
-import ./plan { max_days }
 import ./roads
 import ./towns { Town }
 import ./truck { Tonnes }
 
 pub type Price = Int where 1 <= it <= 10_000_000, "Enter from ₹1 to ₹1 crore."
 
-// A broker may name any working hour of the longest trip, even one that's past the deadline.
-pub type LoadingHour = Int where 0 <= it < max_days * hours_a_day
+// No two dates are further apart than this.
+const calendar_hours = 10_000 * 366 * hours_a_day
+
+// A working hour, counted as the trip counts them. An offer that was heard on an earlier trip may
+// name any day, even one before this trip's first.
+pub type LoadingHour = Int where -calendar_hours <= it <= calendar_hours
 
 // `price` is what the owner is paid for the whole load. Loading can begin no earlier than
 // `ready_from`, and no later than `held_until`.

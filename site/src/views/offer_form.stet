@@ -15,7 +15,7 @@ import ./fields { FormDialog, FormEnd, TownField, changed_hint }
 data TimeDraft { day: Int?, hour: Int? }
 
 fn draft_of(time: LoadingHour?) -> TimeDraft {
-  TimeDraft { day: time.map(it => it / hours_a_day), hour: time.map(it => it % hours_a_day) }
+  TimeDraft { day: time?.floor_div(hours_a_day), hour: time?.floor_mod(hours_a_day) }
 }
 
 fn TimeDraft.is_half(self) -> Bool { (@day is none) != (@hour is none) }
@@ -103,12 +103,21 @@ pub view OfferForm(existing: Offer? = none, on.close) {
   </FormDialog>
 }
 
+// An offer that came from an earlier trip may have a day that isn't one of this trip's.
+fn days_to_list(given: Int?) -> List<Int> {
+  var days = List.filled_by(max_days, day => day)
+  if given is some(day) and not days.has(day) { days.push(day) }
+  days.sorted()
+}
+
 view TimeField(label: Str, edit draft: TimeDraft) {
+  var days = days_to_list(@draft.day)
+
   <label>
     "{label}, day"
     <select value={edit @draft.day}>
       <option value="">"Not given"</option>
-      for day in 0..max_days {
+      for day in @days {
         <option value="{day}">{words.date(state.plan, day)}</option>
       }
     </select>

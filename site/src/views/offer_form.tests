@@ -1,5 +1,8 @@
+import json
 import test_tabs { css, open_tab, role }
 
+import ../rules/desk { Desk }
+import ../rules/samples { rice }
 import ./steps {
   add_back, add_offer, change_setting, change_time, go_without_a_load, open_real_trip,
   take_the_oranges, type_time,
@@ -154,4 +157,23 @@ test "the form says when an offer that isn't held will lapse, and it does" {
   tab.click("Cancel")
   go_without_a_load(tab, "Wait just an hour")
   expect tab.count(css("li .ticket")) == 0
+}
+
+test "a time that's outside the trip's 21 days is shown, and outlasts an edit" {
+  tab = open_real_trip()
+  var desk = json.decode_saved<Desk>(tab.stored(:local, "desk") else panic("it was saved"))
+  desk.apply(:enter(Load { ..rice(:pune, :nagpur, 33_000), ready_from: -13, held_until: 266 }), 0)
+  tab.store(:local, "desk", json.encode(desk))
+  tab.reload()
+  times: List<Text> = ["Ready from Sat 27 Feb, 7 pm", "Held until Tue 23 Mar, 10 am"]
+  expect tab.texts(css(".ticket .time")) == times
+
+  tab.click("Edit offer")
+  expect tab.count(css("dialog option")) == 2 * 21 + 2 * (1 + 22 + 1 + 12)
+  type_time(tab, "Ready from", "Tue 2 Mar, 8 am")
+  type_time(tab, "Ready from", "Sat 27 Feb, 7 pm")
+  tab.type("Price to you, ₹", "34000")
+  tab.click("Weigh it up")
+  expect tab.texts(css(".ticket .price")) == ["₹34,000"]
+  expect tab.texts(css(".ticket .time")) == times
 }
