@@ -1,8 +1,9 @@
 // A trip together with the offers that are open now, and all that the owner can do about them.
 import json { Json }
+import time
 
 import ./advice { Advice, Worth, is_counteroffer }
-import ./clock { Hour }
+import ./clock { Hour, hours_a_day }
 import ./forecast { Forecast, Move }
 import ./leg { Spot }
 import ./lineup { does_no_harm }
@@ -67,6 +68,25 @@ pub fn Desk.new(trip: Trip, seed: u32?) -> Desk {
   var desk = Desk { trip, seed, terms }
   desk.hear_calls()
   desk
+}
+
+// A new trip's desk, and what became of the held offers if the old trip was real.
+pub data Handover { next: Desk, brought: Int, left_behind: Int }
+
+pub fn Desk.hand_over(self, fresh: Trip, seed: u32?) -> Handover {
+  var next = Desk(fresh, seed)
+  if @seed is not none { return Handover { next, brought: 0, left_behind: 0 } }
+  held = @offers.count(offer => offer.load.is_held())
+  if seed is not none { return Handover { next, brought: 0, left_behind: held } }
+
+  // Each trip counts its hours from its own first morning.
+  morning = time.days_between(@trip.plan.first_day, fresh.plan.first_day) * hours_a_day
+  next.next_id = @next_id
+  next.offers = @offers
+    .filter(offer => offer.load.held_until is some(last) and last >= morning + fresh.now.hour)
+    .map(offer => Offer { ..offer, load: offer.load.counted_from(morning) })
+  brought = next.offers.size
+  Handover { next, brought, left_behind: held - brought }
 }
 
 // Where the truck is taken to be. On a real trip, it has stood in its town since the trip's clock

@@ -239,3 +239,66 @@ test "on a practice trip, the new calls have no times, and come after what's hel
   expect desk.offers[1..].all(offer => offer.id > 5 and offer.broker is :made_up(_))
   expect lanes.all.all(load => load.ready_from is none and load.held_until is none)
 }
+
+// A trip from home that starts at `hour`, on the day that's `days_later` than the samples'.
+fn trip_from(days_later: Int, hour: Hour) -> Trip {
+  stated = Plan { ..plan_of(9), first_day: plan_of(9).date(days_later) }
+  trip.begin(stated, Spot { ..at_home, hour }) else panic("it starts at home")
+}
+
+test "held offers keep their order and their times by the calendar, whenever the next trip starts" {
+  var desk = desk_with(none)
+  load = rice(:nagpur, :raipur, 30_000)
+  times: List<(Int?, Int?)> = [(3, 30), (none, none), (none, 25), (40, none), (26, 26)]
+  for (ready_from, held_until) in times {
+    desk.apply(:enter(Load { ..load, ready_from, held_until }), 0)
+  }
+
+  if each(false, true) { desk.apply(:move(:finish), 0) }
+
+  (days_later, hour, expected) = each(
+    (0, 0, "0: 3 to 30, 2: to 25, 4: 26 to 26"),
+    (2, 1, "0: -21 to 6, 2: to 1, 4: 2 to 2"),
+    (2, 2, "0: -21 to 6, 4: 2 to 2"),
+    (2, 7, ""),
+    (3, 0, ""),
+    (-30, 11, "0: 363 to 390, 2: to 385, 4: 386 to 386"),
+  )
+
+  Handover { next, brought, left_behind } = desk.hand_over(trip_from(days_later, hour), none)
+  expect next.offers.map(spelled).join(", ") == expected
+  expect brought == next.offers.size and brought + left_behind == 3
+  expect next.trip.booked() == 0 and not next.is_finished
+}
+
+fn spelled(offer: Offer) -> Text {
+  ready = offer.load.ready_from.map(hour => "{hour} ") else ""
+  "{offer.id}: {ready}to {offer.load.held_until else panic("it's held")}"
+}
+
+test "an offer is unchanged by a round of trips between the ends of the calendar" {
+  (first, last) = (trip_from(-739_000, 0), trip_from(2_547_000, 0))
+  var desk = Desk(last, none)
+  desk.apply(:enter(Load { ..rice(:nagpur, :raipur, 30_000), ready_from: 0, held_until: 251 }), 0)
+  early = desk.hand_over(first, none).next
+  expect early.advice_on(early.offers[0], Forecast(first.plan), 0) == :ruled_out(:too_late)
+  expect early.hand_over(last, none).next.offers == desk.offers
+}
+
+test "nothing comes to or from a practice trip" {
+  (old_seed, new_seed, left): (u32?, u32?, Int) = each((none, 904, 1), (904, none, 0), (904, 7, 0))
+  var desk = desk_with(old_seed)
+  desk.apply(:enter(Load { ..rice(:nagpur, :raipur, 30_000), held_until: 100 }), 0)
+  expect desk.hand_over(trip_from(0, 0), new_seed)
+    == Handover { next: desk_with(new_seed), brought: 0, left_behind: left }
+}
+
+test "an offer that's added to the new trip isn't mistaken for one that came along" {
+  var desk = desk_with(none)
+  held = Load { ..rice(:nagpur, :raipur, 30_000), held_until: 100 }
+  desk.apply(:enter(held), 0)
+  var next = desk.hand_over(trip_from(0, 0), none).next
+  next.apply(:enter(rice(:nagpur, :pune, 40_000)), 0)
+  next.apply(:pass(next.offers[1].id), 0)
+  expect next.loads() == [held]
+}

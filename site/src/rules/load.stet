@@ -30,6 +30,15 @@ pub fn are_in_order(ready_from: LoadingHour?, held_until: LoadingHour?) -> Bool 
 
 pub fn Load.is_held(self) -> Bool { @held_until is not none }
 
+// The same load, for a trip that counts its hours from this trip's `hour`.
+pub fn Load.counted_from(self, hour: Int) -> Load {
+  Load {
+    ..self,
+    ready_from: @ready_from.map(first => first - hour),
+    held_until: @held_until.map(last => last - hour),
+  }
+}
+
 // How long after the broker's last hour a truck that comes at `hour` is, or else zero.
 pub fn Load.missed_by(self, hour: Hour) -> Int { max(0, hour - (@held_until else hour)) }
 
