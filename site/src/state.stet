@@ -6,12 +6,13 @@ import extra/undo
 import widgets/toasts
 
 import ./rules/clock
-import ./rules/desk { Desk, Step }
+import ./rules/desk { Desk, Handover, Step }
 import ./rules/forecast { Forecast }
 import ./rules/leg { Spot }
 import ./rules/plan { Plan }
 import ./rules/trip { Trip, begin }
 import ./rules/truck { Truck }
+import ./words
 
 // The sample's first call is the kind of trap that the page is for: a high rate to Patna.
 const sample_seed = 904
@@ -113,8 +114,10 @@ pub fn start_trip(fresh: Trip, is_practice: Bool) -> Bool {
   proved require fresh.plan.truck == @plan.truck
 
   seed: u32? = if is_practice { u32(Random.below(1 << 32)) } else { none }
-  if not replace_desk(Desk(fresh, seed)) { return false }
+  Handover { next, brought, left_behind } = @desk.hand_over(fresh, seed)
+  if not replace_desk(next) { return false }
   @selection = :first
+  if brought + left_behind > 0 { toasts.show(words.handover(brought, left_behind), duration: 10s) }
   true
 }
 

@@ -79,6 +79,12 @@ pub fn loading_times(plan: Plan, load: Load) -> List<Text> {
   })
 }
 
+pub fn handover(brought: Int, left_behind: Int) -> Text {
+  came = if brought == 0 { "No held offer" } else { brought.with_noun("held offer") }
+  left = if left_behind == 0 { "none was" } else { left_behind.with_noun("was", "were") }
+  "{came} came along, and {left} left behind."
+}
+
 pub fn time_of_day(hours_worked: Int) -> Text {
   hour = day_starts_at + hours_worked
   "{(hour + 11) % 12 + 1} {if hour < 12 { "am" } else { "pm" }}"
