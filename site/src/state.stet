@@ -113,11 +113,17 @@ pub fn start_trip(fresh: Trip, is_practice: Bool) -> Bool {
   // A new trip is weighed against the owner's own truck.
   proved require fresh.plan.truck == @plan.truck
 
+  // It starts with nothing booked.
+  proved require fresh.legs.is_empty()
+
   seed: u32? = if is_practice { u32(Random.below(1 << 32)) } else { none }
   Handover { next, brought, left_behind } = @desk.hand_over(fresh, seed)
   if not replace_desk(next) { return false }
   @selection = :first
-  if brought + left_behind > 0 { toasts.show(words.handover(brought, left_behind), duration: 10s) }
+  if brought + left_behind > 0 {
+    toasts.show(words.handover(brought, left_behind), duration: 10s)
+  }
+
   true
 }
 

@@ -63,6 +63,7 @@ pub Desk is Json
 pub fn Desk.new(trip: Trip, seed: u32?) -> Desk {
   claim result.trip == trip and result.seed == seed and not result.is_finished
   claim if seed is none { result.offers.is_empty() }
+  claim every offer in result.offers { offer.broker is :made_up(_) }
 
   terms: Plan? = if trip.legs.is_empty() { trip.plan } else { none }
   var desk = Desk { trip, seed, terms }
@@ -74,6 +75,39 @@ pub fn Desk.new(trip: Trip, seed: u32?) -> Desk {
 pub data Handover { next: Desk, brought: Int, left_behind: Int }
 
 pub fn Desk.hand_over(self, fresh: Trip, seed: u32?) -> Handover {
+  spec is_real = @seed is none
+  spec coming = @offers.filter(offer => is_held_at_start(offer.load, @trip.plan, fresh))
+
+  claim result.next.trip == fresh and result.next.seed == seed and not result.next.is_finished
+
+  // From one real trip to another come just the offers that are held until the start or later, in
+  // their old order.
+  claim if is_real and seed is none {
+    result.next.offers.size == coming.size and every i in 0..coming.size {
+      is_same_offer(coming[i], @trip.plan, result.next.offers[i], fresh.plan)
+    }
+  }
+
+  // Nothing comes to or from a practice trip.
+  claim if seed is not none {
+    every offer in result.next.offers { offer.broker is :made_up(_) }
+  }
+
+  claim if not is_real and seed is none { result.next.offers.is_empty() }
+
+  // He's never shown an offer that he no longer had, nor one whose hold was over before he started.
+  claim if seed is none {
+    every offer in result.next.offers {
+      (any open in @offers { open.id == offer.id })
+        and offer.load.held_until is some(last)
+        and last >= fresh.now.hour
+    }
+  }
+
+  claim result.brought == if is_real and seed is none { result.next.offers.size } else { 0 }
+  claim result.brought + result.left_behind
+    == if is_real { @offers.count(offer => offer.load.held_until is not none) } else { 0 }
+
   var next = Desk(fresh, seed)
   if @seed is not none { return Handover { next, brought: 0, left_behind: 0 } }
   held = @offers.count(offer => offer.load.is_held())
@@ -153,6 +187,11 @@ pub fn Desk.apply(edit self, step: Step, real_hour: Hour) {
     }
   }
 
+  // Ending a real trip keeps just its held offers, and ending a practice trip keeps none.
+  claim if step == :move(:finish) and succeeds {
+    @offers == (old @offers).filter(offer => @seed is none and offer.load.held_until is not none)
+  }
+
   // No load can be booked twice.
   claim if step is :accept(id) | :took_earlier(id) and succeeds {
     every offer in @offers { offer.id != id }
@@ -182,6 +221,9 @@ pub fn Desk.apply(edit self, step: Step, real_hour: Hour) {
     :wait_an_hour => @trip.wait(1, idle: idle)
     :revise(truck, days) => @revise(truck, days)
   }
+
+  // The truck can't have stood past the deadline, or the step would have been refused.
+  prove if step.starts_now() { now.hour <= 21 * 12 }
 
   // A step that moves the clock has at most taken an offer out of the queue.
   prove if @trip.now != before {
@@ -457,6 +499,27 @@ spec fn outlasts(offer: Offer, step: Step, now: Spot) -> Bool {
     and now.hour <= last
     and step != :accept(offer.id)
     and step != :took_earlier(offer.id)
+}
+
+// A trip's working hour, counted from a day that's the same for every trip.
+spec fn by_calendar(plan: Plan, hour: Int) -> Int { plan.first_day.day_number() * 12 + hour }
+
+spec fn is_held_at_start(load: Load, heard_on: Plan, fresh: Trip) -> Bool {
+  load.held_until is some(last)
+    and by_calendar(heard_on, last) >= by_calendar(fresh.plan, fresh.now.hour)
+}
+
+// Nothing differs but how the two trips count the same loading times.
+spec fn is_same_offer(before: Offer, old_plan: Plan, after: Offer, new_plan: Plan) -> Bool {
+  (was, now) = (before.load, after.load)
+  after.id == before.id
+    and after.broker == before.broker
+    and Load { ..now, ready_from: none, held_until: none }
+      == Load { ..was, ready_from: none, held_until: none }
+    and now.ready_from.map(hour => by_calendar(new_plan, hour))
+      == was.ready_from.map(hour => by_calendar(old_plan, hour))
+    and now.held_until.map(hour => by_calendar(new_plan, hour))
+      == was.held_until.map(hour => by_calendar(old_plan, hour))
 }
 
 // A step changes only the offer that it names.
