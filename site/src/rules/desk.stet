@@ -225,9 +225,30 @@ pub fn Desk.apply(edit self, step: Step, real_hour: Hour) {
   // The truck can't have stood past the deadline, or the step would have been refused.
   prove if step.starts_now() { now.hour <= 21 * 12 }
 
+  // Only the wait for the unrecorded hours is booked before now.
+  prove if step.starts_now() {
+    every i in old @trip.legs.size..@trip.legs.size {
+      @trip.legs[i].kind() == :waiting or @trip.legs[i].start.hour >= now.hour
+    }
+  } by {
+    cases step
+  }
+
+  prove if step is :move(:finish) | :revise(_, _) { @trip.legs.size == old @trip.legs.size }
+
   // A step that moves the clock has at most taken an offer out of the queue.
   prove if @trip.now != before {
     every offer in @offers { (old @offers).has(offer) }
+  }
+
+  prove every offer in @offers {
+    step != :accept(offer.id) and step != :took_earlier(offer.id)
+  }
+
+  prove if @trip.now != before {
+    every offer in old @offers {
+      step == :accept(offer.id) or step == :took_earlier(offer.id) or @offers.has(offer)
+    }
   }
 
   spec left = @offers
@@ -408,6 +429,21 @@ fn Desk.carry(edit self, id: Int, idle: Size) {
 
 // When time moves on, the open offers lapse, apart from those that are still held.
 fn Desk.hear_calls(edit self) {
+  claim every offer in @offers {
+    offer.id >= old @next_id
+      or ((old @offers).has(offer)
+        and offer.load.held_until is some(last)
+        and @trip.now.hour <= last)
+  }
+
+  claim every offer in old @offers {
+    if offer.load.held_until is some(last) and @trip.now.hour <= last { @offers.has(offer) }
+  }
+
+  claim if @seed is none {
+    every offer in @offers { (old @offers).has(offer) }
+  }
+
   hour = @trip.now.hour
   @offers.retain(offer => offer.load.is_held() and offer.load.missed_by(hour) == 0)
   for call in market.calls(@seed else return, @trip.now) { @add(call.load, :made_up(call.limit)) }
