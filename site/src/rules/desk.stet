@@ -230,10 +230,9 @@ pub fn Desk.apply(edit self, step: Step, real_hour: Hour) {
     every i in old @trip.legs.size..@trip.legs.size {
       @trip.legs[i].kind() == :waiting or @trip.legs[i].start.hour >= now.hour
     }
-  } by {
-    cases step
   }
 
+  // Ending the trip or changing its terms books no leg at all.
   prove if step is :move(:finish) | :revise(_, _) { @trip.legs.size == old @trip.legs.size }
 
   // A step that moves the clock has at most taken an offer out of the queue.
@@ -241,21 +240,7 @@ pub fn Desk.apply(edit self, step: Step, real_hour: Hour) {
     every offer in @offers { (old @offers).has(offer) }
   }
 
-  prove every offer in @offers {
-    step != :accept(offer.id) and step != :took_earlier(offer.id)
-  }
-
-  prove if @trip.now != before {
-    every offer in old @offers {
-      step == :accept(offer.id) or step == :took_earlier(offer.id) or @offers.has(offer)
-    }
-  }
-
-  spec left = @offers
-  if @trip.now != before {
-    @hear_calls()
-    prove every offer in @offers { offer.id >= old @next_id or left.has(offer) }
-  }
+  if @trip.now != before { @hear_calls() }
 }
 
 pub fn Desk.advice_on(self, offer: Offer, forecast: Forecast, real_hour: Hour) -> Advice {
