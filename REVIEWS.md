@@ -34,3 +34,38 @@ All of it was on the built page in Chromium, in India's time zone.
 - Printing a trip sheet of 161 legs, which had every row and the total. Bringing 100 held offers into a new trip, which took 0.3 s.
 
 Whole practice trips and their comparison were only read, and no other browser or real phone was tried.
+
+## 9 January 2027, a second review, of a601c5b
+
+No new bug was found. The code hasn't changed since the review above, so its bug and its questions are still open. The examples here start as its do.
+
+### For the owner to decide
+
+Each of these was seen, and none breaks a written rule. README.md names the gaps behind 1, 2, 4, 5 and 6.
+
+1. **Should a late record ask when the load really began?** He sets out on Monday at 6 pm with ₹24,000 for 14 t to Pune, and enters it on Tuesday at 3 pm. The only late record is "as begun on Mon 1 Mar, 8 am", which frees the truck ten working hours too soon. ₹33,000 for 15 t from Pune to Nagpur is then "Take" at +₹15,189, though it can't get him home on time. If he gives the first load a "Ready from" of Monday at 6 pm, the second is rightly "Home late", but nothing tells him to.
+2. **Should a plan look past two loads, or the card say that it doesn't?** With the deadline on 10 March, add the three offers below. The page says "Counter", "Pass" and "Pass", and hopes for ₹18,549. Taking the three in turn clears ₹32,120 from now, and gets him home on 9 March.
+   - ₹29,000 for 15 t from Hyderabad to Bengaluru, held until Monday at 6 pm.
+   - ₹30,000 for 10 t from Bengaluru to Kochi, held until Thursday at 2 pm.
+   - ₹75,000 for 15 t from Kochi to Nagpur, held until Saturday at 2 pm.
+3. **On a real trip, should a wait end when a broker rings?** At 9 am he presses the advised "Wait for the 2 pm calls". At 10 am he's offered ₹30,000 for 14 t to Nagpur, held until 1 pm. The form refuses it, since the trip's clock says 2 pm, and after a reload he can't undo the wait. Without that press, it's "Take" at +₹8,655.
+4. **Should a held offer be "Let this one go", when keeping it costs nothing?** ₹17,000 for 14 t to Nagpur, held until Wednesday at 2 pm, is "Pass" on Monday, and that's the highlighted button. If he leaves it and nothing else comes, on Wednesday at 9 am it's "Take" at +₹1,906. So question 2 of the first review goes beyond "Home late".
+5. **How should a 21-day trip that runs late be recorded?** The truck is in Kochi on 19 March, to be home by the 21st. The page says to move the deadline, and the form refuses any later day. The run home can only be recorded as begun at the trip's clock, and the card then says "Home on time".
+6. **Should he be told more when work isn't saved?**
+   - When the browser was killed ten seconds after he took a load, it reopened with ₹0 booked and the offer back in the queue, with no message.
+   - With site data blocked, a notice says that changes couldn't be saved. On a laptop's screen it covers "Pass". Once it's dismissed, he can add and take a load with no more warning, and a reload shows the sample.
+7. **Should a double press of Enter be ignored, as a double click is?** With a pair in the queue, two presses on "Take this load", 0.15 s apart, booked both loads.
+8. **Should a practice trip be compared if he took an offer of his own?** On the sample, add and take ₹2,00,000 for 10 t to Raipur, and drive home. Under "The same days and the same brokers", his ₹1,79,474 stands beside the advice's ₹23,250, though the advice never heard that offer.
+9. **Should a form scroll to its complaint?** On a screen of 360 by 640, with the truck at home, fill in just the weight and the price and press Enter. Nothing seems to happen, since "Choose two different towns" is below the screen.
+
+### What was tried
+
+All of it was on the released page in Chromium. The random runs were checked against a separate working of README.md's rules, with its own routes and forecast.
+
+- 402 whole practice trips, of about 3,600 steps and 4,900 offers, with trucks out to the form's limits and dates across a new year and a leap day. A third followed the advice, a third chased the best rate, and the rest haggled, passed, undid and reloaded at random. Every verdict, price, ranked move and town value agreed, as did the sheet's times, tolls and sums, and both rivals in the comparison.
+- 92 real trips, of about 2,100 steps, that mixed late records of loads and empty runs with new costs, new deadlines, Undo and a tab waking to a later hour. The books, the unrecorded pay and what the trip would end at all agreed.
+- Real, practice and finished trips that were saved by four earlier versions. All opened with the same figures, but a practice trip that was finished in the oldest, 9447af5, is no longer compared.
+- Double taps and a held Enter, which each acted once. Undo over 200 steps, and after another tab opened. Four other time zones, one on the day that its clocks change, and three other browser languages.
+- Sorting and searching the rates, screens down to 320 pixels wide, and copying and printing the sheet from a phone's screen in dark mode. With the processor slowed six times, starting or ending a 21-day trip took under a second.
+
+Phones were only emulated, and no other browser was tried.
