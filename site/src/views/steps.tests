@@ -60,6 +60,12 @@ pub fn go_without_a_load(tab: BrowserTab, move: Str) {
   tab.click(move)
 }
 
+// `time` is when he set out, as in "Mon 1 Mar, 6 pm".
+pub fn record_late(tab: BrowserTab, time: Str) {
+  tab.type("Set out on", time)
+  tab.click("Record it")
+}
+
 // No typical load fits a 6-tonne truck, so all that it can hope for is the empty run home, and
 // every figure can be worked out by hand. From Hyderabad to Nagpur, that run costs ₹15,850.
 pub fn start_small_in_hyderabad(tab: BrowserTab) {
