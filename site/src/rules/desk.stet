@@ -29,9 +29,9 @@ pub type Step =
   | move(Move)
   | wait_an_hour
   | revise(Truck, Days)
-  // He's recording these late, so they began at the trip's clock.
-  | took_earlier(id: Int)
-  | drove_earlier(Town)
+  // He's recording these late, and says at what hour he set out.
+  | took_earlier(id: Int, hour: Hour)
+  | drove_earlier(town: Town, hour: Hour)
 
 // Whether the truck sets out now, after the hours that it has stood unrecorded.
 pub fn Step.starts_now(self) -> Bool {
@@ -141,7 +141,7 @@ pub fn Desk.apply(edit self, step: Step, real_hour: Hour) {
   spec now = old @now(real_hour)
 
   // Only a load that's taken adds to the freight that's booked.
-  claim if step is not :accept(_) | :took_earlier(_) { @trip.freight() == old @trip.freight() }
+  claim if step is not :accept(_) | :took_earlier(_, _) { @trip.freight() == old @trip.freight() }
   claim succeeds == is_possible(old self, step, now)
   claim if fails { identical(self, old self) }
   claim @is_finished == (old @is_finished or (succeeds and step == :move(:finish)))
@@ -153,16 +153,16 @@ pub fn Desk.apply(edit self, step: Step, real_hour: Hour) {
     }
   }
 
-  claim if step is :took_earlier(id) and succeeds {
+  claim if step is :took_earlier(id, _) and succeeds {
     every offer in old @offers {
       if offer.id == id { is_booked(old @trip, @trip, old @trip.now, offer.load) }
     }
   }
 
-  // Unless he says that it began earlier, no driving is booked into hours that have really gone.
-  claim if @seed is none and step is not :took_earlier(_) | :drove_earlier(_) {
+  // No driving is booked before he really set out, which is now unless he gives another hour.
+  claim if @seed is none {
     every i in old @trip.legs.size..@trip.legs.size {
-      @trip.legs[i].kind() == :waiting or @trip.legs[i].start.hour >= real_hour
+      @trip.legs[i].kind() == :waiting or @trip.legs[i].start.hour >= set_out_at(step, real_hour)
     }
   }
 
@@ -193,7 +193,7 @@ pub fn Desk.apply(edit self, step: Step, real_hour: Hour) {
   }
 
   // No load can be booked twice.
-  claim if step is :accept(id) | :took_earlier(id) and succeeds {
+  claim if step is :accept(id) | :took_earlier(id, _) and succeeds {
     every offer in @offers { offer.id != id }
   }
 
@@ -209,7 +209,7 @@ pub fn Desk.apply(edit self, step: Step, real_hour: Hour) {
   idle = start.hour - before.hour
   match step {
     :accept(id) => @carry(id, idle)
-    :took_earlier(id) => @carry(id, 0)
+    :took_earlier(id, _) => @carry(id, 0)
     :pass(id) => _ = @offers.remove(@position(id))
     :haggle(id, ask) => @offers[@position(id)].haggle(ask)
     :enter(load) => @add(load, :real)
@@ -217,7 +217,7 @@ pub fn Desk.apply(edit self, step: Step, real_hour: Hour) {
     :move(:finish) => @finish()
     :move(:wait) => @trip.wait(clock.hours_until_next_calls(start.hour), idle: idle)
     :move(:drive(town)) => @trip.drive_empty(town, idle: idle)
-    :drove_earlier(town) => @trip.drive_empty(town)
+    :drove_earlier(town, _) => @trip.drive_empty(town)
     :wait_an_hour => @trip.wait(1, idle: idle)
     :revise(truck, days) => @revise(truck, days)
   }
@@ -470,6 +470,10 @@ spec fn is_best_offer(desk: Desk, offer: Offer, forecast: Forecast, now: Spot) -
     and worth.verdict == :accept
 }
 
+spec fn set_out_at(step: Step, now: Hour) -> Hour {
+  if step is :took_earlier(_, hour) | :drove_earlier(_, hour) { hour } else { now }
+}
+
 spec fn is_possible(desk: Desk, step: Step, now: Spot) -> Bool {
   (stated, recorded) = (desk.trip.plan, desk.trip.now)
   if desk.is_finished and step is not :revise(_, _) { return false }
@@ -477,7 +481,7 @@ spec fn is_possible(desk: Desk, step: Step, now: Spot) -> Bool {
     :accept(id) => any offer in desk.offers {
       offer.id == id and is_allowed(stated, now, offer.load)
     }
-    :took_earlier(id) => any offer in desk.offers {
+    :took_earlier(id, _) => any offer in desk.offers {
       offer.id == id and is_allowed(stated, recorded, offer.load)
     }
     :pass(id) | :haggle(id, _) | :correct(id, _) => any offer in desk.offers { offer.id == id }
@@ -485,7 +489,7 @@ spec fn is_possible(desk: Desk, step: Step, now: Spot) -> Bool {
     :move(:finish) => now.town == stated.home
     :move(:wait) => stated.spare_hours(now) >= 6 - now.hour % 6
     :move(:drive(town)) => stated.can_get_home(leg.empty_run(stated.truck, now, town).end)
-    :drove_earlier(town) => stated.can_get_home(leg.empty_run(stated.truck, recorded, town).end)
+    :drove_earlier(town, _) => stated.can_get_home(leg.empty_run(stated.truck, recorded, town).end)
     :wait_an_hour => stated.spare_hours(now) >= 1
     :revise(truck, days) => Plan { ..stated, truck, days }.can_get_home(recorded)
   }
@@ -503,7 +507,7 @@ spec fn has_taken_step(before: Trip, after: Trip, step: Step, now: Spot) -> Bool
   rates = before.plan.truck
   match step {
     :move(:drive(town)) => has_added(before, after, [leg.empty_run(rates, now, town)])
-    :drove_earlier(town) => has_added(before, after, [leg.empty_run(rates, before.now, town)])
+    :drove_earlier(town, _) => has_added(before, after, [leg.empty_run(rates, before.now, town)])
     :move(:wait) => has_added(before, after, [leg.wait(rates, now, 6 - now.hour % 6)])
     :wait_an_hour => has_added(before, after, [leg.wait(rates, now, 1)])
     :move(:finish) => after == before
@@ -518,8 +522,7 @@ spec fn has_taken_step(before: Trip, after: Trip, step: Step, now: Spot) -> Bool
 spec fn outlasts(offer: Offer, step: Step, now: Spot) -> Bool {
   offer.load.held_until is some(last)
     and now.hour <= last
-    and step != :accept(offer.id)
-    and step != :took_earlier(offer.id)
+    and not (step is :accept(id) | :took_earlier(id, _) and id == offer.id)
 }
 
 // A trip's working hour, counted from a day that's the same for every trip.

@@ -185,9 +185,9 @@ test "whatever he has done and however late it is, what's advised can be booked"
 test "a held offer stays through every kind of step, until the clock is past its hour" {
   (step, ends_at) = each(
     (Step.accept(0), 21),
-    (Step.took_earlier(0), 21),
+    (Step.took_earlier(0, 0), 21),
     (Step.move(:drive(:raipur)), 9),
-    (Step.drove_earlier(:raipur), 9),
+    (Step.drove_earlier(:raipur, 0), 9),
     (Step.move(:wait), 6),
     (Step.wait_an_hour, 1),
   )
@@ -208,7 +208,7 @@ test "a held offer stays through every kind of step, until the clock is past its
 test "a held offer goes when it's taken or passed" {
   var desk = desk_with(none)
   desk.apply(:enter(Load { ..rice(:nagpur, :raipur, 30_000), held_until: 100 }), 0)
-  desk.apply(each(Step.accept(0), Step.took_earlier(0), Step.pass(0)), 0)
+  desk.apply(each(Step.accept(0), Step.took_earlier(0, 0), Step.pass(0)), 0)
   expect desk.offers.is_empty()
 }
 

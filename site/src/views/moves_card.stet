@@ -66,7 +66,7 @@ view LateRun() {
   live goal = [@chosen, state.plan.home].first_where(town => @towns.has(town)) else @towns.first()
 
   if @goal is some(goal) {
-    <LateRecord step={:drove_earlier(goal)}>
+    <LateRecord step={:drove_earlier(goal, state.trip.now.hour)}>
       <label>
         "Left earlier, empty, for"
         <select value={goal} on.change={@chosen = value}>

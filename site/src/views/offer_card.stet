@@ -46,7 +46,9 @@ pub view OfferCard(offer: Offer) {
       if offer.broker == :real { <EditButton key={offer.id} offer={offer}/> }
     </footer>
     if state.is_behind and state.plan.obstacle(state.trip.now, offer.load) is none {
-      <LateRecord step={:took_earlier(offer.id)}>"Took this load earlier?"</LateRecord>
+      <LateRecord step={:took_earlier(offer.id, state.trip.now.hour)}>
+        "Took this load earlier?"
+      </LateRecord>
     }
   </article>
 }
