@@ -1,7 +1,8 @@
 import test_tabs { becomes_true, css, open_blank_tab, open_tab, role, wait }
 
 import ./views/steps {
-  add_offer, change_setting, go_without_a_load, start_small_in_hyderabad, take_the_oranges,
+  add_offer, change_setting, go_without_a_load, record_late, start_small_in_hyderabad,
+  take_the_oranges,
 }
 
 with test_tabs
@@ -43,7 +44,7 @@ test "a real trip says how far its clock is behind the owner's own" {
   wait(24h * 9)
   tab.show()
   expect tab.has_text(css("#behind"), "you'd be home 10 h late even if you left at once.")
-  tab.click("Record it as begun on Tue 2 Mar, 8 am")
+  record_late(tab, "Tue 2 Mar, 8 am")
   go_without_a_load(tab, "End the trip")
   expect tab.count(css("#behind")) == 0
 }

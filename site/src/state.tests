@@ -4,12 +4,13 @@ import test_tabs { BrowserTab, css, role, wait }
 
 import ./views/steps {
   add_offer, change_setting, change_time, go_without_a_load, open_real_trip, put_away_for,
-  sheet_rows,
+  record_late, sheet_rows,
 }
 
 with test_tabs
 
-const record_late = "Record it as begun on Mon 1 Mar, 8 am"
+const late_town = "Left earlier, empty, for"
+const trip_start = "Mon 1 Mar, 8 am"
 
 fn saved_desk(tab: BrowserTab) -> Desk {
   json.decode_saved<Desk>(tab.stored(:local, "desk") else panic("it was saved"))
@@ -49,13 +50,13 @@ test "a load that's taken on Tuesday leaves no time for one that needed Monday" 
   expect tab.texts(css(".ticket .price")) == ["₹45,000"]
 }
 
-test "a load that's recorded late begins at the trip's clock, with no wait" {
+test "a load that's recorded from the trip's clock has no wait before it" {
   tab = open_real_trip()
   put_away_for(tab, 24h)
   add_offer(tab, "Hyderabad", "Pune", "45000", tonnes: "14")
   expect tab.texts(css(".ticket .verdict")) == ["Take +₹1,552 against passing"]
   expect tab.texts(css("#decision .primary")) == ["Take this load"]
-  tab.click(record_late)
+  record_late(tab, trip_start)
   expect sheet_rows(tab) == [
     "Hyderabad → Pune Goods, 14 t|Mon 1 Mar, 8 am to Tue 2 Mar, 7 pm|₹24,130",
     "Total Booked only|Mon 1 Mar, 8 am to Tue 2 Mar, 7 pm|₹24,130",
@@ -77,17 +78,17 @@ test "a load can't be recorded late if the trip's clock didn't allow it" {
 test "an empty run can be recorded late to just those towns that the trip's clock allows" {
   tab = open_real_trip()
   put_away_for(tab, 96h)
-  expect tab.value(css("#late select")) == "nagpur"
+  expect tab.value(late_town) == "nagpur"
 
   // Home by way of Cuttack takes 58 of the 60 hours, and by way of Kanpur it would take 63.
-  expect tab.texts(css("#late option")).join(" ")
+  expect tab.texts(css("#late label:first-child option")).join(" ")
     == "Bengaluru Chennai Cuttack Indore Jabalpur Jagdalpur Mumbai Nagpur Pune Raipur Vizag"
-  tab.type(css("#late select"), "Pune")
-  tab.click(record_late)
+  tab.type(late_town, "Pune")
+  record_late(tab, trip_start)
 
   // Home is offered again, and the next run begins where that one ended.
-  expect tab.value(css("#late select")) == "nagpur"
-  tab.click("Record it as begun on Tue 2 Mar, 1 pm")
+  expect tab.value(late_town) == "nagpur"
+  record_late(tab, "Tue 2 Mar, 1 pm")
   expect sheet_rows(tab)[..2] == [
     "Hyderabad → Pune Empty|Mon 1 Mar, 8 am to Tue 2 Mar, 1 pm|−₹17,394",
     "Pune → Nagpur Empty|Tue 2 Mar, 1 pm to Thu 4 Mar, 11 am|−₹22,104",
@@ -169,16 +170,17 @@ test "once home is out of reach, he's told to leave, and can only record things 
   expect tab.has_text(css("#behind"), "you'd be home 4 h late even if you left at once.")
   expect tab.texts(css("#deadline dd")) == ["Fri 5 Mar", "4 h late at best"]
   expect tab.texts(css("#verdict h2")) == ["Leave for home at once"]
-  expect tab.texts(css("#decision button")) == [record_late]
+  expect tab.texts(css("#decision button")) == ["Record it"]
   expect tab.texts(css("#hoped .figure")) == ["−₹15,850"]
 
   add_offer(tab, "Hyderabad", "Nagpur", "12000", tonnes: "14")
   expect tab.texts(css(".ticket .verdict")) == ["Home late"]
   expect tab.has_text(css("#verdict"), "you'd miss your deadline by 10 h,")
-  expect tab.texts(css("#decision button")) == ["Pass", "Edit offer", record_late]
+  expect tab.texts(css("#decision button")) == ["Pass", "Edit offer", "Record it"]
   expect tab.texts(css("#hoped .figure")) == ["−₹15,850"]
 
-  go_without_a_load(tab, record_late)
+  tab.click(css(".no-load"))
+  record_late(tab, trip_start)
   expect tab.texts(css("#booked .figure")) == ["−₹15,850"]
   expect tab.texts(css("#now dd")) == ["Nagpur", "Fri 5 Mar, 9 am"]
 }
@@ -200,7 +202,7 @@ test "a later deadline brings home back in reach, and an earlier one is missed b
 
 test "a truck at home isn't late, however long ago the deadline was" {
   tab = open_real_trip()
-  tab.click(record_late)
+  record_late(tab, trip_start)
   put_away_for(tab, each(24h * 6, 24h * 400))
   expect tab.texts(css("#deadline dd")) == ["Fri 5 Mar", "You're home"]
   expect not tab.has_text(css("#behind"), "late")
@@ -300,8 +302,8 @@ test "a load that can't be reached now is recorded late within its loading times
   )
   expect tab.texts(css(".ticket .verdict")) == ["Can't reach"]
   expect tab.has_text(css("#verdict"), "too late to load in Hyderabad by 5 h.")
-  expect tab.texts(css("#decision button")) == ["Pass", "Edit offer", record_late]
-  tab.click(record_late)
+  expect tab.texts(css("#decision button")) == ["Pass", "Edit offer", "Record it"]
+  record_late(tab, trip_start)
   expect sheet_rows(tab) == [
     "Hyderabad Waiting|Mon 1 Mar, 8 am to Mon 1 Mar, 2 pm|−₹900",
     "Hyderabad → Pune Goods, 14 t|Mon 1 Mar, 2 pm to Wed 3 Mar, 1 pm|₹24,130",

@@ -72,10 +72,15 @@ pub fn end_time(plan: Plan, hour: Hour) -> Text {
   time_on(plan, max(hour - 1, 0) / hours_a_day, hour)
 }
 
-// The broker's times for a load. Unlike a start, one at the deadline is the morning after it.
+// The hour between two days is always the morning, even at the deadline.
+pub fn working_hour(plan: Plan, hour: Int) -> Text {
+  time_on(plan, hour.floor_div(hours_a_day), hour)
+}
+
+// The broker's times for a load.
 pub fn loading_times(plan: Plan, load: Load) -> List<Text> {
   [("Ready from", load.ready_from), ("Held until", load.held_until)].filter_map(((label, time)) => {
-    time.map(hour => "{label} {time_on(plan, hour.floor_div(hours_a_day), hour)}")
+    time.map(hour => "{label} {working_hour(plan, hour)}")
   })
 }
 

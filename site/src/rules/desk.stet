@@ -38,7 +38,7 @@ pub fn Step.starts_now(self) -> Bool {
   self is :accept(_) | :move(:wait | :drive(_)) | :wait_an_hour
 }
 
-pub type Refusal = offer_gone | not_home | trip_over
+pub type Refusal = offer_gone | not_home | trip_over | not_an_unrecorded_hour
 
 // `seed` makes up practice calls, and is none if the owner only enters real ones.
 pub type Desk {
@@ -139,6 +139,7 @@ pub fn Desk.now(self, real_hour: Hour) -> Spot {
 
 pub fn Desk.apply(edit self, step: Step, real_hour: Hour) {
   spec now = old @now(real_hour)
+  spec outset = Spot { ..now, hour: set_out_at(step, now.hour) }
 
   // Only a load that's taken adds to the freight that's booked.
   claim if step is not :accept(_) | :took_earlier(_, _) { @trip.freight() == old @trip.freight() }
@@ -147,15 +148,9 @@ pub fn Desk.apply(edit self, step: Step, real_hour: Hour) {
   claim @is_finished == (old @is_finished or (succeeds and step == :move(:finish)))
 
   // Taking an offer books that very load, at the price and the costs of the haul that's shown.
-  claim if step is :accept(id) and succeeds {
+  claim if step is :accept(id) | :took_earlier(id, _) and succeeds {
     every offer in old @offers {
-      if offer.id == id { is_booked(old @trip, @trip, now, offer.load) }
-    }
-  }
-
-  claim if step is :took_earlier(id, _) and succeeds {
-    every offer in old @offers {
-      if offer.id == id { is_booked(old @trip, @trip, old @trip.now, offer.load) }
+      if offer.id == id { is_booked(old @trip, @trip, outset, offer.load) }
     }
   }
 
@@ -171,7 +166,7 @@ pub fn Desk.apply(edit self, step: Step, real_hour: Hour) {
     identical(@trip, old @trip) and @is_finished == old @is_finished
   }
 
-  claim if succeeds { has_taken_step(old @trip, @trip, step, now) }
+  claim if succeeds { has_taken_step(old @trip, @trip, step, outset) }
   claim if succeeds and @trip.now == old @trip.now { has_updated_queue(old @offers, @offers, step) }
 
   // Only a held offer outlasts the hour and the town that it was heard in, and it stays as it was.
@@ -205,30 +200,29 @@ pub fn Desk.apply(edit self, step: Step, real_hour: Hour) {
 
   // The truck can still be changed afterward, since the next trip starts with it.
   if @is_finished and step is not :revise(_, _) { fail Refusal.trip_over }
-  (before, start) = (@trip.now, @now(real_hour))
+  (before, start) = (@trip.now, @start_of(step, real_hour))
   idle = start.hour - before.hour
   match step {
-    :accept(id) => @carry(id, idle)
-    :took_earlier(id, _) => @carry(id, 0)
+    :accept(id) | :took_earlier(id, _) => @carry(id, idle)
     :pass(id) => _ = @offers.remove(@position(id))
     :haggle(id, ask) => @offers[@position(id)].haggle(ask)
     :enter(load) => @add(load, :real)
     :correct(id, load) => @offers[@position(id)].load = load
     :move(:finish) => @finish()
     :move(:wait) => @trip.wait(clock.hours_until_next_calls(start.hour), idle: idle)
-    :move(:drive(town)) => @trip.drive_empty(town, idle: idle)
-    :drove_earlier(town, _) => @trip.drive_empty(town)
+    :move(:drive(town)) | :drove_earlier(town, _) => @trip.drive_empty(town, idle: idle)
     :wait_an_hour => @trip.wait(1, idle: idle)
     :revise(truck, days) => @revise(truck, days)
   }
 
   // The truck can't have stood past the deadline, or the step would have been refused.
-  prove if step.starts_now() { now.hour <= 21 * 12 }
+  spec sets_out = step.starts_now() or step is :took_earlier(_, _) | :drove_earlier(_, _)
+  prove if sets_out { outset.hour <= 21 * 12 }
 
-  // Only the wait for the unrecorded hours is booked before now.
-  prove if step.starts_now() {
+  // Only the wait for the unrecorded hours is booked before he sets out.
+  prove if sets_out {
     every i in old @trip.legs.size..@trip.legs.size {
-      @trip.legs[i].kind() == :waiting or @trip.legs[i].start.hour >= now.hour
+      @trip.legs[i].kind() == :waiting or @trip.legs[i].start.hour >= outset.hour
     }
   }
 
@@ -404,6 +398,17 @@ fn Desk.rivals(self, offer: Offer) -> List<Load> {
   @offers.filter(other => other.id != offer.id).map(other => other.load)
 }
 
+// A step begins now, unless he's recording it late.
+fn Desk.start_of(self, step: Step, real_hour: Hour) -> Spot {
+  now = @now(real_hour)
+  if step is :took_earlier(_, hour) | :drove_earlier(_, hour) {
+    if not (@trip.now.hour <= hour < now.hour) { fail Refusal.not_an_unrecorded_hour }
+    return Spot { ..now, hour }
+  }
+
+  now
+}
+
 fn Desk.carry(edit self, id: Int, idle: Size) {
   proved require not @is_finished
 
@@ -481,15 +486,16 @@ spec fn is_possible(desk: Desk, step: Step, now: Spot) -> Bool {
     :accept(id) => any offer in desk.offers {
       offer.id == id and is_allowed(stated, now, offer.load)
     }
-    :took_earlier(id, _) => any offer in desk.offers {
-      offer.id == id and is_allowed(stated, recorded, offer.load)
+    :took_earlier(id, hour) => recorded.hour <= hour < now.hour and any offer in desk.offers {
+      offer.id == id and is_allowed(stated, Spot { ..now, hour }, offer.load)
     }
     :pass(id) | :haggle(id, _) | :correct(id, _) => any offer in desk.offers { offer.id == id }
     :enter(_) => true
     :move(:finish) => now.town == stated.home
     :move(:wait) => stated.spare_hours(now) >= 6 - now.hour % 6
     :move(:drive(town)) => stated.can_get_home(leg.empty_run(stated.truck, now, town).end)
-    :drove_earlier(town, _) => stated.can_get_home(leg.empty_run(stated.truck, recorded, town).end)
+    :drove_earlier(town, hour) => recorded.hour <= hour < now.hour
+      and stated.can_get_home(leg.empty_run(stated.truck, Spot { ..now, hour }, town).end)
     :wait_an_hour => stated.spare_hours(now) >= 1
     :revise(truck, days) => Plan { ..stated, truck, days }.can_get_home(recorded)
   }
@@ -503,13 +509,14 @@ spec fn is_booked(before: Trip, after: Trip, start: Spot, load: Load) -> Bool {
 }
 
 // What a step that isn't about an offer does to the trip.
-spec fn has_taken_step(before: Trip, after: Trip, step: Step, now: Spot) -> Bool {
+spec fn has_taken_step(before: Trip, after: Trip, step: Step, start: Spot) -> Bool {
   rates = before.plan.truck
   match step {
-    :move(:drive(town)) => has_added(before, after, [leg.empty_run(rates, now, town)])
-    :drove_earlier(town, _) => has_added(before, after, [leg.empty_run(rates, before.now, town)])
-    :move(:wait) => has_added(before, after, [leg.wait(rates, now, 6 - now.hour % 6)])
-    :wait_an_hour => has_added(before, after, [leg.wait(rates, now, 1)])
+    :move(:drive(town)) | :drove_earlier(town, _) => {
+      has_added(before, after, [leg.empty_run(rates, start, town)])
+    }
+    :move(:wait) => has_added(before, after, [leg.wait(rates, start, 6 - start.hour % 6)])
+    :wait_an_hour => has_added(before, after, [leg.wait(rates, start, 1)])
     :move(:finish) => after == before
     :revise(truck, days) => after.plan == Plan { ..before.plan, truck, days }
       and after.legs == before.legs

@@ -155,6 +155,24 @@ test "a step that's refused doesn't book the wait before it" {
   expect desk == before
 }
 
+test "a late record can begin only from the trip's clock to before now" {
+  var desk = desk_with(none)
+  desk.apply(:move(:drive(:raipur)), 0)
+  desk.apply(:enter(rice(:raipur, :nagpur, 12_000)), 0)
+  before = copy desk
+
+  // The trip's clock is at hour 9, and the real one at 14.
+  hour = each(8, 9, 13, 14)
+  step = each(Step.took_earlier(0, hour), Step.drove_earlier(:nagpur, hour))
+  if hour is 8 | 14 {
+    expect desk.apply(step, 14) fails Refusal.not_an_unrecorded_hour
+    expect desk == before
+  } else {
+    desk.apply(step, 14)
+    expect desk.trip.legs.last()?.start.hour == hour and desk.trip.idle_hours() == hour - 9
+  }
+}
+
 test "whatever he has done and however late it is, what's advised can be booked" (
   town: Town,
   steps: List<(Step, u8)>,
@@ -183,13 +201,13 @@ test "whatever he has done and however late it is, what's advised can be booked"
 }
 
 test "a held offer stays through every kind of step, until the clock is past its hour" {
-  (step, ends_at) = each(
-    (Step.accept(0), 21),
-    (Step.took_earlier(0, 0), 21),
-    (Step.move(:drive(:raipur)), 9),
-    (Step.drove_earlier(:raipur, 0), 9),
-    (Step.move(:wait), 6),
-    (Step.wait_an_hour, 1),
+  (step, real_hour, ends_at) = each(
+    (Step.accept(0), 0, 21),
+    (Step.took_earlier(0, 2), 5, 23),
+    (Step.move(:drive(:raipur)), 0, 9),
+    (Step.drove_earlier(:raipur, 2), 5, 11),
+    (Step.move(:wait), 0, 6),
+    (Step.wait_an_hour, 0, 1),
   )
 
   var desk = desk_with(none)
@@ -201,14 +219,14 @@ test "a held offer stays through every kind of step, until the clock is past its
   }
 
   before = copy desk.offers
-  desk.apply(step, 0)
+  desk.apply(step, real_hour)
   expect desk.trip.now.hour == ends_at and desk.offers == [before[2], before[4]]
 }
 
 test "a held offer goes when it's taken or passed" {
   var desk = desk_with(none)
   desk.apply(:enter(Load { ..rice(:nagpur, :raipur, 30_000), held_until: 100 }), 0)
-  desk.apply(each(Step.accept(0), Step.took_earlier(0, 0), Step.pass(0)), 0)
+  desk.apply(each(Step.accept(0), Step.took_earlier(0, 0), Step.pass(0)), 1)
   expect desk.offers.is_empty()
 }
 

@@ -1,5 +1,5 @@
 // Recording a load or an empty run after he has set out on it.
-import test_tabs { BrowserTab, css }
+import test_tabs { BrowserTab, css, open_tab, wait }
 
 import ./steps { add_offer, add_out, open_real_trip, put_away_for, record_late, sheet_rows }
 
@@ -40,4 +40,83 @@ test "an empty run is recorded from the hour that he gives, and one Undo takes b
   tab.click("Undo")
   expect tab.texts(css("#now .figure, #booked .figure")) == ["Hyderabad", "₹0"]
   expect sheet_rows(tab) == []
+}
+
+fn hours_listed(tab: BrowserTab) -> List<Text> { tab.texts(css("#late label:last-of-type option")) }
+
+test "every working hour from the trip's clock to before now is listed, and none is chosen" {
+  tab = open_on_tuesday_at_3()
+  if each(false, true) { add_out(tab) }
+  morning = ["8 am", "9 am", "10 am", "11 am", "12 pm", "1 pm", "2 pm"]
+  monday = (morning[..] + ["3 pm", "4 pm", "5 pm", "6 pm", "7 pm"]).map(hour => "Mon 1 Mar, {hour}")
+  expect hours_listed(tab)[1..] == monday + morning.map(hour => "Tue 2 Mar, {hour}")
+  expect tab.value("Set out on") == "" and tab.is_disabled("Record it")
+
+  // Choosing an hour books nothing by itself.
+  tab.type("Set out on", "Mon 1 Mar, 6 pm")
+  expect tab.texts(css("#booked .figure")) == ["₹0"] and not tab.is_disabled("Record it")
+}
+
+test "the hours go on past the deadline, to the end of the longest trip" {
+  tab = open_real_trip()
+  put_away_for(tab, 24h * 400)
+  expect hours_listed(tab)[61] == "Sat 6 Mar, 8 am"
+  expect hours_listed(tab).last() == "Sun 21 Mar, 7 pm"
+}
+
+test "a load is recorded from the last hour that gets him home on time, and no later" {
+  tab = open_on_tuesday_at_3()
+  add_out(tab)
+  tab.type("Set out on", "Tue 2 Mar, 12 pm")
+  expect tab.texts(css("#late .alert"))
+    == ["It can't be recorded from then, since you'd be home 1 h late."]
+  expect tab.is_disabled("Record it") and tab.texts(css("#booked .figure")) == ["₹0"]
+
+  record_late(tab, "Tue 2 Mar, 11 am")
+  expect tab.texts(css("#booked .figure")) == ["₹880"]
+  expect tab.texts(css("#deadline dd")) == ["Fri 5 Mar", "0 h to spare"]
+}
+
+test "a load isn't recorded from after its hold, nor a run from too late to get home" {
+  tab = open_on_tuesday_at_3()
+
+  // Home by way of Cuttack takes 58 of the 60 hours.
+  (is_loaded, reason) =
+    each((true, "you'd be too late to load in Hyderabad by 1 h"), (false, "you'd be home 1 h late"))
+  if is_loaded {
+    add_offer(tab, "Hyderabad", "Pune", "24000", held: "Mon 1 Mar, 10 am")
+  } else {
+    tab.type("Left earlier, empty, for", "Cuttack")
+  }
+
+  tab.type("Set out on", "Mon 1 Mar, 11 am")
+  expect tab.texts(css("#late .alert")) == ["It can't be recorded from then, since {reason}."]
+  expect tab.is_disabled("Record it")
+  record_late(tab, "Mon 1 Mar, 10 am")
+  expect sheet_rows(tab)[0] == "Hyderabad Waiting|Mon 1 Mar, 8 am to Mon 1 Mar, 10 am|−₹300"
+}
+
+test "an hour that he chose isn't kept for another offer, or for the next run" {
+  tab = open_real_trip()
+  put_away_for(tab, 96h)
+  record_late(tab, "Mon 1 Mar, 2 pm")
+  expect tab.value("Set out on") == "" and hours_listed(tab)[1] == "Tue 2 Mar, 5 pm"
+
+  tab.click("Undo")
+  add_out(tab)
+  tab.type("Set out on", "Mon 1 Mar, 6 pm")
+  add_offer(tab, "Hyderabad", "Nagpur", "24000")
+  expect tab.value("Set out on") == ""
+}
+
+test "an hour that he chose doesn't become another day's when another tab starts a trip" {
+  first = open_on_tuesday_at_3()
+  first.type("Set out on", "Mon 1 Mar, 6 pm")
+  second = open_tab("/")
+  second.click("New trip")
+  second.type("The truck is empty in", "Hyderabad")
+  second.type("Free on", "2027-02-28")
+  second.click("Start")
+  wait(1s)
+  expect hours_listed(first)[1] == "Sun 28 Feb, 8 am" and first.value("Set out on") == ""
 }

@@ -4,6 +4,4 @@ ul { margin: 0; padding: 0; list-style: none }
 small { display: block; margin-top: 0.25rem; color: var(--muted-foreground) }
 .hoped { display: grid; min-width: 6.5rem; padding: 0.35rem 0.7rem; text-align: end }
 .hoped span { font-size: 0.75rem }
-label { display: flex; align-items: center; gap: 0.5rem; color: inherit; font: inherit }
-select { width: auto; font-size: inherit }
 :is(ul, .row):not(:has(*)) { display: none }

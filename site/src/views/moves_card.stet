@@ -3,10 +3,10 @@ import ../rules/clock
 import ../rules/forecast { Choice, Move }
 import ../rules/leg { Spot }
 import ../rules/plan { Plan }
-import ../rules/towns { Town }
 import ../state
 import ../words
-import ./step_button { LateRecord, StepButton }
+import ./late_record { LateRun }
+import ./step_button { StepButton }
 
 // Waiting and going home are listed wherever they rank, and other towns only if they rank this
 // high.
@@ -53,28 +53,6 @@ pub view MovesCard() {
     </p>
     if state.is_behind { <LateRun/> }
   </article>
-}
-
-// It lists every town that the trip's clock allows, even one that it's now too late to start for.
-view LateRun() {
-  var chosen = state.plan.home
-  live towns = Town.all.filter(town => {
-    run = leg.empty_run(state.plan.truck, state.trip.now, town)
-    town != run.start.town and state.plan.can_get_home(run.end)
-  })
-
-  live goal = [@chosen, state.plan.home].first_where(town => @towns.has(town)) else @towns.first()
-
-  if @goal is some(goal) {
-    <LateRecord step={:drove_earlier(goal, state.trip.now.hour)}>
-      <label>
-        "Left earlier, empty, for"
-        <select value={goal} on.change={@chosen = value}>
-          for town in @towns { <option value={town.name}>{town.label}</option> }
-        </select>
-      </label>
-    </LateRecord>
-  }
 }
 
 view MoveRow(choice: Choice, is_best: Bool) {

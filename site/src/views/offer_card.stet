@@ -10,11 +10,12 @@ import ../rules/plan { Obstacle }
 import ../state
 import ../words
 import ./balance { Amount, Balance }
+import ./late_record { LateLoad }
 import ./offer_form { OfferForm }
 import ./pair_plan { PairPlan }
 import ./queue { stamp_for }
 import ./reckoning { HopedFor, Ledger }
-import ./step_button { LateRecord, StepButton }
+import ./step_button { StepButton }
 
 pub view OfferCard(offer: Offer) {
   live advice = state.desk.advice_on(offer, state.forecast, state.real_hour)
@@ -45,11 +46,7 @@ pub view OfferCard(offer: Offer) {
       </StepButton>
       if offer.broker == :real { <EditButton key={offer.id} offer={offer}/> }
     </footer>
-    if state.is_behind and state.plan.obstacle(state.trip.now, offer.load) is none {
-      <LateRecord step={:took_earlier(offer.id, state.trip.now.hour)}>
-        "Took this load earlier?"
-      </LateRecord>
-    }
+    if state.is_behind { <LateLoad offer={offer}/> }
   </article>
 }
 

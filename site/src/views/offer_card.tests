@@ -4,8 +4,8 @@ import ../rules/forecast { Forecast }
 import ../rules/leg { Spot }
 import ../rules/samples { plan_of }
 import ./steps {
-  add_back, add_direct, add_offer, change_setting, change_time, open_real_trip, sheet_rows,
-  start_small_in_hyderabad, take_the_oranges,
+  add_back, add_direct, add_offer, change_setting, change_time, open_real_trip, record_late,
+  sheet_rows, start_small_in_hyderabad, take_the_oranges,
 }
 
 with test_tabs
@@ -212,12 +212,11 @@ test "an open offer turns late as time passes, stops being a rival, and can stil
   expect tab.texts(css("#verdict p")) == [
     "At 400 km a day, you'd miss your deadline by 1 h, even with no other load or wait. No price changes that.",
   ]
-  expect tab.texts(css("#decision button"))
-    == ["Pass", "Edit offer", "Record it as begun on Mon 1 Mar, 8 am"]
+  expect tab.texts(css("#decision button")) == ["Pass", "Edit offer", "Record it"]
 
   // The first costs ₹19,050 to haul.
   expect tab.texts(css("#hoped .figure")) == ["−₹9,050"]
-  tab.click("Record it as begun on Mon 1 Mar, 8 am")
+  record_late(tab, "Mon 1 Mar, 8 am")
   expect tab.texts(css("#booked .figure")) == ["₹35,806"]
 }
 

@@ -9,3 +9,6 @@
   font-size: 0.85rem;
 }
 #late :global(button) { font-size: inherit }
+label { display: flex; align-items: center; gap: 0.5rem; color: inherit; font: inherit }
+select { width: auto; font-size: inherit }
+.alert { flex-basis: 100% }
