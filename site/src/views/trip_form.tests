@@ -1,6 +1,9 @@
-import test_tabs { becomes_true, css, open_tab }
+import test_tabs { BrowserTab, becomes_true, css, open_tab }
 
-import ./steps { add_offer, change_setting, go_without_a_load, take_the_oranges }
+import ./steps {
+  add_direct, add_offer, add_out, change_setting, go_without_a_load, open_real_trip, put_away_for,
+  take_the_oranges,
+}
 
 with test_tabs
 
@@ -117,4 +120,61 @@ test "each practice trip has its own calls" {
   }
 
   expect queues.size > 1
+}
+
+fn suggestion(tab: BrowserTab) -> Text {
+  ["The truck is empty in", "Free on", "Free from", "Home by 8 pm on"]
+    .map(label => tab.value(label))
+    .join(" ")
+}
+
+fn warnings(tab: BrowserTab) -> List<Text> { tab.texts(css("dialog .warning")) }
+
+// He's home on Tuesday at 6 pm, and holds a load that was too late for that trip.
+fn plan_after_a_load_home() -> BrowserTab {
+  tab = open_real_trip()
+  add_direct(tab)
+  tab.click("Take this load")
+  add_offer(tab, "Nagpur", "Pune", "60000", tonnes: "14", held: "Wed 3 Mar, 2 pm")
+  expect tab.texts(css(".ticket .verdict")) == ["Home late"]
+  go_without_a_load(tab, "End the trip")
+  tab.click("Plan the next trip")
+  tab
+}
+
+test "the next trip is suggested from when the truck is free, and is as long as the last" {
+  tab = plan_after_a_load_home()
+  expect suggestion(tab) == "nagpur 2027-03-02 10 2027-03-06" and warnings(tab) == []
+  tab.click("Start")
+  expect tab.texts(css("#now dd")) == ["Nagpur", "Tue 2 Mar, 6 pm"]
+  expect tab.texts(css(".ticket .verdict")) == ["Take +₹11,242 against passing"]
+}
+
+test "a load that was too late for the last trip is still too late by the same deadline" {
+  tab = plan_after_a_load_home()
+  tab.type("Home by 8 pm on", "2027-03-05")
+  tab.click("Start")
+  expect tab.texts(css(".ticket .verdict")) == ["Home late"]
+  expect tab.has_text(css("#verdict"), "you'd miss your deadline by 1 day,")
+}
+
+test "he's warned of a start before the truck is free, and can still start then" {
+  tab = plan_after_a_load_home()
+  tab.type("Free on", "2027-03-01")
+  tab.type("Free from", "8 am")
+  expect warnings(tab).size == 1 and warnings(tab)[0].contains("booked until Tue 2 Mar, 6 pm")
+  tab.click("Start")
+  expect tab.texts(css("#now dd")) == ["Nagpur", "Mon 1 Mar, 9 am"]
+}
+
+test "a trip that's booked until 8 pm is followed the next morning, or today if that's later" {
+  (away, suggested) =
+    each((0h, "pune 2027-03-03 0 2027-03-07"), (74h, "pune 2027-03-04 0 2027-03-08"))
+  tab = open_real_trip()
+  add_out(tab)
+  tab.click("Take this load")
+  put_away_for(tab, away)
+  tab.click("New trip")
+  expect suggestion(tab) == suggested and warnings(tab) == []
+  expect tab.value("Home is") == "nagpur"
 }
