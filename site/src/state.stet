@@ -9,6 +9,7 @@ import ./rules/clock
 import ./rules/desk { Desk, Handover, Step }
 import ./rules/forecast { Forecast }
 import ./rules/leg { Spot }
+import ./rules/outset { is_booked_past }
 import ./rules/plan { Plan }
 import ./rules/trip { Trip, begin }
 import ./rules/truck { Truck }
@@ -109,12 +110,17 @@ fn has_hour_turned() -> Bool {
   @now != shown
 }
 
-pub fn start_trip(fresh: Trip, is_practice: Bool) -> Bool {
+pub fn start_trip(fresh: Trip, is_practice: Bool, was_warned: Bool) -> Bool {
   // A new trip is weighed against the owner's own truck.
   proved require fresh.plan.truck == @plan.truck
 
   // It starts with nothing booked.
   proved require fresh.legs.is_empty()
+
+  // A real one doesn't start while the truck is still booked, unless he was told that it is.
+  proved require is_practice
+    or was_warned
+    or not is_booked_past(@desk, fresh.plan.first_day, fresh.now.hour)
 
   seed: u32? = if is_practice { u32(Random.below(1 << 32)) } else { none }
   Handover { next, brought, left_behind } = @desk.hand_over(fresh, seed)

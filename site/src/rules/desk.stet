@@ -533,11 +533,13 @@ spec fn outlasts(offer: Offer, step: Step, now: Spot) -> Bool {
 }
 
 // A trip's working hour, counted from a day that's the same for every trip.
-spec fn by_calendar(plan: Plan, hour: Int) -> Int { plan.first_day.day_number() * 12 + hour }
+pub spec fn by_calendar(first_day: time.Date, hour: Int) -> Int {
+  first_day.day_number() * 12 + hour
+}
 
 spec fn is_held_at_start(load: Load, heard_on: Plan, fresh: Trip) -> Bool {
   load.held_until is some(last)
-    and by_calendar(heard_on, last) >= by_calendar(fresh.plan, fresh.now.hour)
+    and by_calendar(heard_on.first_day, last) >= by_calendar(fresh.plan.first_day, fresh.now.hour)
 }
 
 // Nothing differs but how the two trips count the same loading times.
@@ -547,10 +549,10 @@ spec fn is_same_offer(before: Offer, old_plan: Plan, after: Offer, new_plan: Pla
     and after.broker == before.broker
     and Load { ..now, ready_from: none, held_until: none }
       == Load { ..was, ready_from: none, held_until: none }
-    and now.ready_from.map(hour => by_calendar(new_plan, hour))
-      == was.ready_from.map(hour => by_calendar(old_plan, hour))
-    and now.held_until.map(hour => by_calendar(new_plan, hour))
-      == was.held_until.map(hour => by_calendar(old_plan, hour))
+    and now.ready_from.map(hour => by_calendar(new_plan.first_day, hour))
+      == was.ready_from.map(hour => by_calendar(old_plan.first_day, hour))
+    and now.held_until.map(hour => by_calendar(new_plan.first_day, hour))
+      == was.held_until.map(hour => by_calendar(old_plan.first_day, hour))
 }
 
 // A step changes only the offer that it names.

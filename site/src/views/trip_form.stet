@@ -3,6 +3,7 @@ import time
 
 import ../rules/clock { Hour, hours_a_day }
 import ../rules/leg { Spot }
+import ../rules/outset
 import ../rules/plan { FirstDay, Plan }
 import ../rules/trip { begin }
 import ../state
@@ -10,11 +11,12 @@ import ../words
 import ./fields { FormDialog, FormEnd, TownField, days_through, deadline_hint }
 
 pub view TripForm(on.close) {
-  var town = state.plan.home
+  var suggested = outset.suggest(state.desk, state.today())
+  var town = @suggested.town
   var home = state.plan.home
-  var first_day: FirstDay? = state.today()
-  var hour: Hour = 0
-  var last_day: time.Date? = state.today().plus_days(state.plan.days - 1)
+  var first_day: FirstDay? = FirstDay.of(@suggested.day)
+  var hour: Hour = @suggested.hour
+  var last_day: time.Date? = @suggested.day.plus_days(state.plan.days - 1)
   var is_practice = state.is_practice
   var problem = ""
 
@@ -32,7 +34,7 @@ pub view TripForm(on.close) {
       return
     }
 
-    if state.start_trip(fresh, @is_practice) { on.close() }
+    if state.start_trip(fresh, @is_practice, false) { on.close() }
   }
 
   <FormDialog title="Start a new trip" on.submit={start()} on.close={on.close()}>
