@@ -1,7 +1,7 @@
 // Where and when the next trip can start, given what's booked on this one.
 import time
 
-import ./clock { Hour }
+import ./clock { Hour, hours_a_day }
 import ./desk { Desk, by_calendar }
 import ./towns { Town }
 
@@ -14,7 +14,7 @@ pub fn suggest(last: Desk, today: time.Date) -> Outset {
   claim not is_booked_past(last, result.day, result.hour)
   claim result.hour < 12 and result.day.day_number() >= today.day_number()
 
-  claim if has_real_bookings(last) {
+  claim if last.seed is none and last.trip.legs.size > 0 {
     result.town == last.trip.now.town
       and by_calendar(result.day, result.hour)
         == max(by_calendar(last.trip.plan.first_day, last.trip.now.hour), by_calendar(today, 0))
@@ -22,13 +22,29 @@ pub fn suggest(last: Desk, today: time.Date) -> Outset {
     result == Outset { town: last.trip.plan.home, day: today, hour: 0 }
   }
 
-  Outset { town: last.trip.plan.home, day: today, hour: 0 }
+  (stated, end) = (last.trip.plan, last.trip.now)
+  if not has_real_bookings(last) { return Outset { town: stated.home, day: today, hour: 0 } }
+  if not is_too_soon(last, today, 0) { return Outset { town: end.town, day: today, hour: 0 } }
+
+  // A trip that's booked until 8 pm leaves the truck free the next morning.
+  Outset { town: end.town, day: stated.date(end.hour / hours_a_day), hour: end.hour % hours_a_day }
+}
+
+// Whether a real trip that starts then needs a warning.
+pub fn is_too_soon(last: Desk, day: time.Date, hour: Hour) -> Bool {
+  claim result == is_booked_past(last, day, hour)
+
+  morning = time.days_between(last.trip.plan.first_day, day) * hours_a_day
+  has_real_bookings(last) and morning + hour < last.trip.now.hour
+}
+
+fn has_real_bookings(last: Desk) -> Bool {
+  last.seed is none and not last.trip.legs.is_empty()
 }
 
 // A trip that started then would count on hours for which the truck is really booked.
 pub spec fn is_booked_past(last: Desk, day: time.Date, hour: Hour) -> Bool {
-  has_real_bookings(last)
+  last.seed is none
+    and last.trip.legs.size > 0
     and by_calendar(last.trip.plan.first_day, last.trip.now.hour) > by_calendar(day, hour)
 }
-
-spec fn has_real_bookings(last: Desk) -> Bool { last.seed is none and last.trip.legs.size > 0 }

@@ -20,6 +20,10 @@ pub view TripForm(on.close) {
   var is_practice = state.is_practice
   var problem = ""
 
+  // Another tab may book more while the form is open, so this follows the trip.
+  live is_warned =
+    not @is_practice and @first_day is some(day) and outset.is_too_soon(state.desk, day, @hour)
+
   fn start() {
     first = @first_day else return
     days = days_through(first, @last_day) else {
@@ -34,7 +38,7 @@ pub view TripForm(on.close) {
       return
     }
 
-    if state.start_trip(fresh, @is_practice, false) { on.close() }
+    if state.start_trip(fresh, @is_practice, @is_warned) { on.close() }
   }
 
   <FormDialog title="Start a new trip" on.submit={start()} on.close={on.close()}>
@@ -52,6 +56,12 @@ pub view TripForm(on.close) {
       </label>
       <label>"Home by 8 pm on" <input type="date" required value={edit @last_day}/></label>
     </div>
+    if @is_warned {
+      <p role="alert" class="alert warning">
+        "The truck is booked until {words.end_time(state.plan, state.trip.now.hour)}. "
+        "If you start earlier, the advice takes it to be free before then."
+      </p>
+    }
     <label>
       <input type="checkbox" role="switch" checked={edit @is_practice}/>
       "Make up calls for practice"

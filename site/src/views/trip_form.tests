@@ -178,3 +178,69 @@ test "a trip that's booked until 8 pm is followed the next morning, or today if 
   expect suggestion(tab) == suggested and warnings(tab) == []
   expect tab.value("Home is") == "nagpur"
 }
+
+test "the warning is for just those real trips that start before the booked end" {
+  tab = open_real_trip()
+  add_out(tab)
+  tab.click("Take this load")
+  tab.click("New trip")
+  for (day, hour, count) in [
+    ("2027-03-03", "8 am", 0),
+    ("2027-04-01", "8 am", 0),
+    ("2027-02-01", "7 pm", 1),
+    ("2027-03-02", "7 pm", 1),
+  ] {
+    tab.type("Free on", day)
+    tab.type("Free from", hour)
+    expect warnings(tab).size == count
+  }
+
+  expect warnings(tab)[0].contains("booked until Tue 2 Mar, 8 pm")
+  tab.click("Make up calls for practice")
+  expect warnings(tab) == []
+}
+
+test "a practice trip, or a real one with nothing booked, is followed from home and today" {
+  (is_real, suggested) =
+    each((false, "nagpur 2027-03-02 0 2027-03-11"), (true, "nagpur 2027-03-02 0 2027-03-06"))
+  tab = if is_real { open_real_trip() } else { open_tab("/") }
+  if not is_real { take_the_oranges(tab) }
+  put_away_for(tab, 24h)
+  tab.click("New trip")
+  if not is_real { tab.click("Make up calls for practice") }
+  expect suggestion(tab) == suggested and warnings(tab) == []
+}
+
+test "he's warned of a load that another tab booked while the form was open" {
+  first = open_real_trip()
+  add_out(first)
+  second = open_tab("/")
+  first.click("New trip")
+  expect warnings(first) == []
+  second.click("Take this load")
+  expect becomes_true(1s, () => warnings(first).size == 1)
+}
+
+test "a tab that slept through a load being booked warns before it starts a trip" {
+  tab = open_real_trip()
+  add_out(tab)
+  tab.click("Take this load")
+  booked = tab.stored(:local, "desk")
+  tab.click("Undo")
+  tab.click("New trip")
+  tab.store(:local, "desk", booked, is_heard: false)
+  tab.click("Start")
+  expect tab.stored(:local, "desk") == booked and warnings(tab).size == 1
+}
+
+test "a trip that's booked past the last day that one can start on suggests no day" {
+  tab = open_real_trip()
+  tab.click("New trip")
+  tab.type("The truck is empty in", "Hyderabad")
+  tab.type("Free on", "9000-12-31")
+  tab.type("Home by 8 pm on", "9001-01-20")
+  tab.click("Start")
+  tab.click("Drive home empty")
+  tab.click("New trip")
+  expect tab.value("Free on") == ""
+}
