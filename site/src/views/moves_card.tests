@@ -2,7 +2,10 @@ import test_tabs { css, open_tab }
 
 import ../rules/forecast { Forecast }
 import ../rules/samples { at_home, plan_of }
-import ./steps { go_without_a_load, start_small_in_hyderabad, take_the_oranges }
+import ./steps {
+  add_offer, go_without_a_load, open_real_trip, put_away_for, start_small_in_hyderabad,
+  take_the_oranges,
+}
 
 with test_tabs
 
@@ -106,4 +109,20 @@ test "once the clock has moved, the first of the new offers is shown" {
   tab = open_tab("/")
   go_without_a_load(tab, "Wait for the 2 pm calls")
   expect tab.attribute(css("li:first-child .ticket"), "aria-pressed") == "true"
+}
+
+test "on a real trip the wait is advised with nothing to press, so a call meanwhile is weighed" {
+  tab = open_real_trip()
+  expect tab.texts(css("#verdict h2")) == ["Wait for the 2 pm calls"]
+  expect tab.texts(css("#hoped .figure, .move:first-child .hoped strong")) == ["₹2,145", "₹2,145"]
+  buttons = tab.texts(css("#decision button"))
+  expect buttons.filter(label => label.contains("Wait")) == [] and buttons.has("Drive home empty")
+  expect tab.count(css("#decision .primary")) == 0
+  expect tab.has_text(css(".move:first-child"), "There's nothing to press.")
+
+  put_away_for(tab, 1h)
+  add_offer(tab, "Hyderabad", "Nagpur", "30000", tonnes: "14", held: "Mon 1 Mar, 1 pm")
+  expect tab.texts(css(".ticket .verdict")) == ["Take +₹8,655 against passing"]
+  tab.click("Take this load")
+  expect tab.texts(css("#booked .figure")) == ["₹10,650"]
 }
