@@ -161,6 +161,14 @@ pub fn Desk.apply(edit self, step: Step, real_hour: Hour) {
     }
   }
 
+  // A real broker may ring at any hour, so no standing is booked ahead, except for a load that he
+  // has taken and that isn't ready.
+  claim if @seed is none and step is not :accept(_) | :took_earlier(_, _) {
+    every i in old @trip.legs.size..@trip.legs.size {
+      @trip.legs[i].kind() != :waiting or @trip.legs[i].end.hour <= now.hour
+    }
+  }
+
   // Talk costs nothing, and takes no time.
   claim if step is :pass(_) | :haggle(_, _) | :enter(_) | :correct(_, _) {
     identical(@trip, old @trip) and @is_finished == old @is_finished
