@@ -124,7 +124,7 @@ view ClockWarning() {
         "is taken to have stood in {now.town.label} since {words.start_time(state.plan, recorded.hour)}. "
         "The crew's pay for that is {words.rupees(pay)}, which is neither booked nor hoped for. "
         if now.town == state.plan.home { "Ending the trip doesn't book it. " }
-        if state.spare_hours >= 0 { "It's booked when you next take a load, drive or wait." }
+        if state.spare_hours >= 0 { "It's booked when you next take a load or drive." }
       </span>
     </p>
   }

@@ -1,8 +1,8 @@
 import test_tabs { becomes_true, css, open_blank_tab, open_tab, role, wait }
 
 import ./views/steps {
-  add_offer, change_setting, go_without_a_load, record_late, start_small_in_hyderabad,
-  take_the_oranges,
+  add_offer, change_setting, go_without_a_load, record_late, reopen_with_wait,
+  start_small_in_hyderabad, take_the_oranges,
 }
 
 with test_tabs
@@ -37,7 +37,7 @@ test "a real trip says how far its clock is behind the owner's own" {
   start_small_in_hyderabad(tab)
   expect tab.has_text(css("#behind"), "The trip's clock is 7 h behind the real one")
   expect tab.texts(css("#deadline dd")) == ["Wed 10 Mar", "8 days 2 h to spare"]
-  go_without_a_load(tab, "Wait for the 8 am calls")
+  reopen_with_wait(tab, 12)
   expect tab.count(css("#behind")) == 0
 
   tab.hide()

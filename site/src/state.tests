@@ -1,20 +1,15 @@
 // How a real trip follows the real clock.
-import json
 import test_tabs { BrowserTab, css, role, wait }
 
 import ./views/steps {
   add_offer, change_setting, change_time, go_without_a_load, open_real_trip, put_away_for,
-  record_late, sheet_rows,
+  record_late, reopen_with_wait, saved_desk, sheet_rows,
 }
 
 with test_tabs
 
 const late_town = "Left earlier, empty, for"
 const trip_start = "Mon 1 Mar, 8 am"
-
-fn saved_desk(tab: BrowserTab) -> Desk {
-  json.decode_saved<Desk>(tab.stored(:local, "desk") else panic("it was saved"))
-}
 
 // All that the page advises, which leaves out what's booked and the ways to record things late.
 fn all_advice(tab: BrowserTab) -> List<Text> {
@@ -104,12 +99,7 @@ test "whatever he sets out on starts now, after a paid wait that the same Undo t
   add_offer(tab, "Hyderabad", "Nagpur", "25000")
   put_away_for(tab, away)
   before = tab.stored(:local, "desk")
-  for button in [
-    "Take this load",
-    "Drive home empty",
-    "Wait just an hour",
-    "Wait for the 2 pm calls",
-  ] {
+  for button in ["Take this load", "Drive home empty"] {
     if button == "Take this load" { tab.click(button) } else { go_without_a_load(tab, button) }
     legs = saved_desk(tab).trip.legs
     expect legs.map(stretch => stretch.start)
@@ -125,7 +115,6 @@ test "with no time to spare, the only move is to drive home, and ending the trip
   put_away_for(tab, 80h)
   expect tab.texts(css(".move"))
     == ["Drive home empty 500 km in 1 day 3 h, costing ₹15,850 −₹15,850 hoped for"]
-  expect not tab.is_visible("Wait just an hour")
   expect tab.texts(css("#now dd")) == ["Hyderabad", "Thu 4 Mar, 5 pm"]
   expect tab.texts(css("#deadline dd")) == ["Fri 5 Mar", "0 h to spare"]
   expect tab.texts(css("#booked .figure, #hoped .figure")) == ["₹0", "−₹15,850"]
@@ -154,12 +143,7 @@ test "the page advises just what it would if he had recorded his wait until now"
   put_away_for(tab, away)
   unrecorded = all_advice(tab)
 
-  var recorded = saved_desk(tab)
-  loads = recorded.offers.map(offer => offer.load)
-  for _ in 0..hours { recorded.apply(:wait_an_hour, 0) }
-  for load in loads { recorded.apply(:enter(load), 0) }
-  tab.store(:local, "desk", json.encode(recorded))
-  tab.reload()
+  reopen_with_wait(tab, hours)
   expect tab.texts(css("#booked .figure")) != ["₹0"]
   expect unrecorded == all_advice(tab)
 }
@@ -246,7 +230,7 @@ test "the warning gives the crew's pay for the unrecorded hours, which the next 
   expect tab.texts(css("#behind")) == [
     "The trip's clock is {behind} behind the real one, so the truck is taken to have stood in "
       + "Hyderabad since Mon 1 Mar, 8 am. The crew's pay for that is {pay}, which is neither booked "
-      + "nor hoped for. It's booked when you next take a load, drive or wait.",
+      + "nor hoped for. It's booked when you next take a load or drive.",
   ]
   tab.click("Drive home empty")
   expect tab.texts(css("#booked .figure")) == [booked] and tab.count(css("#behind")) == 0
@@ -319,7 +303,7 @@ test "a load can't be recorded late if it couldn't be reached by the trip's cloc
   expect tab.count(css("#late")) == count
 }
 
-test "a held offer stays in the queue through a wait that puts it out of reach" {
+test "a held offer stays in the queue while he stands, even once it's out of reach" {
   tab = open_real_trip()
   add_offer(tab, "Pune", "Nagpur", "33000", held: "Tue 2 Mar, 1 pm")
   expect tab.texts(css(".ticket .verdict")) == ["Can't reach"]
@@ -328,7 +312,7 @@ test "a held offer stays in the queue through a wait that puts it out of reach" 
 
   change_time(tab, "Held until", "Tue 2 Mar, 2 pm")
   expect tab.texts(css(".ticket .verdict")) == ["Pass −₹12,809 against passing"]
-  go_without_a_load(tab, "Wait just an hour")
+  put_away_for(tab, 1h)
   expect tab.texts(css(".ticket .verdict")) == ["Can't reach"]
   expect tab.has_text(css("#verdict"), "too late to load in Pune by 1 h.")
 }

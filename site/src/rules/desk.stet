@@ -20,10 +20,13 @@ pub type Broker = real | made_up(limit: Price) | agreed | firm
 
 pub data Offer { key id: Int, load: Load, broker: Broker }
 
+// A counteroffer may be above the highest Price.
+pub type Ask = Int where 1 <= it
+
 pub type Step =
   | accept(id: Int)
   | pass(id: Int)
-  | haggle(id: Int, ask: Int)
+  | haggle(id: Int, ask: Ask)
   | enter(Load)
   | correct(id: Int, load: Load)
   | move(Move)
@@ -38,7 +41,7 @@ pub fn Step.starts_now(self) -> Bool {
   self is :accept(_) | :move(:wait | :drive(_)) | :wait_an_hour
 }
 
-pub type Refusal = offer_gone | not_home | trip_over | not_an_unrecorded_hour
+pub type Refusal = offer_gone | not_home | trip_over | not_an_unrecorded_hour | wait_on_real_trip
 
 // `seed` makes up practice calls, and is none if the owner only enters real ones.
 pub type Desk {
@@ -208,6 +211,7 @@ pub fn Desk.apply(edit self, step: Step, real_hour: Hour) {
 
   // The truck can still be changed afterward, since the next trip starts with it.
   if @is_finished and step is not :revise(_, _) { fail Refusal.trip_over }
+  if @seed is none and step is :move(:wait) | :wait_an_hour { fail Refusal.wait_on_real_trip }
   (before, start) = (@trip.now, @start_of(step, real_hour))
   idle = start.hour - before.hour
   match step {
@@ -217,9 +221,9 @@ pub fn Desk.apply(edit self, step: Step, real_hour: Hour) {
     :enter(load) => @add(load, :real)
     :correct(id, load) => @offers[@position(id)].load = load
     :move(:finish) => @finish()
-    :move(:wait) => @trip.wait(clock.hours_until_next_calls(start.hour), idle: idle)
+    :move(:wait) => @trip.wait(clock.hours_until_next_calls(start.hour))
     :move(:drive(town)) | :drove_earlier(town, _) => @trip.drive_empty(town, idle: idle)
-    :wait_an_hour => @trip.wait(1, idle: idle)
+    :wait_an_hour => @trip.wait(1)
     :revise(truck, days) => @revise(truck, days)
   }
 
@@ -471,7 +475,7 @@ fn Desk.finish(edit self) {
 
 pub fn Offer.is_settled(self) -> Bool { @broker is :agreed | :firm }
 
-fn Offer.haggle(edit self, ask: Int) {
+fn Offer.haggle(edit self, ask: Ask) {
   :made_up(limit) = @broker else return
   @load.price = min(ask, limit)
   @broker = if ask <= limit { :agreed } else { :firm }
@@ -500,11 +504,11 @@ spec fn is_possible(desk: Desk, step: Step, now: Spot) -> Bool {
     :pass(id) | :haggle(id, _) | :correct(id, _) => any offer in desk.offers { offer.id == id }
     :enter(_) => true
     :move(:finish) => now.town == stated.home
-    :move(:wait) => stated.spare_hours(now) >= 6 - now.hour % 6
+    :move(:wait) => desk.seed is not none and stated.spare_hours(now) >= 6 - now.hour % 6
     :move(:drive(town)) => stated.can_get_home(leg.empty_run(stated.truck, now, town).end)
     :drove_earlier(town, hour) => recorded.hour <= hour < now.hour
       and stated.can_get_home(leg.empty_run(stated.truck, Spot { ..now, hour }, town).end)
-    :wait_an_hour => stated.spare_hours(now) >= 1
+    :wait_an_hour => desk.seed is not none and stated.spare_hours(now) >= 1
     :revise(truck, days) => Plan { ..stated, truck, days }.can_get_home(recorded)
   }
 }

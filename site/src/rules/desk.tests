@@ -90,7 +90,7 @@ test "an offer is booked by its id and at its latest price, wherever it is in th
 test "an offer that has lapsed isn't mistaken for a later one" {
   var desk = desk_with(none)
   desk.apply(:enter(rice(:nagpur, :pune, 30_000)), 0)
-  desk.apply(:wait_an_hour, 0)
+  desk.apply(:move(:drive(:raipur)), 0)
   desk.apply(:enter(rice(:nagpur, :mumbai, 40_000)), 0)
   expect desk.apply(:accept(0), 0) fails Refusal.offer_gone
 }
@@ -150,9 +150,16 @@ test "a step that's refused doesn't book the wait before it" {
 
   // The way home takes 15 of the 60 hours, so the wait alone would be allowed until hour 45.
   real_hour = each(45, 46, 1000)
-  step = each(Step.accept(0), Step.move(:wait), Step.move(:drive(:pune)), Step.wait_an_hour)
+  step = each(Step.accept(0), Step.move(:drive(:pune)))
   expect desk.apply(step, real_hour) fails Obstacle.too_late
   expect desk == before
+}
+
+test "a real trip books no wait, however much time there is" {
+  var desk = desk_with(none)
+  (step, real_hour) = (each(Step.move(:wait), Step.wait_an_hour), each(0, 45, 1000))
+  expect desk.apply(step, real_hour) fails Refusal.wait_on_real_trip
+  expect desk == desk_with(none)
 }
 
 test "a late record can begin only from the trip's clock to before now" {
@@ -173,12 +180,13 @@ test "a late record can begin only from the trip's clock to before now" {
   }
 }
 
-test "whatever he has done and however late it is, what's advised can be booked" (
+test "whatever he has done and however late it is, what's advised can be done" (
   town: Town,
+  seed: u32?,
   steps: List<(Step, u8)>,
   hour: u8,
 ) {
-  var desk = Desk(trip.begin(plan_of(9), Spot { town, hour: 0 }) else return, none)
+  var desk = Desk(trip.begin(plan_of(9), Spot { town, hour: 0 }) else return, seed)
   for (step, pressed_at) in steps {
     if step != :move(:finish) {
       _ = desk.apply(step, Int(pressed_at) / 2) catch _ {}
@@ -188,8 +196,14 @@ test "whatever he has done and however late it is, what's advised can be booked"
   (stated, forecast, real_hour) = (desk.trip.plan, Forecast(desk.trip.plan), Int(hour))
   now = desk.now(real_hour)
   for choice in forecast.choices(now) {
-    var tried = copy desk
-    tried.apply(:move(choice.move), real_hour)
+    if choice.move == :wait and seed is none {
+      // He waits without booking it, and can still drive home when the calls come.
+      var waited = copy desk
+      waited.apply(:move(:drive(stated.home)), now.hour + clock.hours_until_next_calls(now.hour))
+    } else {
+      var tried = copy desk
+      tried.apply(:move(choice.move), real_hour)
+    }
   }
 
   expect forecast.choices(now).is_empty() == stated.is_late(now)
@@ -210,7 +224,9 @@ test "a held offer stays through every kind of step, until the clock is past its
     (Step.wait_an_hour, 0, 1),
   )
 
+  // Only a practice trip books a wait, and its made-up calls are left out here.
   var desk = desk_with(none)
+  if step is :move(:wait) | :wait_an_hour { desk.seed = 904 }
   load = rice(:nagpur, :hyderabad, 30_000)
   desk.apply(:enter(load), 0)
   desk.apply(:enter(Load { ..load, ready_from: 50 }), 0)
@@ -220,7 +236,8 @@ test "a held offer stays through every kind of step, until the clock is past its
 
   before = copy desk.offers
   desk.apply(step, real_hour)
-  expect desk.trip.now.hour == ends_at and desk.offers == [before[2], before[4]]
+  expect desk.trip.now.hour == ends_at
+  expect desk.offers.filter(offer => offer.broker is not :made_up(_)) == [before[2], before[4]]
 }
 
 test "a held offer goes when it's taken or passed" {

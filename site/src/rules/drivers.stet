@@ -8,6 +8,9 @@ import ./trip { Trip }
 pub type Driver = follows_advice | chases_rates
 
 pub fn drive(driver: Driver, take desk: Desk, forecast: Forecast) -> Trip {
+  // Both of them book waits, which only a practice trip allows.
+  require desk.seed is not none
+
   while not desk.is_finished {
     step = match driver {
       :follows_advice => advised_step(desk, forecast)

@@ -57,8 +57,10 @@ test "the rate chaser takes the best rate a km that's allowed, and not the bigge
 }
 
 test "with no load, the rate chaser waits for one round of calls before he goes home or stops" {
-  away = trip.begin(plan_of(10), Spot { town: :hyderabad, hour: 0 }) else panic("it's in reach")
-  done = drive(:chases_rates, Desk(away, none), Forecast(away.plan))
+  // No made-up load fits this truck.
+  stated = Plan { ..plan_of(10), truck: Truck { capacity: 6.0 } }
+  away = trip.begin(stated, Spot { town: :hyderabad, hour: 0 }) else panic("it's in reach")
+  done = drive(:chases_rates, Desk(away, 904), Forecast(away.plan))
   expect done.legs.map(stretch => (stretch.end.town, stretch.end.hour))
     == [(:hyderabad, 6), (:nagpur, 21), (:nagpur, 24)]
 }

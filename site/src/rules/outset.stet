@@ -38,9 +38,7 @@ pub fn is_too_soon(last: Desk, day: time.Date, hour: Hour) -> Bool {
   has_real_bookings(last) and morning + hour < last.trip.now.hour
 }
 
-fn has_real_bookings(last: Desk) -> Bool {
-  last.seed is none and not last.trip.legs.is_empty()
-}
+fn has_real_bookings(last: Desk) -> Bool { last.seed is none and not last.trip.legs.is_empty() }
 
 // A trip that started then would count on hours for which the truck is really booked.
 pub spec fn is_booked_past(last: Desk, day: time.Date, hour: Hour) -> Bool {

@@ -53,7 +53,7 @@ pub fn Trip.idle_hours(self) -> Int {
 
 pub fn Trip.spare_hours(self) -> Int { @plan.spare_hours(@now) }
 
-// Here and in the next two, the truck first stands for `idle` hours. That's booked as a wait,
+// Here and in the next, the truck first stands for `idle` hours. That's booked as a wait,
 // unless the step is refused.
 pub fn Trip.carry(edit self, load: Load, idle: Size = 0) {
   spec start = old @after_standing(idle)
@@ -96,14 +96,14 @@ pub fn Trip.drive_empty(edit self, to: Town, idle: Size = 0) {
   @add_if_in_time(idle, leg.empty_run(@plan.truck, @after_standing(idle), to))
 }
 
-pub fn Trip.wait(edit self, hours: Size, idle: Size = 0) {
+pub fn Trip.wait(edit self, hours: Size) {
   claim @freight() == old @freight() and @booked() <= old @booked()
 
-  spec stay = leg.wait(old @plan.truck, old @after_standing(idle), hours)
+  spec stay = leg.wait(old @plan.truck, old @now, hours)
   claim succeeds == old @plan.can_get_home(stay.end)
   claim if succeeds { has_added(old self, self, [stay]) } else { identical(self, old self) }
 
-  @add_if_in_time(idle, leg.wait(@plan.truck, @after_standing(idle), hours))
+  @add_if_in_time(0, leg.wait(@plan.truck, @now, hours))
 }
 
 // New costs apply from now on, and what's booked stays as it was.

@@ -44,7 +44,7 @@ pub view MovesCard() {
       }
     </ul>
     <p class="row">
-      if state.spare_hours > 0 {
+      if state.is_practice and state.spare_hours > 0 {
         <button class="link" on.click={state.apply(:wait_an_hour)}>"Wait just an hour"</button>
       }
       if not @shows_all and @choices.size > shortlist_size {
@@ -56,12 +56,22 @@ pub view MovesCard() {
 }
 
 view MoveRow(choice: Choice, is_best: Bool) {
+  label = move_label(state.plan, state.now, choice.move)
+  is_real_wait = choice.move == :wait and not state.is_practice
+
   <li class="move">
     <div>
-      <StepButton step={:move(choice.move)} class.primary={is_best}>
-        {move_label(state.plan, state.now, choice.move)}
-      </StepButton>
+      if is_real_wait {
+        <strong>{label}</strong>
+      } else {
+        <StepButton step={:move(choice.move)} class.primary={is_best}>{label}</StepButton>
+      }
       <small>{move_detail(state.plan, state.now, choice.move)}</small>
+      if is_real_wait {
+        <small>
+          "There's nothing to press. Your standing is booked with your next load or run."
+        </small>
+      }
     </div>
     <p class="hoped">
       <strong>{words.rupees(choice.outlook.rupees())}</strong><span>"hoped for"</span>

@@ -3,8 +3,8 @@ import test_tabs { css, open_tab }
 import ../rules/forecast { Forecast }
 import ../rules/samples { at_home, plan_of }
 import ./steps {
-  add_offer, go_without_a_load, open_real_trip, put_away_for, start_small_in_hyderabad,
-  take_the_oranges,
+  add_offer, go_without_a_load, open_real_trip, put_away_for, reopen_with_wait, sheet_rows,
+  start_small_in_hyderabad, take_the_oranges,
 }
 
 with test_tabs
@@ -80,7 +80,8 @@ test "each move shows its own cost and what's hoped for after it" {
   start_small_in_hyderabad(tab)
   expect tab.texts(css(".move"))[..2] == [
     "Drive home empty 500 km in 1 day 3 h, costing ₹15,850 −₹15,850 hoped for",
-    "Wait for the 2 pm calls 5 h, costing ₹750 −₹16,600 hoped for",
+    "Wait for the 2 pm calls 5 h, costing ₹750 There's nothing to press. Your standing is booked "
+      + "with your next load or run. −₹16,600 hoped for",
   ]
 }
 
@@ -102,7 +103,7 @@ test "going home is listed even when it ranks low" {
   tab.type("Home by 8 pm on", "2027-03-21")
   tab.click("Make up calls for practice")
   tab.click("Start")
-  expect tab.texts(css(".move button"))[3..] == ["Drive home empty"]
+  expect tab.texts(css(".move > div > :first-child"))[3..] == ["Drive home empty"]
 }
 
 test "once the clock has moved, the first of the new offers is shown" {
@@ -125,4 +126,11 @@ test "on a real trip the wait is advised with nothing to press, so a call meanwh
   expect tab.texts(css(".ticket .verdict")) == ["Take +₹8,655 against passing"]
   tab.click("Take this load")
   expect tab.texts(css("#booked .figure")) == ["₹10,650"]
+}
+
+test "a wait that's already saved on a real trip stays booked" {
+  tab = open_real_trip()
+  reopen_with_wait(tab, 6)
+  expect tab.texts(css("#now dd")) == ["Hyderabad", "Mon 1 Mar, 2 pm"]
+  expect sheet_rows(tab)[0] == "Hyderabad Waiting|Mon 1 Mar, 8 am to Mon 1 Mar, 2 pm|−₹900"
 }

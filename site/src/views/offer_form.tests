@@ -1,11 +1,10 @@
 import json
 import test_tabs { css, open_tab, role }
 
-import ../rules/desk { Desk }
 import ../rules/samples { rice }
 import ./steps {
   add_back, add_offer, change_setting, change_time, go_without_a_load, open_real_trip,
-  take_the_oranges, type_time,
+  reopen_with_wait, saved_desk, take_the_oranges, type_time,
 }
 
 with test_tabs
@@ -118,7 +117,7 @@ test "a loading time is one of 21 days and 12 hours, on a practice trip too" {
 
 test "the form refuses half a time, and a hold that ends too soon" {
   tab = open_real_trip()
-  tab.click("Wait just an hour")
+  reopen_with_wait(tab, 2)
   add_back(tab)
   before = tab.stored(:local, "desk")
   tab.click("Edit offer")
@@ -155,13 +154,13 @@ test "the form says when an offer that isn't held will lapse, and it does" {
     "Without “Held until”, an offer leaves the queue at your next load, run or wait.",
   )
   tab.click("Cancel")
-  go_without_a_load(tab, "Wait just an hour")
+  go_without_a_load(tab, "Drive home empty")
   expect tab.count(css("li .ticket")) == 0
 }
 
 test "a time that's outside the trip's 21 days is shown, and outlasts an edit" {
   tab = open_real_trip()
-  var desk = json.decode_saved<Desk>(tab.stored(:local, "desk") else panic("it was saved"))
+  var desk = saved_desk(tab)
   desk.apply(:enter(Load { ..rice(:pune, :nagpur, 33_000), ready_from: -13, held_until: 266 }), 0)
   tab.store(:local, "desk", json.encode(desk))
   tab.reload()

@@ -13,7 +13,10 @@ test "the queue says that calls are made up just when they are, however the trip
     tab.click("Start")
   }
 
-  go_without_a_load(tab, "Wait for the 2 pm calls")
+  go_without_a_load(
+    tab,
+    if kind == "real" { "Drive empty to Raipur" } else { "Wait for the 2 pm calls" },
+  )
   add_offer(tab, "Nagpur", "Hyderabad", "26000")
   tab.reload()
   expect tab.has_text(css(".queue"), "made-up calls") == (kind != "real")

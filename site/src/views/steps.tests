@@ -1,5 +1,8 @@
 // Steps that several page tests share. In a test, the sample trip starts on Monday 1 March 2027.
+import json
 import test_tabs { BrowserTab, css, open_tab, role, wait }
+
+import ../rules/desk { Desk }
 
 pub fn take_the_oranges(tab: BrowserTab) {
   tab.click(css(".lane", text: "Nagpur → Hyderabad"))
@@ -86,6 +89,22 @@ pub fn open_real_trip() -> BrowserTab {
   tab.click("Make up calls for practice")
   tab.click("Start")
   tab
+}
+
+pub fn saved_desk(tab: BrowserTab) -> Desk {
+  json.decode_saved<Desk>(tab.stored(:local, "desk") else panic("it was saved"))
+}
+
+// Opens the same real trip and offers with a wait in its books, as an earlier version could save
+// it.
+pub fn reopen_with_wait(tab: BrowserTab, hours: Size) {
+  before = saved_desk(tab)
+  var trip = copy before.trip
+  trip.wait(hours)
+  var desk = Desk(trip, none)
+  for offer in before.offers { desk.apply(:enter(offer.load), 0) }
+  tab.store(:local, "desk", json.encode(desk))
+  tab.reload()
 }
 
 // The page is out of sight meanwhile, so that it isn't woken twice a minute.

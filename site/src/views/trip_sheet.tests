@@ -1,7 +1,7 @@
 import test_tabs { css, open_tab, role }
 
 import ./steps {
-  add_offer, change_setting, go_without_a_load, open_real_trip, put_away_for,
+  add_offer, change_setting, go_without_a_load, open_real_trip, put_away_for, reopen_with_wait,
   start_small_in_hyderabad, take_the_oranges,
 }
 
@@ -103,7 +103,7 @@ test "what the trip would end at counts the unrecorded pay, and is what driving 
 
 test "a copied sheet counts the unrecorded pay too, and keeps it out of the total" {
   tab = open_real_trip()
-  tab.click("Wait just an hour")
+  reopen_with_wait(tab, 2)
   put_away_for(tab, 24h)
   tab.click(role(:tab, "Trip sheet"))
   tab.click("Copy as a message")
