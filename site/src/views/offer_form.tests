@@ -1,9 +1,9 @@
 import json
-import test_tabs { css, open_tab, role }
+import test_tabs { BrowserTab, css, open_tab, role, wait }
 
 import ../rules/samples { rice }
 import ./steps {
-  add_back, add_offer, change_setting, change_time, go_without_a_load, open_real_trip,
+  add_back, add_offer, add_out, change_setting, change_time, go_without_a_load, open_real_trip,
   reopen_with_wait, saved_desk, take_the_oranges, type_time,
 }
 
@@ -175,4 +175,49 @@ test "a time that's outside the trip's 21 days is shown, and outlasts an edit" {
   tab.click("Weigh it up")
   expect tab.texts(css(".ticket .price")) == ["₹34,000"]
   expect tab.texts(css(".ticket .time")) == times
+}
+
+const wednesday: List<Text> = ["Ready from Wed 3 Mar, 8 am", "Held until Wed 3 Mar, 2 pm"]
+
+fn choose_wednesday(tab: BrowserTab) {
+  type_time(tab, "Ready from", "Wed 3 Mar, 8 am")
+  type_time(tab, "Held until", "Wed 3 Mar, 2 pm")
+}
+
+fn fill_in_from_pune(tab: BrowserTab) {
+  tab.click("Add an offer")
+  tab.type("Pick up in", "Pune")
+  tab.type("Weight, tonnes", "15")
+  tab.type("Price to you, ₹", "60000")
+}
+
+fn start_in_pune(tab: BrowserTab, day: Str) {
+  tab.click("New trip")
+  tab.type("The truck is empty in", "Pune")
+  tab.type("Free on", day)
+  tab.type("Home by 8 pm on", "2027-03-12")
+  tab.click("Start")
+  wait(1s)
+}
+
+test "an offer isn't saved once another tab has started a trip on another day" {
+  (first, second) = (open_real_trip(), open_tab("/"))
+  fill_in_from_pune(first)
+  choose_wednesday(first)
+  start_in_pune(second, "2027-03-04")
+  first.click("Weigh it up")
+  expect first.texts(css(".ticket .time")) == [] and saved_desk(first).offers.is_empty()
+  expect first.texts(css("dialog .alert"))
+    == ["The trip was changed in another tab. Cancel, and open it again."]
+}
+
+test "an offer is saved with its dates if another tab has only taken a load" {
+  (first, second) = (open_real_trip(), open_tab("/"))
+  fill_in_from_pune(first)
+  choose_wednesday(first)
+  add_out(second)
+  second.click("Take this load")
+  wait(1s)
+  first.click("Weigh it up")
+  expect first.texts(css(".ticket .time")) == wednesday
 }
