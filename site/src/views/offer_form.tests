@@ -221,3 +221,25 @@ test "an offer is saved with its dates if another tab has only taken a load" {
   first.click("Weigh it up")
   expect first.texts(css(".ticket .time")) == wednesday
 }
+
+test "whatever trip another tab starts, an offer gets the dates that he chose, or isn't saved" {
+  set_time_limit(120s)
+  (day, is_undone) =
+    each(("2027-02-27", false), ("2027-03-01", false), ("2027-03-02", false), ("2027-03-02", true))
+  chooses_first = each(true, false)
+
+  (first, second) = (open_real_trip(), open_tab("/"))
+  fill_in_from_pune(first)
+  if chooses_first { choose_wednesday(first) }
+  start_in_pune(second, day)
+  if not chooses_first { choose_wednesday(first) }
+  if is_undone {
+    second.click("Undo")
+    wait(1s)
+  }
+
+  first.click("Weigh it up")
+  is_saved = not saved_desk(first).offers.is_empty()
+  expect first.texts(css(".ticket .time")) == if is_saved { wednesday[..] } else { [] }
+  expect is_saved == (day == "2027-03-01" or is_undone)
+}
