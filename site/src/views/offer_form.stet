@@ -41,6 +41,9 @@ fn times_problem(ready: TimeDraft, held: TimeDraft, plan: Plan, clock: Hour) -> 
 
 pub view OfferForm(existing: Offer? = none, on.close) {
   var opened_on = existing
+
+  // The days in the form count from this plan's first, even if another tab starts a new trip.
+  var calendar = state.plan
   var from: Town = existing?.load.from else state.trip.now.town
   var to: Town = existing?.load.to else state.plan.home
   var tonnes: Tonnes? = existing?.load.tonnes
@@ -53,6 +56,11 @@ pub view OfferForm(existing: Offer? = none, on.close) {
   fn save() {
     if existing != @opened_on {
       @problem = changed_hint
+      return
+    }
+
+    if state.plan.first_day != @calendar.first_day {
+      @problem = "The trip was changed in another tab. Cancel, and open it again."
       return
     }
 
@@ -91,8 +99,8 @@ pub view OfferForm(existing: Offer? = none, on.close) {
     </div>
     <label>"Goods (optional)" <input maxlength="40" value={edit @goods}/></label>
     <div class="field-grid">
-      <TimeField label="Ready from" draft={edit @ready}/>
-      <TimeField label="Held until" draft={edit @held}/>
+      <TimeField label="Ready from" plan={@calendar} draft={edit @ready}/>
+      <TimeField label="Held until" plan={@calendar} draft={edit @held}/>
     </div>
     <small class="muted">
       "These are optional: the earliest and the latest that loading can begin. "
@@ -110,7 +118,7 @@ fn days_to_list(given: Int?) -> List<Int> {
   days.sorted()
 }
 
-view TimeField(label: Str, edit draft: TimeDraft) {
+view TimeField(label: Str, plan: Plan, edit draft: TimeDraft) {
   var days = days_to_list(@draft.day)
 
   <label>
@@ -118,7 +126,7 @@ view TimeField(label: Str, edit draft: TimeDraft) {
     <select value={edit @draft.day}>
       <option value="">"Not given"</option>
       for day in @days {
-        <option value="{day}">{words.date(state.plan, day)}</option>
+        <option value="{day}">{words.date(plan, day)}</option>
       }
     </select>
   </label>
