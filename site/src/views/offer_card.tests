@@ -1,11 +1,11 @@
-import test_tabs { css, open_tab, wait }
+import test_tabs { BrowserTab, css, open_tab, wait }
 
 import ../rules/forecast { Forecast }
 import ../rules/leg { Spot }
 import ../rules/samples { plan_of }
 import ./steps {
-  add_back, add_direct, add_offer, change_setting, change_time, open_real_trip, record_late,
-  sheet_rows, start_small_in_hyderabad, take_the_oranges,
+  add_back, add_direct, add_offer, change_setting, change_time, open_real_trip, put_away_for,
+  record_late, sheet_rows, start_small_in_hyderabad, take_the_oranges,
 }
 
 with test_tabs
@@ -269,4 +269,36 @@ test "a load in another town is waited for there, and one Undo takes it all back
   expect tab.texts(css("#booked .figure")) == ["−₹11,714"]
   tab.click("Undo")
   expect tab.stored(:local, "desk") == before and sheet_rows(tab) == []
+}
+
+const until_wednesday = "Wed 3 Mar, 2 pm"
+const can_stay = "You can leave it in the queue until Wed 3 Mar, 2 pm. “Pass” removes it."
+
+fn highlighted(tab: BrowserTab) -> List<Text> { tab.texts(css("#decision .primary")) }
+
+test "a held offer that isn't worth taking on Monday can stay, and is worth it on Wednesday" {
+  tab = open_real_trip()
+  add_offer(tab, "Hyderabad", "Nagpur", "17000", tonnes: "14", held: until_wednesday)
+  expect tab.texts(css(".ticket .verdict")) == ["Pass −₹4,195 against passing"]
+  expect highlighted(tab) == [] and tab.is_visible(can_stay)
+  expect tab.texts(css("#verdict h2")) == ["Not worth taking now"]
+
+  put_away_for(tab, 48h)
+  expect tab.texts(css(".ticket .verdict")) == ["Take +₹1,906 against passing"]
+  expect highlighted(tab) == ["Take this load"] and not tab.is_visible(can_stay)
+}
+
+test "a held offer that's too late for this trip can stay, and Pass still removes it" {
+  tab = open_real_trip()
+  add_direct(tab)
+  tab.click("Take this load")
+  add_offer(tab, "Nagpur", "Pune", "60000", tonnes: "14", held: until_wednesday)
+  expect tab.texts(css(".stamp")) == ["Home late"]
+  expect highlighted(tab) == [] and tab.is_visible(can_stay)
+  tab.click("Pass")
+  expect tab.count(css("li .ticket")) == 0
+
+  add_offer(tab, "Nagpur", "Pune", "60000", tonnes: "20", held: until_wednesday)
+  expect tab.texts(css(".stamp")) == ["Too heavy"]
+  expect highlighted(tab) == ["Pass"] and not tab.is_visible(can_stay)
 }
