@@ -1,11 +1,13 @@
+import json
 import test_tabs { BrowserTab, css, open_tab, wait }
 
+import ../rules/desk { Desk }
 import ../rules/forecast { Forecast }
 import ../rules/leg { Spot }
 import ../rules/samples { plan_of }
 import ./steps {
   add_back, add_direct, add_offer, change_setting, change_time, open_real_trip, put_away_for,
-  record_late, sheet_rows, start_small_in_hyderabad, take_the_oranges,
+  record_late, saved_desk, sheet_rows, start_small_in_hyderabad, take_the_oranges,
 }
 
 with test_tabs
@@ -301,4 +303,41 @@ test "a held offer that's too late for this trip can stay, and Pass still remove
   add_offer(tab, "Nagpur", "Pune", "60000", tonnes: "20", held: until_wednesday)
   expect tab.texts(css(".stamp")) == ["Too heavy"]
   expect highlighted(tab) == ["Pass"] and not tab.is_visible(can_stay)
+}
+
+test "he's steered to Pass for just those offers that there's no use in keeping" {
+  set_time_limit(120s)
+  (is_real, is_held) = (each(true, false), each(true, false))
+  tab = open_real_trip()
+  if not is_real {
+    tab.store(:local, "desk", json.encode(Desk(saved_desk(tab).trip, 1)))
+    tab.reload()
+    while tab.count(css("li .ticket")) > 0 { tab.click("Pass") }
+  }
+
+  for (from, to, price, tonnes, stamp) in [
+    ("Hyderabad", "Nagpur", "30000", "14", "Take"),
+    ("Hyderabad", "Nagpur", "20000", "14", "Counter"),
+    ("Hyderabad", "Nagpur", "17000", "14", "Pass"),
+    ("Hyderabad", "Delhi", "90000", "14", "Home late"),
+    ("Hyderabad", "Nagpur", "30000", "20", "Too heavy"),
+    ("Delhi", "Nagpur", "90000", "14", if is_held { "Can't reach" } else { "Home late" }),
+  ] {
+    add_offer(
+      tab,
+      from,
+      to,
+      price,
+      tonnes: tonnes,
+      held: if is_held { until_wednesday } else { "" },
+    )
+    expect tab.texts(css(".stamp")) == [stamp]
+
+    is_kept = is_real and is_held and stamp is "Pass" | "Home late"
+    expect highlighted(tab).has("Pass") == (not is_kept and stamp is not "Take" | "Counter")
+    expect tab.is_visible("Let this one go") == (not is_kept and stamp == "Pass")
+    expect tab.is_visible(can_stay) == is_kept
+    if is_kept { expect highlighted(tab) == [] }
+    tab.click("Pass")
+  }
 }
