@@ -1,4 +1,5 @@
 .time { display: block }
+.stay { margin-top: 0.4rem; font-weight: 600 }
 
 .sides { display: grid; grid-template-columns: repeat(auto-fit, minmax(13rem, 1fr)); gap: 0.6rem }
 

@@ -22,6 +22,9 @@ pub view OfferCard(offer: Offer) {
   live stamp = stamp_for(@advice)
   live haul = leg.haul(state.plan.truck, state.now, offer.load)
 
+  // Keeping a held offer costs nothing, and it may be worth taking later or on the next trip.
+  live can_stay = not state.is_practice and offer.load.is_held() and @stamp is :pass | :too_late
+
   <article id="decision" class="panel decision {@stamp.tone}" aria-label="Selected offer">
     <header id="verdict" aria-live="polite">
       <small>
@@ -31,7 +34,12 @@ pub view OfferCard(offer: Offer) {
       for time in words.loading_times(state.plan, offer.load) { <small class="time">{time}</small> }
       match @advice {
         :ruled_out(obstacle) => <RuledOut obstacle={obstacle} load={offer.load} haul={@haul}/>
-        :valued(worth) => <Verdict worth={worth} haul={@haul}/>
+        :valued(worth) => <Verdict worth={worth} haul={@haul} can_stay={@can_stay}/>
+      }
+      if @can_stay and offer.load.held_until is some(last) {
+        <p class="stay">
+          "You can leave it in the queue until {words.working_hour(state.plan, last)}. “Pass” removes it."
+        </p>
       }
     </header>
     if @advice is :valued(worth) { <Reasons offer={offer} worth={worth} haul={@haul}/> }
@@ -41,7 +49,10 @@ pub view OfferCard(offer: Offer) {
           "Take this load"
         </StepButton>
       }
-      <StepButton step={:pass(offer.id)} class.primary={@stamp is not :accept | :next | :counter}>
+      <StepButton
+        step={:pass(offer.id)}
+        class.primary={not @can_stay and @stamp is not :accept | :next | :counter}
+      >
         "Pass"
       </StepButton>
       if offer.broker == :real { <EditButton key={offer.id} offer={offer}/> }
@@ -80,12 +91,13 @@ view RuledOut(obstacle: Obstacle, load: Load, haul: Haul) {
   }
 }
 
-view Verdict(worth: Worth, haul: Haul) {
+view Verdict(worth: Worth, haul: Haul, can_stay: Bool) {
   <h2>
     match worth.verdict {
       :accept => "Take it"
       :next => "Keep it for next"
       :counter => "Counter at {words.rupees(worth.counteroffer)}"
+      :pass if can_stay => "Not worth taking now"
       :pass => "Let this one go"
     }
   </h2>
