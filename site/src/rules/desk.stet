@@ -151,9 +151,17 @@ pub fn Desk.apply(edit self, step: Step, real_hour: Hour) {
   claim @is_finished == (old @is_finished or (succeeds and step == :move(:finish)))
 
   // Taking an offer books that very load, at the price and the costs of the haul that's shown.
-  claim if step is :accept(id) | :took_earlier(id, _) and succeeds {
+  claim if step is :accept(id) and succeeds {
     every offer in old @offers {
-      if offer.id == id { is_booked(old @trip, @trip, outset, offer.load) }
+      if offer.id == id { is_booked(old @trip, @trip, now, offer.load) }
+    }
+  }
+
+  claim if step is :took_earlier(id, hour) and succeeds {
+    every offer in old @offers {
+      if offer.id == id {
+        is_booked(old @trip, @trip, Spot { ..now, hour }, offer.load)
+      }
     }
   }
 
@@ -244,6 +252,12 @@ pub fn Desk.apply(edit self, step: Step, real_hour: Hour) {
   // A step that moves the clock has at most taken an offer out of the queue.
   prove if @trip.now != before {
     every offer in @offers { (old @offers).has(offer) }
+  }
+
+  prove if @trip.now != before {
+    every offer in old @offers {
+      if outlasts(offer, step, @trip.now) { @offers.has(offer) }
+    }
   }
 
   if @trip.now != before { @hear_calls() }
@@ -423,6 +437,9 @@ fn Desk.start_of(self, step: Step, real_hour: Hour) -> Spot {
 
 fn Desk.carry(edit self, id: Int, idle: Size) {
   proved require not @is_finished
+  claim every offer in old @offers {
+    if offer.id != id { @offers.has(offer) }
+  }
 
   at = @position(id)
   @trip.carry(@offers[at].load, idle: idle)
