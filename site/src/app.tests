@@ -1,7 +1,7 @@
 import test_tabs { becomes_true, css, open_blank_tab, open_tab, role, wait }
 
-import ./views/steps {
-  add_offer, change_setting, go_without_a_load, record_late, reopen_with_wait,
+import ./views/helpers {
+  add_offer, change_setting, go_without_a_load, record_late, reopen_with_wait, start_new_trip,
   start_small_in_hyderabad, take_the_oranges,
 }
 
@@ -103,10 +103,7 @@ test "nothing that a sleepy tab does is saved over a trip that it hasn't seen" {
     "move" => go_without_a_load(tab, "Wait just an hour")
     "offer" => add_offer(tab, "Nagpur", "Pune", "30000")
     "costs" => change_setting(tab, "Pace, km a day", "500")
-    "trip" => {
-      tab.click("New trip")
-      tab.click("Start")
-    }
+    "trip" => start_new_trip(tab)
     else => tab.click("Undo")
   }
 

@@ -1,9 +1,10 @@
 // How a real trip follows the real clock.
 import test_tabs { BrowserTab, css, role, wait }
 
-import ./views/steps {
-  add_offer, change_setting, change_time, go_without_a_load, open_real_trip, put_away_for,
-  record_late, reopen_with_wait, saved_desk, sheet_rows,
+import ./views/helpers {
+  add_offer, booked_and_hoped, change_setting, change_time, go_without_a_load, highlighted,
+  open_real_trip, put_away_for, record_late, reopen_with_wait, saved_desk, sheet_rows,
+  start_new_trip,
 }
 
 with test_tabs
@@ -50,7 +51,7 @@ test "a load that's recorded from the trip's clock has no wait before it" {
   put_away_for(tab, 24h)
   add_offer(tab, "Hyderabad", "Pune", "45000", tonnes: "14")
   expect tab.texts(css(".ticket .verdict")) == ["Take +₹1,552 against passing"]
-  expect tab.texts(css("#decision .primary")) == ["Take this load"]
+  expect highlighted(tab) == ["Take this load"]
   record_late(tab, trip_start)
   expect sheet_rows(tab) == [
     "Hyderabad → Pune Goods, 14 t|Mon 1 Mar, 8 am to Tue 2 Mar, 7 pm|₹24,130",
@@ -117,7 +118,7 @@ test "with no time to spare, the only move is to drive home, and ending the trip
     == ["Drive home empty 500 km in 1 day 3 h, costing ₹15,850 −₹15,850 hoped for"]
   expect tab.texts(css("#now dd")) == ["Hyderabad", "Thu 4 Mar, 5 pm"]
   expect tab.texts(css("#deadline dd")) == ["Fri 5 Mar", "0 h to spare"]
-  expect tab.texts(css("#booked .figure, #hoped .figure")) == ["₹0", "−₹15,850"]
+  expect booked_and_hoped(tab) == ["₹0", "−₹15,850"]
 
   tab.click("Drive home empty")
   expect sheet_rows(tab) == [
@@ -128,7 +129,7 @@ test "with no time to spare, the only move is to drive home, and ending the trip
 
   put_away_for(tab, 72h)
   tab.click("End the trip")
-  expect tab.texts(css("#booked .figure, #hoped .figure")) == ["−₹22,600", "₹0"]
+  expect booked_and_hoped(tab) == ["−₹22,600", "₹0"]
   expect tab.texts(css("#now dd")) == ["Nagpur", "Fri 5 Mar, 8 pm"]
 }
 
@@ -203,7 +204,7 @@ test "on Tuesday, an offer is weighed from Tuesday" {
   tab = open_real_trip()
   put_away_for(tab, 24h)
   expect tab.texts(css("#deadline dd")) == ["Fri 5 Mar", "2 days 8 h to spare"]
-  expect tab.texts(css("#booked .figure, #hoped .figure")) == ["₹0", "₹474"]
+  expect booked_and_hoped(tab) == ["₹0", "₹474"]
 
   add_offer(tab, "Hyderabad", "Pune", "36000", tonnes: "14")
   expect tab.texts(css(".ticket .verdict")) == ["Pass −₹7,448 against passing"]
@@ -263,11 +264,7 @@ test "the longest trip can be far behind the real clock, or far ahead of it" {
   )
 
   tab = open_real_trip()
-  tab.click("New trip")
-  tab.type("The truck is empty in", "Hyderabad")
-  tab.type("Free on", first)
-  tab.type("Home by 8 pm on", last)
-  tab.click("Start")
+  start_new_trip(tab, town: "Hyderabad", day: first, home_by: last)
   expect tab.texts(css("#deadline dd"))[1] == spare
   expect tab.count(css("#late")) == count and tab.count(css("#behind")) == count
 }

@@ -1,7 +1,7 @@
 // What all the forms have to do alike.
 import test_tabs { css, open_tab, role, wait }
 
-import ./steps { add_offer }
+import ./helpers { add_offer }
 
 with test_tabs
 

@@ -7,8 +7,9 @@ import ../rules/leg { Spot }
 import ../rules/plan { Plan }
 import ../rules/samples { at_home, plan_of }
 import ../rules/truck { Truck }
-import ./steps {
-  add_back, add_out, change_setting, go_without_a_load, open_real_trip, take_the_oranges,
+import ./helpers {
+  add_back, add_out, booked_and_hoped, change_setting, go_without_a_load, open_real_trip,
+  take_the_oranges,
 }
 
 test "a practice trip is compared with two others from the same start" with test_tabs {
@@ -85,5 +86,5 @@ test "the card says how many held offers are kept, and nothing advises on them" 
   expect tab.texts(css("#kept")).join("") == said
   expect tab.count(css(".ticket, .stamp, .route:not(.way-driven)")) == 0
   expect tab.texts(css(".town.named")) == ["Nagpur"]
-  expect tab.texts(css("#booked .figure, #hoped .figure")) == ["−₹16,000", "₹0"]
+  expect booked_and_hoped(tab) == ["−₹16,000", "₹0"]
 }

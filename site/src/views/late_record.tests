@@ -1,7 +1,9 @@
 // Recording a load or an empty run after he has set out on it.
 import test_tabs { BrowserTab, css, open_tab, wait }
 
-import ./steps { add_offer, add_out, open_real_trip, put_away_for, record_late, sheet_rows }
+import ./helpers {
+  add_offer, add_out, open_real_trip, put_away_for, record_late, sheet_rows, start_new_trip,
+}
 
 with test_tabs
 
@@ -113,10 +115,7 @@ test "an hour that he chose doesn't become another day's when another tab starts
   first = open_on_tuesday_at_3()
   first.type("Set out on", "Mon 1 Mar, 6 pm")
   second = open_tab("/")
-  second.click("New trip")
-  second.type("The truck is empty in", "Hyderabad")
-  second.type("Free on", "2027-02-28")
-  second.click("Start")
+  start_new_trip(second, town: "Hyderabad", day: "2027-02-28")
   wait(1s)
   expect hours_listed(first)[1] == "Sun 28 Feb, 8 am" and first.value("Set out on") == ""
 }

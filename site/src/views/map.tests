@@ -1,6 +1,6 @@
 import test_tabs { css, open_tab }
 
-import ./steps { add_offer, take_the_oranges }
+import ./helpers { add_offer, take_the_oranges }
 
 with test_tabs
 

@@ -2,9 +2,9 @@ import test_tabs { css, open_tab }
 
 import ../rules/forecast { Forecast }
 import ../rules/samples { at_home, plan_of }
-import ./steps {
-  add_offer, go_without_a_load, open_real_trip, put_away_for, reopen_with_wait, sheet_rows,
-  start_small_in_hyderabad, take_the_oranges,
+import ./helpers {
+  add_offer, go_without_a_load, highlighted, open_real_trip, put_away_for, reopen_with_wait,
+  sheet_rows, start_new_trip, start_small_in_hyderabad, take_the_oranges,
 }
 
 with test_tabs
@@ -97,12 +97,7 @@ test "the best move gives the forecast's likely wait and empty run" {
 
 test "going home is listed even when it ranks low" {
   tab = open_tab("/")
-  tab.click("New trip")
-  tab.type("The truck is empty in", "Delhi")
-  tab.type("Home is", "Kochi")
-  tab.type("Home by 8 pm on", "2027-03-21")
-  tab.click("Make up calls for practice")
-  tab.click("Start")
+  start_new_trip(tab, town: "Delhi", home: "Kochi", home_by: "2027-03-21", is_practice: false)
   expect tab.texts(css(".move > div > :first-child"))[3..] == ["Drive home empty"]
 }
 
@@ -118,7 +113,7 @@ test "on a real trip the wait is advised with nothing to press, so a call meanwh
   expect tab.texts(css("#hoped .figure, .move:first-child .hoped strong")) == ["₹2,145", "₹2,145"]
   buttons = tab.texts(css("#decision button"))
   expect buttons.filter(label => label.contains("Wait")) == [] and buttons.has("Drive home empty")
-  expect tab.count(css("#decision .primary")) == 0
+  expect highlighted(tab) == []
   expect tab.has_text(css(".move:first-child"), "There's nothing to press.")
 
   put_away_for(tab, 1h)

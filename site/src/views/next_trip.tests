@@ -1,8 +1,9 @@
 // What becomes of held offers when a new trip starts.
 import test_tabs { BrowserTab, becomes_true, css, open_tab }
 
-import ./steps {
-  add_back, add_offer, add_out, go_without_a_load, open_real_trip, put_away_for, sheet_rows,
+import ./helpers {
+  add_back, add_offer, add_out, booked_and_hoped, go_without_a_load, open_real_trip, put_away_for,
+  sheet_rows, start_new_trip,
 }
 
 with test_tabs
@@ -11,29 +12,8 @@ fn add_soon(tab: BrowserTab) {
   add_offer(tab, "Hyderabad", "Nagpur", "24000", tonnes: "14", held: "Mon 1 Mar, 2 pm")
 }
 
-fn start_again(
-  tab: BrowserTab,
-  town: Str = "Hyderabad",
-  day: Str = "2027-03-01",
-  hour: Str = "8 am",
-  home_by: Str = "2027-03-05",
-  switches_kind: Bool = false,
-) {
-  tab.click("New trip")
-  tab.type("The truck is empty in", town)
-  tab.type("Free on", day)
-  tab.type("Free from", hour)
-  tab.type("Home by 8 pm on", home_by)
-  if switches_kind { tab.click("Make up calls for practice") }
-  tab.click("Start")
-}
-
 fn queue(tab: BrowserTab) -> List<Text> {
   tab.texts(css("li .ticket > :is(.lane, .price, .verdict)")).chunks(3).map(row => row.join("|"))
-}
-
-fn booked_and_hoped(tab: BrowserTab) -> List<Text> {
-  tab.texts(css("#booked .figure, #hoped .figure"))
 }
 
 test "a held offer comes along and is weighed afresh, and one Undo brings back the whole queue" {
@@ -41,7 +21,7 @@ test "a held offer comes along and is weighed afresh, and one Undo brings back t
   add_out(tab)
   add_back(tab)
   before = tab.stored(:local, "desk")
-  start_again(tab, town: "Pune")
+  start_new_trip(tab, town: "Pune")
   expect tab.is_visible("1 held offer came along, and none was left behind.")
   expect queue(tab) == ["Pune → Nagpur|₹33,000|Take +₹3,452 against passing"]
   expect booked_and_hoped(tab) == ["₹0", "₹3,280"]
@@ -56,7 +36,7 @@ test "an offer that's held until the very hour of the start comes along, in its 
   tab = open_real_trip()
   add_back(tab)
   add_soon(tab)
-  start_again(tab, hour: "2 pm")
+  start_new_trip(tab, town: "Hyderabad", hour: "2 pm")
   expect tab.is_visible("2 held offers came along, and none was left behind.")
   expect queue(tab) == [
     "Pune → Nagpur|₹33,000|Pass −₹12,173 against passing",
@@ -68,7 +48,7 @@ test "an offer whose hold ends before the start is left behind" {
   tab = open_real_trip()
   add_back(tab)
   add_soon(tab)
-  start_again(tab, hour: "3 pm")
+  start_new_trip(tab, town: "Hyderabad", hour: "3 pm")
   expect tab.is_visible("1 held offer came along, and 1 was left behind.")
   expect tab.texts(css(".ticket .lane")) == ["Pune → Nagpur"]
   expect booked_and_hoped(tab) == ["₹0", "₹1,509"]
@@ -76,7 +56,7 @@ test "an offer whose hold ends before the start is left behind" {
 
 test "an offer that was too late for one trip is kept over a reload, and taken on the next" {
   tab = open_real_trip()
-  start_again(tab, town: "Nagpur", home_by: "2027-03-02")
+  start_new_trip(tab, town: "Nagpur", home_by: "2027-03-02")
   add_offer(
     tab,
     "Nagpur",
@@ -105,7 +85,7 @@ test "an offer comes along once and at its agreed price, however often he starts
   tab = open_real_trip()
   add_back(tab)
   tab.click("He agreed")
-  for _ in 0..2 { start_again(tab) }
+  for _ in 0..2 { start_new_trip(tab, town: "Hyderabad") }
   expect queue(tab) == ["Pune → Nagpur|₹47,000|Take +₹291 against passing"]
 }
 
@@ -117,7 +97,7 @@ test "an offer that he took or passed doesn't come back, and nothing is said of 
   tab.click("Pass")
   tab.click(css(".lane", text: "Hyderabad → Nagpur"))
   tab.click("Take this load")
-  start_again(tab)
+  start_new_trip(tab, town: "Hyderabad", day: "2027-03-01", hour: "8 am", home_by: "2027-03-05")
   expect queue(tab) == [] and tab.texts(css("#booked .figure")) == ["₹0"]
   expect not tab.screen().lower_ascii().contains("held")
 }
@@ -125,7 +105,7 @@ test "an offer that he took or passed doesn't come back, and nothing is said of 
 test "nothing comes to or from a practice trip" {
   tab = open_real_trip()
   add_back(tab)
-  start_again(tab, switches_kind: true)
+  start_new_trip(tab, town: "Hyderabad", is_practice: true)
   expect tab.is_visible("No held offer came along, and 1 was left behind.")
   for i in 1..=queue(tab).size {
     tab.click(css("li:nth-child({i}) .ticket"))
@@ -134,7 +114,7 @@ test "nothing comes to or from a practice trip" {
 
   add_back(tab)
   tab.reload()
-  start_again(tab, switches_kind: true)
+  start_new_trip(tab, town: "Hyderabad", is_practice: false)
   expect queue(tab) == [] and not tab.screen().contains("left behind")
 }
 
@@ -145,7 +125,7 @@ test "an offer keeps its times when the new trip starts on another day" {
 
   tab = open_real_trip()
   add_offer(tab, "Pune", "Nagpur", "60000", ready: "Tue 2 Mar, 7 pm", held: "Thu 4 Mar, 2 pm")
-  start_again(tab, town: "Pune", day: day, home_by: home_by)
+  start_new_trip(tab, town: "Pune", day: day, home_by: home_by)
   tab.reload()
   expect tab.texts(css(".ticket .time"))
     == ["Ready from Tue 2 Mar, 7 pm", "Held until Thu 4 Mar, 2 pm"]
@@ -164,7 +144,7 @@ test "a hold that has run out since the new trip's start comes along, out of rea
   tab = open_real_trip()
   add_soon(tab)
   put_away_for(tab, 8h)
-  start_again(tab)
+  start_new_trip(tab, town: "Hyderabad")
   expect queue(tab) == ["Hyderabad → Nagpur|₹24,000|Can't reach"]
 }
 
@@ -187,7 +167,7 @@ test "a tab that slept through an offer being passed doesn't bring it along" {
   passed = tab.stored(:local, "desk")
   tab.click("Undo")
   tab.store(:local, "desk", passed, is_heard: false)
-  start_again(tab)
+  start_new_trip(tab, town: "Hyderabad")
   expect tab.stored(:local, "desk") == passed and not tab.screen().contains("came along")
   tab.click("Start")
   expect queue(tab) == []

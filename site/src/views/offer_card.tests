@@ -5,9 +5,9 @@ import ../rules/desk { Desk }
 import ../rules/forecast { Forecast }
 import ../rules/leg { Spot }
 import ../rules/samples { plan_of }
-import ./steps {
-  add_back, add_direct, add_offer, change_setting, change_time, open_real_trip, put_away_for,
-  record_late, saved_desk, sheet_rows, start_small_in_hyderabad, take_the_oranges,
+import ./helpers {
+  add_back, add_direct, add_offer, change_setting, change_time, highlighted, open_real_trip,
+  put_away_for, record_late, saved_desk, sheet_rows, start_small_in_hyderabad, take_the_oranges,
 }
 
 with test_tabs
@@ -148,21 +148,21 @@ test "every figure on an offer counts the empty runs before and after it" {
   ]
   expect tab.is_visible("Below ₹34,264, you have a better choice.")
   expect tab.texts(css("#verdict h2")) == ["Counter at ₹34,500"]
-  expect tab.texts(css("#decision .primary")) == ["He agreed"]
+  expect highlighted(tab) == ["He agreed"]
 }
 
 test "an offer that beats passing is still let go for a better one" {
   tab = open_tab("/")
   start_small_in_hyderabad(tab)
   add_offer(tab, "Pune", "Mumbai", "50000", tonnes: "5")
-  expect tab.texts(css("#decision .primary")) == ["Take this load"]
+  expect highlighted(tab) == ["Take this load"]
   expect not tab.has_text(css("#verdict"), "Another offer does better still.")
   add_offer(tab, "Pune", "Mumbai", "40000", tonnes: "5")
   expect tab.texts(css(".stamp")) == ["Take", "Pass"]
   expect tab.has_text(css("#verdict"), "₹5,736 better off")
   expect tab.has_text(css("#verdict"), "Another offer does better still.")
   expect tab.is_visible("Below ₹50,000, you have a better choice.")
-  expect tab.texts(css("#decision .primary")) == ["Pass"]
+  expect highlighted(tab) == ["Pass"]
 }
 
 test "a load that would bring the truck home late is stamped so, whatever it pays" {
@@ -275,8 +275,6 @@ test "a load in another town is waited for there, and one Undo takes it all back
 
 const until_wednesday = "Wed 3 Mar, 2 pm"
 const can_stay = "You can leave it in the queue until Wed 3 Mar, 2 pm. “Pass” removes it."
-
-fn highlighted(tab: BrowserTab) -> List<Text> { tab.texts(css("#decision .primary")) }
 
 test "a held offer that isn't worth taking on Monday can stay, and is worth it on Wednesday" {
   tab = open_real_trip()

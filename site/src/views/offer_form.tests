@@ -2,9 +2,9 @@ import json
 import test_tabs { BrowserTab, css, open_tab, role, wait }
 
 import ../rules/samples { rice }
-import ./steps {
+import ./helpers {
   add_back, add_offer, add_out, change_setting, change_time, go_without_a_load, open_real_trip,
-  reopen_with_wait, saved_desk, take_the_oranges, type_time,
+  reopen_with_wait, saved_desk, start_new_trip, take_the_oranges, type_time,
 }
 
 with test_tabs
@@ -191,20 +191,12 @@ fn fill_in_from_pune(tab: BrowserTab) {
   tab.type("Price to you, ₹", "60000")
 }
 
-fn start_in_pune(tab: BrowserTab, day: Str) {
-  tab.click("New trip")
-  tab.type("The truck is empty in", "Pune")
-  tab.type("Free on", day)
-  tab.type("Home by 8 pm on", "2027-03-12")
-  tab.click("Start")
-  wait(1s)
-}
-
 test "an offer isn't saved once another tab has started a trip on another day" {
   (first, second) = (open_real_trip(), open_tab("/"))
   fill_in_from_pune(first)
   choose_wednesday(first)
-  start_in_pune(second, "2027-03-04")
+  start_new_trip(second, town: "Pune", day: "2027-03-04", home_by: "2027-03-12")
+  wait(1s)
   first.click("Weigh it up")
   expect first.texts(css(".ticket .time")) == [] and saved_desk(first).offers.is_empty()
   expect first.texts(css("dialog .alert"))
@@ -231,7 +223,8 @@ test "whatever trip another tab starts, an offer gets the dates that he chose, o
   (first, second) = (open_real_trip(), open_tab("/"))
   fill_in_from_pune(first)
   if chooses_first { choose_wednesday(first) }
-  start_in_pune(second, day)
+  start_new_trip(second, town: "Pune", day: day, home_by: "2027-03-12")
+  wait(1s)
   if not chooses_first { choose_wednesday(first) }
   if is_undone {
     second.click("Undo")

@@ -1,9 +1,9 @@
-// Lining up a return load. Out, Back and Direct are the offers that steps.tests adds.
+// Lining up a return load. Out, Back and Direct are the offers that helpers.tests adds.
 import test_tabs { BrowserTab, css, open_tab }
 
-import ./steps {
-  add_back, add_direct, add_offer, add_out, change_time, open_real_trip, put_away_for, sheet_rows,
-  type_time,
+import ./helpers {
+  add_back, add_direct, add_offer, add_out, booked_and_hoped, highlighted, open_real_trip,
+  put_away_for, type_time,
 }
 
 with test_tabs
@@ -29,10 +29,6 @@ fn break_evens(tab: BrowserTab) -> List<Text> {
   }
 
   found
-}
-
-fn booked_and_hoped(tab: BrowserTab) -> List<Text> {
-  tab.texts(css("#booked .figure, #hoped .figure"))
 }
 
 test "two loads that aren't worth taking alone are taken in turn, and booked one at a time" {
@@ -69,7 +65,7 @@ test "the first load's card shows the pair, and only that load as what's booked"
   expect tab.texts(css("#balance .hope strong")) == ["+₹6,730", "₹0", "+₹2,145"]
   expect tab.texts(css("#ledger h3, #ledger .total, #after h3"))
     == ["Booked if you take it", "This load ₹3,130", "Hoped for after Nagpur"]
-  expect tab.texts(css("#decision .primary")) == ["Take this load"]
+  expect highlighted(tab) == ["Take this load"]
 }
 
 test "Next names the load to take first and highlights nothing, and taking it books it alone" {
@@ -78,7 +74,7 @@ test "Next names the load to take first and highlights nothing, and taking it bo
     "Keep it for next",
     "Take Hyderabad → Pune first (Goods, 14 t, for ₹24,000). The two would clear ₹9,860, and on average you'd get home ₹7,715 better off than by passing on every offer.",
   ]
-  expect tab.count(css("#decision .primary")) == 0 and tab.count(css("#balance li:not(.hope)")) == 0
+  expect highlighted(tab) == [] and tab.count(css("#balance li:not(.hope)")) == 0
   expect tab.has_text(css("#alone"), "Alone, this offer is −₹13,709 against passing.")
   expect tab.texts(css("#ledger h3, #ledger .total"))
     == ["Booked if you take it now, alone", "This load −₹11,564"]

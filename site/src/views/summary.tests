@@ -1,23 +1,24 @@
 import test_tabs { css, open_tab }
 
-import ./steps {
-  add_offer, change_setting, go_without_a_load, open_real_trip, start_small_in_hyderabad,
+import ./helpers {
+  add_offer, booked_and_hoped, change_setting, go_without_a_load, open_real_trip,
+  start_small_in_hyderabad,
 }
 
 test "an offer is only hoped for until it's taken, and is then only booked" with test_tabs {
   tab = open_tab("/")
   start_small_in_hyderabad(tab)
-  expect tab.texts(css("#booked .figure, #hoped .figure")) == ["₹0", "−₹15,850"]
+  expect booked_and_hoped(tab) == ["₹0", "−₹15,850"]
 
   // It costs ₹24,194 to fetch and carry, and the run home from Mumbai costs ₹25,920.
   add_offer(tab, "Pune", "Mumbai", "60000", tonnes: "5")
-  expect tab.texts(css("#booked .figure, #hoped .figure")) == ["₹0", "₹9,886"]
+  expect booked_and_hoped(tab) == ["₹0", "₹9,886"]
 
   // The hour that he has stood since 8 am costs ₹150.
   tab.click("Take this load")
-  expect tab.texts(css("#booked .figure, #hoped .figure")) == ["₹35,656", "−₹25,920"]
+  expect booked_and_hoped(tab) == ["₹35,656", "−₹25,920"]
   tab.click("Drive home empty")
-  expect tab.texts(css("#booked .figure, #hoped .figure")) == ["₹9,736", "₹0"]
+  expect booked_and_hoped(tab) == ["₹9,736", "₹0"]
 }
 
 test "the page says when no typical load fits the truck" with test_tabs {

@@ -1,6 +1,6 @@
 import test_tabs { css, open_tab, role }
 
-import ./steps { change_setting }
+import ./helpers { change_setting }
 
 test "the table has a value for each morning that home is in reach" with test_tabs {
   tab = open_tab("/")

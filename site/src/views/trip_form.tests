@@ -1,8 +1,8 @@
 import test_tabs { BrowserTab, becomes_true, css, open_tab }
 
-import ./steps {
+import ./helpers {
   add_direct, add_offer, add_out, change_setting, go_without_a_load, open_real_trip, put_away_for,
-  take_the_oranges,
+  start_new_trip, take_the_oranges,
 }
 
 with test_tabs
@@ -73,13 +73,8 @@ test "a truck that's changed after a trip has ended is the next trip's" {
 
 test "a new trip is offered with the last one's home, length and kind of calls" {
   tab = open_tab("/")
-  tab.click("New trip")
-  tab.type("Home is", "Raipur")
-  tab.type("Home by 8 pm on", "2027-03-04")
-  tab.click("Make up calls for practice")
-  tab.click("Start")
-  tab.click("New trip")
-  tab.click("Start")
+  start_new_trip(tab, home: "Raipur", home_by: "2027-03-04", is_practice: false)
+  start_new_trip(tab)
   expect tab.texts(css("#now dd")) == ["Raipur", "Mon 1 Mar, 9 am"]
   expect tab.texts(css("#deadline dd")) == ["Thu 4 Mar", "3 days 11 h to spare"]
   expect tab.is_visible("When a broker rings, add his offer here.")
@@ -114,8 +109,7 @@ test "each practice trip has its own calls" {
   tab = open_tab("/")
   var queues = Set<List<Text>>()
   for _ in 0..3 {
-    tab.click("New trip")
-    tab.click("Start")
+    start_new_trip(tab)
     queues.add(tab.texts(css(".ticket .price")))
   }
 
@@ -235,11 +229,7 @@ test "a tab that slept through a load being booked warns before it starts a trip
 
 test "a trip that's booked past the last day that one can start on suggests no day" {
   tab = open_real_trip()
-  tab.click("New trip")
-  tab.type("The truck is empty in", "Hyderabad")
-  tab.type("Free on", "9000-12-31")
-  tab.type("Home by 8 pm on", "9001-01-20")
-  tab.click("Start")
+  start_new_trip(tab, town: "Hyderabad", day: "9000-12-31", home_by: "9001-01-20")
   tab.click("Drive home empty")
   tab.click("New trip")
   expect tab.value("Free on") == ""

@@ -1,6 +1,6 @@
 import test_tabs { css, open_tab, role }
 
-import ./steps {
+import ./helpers {
   add_offer, change_setting, go_without_a_load, open_real_trip, put_away_for, reopen_with_wait,
   start_small_in_hyderabad, take_the_oranges,
 }

@@ -1,6 +1,6 @@
 import test_tabs { becomes_true, css, open_tab, role }
 
-import ./steps { change_setting, take_the_oranges }
+import ./helpers { change_setting, take_the_oranges }
 
 with test_tabs
 

@@ -1,4 +1,4 @@
-// Steps that several page tests share. In a test, the sample trip starts on Monday 1 March 2027.
+// What several page tests do or read. In a test, the sample trip starts on Monday 1 March 2027.
 import json
 import test_tabs { BrowserTab, css, open_tab, role, wait }
 
@@ -69,25 +69,44 @@ pub fn record_late(tab: BrowserTab, time: Str) {
   tab.click("Record it")
 }
 
+// Fills in "New trip" and starts it. What isn't given stays as the form suggests.
+pub fn start_new_trip(
+  tab: BrowserTab,
+  town: Str = "",
+  home: Str = "",
+  day: Str = "",
+  hour: Str = "",
+  home_by: Str = "",
+  is_practice: Bool? = none,
+) {
+  tab.click("New trip")
+  for (label, text) in [
+    ("The truck is empty in", town),
+    ("Home is", home),
+    ("Free on", day),
+    ("Free from", hour),
+    ("Home by 8 pm on", home_by),
+  ] {
+    if not text.is_empty() { tab.type(label, text) }
+  }
+
+  switch = "Make up calls for practice"
+  if is_practice is some(wanted) and tab.is_checked(switch) != wanted { tab.click(switch) }
+  tab.click("Start")
+}
+
 // No typical load fits a 6-tonne truck, so all that it can hope for is the empty run home, and
 // every figure can be worked out by hand. From Hyderabad to Nagpur, that run costs ₹15,850.
 pub fn start_small_in_hyderabad(tab: BrowserTab) {
   change_setting(tab, "Capacity, tonnes", "6")
-  tab.click("New trip")
-  tab.type("The truck is empty in", "Hyderabad")
-  tab.click("Make up calls for practice")
-  tab.click("Start")
+  start_new_trip(tab, town: "Hyderabad", is_practice: false)
 }
 
 // The sample's truck on a real trip. It's empty in Hyderabad from Monday at 8 am, and has to be
 // home in Nagpur by Friday, which is 60 working hours. It's now 9 am.
 pub fn open_real_trip() -> BrowserTab {
   tab = open_tab("/")
-  tab.click("New trip")
-  tab.type("The truck is empty in", "Hyderabad")
-  tab.type("Home by 8 pm on", "2027-03-05")
-  tab.click("Make up calls for practice")
-  tab.click("Start")
+  start_new_trip(tab, town: "Hyderabad", home_by: "2027-03-05", is_practice: false)
   tab
 }
 
@@ -113,6 +132,13 @@ pub fn put_away_for(tab: BrowserTab, time: Duration) {
   wait(time)
   tab.show()
 }
+
+pub fn booked_and_hoped(tab: BrowserTab) -> List<Text> {
+  tab.texts(css("#booked .figure, #hoped .figure"))
+}
+
+// The labels of the buttons that the card urges him to press.
+pub fn highlighted(tab: BrowserTab) -> List<Text> { tab.texts(css("#decision .primary")) }
 
 // What each row of the trip sheet is, when it was, and what it netted.
 pub fn sheet_rows(tab: BrowserTab) -> List<Text> {
