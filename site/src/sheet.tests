@@ -1,8 +1,7 @@
-import ./rules/samples { at_home, plan_of, rice }
-import ./rules/trip { begin }
+import ./rules/samples { fresh_trip, plan_of, rice }
 
 test "only waits that follow one another share a row" {
-  var trip = begin(plan_of(21), at_home) else panic("it starts at home")
+  var trip = fresh_trip(plan_of(21))
   trip.wait(1)
   trip.wait(2)
   trip.carry(rice(:nagpur, :hyderabad, 30_000))

@@ -1,19 +1,17 @@
 import ./forecast { Outlook }
 import ./load { Price }
-import ./samples { at_home, plan_of, rice }
+import ./samples { at_home, in_hyderabad, plan_of, rice }
 import ./towns { Town }
-
-// With two days to get home from here, no later call can be taken. So the choice is between an
-// empty run for ₹15,850 and a load to Nagpur, which costs ₹19,050 to haul.
-const hyderabad = Spot { town: :hyderabad, hour: 0 }
 
 fn worth_of(advice: Advice) -> Worth {
   :valued(worth) = advice else panic("it was ruled out")
   worth
 }
 
+// With two days to get home from Hyderabad, no later call can be taken. So the choice is between an
+// empty run for ₹15,850 and a load to Nagpur, which costs ₹19,050 to haul.
 fn homeward(price: Price, rivals: [Load] = []) -> Worth {
-  worth_of(advise(Forecast(plan_of(2)), hyderabad, rice(:hyderabad, :nagpur, price), rivals))
+  worth_of(advise(Forecast(plan_of(2)), in_hyderabad, rice(:hyderabad, :nagpur, price), rivals))
 }
 
 test "a load that loses money is worth taking if running home empty loses more" {

@@ -2,11 +2,9 @@ import ./advice { Verdict }
 import ./lanes
 import ./leg { Spot }
 import ./plan { Obstacle }
-import ./samples { at_home, plan_of, rice }
+import ./samples { at_home, fresh_trip, in_hyderabad, plan_of, rice }
 
-fn desk_with(seed: u32?) -> Desk {
-  Desk(trip.begin(plan_of(9), at_home) else panic("it starts at home"), seed)
-}
+fn desk_with(seed: u32?) -> Desk { Desk(fresh_trip(plan_of(9)), seed) }
 
 test "taking one offer lets the others lapse, and it can't be taken twice" {
   var desk = desk_with(none)
@@ -97,7 +95,7 @@ test "an offer that has lapsed isn't mistaken for a later one" {
 
 test "a broker's answer turns Counter into Pass, and changes no other verdict" {
   // As advice.tests works out, a load home from here breaks even at ₹3,200.
-  fresh = trip.begin(plan_of(2), Spot { town: :hyderabad, hour: 0 }) else panic("it's in reach")
+  fresh = fresh_trip(plan_of(2), from: in_hyderabad)
   (desk, forecast) = (Desk(fresh, none), Forecast(fresh.plan))
   (broker, expected) = each(
     (Broker.real, [Verdict.accept, :counter, :pass]),
@@ -113,7 +111,7 @@ test "a broker's answer turns Counter into Pass, and changes no other verdict" {
 }
 
 test "an offer is weighed against the others in the queue, and not against itself" {
-  fresh = trip.begin(plan_of(2), Spot { town: :hyderabad, hour: 0 }) else panic("it's in reach")
+  fresh = fresh_trip(plan_of(2), from: in_hyderabad)
   var desk = Desk(fresh, none)
   forecast = Forecast(fresh.plan)
   for price in [9000, 20_000, 12_000] { desk.apply(:enter(rice(:hyderabad, :nagpur, price)), 0) }
@@ -143,7 +141,7 @@ test "a trip that was saved before its terms were kept is read as it was" {
 }
 
 test "a step that's refused doesn't book the wait before it" {
-  fresh = trip.begin(plan_of(5), Spot { town: :hyderabad, hour: 0 }) else panic("it's in reach")
+  fresh = fresh_trip(plan_of(5), from: in_hyderabad)
   var desk = Desk(fresh, none)
   desk.apply(:enter(rice(:hyderabad, :nagpur, 12_000)), 0)
   before = copy desk
@@ -278,7 +276,7 @@ test "on a practice trip, the new calls have no times, and come after what's hel
 // A trip from home that starts at `hour`, on the day that's `days_later` than the samples'.
 fn trip_from(days_later: Int, hour: Hour) -> Trip {
   stated = Plan { ..plan_of(9), first_day: plan_of(9).date(days_later) }
-  trip.begin(stated, Spot { ..at_home, hour }) else panic("it starts at home")
+  fresh_trip(stated, from: Spot { ..at_home, hour })
 }
 
 test "held offers keep their order and their times by the calendar, whenever the next trip starts" {

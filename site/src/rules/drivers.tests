@@ -1,11 +1,11 @@
 import ./leg { Spot }
 import ./plan { Days, Plan }
-import ./samples { at_home, plan_of, rice }
+import ./samples { at_home, fresh_trip, in_hyderabad, plan_of, rice }
 import ./towns { Town }
 import ./truck { Truck }
 
 fn many_trips(driver: Driver, forecast: Forecast) -> List<Trip> {
-  fresh = trip.begin(forecast.plan, at_home) else panic("it starts at home")
+  fresh = fresh_trip(forecast.plan)
   List.filled_by(2000, seed => drive(driver, Desk(fresh, u32(seed)), forecast))
 }
 
@@ -49,7 +49,7 @@ test "any truck can be driven home from anywhere in reach" (
 }
 
 test "the rate chaser takes the best rate a km that's allowed, and not the biggest price" {
-  var queue = Desk(trip.begin(plan_of(10), at_home) else panic("it starts at home"), none)
+  var queue = Desk(fresh_trip(plan_of(10)), none)
   queue.apply(:enter(rice(:nagpur, :mumbai, 50 * 800)), 0)
   queue.apply(:enter(rice(:nagpur, :hyderabad, 60 * 500)), 0)
   queue.apply(:enter(rice(:nagpur, :hyderabad, 70 * 500, tonnes: 20.0)), 0)
@@ -59,7 +59,7 @@ test "the rate chaser takes the best rate a km that's allowed, and not the bigge
 test "with no load, the rate chaser waits for one round of calls before he goes home or stops" {
   // No made-up load fits this truck.
   stated = Plan { ..plan_of(10), truck: Truck { capacity: 6.0 } }
-  away = trip.begin(stated, Spot { town: :hyderabad, hour: 0 }) else panic("it's in reach")
+  away = fresh_trip(stated, from: in_hyderabad)
   done = drive(:chases_rates, Desk(away, 904), Forecast(away.plan))
   expect done.legs.map(stretch => (stretch.end.town, stretch.end.hour))
     == [(:hyderabad, 6), (:nagpur, 21), (:nagpur, 24)]

@@ -7,9 +7,8 @@ import ./leg { Spot }
 import ./load { Load }
 import ./plan { Obstacle }
 import ./roads
-import ./samples { plan_of, rice }
+import ./samples { fresh_trip, plan_of, rice }
 import ./towns { Town }
-import ./trip
 
 const days = 7
 
@@ -83,8 +82,7 @@ fn all_plans(forecast: Forecast, now: Spot, loads: [Load]) -> List<PlainPlan> {
 }
 
 fn expect_plain_advice(forecast: Forecast, now: Spot, loads: [Load]) -> List<Verdict> {
-  var desk =
-    Desk(trip.begin(forecast.plan, Spot { ..now, hour: 0 }) else panic("it's in reach"), none)
+  var desk = Desk(fresh_trip(forecast.plan, from: Spot { ..now, hour: 0 }), none)
   for load in loads { desk.apply(:enter(load), now.hour) }
   plans = all_plans(forecast, now, loads)
   passing = forecast.best_choice(now).outlook.rupees()

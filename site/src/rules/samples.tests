@@ -4,9 +4,11 @@ import ./leg { Spot }
 import ./load { Load, Price }
 import ./plan { Days, Plan }
 import ./towns { Town }
+import ./trip { Trip, begin }
 import ./truck { Tonnes, Truck }
 
 pub const at_home = Spot { town: :nagpur, hour: 0 }
+pub const in_hyderabad = Spot { town: :hyderabad, hour: 0 }
 
 pub fn plan_of(days: Days) -> Plan {
   Plan {
@@ -15,6 +17,10 @@ pub fn plan_of(days: Days) -> Plan {
     first_day: time.Date { year: 2027, month: 1, day: 4 },
     days,
   }
+}
+
+pub fn fresh_trip(plan: Plan, from: Spot = at_home) -> Trip {
+  begin(plan, from) else panic("a test starts in reach of home")
 }
 
 pub fn rice(from: Town, to: Town, price: Price, tonnes: Tonnes = 15.0) -> Load {

@@ -5,7 +5,7 @@ import ../rules/drivers { Driver }
 import ../rules/forecast { Forecast }
 import ../rules/leg { Spot }
 import ../rules/plan { Plan }
-import ../rules/samples { at_home, plan_of }
+import ../rules/samples { fresh_trip, plan_of }
 import ../rules/truck { Truck }
 import ./helpers {
   add_back, add_out, booked_and_hoped, change_setting, go_without_a_load, open_real_trip,
@@ -13,7 +13,7 @@ import ./helpers {
 }
 
 test "a practice trip is compared with two others from the same start" with test_tabs {
-  away = begin(plan_of(10), Spot { town: :hyderabad, hour: 3 }) else panic("it's in reach")
+  away = fresh_trip(plan_of(10), from: Spot { town: :hyderabad, hour: 3 })
   (fresh, forecast) = (Desk(away, 7), Forecast(away.plan))
   advised = drive(:follows_advice, fresh, forecast).booked()
   chased = drive(:chases_rates, fresh, forecast).booked()
@@ -65,7 +65,7 @@ test "a trip is compared only on the terms that all of it was driven on" with te
 
 // What the two drivers make of the sample's calls.
 fn other_two(terms: Plan) -> List<Text> {
-  fresh = Desk(begin(terms, at_home) else panic("it starts at home"), 904)
+  fresh = Desk(fresh_trip(terms), 904)
   Driver.all.map(driver => words.rupees(drive(driver, fresh, Forecast(terms)).booked()))
 }
 
