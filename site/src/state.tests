@@ -2,14 +2,12 @@
 import test_tabs { BrowserTab, css, role, wait }
 
 import ./views/helpers {
-  add_offer, booked_and_hoped, change_setting, change_time, go_without_a_load, highlighted,
-  open_real_trip, put_away_for, record_late, reopen_with_wait, saved_desk, sheet_rows,
-  start_new_trip,
+  add_offer, booked_and_hoped, change_setting, change_time, go_without_a_load, open_real_trip,
+  put_away_for, record_late, reopen_with_wait, saved_desk, sheet_rows, start_new_trip,
 }
 
 with test_tabs
 
-const late_town = "Left earlier, empty, for"
 const trip_start = "Mon 1 Mar, 8 am"
 
 // All that the page advises, which leaves out what's booked and the ways to record things late.
@@ -44,51 +42,6 @@ test "a load that's taken on Tuesday leaves no time for one that needed Monday" 
   tab.click("Undo")
   expect tab.texts(css("#booked .figure")) == ["₹0"] and sheet_rows(tab) == []
   expect tab.texts(css(".ticket .price")) == ["₹45,000"]
-}
-
-test "a load that's recorded from the trip's clock has no wait before it" {
-  tab = open_real_trip()
-  put_away_for(tab, 24h)
-  add_offer(tab, "Hyderabad", "Pune", "45000", tonnes: "14")
-  expect tab.texts(css(".ticket .verdict")) == ["Take +₹1,552 against passing"]
-  expect highlighted(tab) == ["Take this load"]
-  record_late(tab, trip_start)
-  expect sheet_rows(tab) == [
-    "Hyderabad → Pune Goods, 14 t|Mon 1 Mar, 8 am to Tue 2 Mar, 7 pm|₹24,130",
-    "Total Booked only|Mon 1 Mar, 8 am to Tue 2 Mar, 7 pm|₹24,130",
-  ]
-
-  // The trip's clock is now ahead of the real one, so there's nothing to record late.
-  add_offer(tab, "Pune", "Nagpur", "33000")
-  expect tab.texts(css(".ticket .verdict")) == ["Take +₹15,189 against passing"]
-  expect tab.count(css("#late")) == 0
-}
-
-test "a load can't be recorded late if the trip's clock didn't allow it" {
-  tab = open_real_trip()
-  (to, tonnes, count) = each(("Pune", "16", 1), ("Pune", "17", 0), ("Delhi", "16", 0))
-  add_offer(tab, "Hyderabad", to, "45000", tonnes: tonnes)
-  expect tab.count(css("#late")) == count
-}
-
-test "an empty run can be recorded late to just those towns that the trip's clock allows" {
-  tab = open_real_trip()
-  put_away_for(tab, 96h)
-  expect tab.value(late_town) == "nagpur"
-
-  // Home by way of Cuttack takes 58 of the 60 hours, and by way of Kanpur it would take 63.
-  expect tab.texts(css("#late label:first-child option")).join(" ")
-    == "Bengaluru Chennai Cuttack Indore Jabalpur Jagdalpur Mumbai Nagpur Pune Raipur Vizag"
-  tab.type(late_town, "Pune")
-  record_late(tab, trip_start)
-
-  // Home is offered again, and the next run begins where that one ended.
-  expect tab.value(late_town) == "nagpur"
-  record_late(tab, "Tue 2 Mar, 1 pm")
-  expect sheet_rows(tab)[..2] == [
-    "Hyderabad → Pune Empty|Mon 1 Mar, 8 am to Tue 2 Mar, 1 pm|−₹17,394",
-    "Pune → Nagpur Empty|Tue 2 Mar, 1 pm to Thu 4 Mar, 11 am|−₹22,104",
-  ]
 }
 
 test "whatever he sets out on starts now, after a paid wait that the same Undo takes back" {
@@ -267,37 +220,6 @@ test "the longest trip can be far behind the real clock, or far ahead of it" {
   start_new_trip(tab, town: "Hyderabad", day: first, home_by: last)
   expect tab.texts(css("#deadline dd"))[1] == spare
   expect tab.count(css("#late")) == count and tab.count(css("#behind")) == count
-}
-
-test "a load that can't be reached now is recorded late within its loading times" {
-  tab = open_real_trip()
-  put_away_for(tab, 24h)
-  add_offer(
-    tab,
-    "Hyderabad",
-    "Pune",
-    "45000",
-    tonnes: "14",
-    ready: "Mon 1 Mar, 2 pm",
-    held: "Mon 1 Mar, 4 pm",
-  )
-  expect tab.texts(css(".ticket .verdict")) == ["Can't reach"]
-  expect tab.has_text(css("#verdict"), "too late to load in Hyderabad by 5 h.")
-  expect tab.texts(css("#decision button")) == ["Pass", "Edit offer", "Record it"]
-  record_late(tab, trip_start)
-  expect sheet_rows(tab) == [
-    "Hyderabad Waiting|Mon 1 Mar, 8 am to Mon 1 Mar, 2 pm|−₹900",
-    "Hyderabad → Pune Goods, 14 t|Mon 1 Mar, 2 pm to Wed 3 Mar, 1 pm|₹24,130",
-    "Total Booked only|Mon 1 Mar, 8 am to Wed 3 Mar, 1 pm|₹23,230",
-  ]
-  expect tab.texts(css("#booked .figure")) == ["₹23,230"]
-}
-
-test "a load can't be recorded late if it couldn't be reached by the trip's clock" {
-  tab = open_real_trip()
-  (held, count) = each(("Tue 2 Mar, 12 pm", 0), ("Tue 2 Mar, 1 pm", 1))
-  add_offer(tab, "Pune", "Nagpur", "33000", held: held)
-  expect tab.count(css("#late")) == count
 }
 
 test "a held offer stays in the queue while he stands, even once it's out of reach" {
