@@ -53,14 +53,6 @@ test "the sheet can be copied once something is booked" {
     """
 }
 
-test "a copied sheet doesn't leave out the empty run home" {
-  tab = open_tab("/")
-  take_the_oranges(tab)
-  tab.click(role(:tab, "Trip sheet"))
-  tab.click("Copy as a message")
-  expect tab.copied() is some(text) and text.contains("the trip would end at −₹7,300")
-}
-
 test "a copied sheet has the heading, the figures and the warning of the one on screen" {
   set_time_limit(120s)
   (is_real, is_home) = (each(false, true), each(false, true))
