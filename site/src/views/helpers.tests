@@ -110,6 +110,12 @@ pub fn open_real_trip() -> BrowserTab {
   tab
 }
 
+pub fn open_on_tuesday_at_3() -> BrowserTab {
+  tab = open_real_trip()
+  put_away_for(tab, 30h)
+  tab
+}
+
 pub fn saved_desk(tab: BrowserTab) -> Desk {
   json.decode_saved<Desk>(tab.stored(:local, "desk") else panic("it was saved"))
 }

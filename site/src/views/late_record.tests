@@ -2,20 +2,14 @@
 import test_tabs { BrowserTab, css, open_tab, wait }
 
 import ./helpers {
-  add_offer, add_out, highlighted, open_real_trip, put_away_for, record_late, sheet_rows,
-  start_new_trip,
+  add_back, add_direct, add_offer, add_out, change_setting, highlighted, open_on_tuesday_at_3,
+  open_real_trip, put_away_for, record_late, sheet_rows, start_new_trip,
 }
 
 with test_tabs
 
 const late_town = "Left earlier, empty, for"
 const trip_start = "Mon 1 Mar, 8 am"
-
-fn open_on_tuesday_at_3() -> BrowserTab {
-  tab = open_real_trip()
-  put_away_for(tab, 30h)
-  tab
-}
 
 test "a load that's recorded from the trip's clock has no wait before it" {
   tab = open_real_trip()
@@ -122,6 +116,63 @@ test "an empty run can be recorded late to just those towns that the trip's cloc
     "Hyderabad → Pune Empty|Mon 1 Mar, 8 am to Tue 2 Mar, 1 pm|−₹17,394",
     "Pune → Nagpur Empty|Tue 2 Mar, 1 pm to Thu 4 Mar, 11 am|−₹22,104",
   ]
+}
+
+test "a late record waits both before he set out and at the pickup, and one Undo takes it all back" {
+  tab = open_on_tuesday_at_3()
+  add_back(tab)
+  expect tab.texts(css(".ticket .verdict")) == ["Can't reach"]
+  record_late(tab, "Mon 1 Mar, 11 am")
+  expect sheet_rows(tab) == [
+    "Hyderabad Waiting|Mon 1 Mar, 8 am to Mon 1 Mar, 11 am|−₹450",
+    "Hyderabad → Pune Empty|Mon 1 Mar, 11 am to Tue 2 Mar, 4 pm|−₹17,394",
+    "Pune Waiting|Tue 2 Mar, 4 pm to Tue 2 Mar, 8 pm|−₹600",
+    "Pune → Nagpur Goods, 15 t|Wed 3 Mar, 8 am to Fri 5 Mar, 12 pm|₹6,730",
+    "Total Booked only|Mon 1 Mar, 8 am to Fri 5 Mar, 12 pm|−₹11,714",
+  ]
+  expect tab.texts(css("#booked .figure")) == ["−₹11,714"]
+
+  tab.click("Undo")
+  expect tab.texts(css("#booked .figure, .ticket .lane")) == ["₹0", "Pune → Nagpur"]
+  tab.type("Set out on", "Tue 2 Mar, 9 am")
+  expect tab.count(css("#late .alert")) == 0 and not tab.is_disabled("Record it")
+  tab.type("Set out on", "Tue 2 Mar, 10 am")
+  expect tab.texts(css("#late .alert"))
+    == ["It can't be recorded from then, since you'd be too late to load in Pune by 1 h."]
+  expect tab.is_disabled("Record it")
+}
+
+test "a late record leaves just the offers that are held until it ends" {
+  tab = open_real_trip()
+  add_out(tab)
+  add_back(tab)
+  add_direct(tab)
+  put_away_for(tab, 30h)
+  tab.click(css(".lane", text: "Hyderabad → Pune"))
+  record_late(tab, "Mon 1 Mar, 4 pm")
+  expect tab.texts(css("#booked .figure")) == ["₹1,930"] and tab.count(css("li .ticket")) == 0
+
+  tab.click("Undo")
+  tab.click(css(".lane", text: "Hyderabad → Pune"))
+  record_late(tab, "Mon 1 Mar, 3 pm")
+  expect tab.texts(css("#booked .figure")) == ["₹2,080"]
+  expect tab.texts(css(".ticket :is(.lane, .verdict)"))
+    == ["Pune → Nagpur", "Take +₹28,834 against passing"]
+  tab.click("Take this load")
+  expect tab.texts(css("#booked .figure")) == ["₹8,810"]
+}
+
+test "a new rate for the crew applies to the unrecorded hours, in the warning and when they're booked" {
+  tab = open_on_tuesday_at_3()
+  change_setting(tab, "Crew and food, ₹ a day", "2400")
+  expect tab.has_text(css("#behind"), "The crew's pay for that is ₹3,800,")
+  record_late(tab, "Tue 2 Mar, 8 am")
+  expect sheet_rows(tab) == [
+    "Hyderabad Waiting|Mon 1 Mar, 8 am to Mon 1 Mar, 8 pm|−₹2,400",
+    "Hyderabad → Nagpur Empty|Tue 2 Mar, 8 am to Wed 3 Mar, 11 am|−₹16,600",
+    "Total Booked only|Mon 1 Mar, 8 am to Wed 3 Mar, 11 am|−₹19,000",
+  ]
+  expect tab.texts(css("#booked .figure")) == ["−₹19,000"] and tab.count(css("#behind")) == 0
 }
 
 fn hours_listed(tab: BrowserTab) -> List<Text> { tab.texts(css("#late label:last-of-type option")) }

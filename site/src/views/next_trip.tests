@@ -2,8 +2,9 @@
 import test_tabs { BrowserTab, becomes_true, css, open_tab }
 
 import ./helpers {
-  add_back, add_direct, add_offer, add_out, booked_and_hoped, go_without_a_load, open_real_trip,
-  put_away_for, sheet_rows, start_new_trip, take_the_oranges,
+  add_back, add_direct, add_offer, add_out, booked_and_hoped, go_without_a_load,
+  open_on_tuesday_at_3, open_real_trip, put_away_for, record_late, sheet_rows, start_new_trip,
+  take_the_oranges,
 }
 
 with test_tabs
@@ -74,6 +75,16 @@ test "a trip that's booked until 8 pm is followed the next morning, or today if 
   expect tab.value("Home is") == "nagpur"
 }
 
+test "the next trip is suggested from the end of a load that was recorded late" {
+  tab = open_on_tuesday_at_3()
+  add_out(tab)
+  record_late(tab, "Mon 1 Mar, 6 pm")
+  tab.click("New trip")
+  expect suggestion(tab) == "pune 2027-03-03 9 2027-03-07" and warnings(tab) == []
+  tab.type("Free from", "4 pm")
+  expect warnings(tab).size == 1 and warnings(tab)[0].contains("booked until Wed 3 Mar, 5 pm")
+}
+
 test "the warning is for just those real trips that start before the booked end" {
   tab = open_real_trip()
   add_out(tab)
@@ -104,6 +115,17 @@ test "a practice trip, or a real one with nothing booked, is followed from home 
   tab.click("New trip")
   if not is_real { tab.click("Make up calls for practice") }
   expect suggestion(tab) == suggested and warnings(tab) == []
+}
+
+test "a new trip is compared only with the one that it replaces" {
+  tab = open_real_trip()
+  add_direct(tab)
+  tab.click("Take this load")
+  go_without_a_load(tab, "End the trip")
+  tab.click("Plan the next trip")
+  tab.click("Start")
+  tab.click("New trip")
+  expect suggestion(tab) == "nagpur 2027-03-01 0 2027-03-05" and warnings(tab) == []
 }
 
 test "he's warned of a load that another tab booked while the form was open" {

@@ -303,6 +303,15 @@ test "a held offer that's too late for this trip can stay, and Pass still remove
   expect highlighted(tab) == ["Pass"] and not tab.is_visible(can_stay)
 }
 
+test "a hold that ends at the deadline's working hour is written as the next morning" {
+  tab = open_real_trip()
+  add_offer(tab, "Hyderabad", "Delhi", "90000", tonnes: "14", held: "Sat 6 Mar, 8 am")
+  expect tab.texts(css(".stamp")) == ["Home late"]
+  expect tab.has_text(css("#verdict"), "you'd miss your deadline by 3 days 4 h,")
+  expect tab.texts(css(".stay"))
+    == ["You can leave it in the queue until Sat 6 Mar, 8 am. “Pass” removes it."]
+}
+
 test "he's steered to Pass for just those offers that there's no use in keeping" {
   set_time_limit(120s)
   (is_real, is_held) = (each(true, false), each(true, false))

@@ -236,3 +236,22 @@ test "whatever trip another tab starts, an offer gets the dates that he chose, o
   expect first.texts(css(".ticket .time")) == if is_saved { wednesday[..] } else { [] }
   expect is_saved == (day == "2027-03-01" or is_undone)
 }
+
+test "an edit is saved after another tab starts a trip only if that has the same first day" {
+  (day, problems, price): (Str, List<Text>, Str) = each(
+    ("2027-03-02", ["This was changed in another tab. Cancel, and open it again."], "₹33,000"),
+    ("2027-03-01", [], "₹34,000"),
+  )
+
+  (first, second) = (open_real_trip(), open_tab("/"))
+  add_back(first)
+  first.click("Edit offer")
+  first.type("Price to you, ₹", "34000")
+  wait(1s)
+  start_new_trip(second, town: "Pune", day: day, home_by: "2027-03-06")
+  wait(1s)
+  first.click("Weigh it up")
+  expect first.texts(css("dialog .alert")) == problems
+  expect first.texts(css(".ticket .price")) == [price]
+  expect first.texts(css(".ticket .time")) == wednesday
+}

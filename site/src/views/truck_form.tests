@@ -1,6 +1,6 @@
 import test_tabs { becomes_true, css, open_tab, role }
 
-import ./helpers { change_setting, take_the_oranges }
+import ./helpers { add_direct, change_setting, open_real_trip, put_away_for, take_the_oranges }
 
 with test_tabs
 
@@ -70,4 +70,19 @@ test "a form that was left open doesn't bring back the capacity that another tab
   first.type("Diesel, ₹ a litre", "93")
   first.click("Save")
   expect first.texts(css(".stamp")) == List.filled(5, "Too heavy")
+}
+
+test "a truck at home misses an earlier deadline only by when it got there" {
+  tab = open_real_trip()
+  add_direct(tab)
+  tab.click("Take this load")
+
+  // He got home on Tuesday at 6 pm, and it's now Thursday.
+  put_away_for(tab, 72h)
+  change_setting(tab, "Home by 8 pm on", "2027-03-01")
+  expect tab.texts(css("dialog .alert"))
+    == ["At 400 km a day, you'd be home 10 h late even if you left at once."]
+  tab.type("Home by 8 pm on", "2027-03-02")
+  tab.click("Save")
+  expect tab.texts(css("#deadline dd")) == ["Tue 2 Mar", "You're home"]
 }
