@@ -140,6 +140,20 @@ test "a trip that was saved before its terms were kept is read as it was" {
   expect desk.offers[0].load.ready_from is none and desk.offers[0].load.held_until is none
 }
 
+test "a real trip is read and written with the names that earlier versions saved" {
+  terms = `{"truck":{"capacity":16.0,"pace":400,"handling_hours":6,"diesel_price":92.00,`
+    + `"loaded_mileage":4.0,"empty_mileage":5.0,"wear_per_km":4.00,"crew_per_day":1800},`
+    + `"home":"nagpur","first_day":"2027-01-04","days":9}`
+  text = `{"trip":{"plan":`
+    + terms
+    + `,"start":{"town":"nagpur","hour":0},`
+    + `"now":{"town":"nagpur","hour":0},"legs":[]},"offers":[],"is_finished":false,`
+    + `"terms":`
+    + terms
+    + `,"next_id":0}`
+  expect json.decode_saved<Desk>(text) == desk_with(none) and json.encode(desk_with(none)) == text
+}
+
 test "a step that's refused doesn't book the wait before it" {
   fresh = fresh_trip(plan_of(5), from: in_hyderabad)
   var desk = Desk(fresh, none)
