@@ -112,18 +112,18 @@ view Welcome() {
 
 view ClockWarning() {
   (recorded, now) = (state.trip.now, state.now)
-  pay = state.plan.truck.crew_between(recorded.hour, now.hour)
+  pay = state.terms.truck.crew_between(recorded.hour, now.hour)
 
   if state.is_behind {
     <p id="behind" class="alert warning">
       <span>
         if state.is_late {
-          <strong>"Leave for home now. {words.too_far(state.plan, now)} "</strong>
+          <strong>"Leave for home now. {words.too_far(state.terms, now)} "</strong>
         }
         "The trip's clock is {words.span(now.hour - recorded.hour)} behind the real one, so the truck "
-        "is taken to have stood in {now.town.label} since {words.start_time(state.plan, recorded.hour)}. "
+        "is taken to have stood in {now.town.label} since {words.start_time(state.terms, recorded.hour)}. "
         "The crew's pay for that is {words.rupees(pay)}, which is neither booked nor hoped for. "
-        if now.town == state.plan.home { "Ending the trip doesn't book it. " }
+        if now.town == state.terms.home { "Ending the trip doesn't book it. " }
         if state.spare_hours >= 0 { "It's booked when you next take a load or drive." }
       </span>
     </p>

@@ -3,7 +3,7 @@
 import fields
 
 import ./rules/leg { Kind, Leg, Spot }
-import ./rules/plan { Plan }
+import ./rules/terms { Terms }
 import ./rules/trip { Trip }
 import ./words
 
@@ -43,7 +43,7 @@ pub fn rows(trip: Trip) -> List<Row> {
     invariant net_of_legs(found) == trip.legs[..first].sum(stretch => stretch.profit())
 
     if each.kind() == :waiting and trip.legs.get(last + 1)?.kind() == :waiting { continue }
-    figures = total(trip.plan, trip.legs[first..last + 1])
+    figures = total(trip.terms, trip.legs[first..last + 1])
     found.push(Row {
       ..figures,
       id: first,
@@ -55,7 +55,7 @@ pub fn rows(trip: Trip) -> List<Row> {
     first = last + 1
   }
 
-  if not trip.legs.is_empty() { found.push(total(trip.plan, trip.legs)) }
+  if not trip.legs.is_empty() { found.push(total(trip.terms, trip.legs)) }
   found
 }
 
@@ -66,9 +66,9 @@ pub fn heading(is_practice: Bool) -> Str {
 // The total leaves out the way home, and the hours that the truck has stood until `now`, until
 // they're booked.
 pub fn warning(trip: Trip, now: Spot) -> Text? {
-  way_home = trip.plan.way_home(now)
+  way_home = trip.terms.way_home(now)
   if way_home.km() == 0 { return none }
-  pay = trip.plan.truck.crew_between(trip.now.hour, now.hour)
+  pay = trip.terms.truck.crew_between(trip.now.hour, now.hour)
   counting = if pay > 0 {
     ", counting {words.rupees(pay)} of unrecorded pay for the crew"
   } else {
@@ -82,8 +82,8 @@ pub fn warning(trip: Trip, now: Spot) -> Text? {
 
 // Plain text to send to the driver.
 pub fn message(trip: Trip, now: Spot, is_practice: Bool) -> Text {
-  deadline = words.end_time(trip.plan, trip.plan.deadline())
-  var text = "{heading(is_practice)}: home to {trip.plan.home.label} by {deadline}"
+  deadline = words.end_time(trip.terms, trip.terms.deadline())
+  var text = "{heading(is_practice)}: home to {trip.terms.home.label} by {deadline}"
   for row in rows(trip) {
     text.add("\n\n{row.title} ({row.cargo}), {words.km(row.km)}\n{row.times}\n")
     text.add("Freight {words.rupees(row.freight)}, diesel and wear {words.rupees(row.running)}, ")
@@ -96,7 +96,7 @@ pub fn message(trip: Trip, now: Spot, is_practice: Bool) -> Text {
   text
 }
 
-fn total(plan: Plan, legs: [Leg]) -> Row {
+fn total(terms: Terms, legs: [Leg]) -> Row {
   require not legs.is_empty()
   claim result.net == result.freight - result.running - result.tolls - result.crew
   claim result.tolls == legs.sum(each => each.tolls())
@@ -110,7 +110,7 @@ fn total(plan: Plan, legs: [Leg]) -> Row {
     kind: none,
     title: "Total",
     cargo: "Booked only",
-    times: "{words.start_time(plan, start)} to {words.end_time(plan, end)}",
+    times: "{words.start_time(terms, start)} to {words.end_time(terms, end)}",
     km: legs.sum(each => Int(each.km())),
     freight: legs.sum(each => each.freight()),
     running: legs.sum(each => each.diesel + each.wear),

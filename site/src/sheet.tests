@@ -1,7 +1,7 @@
-import ./rules/samples { fresh_trip, plan_of, rice }
+import ./rules/samples { fresh_trip, terms_of, rice }
 
 test "only waits that follow one another share a row" {
-  var trip = fresh_trip(plan_of(21))
+  var trip = fresh_trip(terms_of(21))
   trip.wait(1)
   trip.wait(2)
   trip.carry(rice(:nagpur, :hyderabad, 30_000))

@@ -10,7 +10,7 @@ import ./rules/desk { Desk, Handover, Step }
 import ./rules/forecast { Forecast }
 import ./rules/leg { Spot }
 import ./rules/outset { is_booked_past }
-import ./rules/plan { Plan }
+import ./rules/terms { Terms }
 import ./rules/trip { Trip, begin }
 import ./rules/truck { Truck }
 import ./words
@@ -36,20 +36,20 @@ pub live is_practice = @desk.seed is not none
 pub live is_unreadable = @saved.is_unreadable
 pub live can_undo = @history.can_undo()
 pub live trip = @desk.trip
-pub live plan = @trip.plan
-pub live forecast = Forecast(@plan)
+pub live terms = @trip.terms
+pub live forecast = Forecast(@terms)
 
 // The real clock, counted as the trip counts its hours.
 pub live real_hour = clock.first_hour_from(
-  time.days_between(@plan.first_day, time.date(@local_time)),
+  time.days_between(@terms.first_day, time.date(@local_time)),
   time.time_of_day(@local_time).ms_since_midnight() / 60_000,
 )
 
 // All advice is worked out from here, and whatever the truck sets out on starts here.
 pub live now = @desk.now(@real_hour)
 pub live is_behind = @now != @trip.now
-pub live is_late = @plan.is_late(@now)
-pub live spare_hours = @plan.spare_hours(@now)
+pub live is_late = @terms.is_late(@now)
+pub live spare_hours = @terms.spare_hours(@now)
 pub live best_choice = @forecast.best_choice(@now)
 
 // This is none when the owner is looking at what he can do without a load, or the trip is over.
@@ -79,8 +79,9 @@ fn read_local_time() -> Moment {
 pub fn today() -> time.Date { time.date(read_local_time()) }
 
 fn sample_desk() -> Desk {
-  stated = Plan { truck: Truck {}, home: :nagpur, first_day: today(), days: 10 }
-  Desk(begin(stated, Spot { town: :nagpur, hour: 0 }) else panic("it starts at home"), sample_seed)
+  sample_terms = Terms { truck: Truck {}, home: :nagpur, first_day: today(), days: 10 }
+  fresh = begin(sample_terms, Spot { town: :nagpur, hour: 0 }) else panic("it starts at home")
+  Desk(fresh, sample_seed)
 }
 
 pub fn select(chosen: Selection) { @selection = chosen }
@@ -112,7 +113,7 @@ fn has_hour_turned() -> Bool {
 
 pub fn start_trip(fresh: Trip, is_practice: Bool, was_warned: Bool) -> Bool {
   // A new trip is weighed against the owner's own truck.
-  proved require fresh.plan.truck == @plan.truck
+  proved require fresh.terms.truck == @terms.truck
 
   // It starts with nothing booked.
   proved require fresh.legs.is_empty()
@@ -120,7 +121,7 @@ pub fn start_trip(fresh: Trip, is_practice: Bool, was_warned: Bool) -> Bool {
   // A real one doesn't start while the truck is still booked, unless he was told that it is.
   proved require is_practice
     or was_warned
-    or not is_booked_past(@desk, fresh.plan.first_day, fresh.now.hour)
+    or not is_booked_past(@desk, fresh.terms.first_day, fresh.now.hour)
 
   seed: u32? = if is_practice { u32(Random.below(1 << 32)) } else { none }
   Handover { next, brought, left_behind } = @desk.hand_over(fresh, seed)

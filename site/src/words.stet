@@ -4,7 +4,7 @@ import zone
 import ./rules/clock { Hour, day_starts_at, hours_a_day }
 import ./rules/leg { Spot }
 import ./rules/load { Load }
-import ./rules/plan { Plan }
+import ./rules/terms { Terms }
 import ./rules/truck { Tonnes }
 
 // Groups the digits as in India, so a lakh is 1,00,000.
@@ -47,40 +47,40 @@ pub fn span(hours: Int) -> Text {
   if rest == 0 { whole } else { "{whole} {rest} h" }
 }
 
-pub fn too_far(plan: Plan, spot: Spot) -> Text {
-  late_by = span(-plan.spare_hours(spot))
-  "At {km(plan.truck.pace)} a day, you'd be home {late_by} late even if you left at once."
+pub fn too_far(terms: Terms, spot: Spot) -> Text {
+  late_by = span(-terms.spare_hours(spot))
+  "At {km(terms.truck.pace)} a day, you'd be home {late_by} late even if you left at once."
 }
 
 // `day` counts from zero.
-pub fn date(plan: Plan, day: Int) -> Text {
-  zone.format("%a %-d %b", plan.date(day).start_of_day())
+pub fn date(terms: Terms, day: Int) -> Text {
+  zone.format("%a %-d %b", terms.date(day).start_of_day())
 }
 
-pub fn short_date(plan: Plan, day: Int) -> Text {
-  zone.format("%a %-d", plan.date(day).start_of_day())
+pub fn short_date(terms: Terms, day: Int) -> Text {
+  zone.format("%a %-d", terms.date(day).start_of_day())
 }
 
 // The hour between two days is the morning for something that starts then, unless the trip is over.
-pub fn start_time(plan: Plan, hour: Hour) -> Text {
-  if hour == plan.deadline() { return end_time(plan, hour) }
-  time_on(plan, hour / hours_a_day, hour)
+pub fn start_time(terms: Terms, hour: Hour) -> Text {
+  if hour == terms.deadline() { return end_time(terms, hour) }
+  time_on(terms, hour / hours_a_day, hour)
 }
 
 // The hour between two days is the evening for something that ends then.
-pub fn end_time(plan: Plan, hour: Hour) -> Text {
-  time_on(plan, max(hour - 1, 0) / hours_a_day, hour)
+pub fn end_time(terms: Terms, hour: Hour) -> Text {
+  time_on(terms, max(hour - 1, 0) / hours_a_day, hour)
 }
 
 // The hour between two days is always the morning, even at the deadline.
-pub fn working_hour(plan: Plan, hour: Int) -> Text {
-  time_on(plan, hour.floor_div(hours_a_day), hour)
+pub fn working_hour(terms: Terms, hour: Int) -> Text {
+  time_on(terms, hour.floor_div(hours_a_day), hour)
 }
 
 // The broker's times for a load.
-pub fn loading_times(plan: Plan, load: Load) -> List<Text> {
+pub fn loading_times(terms: Terms, load: Load) -> List<Text> {
   [("Ready from", load.ready_from), ("Held until", load.held_until)].filter_map(((label, time)) => {
-    time.map(hour => "{label} {working_hour(plan, hour)}")
+    time.map(hour => "{label} {working_hour(terms, hour)}")
   })
 }
 
@@ -95,6 +95,6 @@ pub fn time_of_day(hours_worked: Int) -> Text {
   "{(hour + 11) % 12 + 1} {if hour < 12 { "am" } else { "pm" }}"
 }
 
-fn time_on(plan: Plan, day: Int, hour: Int) -> Text {
-  "{date(plan, day)}, {time_of_day(hour - day * hours_a_day)}"
+fn time_on(terms: Terms, day: Int, hour: Int) -> Text {
+  "{date(terms, day)}, {time_of_day(hour - day * hours_a_day)}"
 }

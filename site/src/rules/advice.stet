@@ -1,12 +1,12 @@
-// Whether to take a load, and what to ask for it. The forecast only ranks the loads that the plan
-// allows, so no mistake in it can get a forbidden one recommended.
+// Whether to take a load, and what to ask for it. The forecast only ranks the loads that the terms
+// allow, so no mistake in it can get a forbidden one recommended.
 import ./forecast { Forecast }
 import ./leg { Spot }
 import ./lineup {
   Lineup, begins_a_best_lineup, does_no_harm, gain, is_best_gain, is_best_lineup, is_unbeaten,
 }
 import ./load { Load, Price }
-import ./plan { Obstacle, is_allowed }
+import ./terms { Obstacle, is_allowed }
 
 // Prices are haggled in steps of this many rupees.
 const price_step = 500
@@ -33,7 +33,7 @@ pub type Advice = ruled_out(Obstacle) | valued(Worth)
 // `rivals` are the other loads on offer now, in the order that they were added.
 pub fn advise(forecast: Forecast, spot: Spot, load: Load, rivals: [Load]) -> Advice {
   // A load that's too heavy or too late gets no recommendation and no price. Every other does.
-  claim (result is :valued(_)) == is_allowed(forecast.plan, spot, load)
+  claim (result is :valued(_)) == is_allowed(forecast.terms, spot, load)
   claim if result is :valued(worth) {
     (worth.verdict is :accept | :next) == is_unbeaten(worth.best.edge, forecast, spot, rivals)
   }
@@ -42,7 +42,7 @@ pub fn advise(forecast: Forecast, spot: Spot, load: Load, rivals: [Load]) -> Adv
     (worth.verdict == :accept) == begins_a_best_lineup(forecast, spot, load, rivals)
   }
 
-  claim if result is :valued(worth) { does_no_harm(forecast.plan, spot, load, worth.best.pair) }
+  claim if result is :valued(worth) { does_no_harm(forecast.terms, spot, load, worth.best.pair) }
 
   // The owner is never told to ask for less than he's been offered, or less than he needs.
   claim if result is :valued(worth) {
@@ -64,7 +64,7 @@ pub fn advise(forecast: Forecast, spot: Spot, load: Load, rivals: [Load]) -> Adv
       and (worth.verdict == :pass) == (worth.break_even * 100 > load.price * 115)
   }
 
-  if forecast.plan.obstacle(spot, load) is some(obstacle) { return :ruled_out(obstacle) }
+  if forecast.terms.obstacle(spot, load) is some(obstacle) { return :ruled_out(obstacle) }
 
   best = lineup.best_with(forecast, spot, load, rivals)
   break_even = load.price - best.edge + lineup.best_edge(forecast, spot, rivals)

@@ -1,6 +1,6 @@
 import ./forecast { Outlook }
 import ./load { Price }
-import ./samples { at_home, in_hyderabad, plan_of, rice }
+import ./samples { at_home, in_hyderabad, terms_of, rice }
 import ./towns { Town }
 
 fn worth_of(advice: Advice) -> Worth {
@@ -11,7 +11,7 @@ fn worth_of(advice: Advice) -> Worth {
 // With two days to get home from Hyderabad, no later call can be taken. So the choice is between an
 // empty run for ₹15,850 and a load to Nagpur, which costs ₹19,050 to haul.
 fn homeward(price: Price, rivals: [Load] = []) -> Worth {
-  worth_of(advise(Forecast(plan_of(2)), in_hyderabad, rice(:hyderabad, :nagpur, price), rivals))
+  worth_of(advise(Forecast(terms_of(2)), in_hyderabad, rice(:hyderabad, :nagpur, price), rivals))
 }
 
 test "a load that loses money is worth taking if running home empty loses more" {
@@ -38,7 +38,7 @@ test "a better offer raises the bar, unless it's ruled out" {
 }
 
 test "a high rate to a town with no freight is worse than a low one to a busy town" {
-  forecast = Forecast(plan_of(10))
+  forecast = Forecast(terms_of(10))
   patna = rice(:nagpur, :patna, 55 * 980)
   mumbai = rice(:nagpur, :mumbai, 48 * 800)
   expect worth_of(advise(forecast, at_home, patna, [])).best.edge
@@ -47,7 +47,7 @@ test "a high rate to a town with no freight is worse than a low one to a busy to
 
 test "a load is recommended at its counteroffer" (from: Town, to: Town, price: u16) {
   if from == to { return }
-  forecast = Forecast(plan_of(12))
+  forecast = Forecast(terms_of(12))
   load = rice(from, to, Int(price) + 1)
   rivals = [rice(:nagpur, :mumbai, 45_000)]
   :valued(worth) = advise(forecast, at_home, load, rivals) else return

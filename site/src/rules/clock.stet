@@ -15,7 +15,7 @@ pub fn hours_until_next_calls(hour: Hour) -> Size {
 }
 
 // The first working hour that hasn't yet gone by, at this minute of a trip's `day`, which counts
-// from zero. It rounds up, so that no plan counts on time that's gone.
+// from zero. It rounds up, so that no advice counts on time that's gone.
 pub fn first_hour_from(day: Int, minute: Int) -> Hour {
   require 0 <= minute < 24 * 60
   claim minute_of(result) >= day * 24 * 60 + minute

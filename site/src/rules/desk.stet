@@ -9,7 +9,7 @@ import ./leg { Spot }
 import ./lineup { does_no_harm }
 import ./load { Load, Price }
 import ./market
-import ./plan { Days, Plan, is_allowed, is_in_reach }
+import ./terms { Days, Terms, is_allowed, is_in_reach, no_detour_is_quicker, no_load_is_a_shortcut }
 import ./towns { Town }
 import ./trip { Trip, cost_until, has_added, has_hauled }
 import ./truck { Truck }
@@ -50,10 +50,10 @@ pub type Desk {
   pub readonly offers: List<Offer> = [],
   pub readonly is_finished: Bool = false,
   // The costs and the deadline that every leg was driven under, or none if they weren't all alike.
-  pub readonly terms: Plan? = none,
+  pub readonly driven_under: Terms? = none,
   next_id: Int = 0,
 }
-  claim if @is_finished { @trip.now.town == @trip.plan.home }
+  claim if @is_finished { @trip.now.town == @trip.terms.home }
   // An id names just one offer.
   claim every offer in @offers { offer.id < @next_id }
   // allow(slow-guard): a queue holds a handful of offers.
@@ -61,15 +61,16 @@ pub type Desk {
     every earlier in 0..later { @offers[earlier].id != @offers[later].id }
   }
 
-pub Desk is Json
+// Saved trips have an older name for this field.
+pub Desk is Json { driven_under as "terms" }
 
 pub fn Desk.new(trip: Trip, seed: u32?) -> Desk {
   claim result.trip == trip and result.seed == seed and not result.is_finished
   claim if seed is none { result.offers.is_empty() }
   claim every offer in result.offers { offer.broker is :made_up(_) }
 
-  terms: Plan? = if trip.legs.is_empty() { trip.plan } else { none }
-  var desk = Desk { trip, seed, terms }
+  driven_under: Terms? = if trip.legs.is_empty() { trip.terms } else { none }
+  var desk = Desk { trip, seed, driven_under }
   desk.hear_calls()
   desk
 }
@@ -79,7 +80,7 @@ pub data Handover { next: Desk, brought: Int, left_behind: Int }
 
 pub fn Desk.hand_over(self, fresh: Trip, seed: u32?) -> Handover {
   spec is_real = @seed is none
-  spec coming = @offers.filter(offer => is_held_at_start(offer.load, @trip.plan, fresh))
+  spec coming = @offers.filter(offer => is_held_at_start(offer.load, @trip.terms, fresh))
 
   claim result.next.trip == fresh and result.next.seed == seed and not result.next.is_finished
 
@@ -87,7 +88,7 @@ pub fn Desk.hand_over(self, fresh: Trip, seed: u32?) -> Handover {
   // their old order.
   claim if is_real and seed is none {
     result.next.offers.size == coming.size and every i in 0..coming.size {
-      is_same_offer(coming[i], @trip.plan, result.next.offers[i], fresh.plan)
+      is_same_offer(coming[i], @trip.terms, result.next.offers[i], fresh.terms)
     }
   }
 
@@ -117,7 +118,7 @@ pub fn Desk.hand_over(self, fresh: Trip, seed: u32?) -> Handover {
   if seed is not none { return Handover { next, brought: 0, left_behind: held } }
 
   // Each trip counts its hours from its own first morning.
-  morning = time.days_between(@trip.plan.first_day, fresh.plan.first_day) * hours_a_day
+  morning = time.days_between(@trip.terms.first_day, fresh.terms.first_day) * hours_a_day
   next.next_id = @next_id
   next.offers = @offers
     .filter(offer => offer.load.held_until is some(last) and last >= morning + fresh.now.hour)
@@ -265,24 +266,24 @@ pub fn Desk.apply(edit self, step: Step, real_hour: Hour) {
 
 pub fn Desk.advice_on(self, offer: Offer, forecast: Forecast, real_hour: Hour) -> Advice {
   // A forecast for some other truck or deadline would apply the wrong limits.
-  require forecast.plan == @trip.plan
+  require forecast.terms == @trip.terms
   spec now = @now(real_hour)
-  claim (result is :valued(_)) == is_allowed(@trip.plan, now, offer.load)
-  claim (result == :ruled_out(:too_heavy)) == (offer.load.tonnes > @trip.plan.truck.capacity)
+  claim (result is :valued(_)) == is_allowed(@trip.terms, now, offer.load)
+  claim (result == :ruled_out(:too_heavy)) == (offer.load.tonnes > @trip.terms.truck.capacity)
   claim (result == :ruled_out(:cannot_reach))
-    == (offer.load.tonnes <= @trip.plan.truck.capacity
-      and not is_in_reach(@trip.plan, now, offer.load))
+    == (offer.load.tonnes <= @trip.terms.truck.capacity
+      and not is_in_reach(@trip.terms, now, offer.load))
 
   // However little the owner has recorded, he's never sent after a load that he couldn't start on
   // now and still be home on time.
   claim if result is :valued(_) and @seed is none and not @is_finished {
-    is_allowed(@trip.plan, Spot { town: @trip.now.town, hour: real_hour }, offer.load)
+    is_allowed(@trip.terms, Spot { town: @trip.now.town, hour: real_hour }, offer.load)
   }
 
   // Alone or in a pair, no load that he's shown is too heavy, is loaded outside the broker's times
   // or leaves him unable to get home on time.
   claim if result is :valued(worth) {
-    does_no_harm(forecast.plan, now, offer.load, worth.best.pair)
+    does_no_harm(forecast.terms, now, offer.load, worth.best.pair)
   }
 
   // "Take" goes to just those offers that begin a lineup that does at least as well as passing and
@@ -335,7 +336,7 @@ pub proof fn an_unrecorded_wait_changes_no_advice(
   real_hour: Hour,
 ) {
   require desk.seed is none and not desk.is_finished and not recorded.is_finished
-  require desk.trip.plan == forecast.plan and recorded.trip.plan == forecast.plan
+  require desk.trip.terms == forecast.terms and recorded.trip.terms == forecast.terms
   require recorded.trip.now == Spot { ..desk.trip.now, hour: max(desk.trip.now.hour, real_hour) }
   require identical(recorded.offers, desk.offers)
 
@@ -360,31 +361,31 @@ pub proof fn a_late_truck_is_sent_nowhere(
 ) {
   spec now = desk.now(real_hour)
 
-  require forecast.plan == desk.trip.plan and not desk.trip.plan.can_get_home(now)
+  require forecast.terms == desk.trip.terms and not desk.trip.terms.can_get_home(now)
 
   claim if desk.advice_on(offer, forecast, real_hour) returns advised { advised is :ruled_out(_) }
   claim if step.starts_now() { not is_possible(desk, step, now) }
 
   // Neither a load nor another town is a quicker way home.
-  prove every load: Load { not is_allowed(desk.trip.plan, now, load) } by {
-    plan.no_load_is_a_shortcut(desk.trip.plan, now, load)
+  prove every load: Load { not is_allowed(desk.trip.terms, now, load) } by {
+    no_load_is_a_shortcut(desk.trip.terms, now, load)
   }
 
   if step is :move(:drive(town)) {
-    plan.no_detour_is_quicker(desk.trip.plan, now.town, town, desk.trip.plan.home)
+    no_detour_is_quicker(desk.trip.terms, now.town, town, desk.trip.terms.home)
   }
 }
 
 // The offer to take, if the trip's clock is up to date.
 pub fn Desk.recommended(self, forecast: Forecast) -> Offer? {
   claim if result is some(offer) {
-    is_allowed(@trip.plan, @trip.now, offer.load)
+    is_allowed(@trip.terms, @trip.now, offer.load)
       and is_best_offer(self, offer, forecast, @trip.now)
   }
 
   claim if result is none {
     every offer in @offers {
-      not (is_allowed(@trip.plan, @trip.now, offer.load)
+      not (is_allowed(@trip.terms, @trip.now, offer.load)
         and is_best_offer(self, offer, forecast, @trip.now))
     }
   }
@@ -480,12 +481,16 @@ fn Desk.position(self, id: Int) -> Int {
 fn Desk.revise(edit self, truck: Truck, days: Days) {
   @trip.revise(truck, days)
   if @is_finished { return }
-  if @trip.legs.is_empty() { @terms = @trip.plan } else if @terms != @trip.plan { @terms = none }
+  if @trip.legs.is_empty() {
+    @driven_under = @trip.terms
+  } else if @driven_under != @trip.terms {
+    @driven_under = none
+  }
 }
 
 // A real trip's held offers are kept for the next one.
 fn Desk.finish(edit self) {
-  if @trip.now.town != @trip.plan.home { fail Refusal.not_home }
+  if @trip.now.town != @trip.terms.home { fail Refusal.not_home }
   if @seed is none { @offers.retain(offer => offer.load.is_held()) } else { @offers.clear() }
   @is_finished = true
 }
@@ -509,29 +514,29 @@ spec fn set_out_at(step: Step, now: Hour) -> Hour {
 }
 
 spec fn is_possible(desk: Desk, step: Step, now: Spot) -> Bool {
-  (stated, recorded) = (desk.trip.plan, desk.trip.now)
+  (terms, recorded) = (desk.trip.terms, desk.trip.now)
   if desk.is_finished and step is not :revise(_, _) { return false }
   match step {
     :accept(id) => any offer in desk.offers {
-      offer.id == id and is_allowed(stated, now, offer.load)
+      offer.id == id and is_allowed(terms, now, offer.load)
     }
     :took_earlier(id, hour) => recorded.hour <= hour < now.hour and any offer in desk.offers {
-      offer.id == id and is_allowed(stated, Spot { ..now, hour }, offer.load)
+      offer.id == id and is_allowed(terms, Spot { ..now, hour }, offer.load)
     }
     :pass(id) | :haggle(id, _) | :correct(id, _) => any offer in desk.offers { offer.id == id }
     :enter(_) => true
-    :move(:finish) => now.town == stated.home
-    :move(:wait) => desk.seed is not none and stated.spare_hours(now) >= 6 - now.hour % 6
-    :move(:drive(town)) => stated.can_get_home(leg.empty_run(stated.truck, now, town).end)
+    :move(:finish) => now.town == terms.home
+    :move(:wait) => desk.seed is not none and terms.spare_hours(now) >= 6 - now.hour % 6
+    :move(:drive(town)) => terms.can_get_home(leg.empty_run(terms.truck, now, town).end)
     :drove_earlier(town, hour) => recorded.hour <= hour < now.hour
-      and stated.can_get_home(leg.empty_run(stated.truck, Spot { ..now, hour }, town).end)
-    :wait_an_hour => desk.seed is not none and stated.spare_hours(now) >= 1
-    :revise(truck, days) => Plan { ..stated, truck, days }.can_get_home(recorded)
+      and terms.can_get_home(leg.empty_run(terms.truck, Spot { ..now, hour }, town).end)
+    :wait_an_hour => desk.seed is not none and terms.spare_hours(now) >= 1
+    :revise(truck, days) => Terms { ..terms, truck, days }.can_get_home(recorded)
   }
 }
 
 spec fn is_booked(before: Trip, after: Trip, start: Spot, load: Load) -> Bool {
-  haul = leg.haul(before.plan.truck, start, load)
+  haul = leg.haul(before.terms.truck, start, load)
   has_hauled(before, after, start, load)
     and after.freight() == before.freight() + load.price
     and after.cost() == before.cost() + cost_until(before, start) + haul.cost()
@@ -539,7 +544,7 @@ spec fn is_booked(before: Trip, after: Trip, start: Spot, load: Load) -> Bool {
 
 // What a step that isn't about an offer does to the trip.
 spec fn has_taken_step(before: Trip, after: Trip, step: Step, start: Spot) -> Bool {
-  rates = before.plan.truck
+  rates = before.terms.truck
   match step {
     :move(:drive(town)) | :drove_earlier(town, _) => {
       has_added(before, after, [leg.empty_run(rates, start, town)])
@@ -547,7 +552,7 @@ spec fn has_taken_step(before: Trip, after: Trip, step: Step, start: Spot) -> Bo
     :move(:wait) => has_added(before, after, [leg.wait(rates, start, 6 - start.hour % 6)])
     :wait_an_hour => has_added(before, after, [leg.wait(rates, start, 1)])
     :move(:finish) => after == before
-    :revise(truck, days) => after.plan == Plan { ..before.plan, truck, days }
+    :revise(truck, days) => after.terms == Terms { ..before.terms, truck, days }
       and after.legs == before.legs
       and after.now == before.now
     else => true
@@ -566,22 +571,22 @@ pub spec fn by_calendar(first_day: time.Date, hour: Int) -> Int {
   first_day.day_number() * 12 + hour
 }
 
-spec fn is_held_at_start(load: Load, heard_on: Plan, fresh: Trip) -> Bool {
+spec fn is_held_at_start(load: Load, old_terms: Terms, fresh: Trip) -> Bool {
   load.held_until is some(last)
-    and by_calendar(heard_on.first_day, last) >= by_calendar(fresh.plan.first_day, fresh.now.hour)
+    and by_calendar(old_terms.first_day, last) >= by_calendar(fresh.terms.first_day, fresh.now.hour)
 }
 
 // Nothing differs but how the two trips count the same loading times.
-spec fn is_same_offer(before: Offer, old_plan: Plan, after: Offer, new_plan: Plan) -> Bool {
+spec fn is_same_offer(before: Offer, old_terms: Terms, after: Offer, new_terms: Terms) -> Bool {
   (was, now) = (before.load, after.load)
   after.id == before.id
     and after.broker == before.broker
     and Load { ..now, ready_from: none, held_until: none }
       == Load { ..was, ready_from: none, held_until: none }
-    and now.ready_from.map(hour => by_calendar(new_plan.first_day, hour))
-      == was.ready_from.map(hour => by_calendar(old_plan.first_day, hour))
-    and now.held_until.map(hour => by_calendar(new_plan.first_day, hour))
-      == was.held_until.map(hour => by_calendar(old_plan.first_day, hour))
+    and now.ready_from.map(hour => by_calendar(new_terms.first_day, hour))
+      == was.ready_from.map(hour => by_calendar(old_terms.first_day, hour))
+    and now.held_until.map(hour => by_calendar(new_terms.first_day, hour))
+      == was.held_until.map(hour => by_calendar(old_terms.first_day, hour))
 }
 
 // A step changes only the offer that it names.

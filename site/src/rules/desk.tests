@@ -1,10 +1,10 @@
 import ./advice { Verdict }
 import ./lanes
 import ./leg { Spot }
-import ./plan { Obstacle }
-import ./samples { at_home, fresh_trip, in_hyderabad, plan_of, rice }
+import ./samples { at_home, fresh_trip, in_hyderabad, terms_of, rice }
+import ./terms { Obstacle }
 
-fn desk_with(seed: u32?) -> Desk { Desk(fresh_trip(plan_of(9)), seed) }
+fn desk_with(seed: u32?) -> Desk { Desk(fresh_trip(terms_of(9)), seed) }
 
 test "taking one offer lets the others lapse, and it can't be taken twice" {
   var desk = desk_with(none)
@@ -17,7 +17,7 @@ test "taking one offer lets the others lapse, and it can't be taken twice" {
 
 test "the best allowed offer is recommended, and the next best once that's passed" {
   var desk = desk_with(none)
-  forecast = Forecast(desk.trip.plan)
+  forecast = Forecast(desk.trip.terms)
   desk.apply(:enter(rice(:nagpur, :mumbai, 99_000, tonnes: 20.0)), 0)
   desk.apply(:enter(rice(:nagpur, :mumbai, 60_000)), 0)
   desk.apply(:enter(rice(:nagpur, :mumbai, 70_000)), 0)
@@ -95,8 +95,8 @@ test "an offer that has lapsed isn't mistaken for a later one" {
 
 test "a broker's answer turns Counter into Pass, and changes no other verdict" {
   // As advice.tests works out, a load home from here breaks even at ₹3,200.
-  fresh = fresh_trip(plan_of(2), from: in_hyderabad)
-  (desk, forecast) = (Desk(fresh, none), Forecast(fresh.plan))
+  fresh = fresh_trip(terms_of(2), from: in_hyderabad)
+  (desk, forecast) = (Desk(fresh, none), Forecast(fresh.terms))
   (broker, expected) = each(
     (Broker.real, [Verdict.accept, :counter, :pass]),
     (Broker.made_up(4000), [Verdict.accept, :counter, :pass]),
@@ -111,9 +111,9 @@ test "a broker's answer turns Counter into Pass, and changes no other verdict" {
 }
 
 test "an offer is weighed against the others in the queue, and not against itself" {
-  fresh = fresh_trip(plan_of(2), from: in_hyderabad)
+  fresh = fresh_trip(terms_of(2), from: in_hyderabad)
   var desk = Desk(fresh, none)
-  forecast = Forecast(fresh.plan)
+  forecast = Forecast(fresh.terms)
   for price in [9000, 20_000, 12_000] { desk.apply(:enter(rice(:hyderabad, :nagpur, price)), 0) }
   for i, break_even in [20_000, 12_000, 20_000] {
     expect desk.advice_on(desk.offers[i], forecast, 0) is :valued(worth)
@@ -135,7 +135,7 @@ test "a trip that was saved before its terms were kept is read as it was" {
     + `"load":{"goods":"Goods","from":"hyderabad","to":"nagpur","tonnes":7.5,"price":21000},`
     + `"broker":"real"}],"is_finished":false,"next_id":6}`
   desk = json.decode_saved<Desk>(text)
-  expect desk.trip.booked() == 8550 and desk.terms is none
+  expect desk.trip.booked() == 8550 and desk.driven_under is none
   expect desk.offers.map(offer => offer.load.price) == [21_000]
   expect desk.offers[0].load.ready_from is none and desk.offers[0].load.held_until is none
 }
@@ -155,7 +155,7 @@ test "a real trip is read and written with the names that earlier versions saved
 }
 
 test "a step that's refused doesn't book the wait before it" {
-  fresh = fresh_trip(plan_of(5), from: in_hyderabad)
+  fresh = fresh_trip(terms_of(5), from: in_hyderabad)
   var desk = Desk(fresh, none)
   desk.apply(:enter(rice(:hyderabad, :nagpur, 12_000)), 0)
   before = copy desk
@@ -198,31 +198,31 @@ test "whatever he has done and however late it is, what's advised can be done" (
   steps: List<(Step, u8)>,
   hour: u8,
 ) {
-  var desk = Desk(trip.begin(plan_of(9), Spot { town, hour: 0 }) else return, seed)
+  var desk = Desk(trip.begin(terms_of(9), Spot { town, hour: 0 }) else return, seed)
   for (step, pressed_at) in steps {
     if step != :move(:finish) {
       _ = desk.apply(step, Int(pressed_at) / 2) catch _ {}
     }
   }
 
-  (stated, forecast, real_hour) = (desk.trip.plan, Forecast(desk.trip.plan), Int(hour))
+  (terms, forecast, real_hour) = (desk.trip.terms, Forecast(desk.trip.terms), Int(hour))
   now = desk.now(real_hour)
   for choice in forecast.choices(now) {
     if choice.move == :wait and seed is none {
       // He waits without booking it, and can still drive home when the calls come.
       var waited = copy desk
-      waited.apply(:move(:drive(stated.home)), now.hour + clock.hours_until_next_calls(now.hour))
+      waited.apply(:move(:drive(terms.home)), now.hour + clock.hours_until_next_calls(now.hour))
     } else {
       var tried = copy desk
       tried.apply(:move(choice.move), real_hour)
     }
   }
 
-  expect forecast.choices(now).is_empty() == stated.is_late(now)
-  if stated.is_late(now) {
-    expect desk.hoped_for(forecast, real_hour) == -stated.way_home(now).cost()
-  } else if not stated.can_get_home(now) {
-    expect now.town == stated.home and desk.hoped_for(forecast, real_hour) == 0
+  expect forecast.choices(now).is_empty() == terms.is_late(now)
+  if terms.is_late(now) {
+    expect desk.hoped_for(forecast, real_hour) == -terms.way_home(now).cost()
+  } else if not terms.can_get_home(now) {
+    expect now.town == terms.home and desk.hoped_for(forecast, real_hour) == 0
   }
 }
 
@@ -269,9 +269,9 @@ test "ending a trip keeps just its held offers, and only if it's real" {
   }
 
   desk.apply(:move(:finish), 7)
-  desk.apply(:revise(desk.trip.plan.truck, 10), 7)
+  desk.apply(:revise(desk.trip.terms.truck, 10), 7)
   expect desk.loads() == if seed is none { held[..] } else { [] }
-  expect desk.hoped_for(Forecast(desk.trip.plan), 7) == 0
+  expect desk.hoped_for(Forecast(desk.trip.terms), 7) == 0
   for offer in copy desk.offers {
     expect desk.apply(:accept(offer.id), 7) fails Refusal.trip_over
   }
@@ -289,8 +289,8 @@ test "on a practice trip, the new calls have no times, and come after what's hel
 
 // A trip from home that starts at `hour`, on the day that's `days_later` than the samples'.
 fn trip_from(days_later: Int, hour: Hour) -> Trip {
-  stated = Plan { ..plan_of(9), first_day: plan_of(9).date(days_later) }
-  fresh_trip(stated, from: Spot { ..at_home, hour })
+  terms = Terms { ..terms_of(9), first_day: terms_of(9).date(days_later) }
+  fresh_trip(terms, from: Spot { ..at_home, hour })
 }
 
 test "held offers keep their order and their times by the calendar, whenever the next trip starts" {
@@ -328,7 +328,7 @@ test "an offer is unchanged by a round of trips between the ends of the calendar
   var desk = Desk(last, none)
   desk.apply(:enter(Load { ..rice(:nagpur, :raipur, 30_000), ready_from: 0, held_until: 251 }), 0)
   early = desk.hand_over(first, none).next
-  expect early.advice_on(early.offers[0], Forecast(first.plan), 0) == :ruled_out(:too_late)
+  expect early.advice_on(early.offers[0], Forecast(first.terms), 0) == :ruled_out(:too_late)
   expect early.hand_over(last, none).next.offers == desk.offers
 }
 

@@ -33,8 +33,8 @@ fn advised_step(desk: Desk, forecast: Forecast) -> Step {
 // Takes the allowed load with the highest rate for each km. If there's none, it waits for one more
 // round of calls, and then goes home.
 fn chasing_step(desk: Desk) -> Step {
-  (plan, now) = (desk.trip.plan, desk.trip.now)
-  allowed = desk.offers.filter(offer => plan.obstacle(now, offer.load) is none)
+  (terms, now) = (desk.trip.terms, desk.trip.now)
+  allowed = desk.offers.filter(offer => terms.obstacle(now, offer.load) is none)
   if allowed.max_by(offer => offer.load.rate_per_km()) is some(offer) { return :accept(offer.id) }
 
   has_waited = desk.trip.legs.last()?.kind() == :waiting
@@ -42,5 +42,5 @@ fn chasing_step(desk: Desk) -> Step {
     return :move(:wait)
   }
 
-  :move(if now.town == plan.home { :finish } else { :drive(plan.home) })
+  :move(if now.town == terms.home { :finish } else { :drive(terms.home) })
 }

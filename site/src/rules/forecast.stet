@@ -3,7 +3,7 @@
 import ./clock
 import ./leg { Haul, Leg, Spot }
 import ./market { Prospect }
-import ./plan { Plan }
+import ./terms { Terms }
 import ./towns { Town }
 
 // Averages over the rest of the trip. They're floats, and booked rupees are Ints, so the compiler
@@ -16,18 +16,18 @@ pub type Move = finish | wait | drive(Town)
 pub data Choice { move: Move, outlook: Outlook }
 
 // There's an outlook for each hour and town, which is none where home is out of reach.
-pub type Forecast { pub readonly plan: Plan, outlooks: List<Outlook?> }
+pub type Forecast { pub readonly terms: Terms, outlooks: List<Outlook?> }
 
-pub fn Forecast.new(plan: Plan) -> Forecast {
+pub fn Forecast.new(terms: Terms) -> Forecast {
   prospects = Town.all.map(town => market.prospects(town))
   unknown: Outlook? = none
   var forecast = Forecast {
-    plan,
-    outlooks: List.filled((plan.deadline() + 1) * Town.all.size, unknown),
+    terms,
+    outlooks: List.filled((terms.deadline() + 1) * Town.all.size, unknown),
   }
 
   // Every leg ends at a later hour than it starts, so what it leads to is already known.
-  for hour in reverse 0..=plan.deadline() {
+  for hour in reverse 0..=terms.deadline() {
     for town in Town.all {
       spot = Spot { town, hour }
       fallback = forecast.choices(spot).first()?.outlook else continue
@@ -48,14 +48,14 @@ pub fn Forecast.at(self, spot: Spot) -> Outlook? { try @outlooks.get(index(spot)
 // Every move that leaves time to get home, with the best first. At home, the trip can always end.
 pub fn Forecast.choices(self, spot: Spot) -> List<Choice> {
   var found = List<Choice>()
-  if spot.town == @plan.home { found.push(Choice { move: :finish, outlook: Outlook {} }) }
-  if not @plan.can_get_home(spot) { return found }
+  if spot.town == @terms.home { found.push(Choice { move: :finish, outlook: Outlook {} }) }
+  if not @terms.can_get_home(spot) { return found }
 
   for town in Town.all {
     (move, next) = if town == spot.town {
-      (Move.wait, leg.wait(@plan.truck, spot, clock.hours_until_next_calls(spot.hour)))
+      (Move.wait, leg.wait(@terms.truck, spot, clock.hours_until_next_calls(spot.hour)))
     } else {
-      (Move.drive(town), leg.empty_run(@plan.truck, spot, town))
+      (Move.drive(town), leg.empty_run(@terms.truck, spot, town))
     }
 
     if @at(next.end) is some(later) { found.push(Choice { move, outlook: later.including(next) }) }
@@ -67,8 +67,8 @@ pub fn Forecast.choices(self, spot: Spot) -> List<Choice> {
 
 // A truck that's late has no choices, and should run home at once.
 pub fn Forecast.best_choice(self, spot: Spot) -> Choice {
-  if not @plan.is_late(spot) { return @choices(spot)[0] }
-  Choice { move: :drive(@plan.home), outlook: Outlook {}.including(@plan.way_home(spot)) }
+  if not @terms.is_late(spot) { return @choices(spot)[0] }
+  Choice { move: :drive(@terms.home), outlook: Outlook {}.including(@terms.way_home(spot)) }
 }
 
 // The owner takes the best load that's offered, if it beats `fallback`. So going from the worst
@@ -76,8 +76,8 @@ pub fn Forecast.best_choice(self, spot: Spot) -> Choice {
 fn Forecast.before_calls(self, spot: Spot, prospects: [Prospect], fallback: Outlook) -> Outlook {
   var better = List<(Outlook, Int)>()
   for prospect in prospects {
-    if @plan.obstacle(spot, prospect.load) is not none { continue }
-    outlook = @taking(leg.haul(@plan.truck, spot, prospect.load))
+    if @terms.obstacle(spot, prospect.load) is not none { continue }
+    outlook = @taking(leg.haul(@terms.truck, spot, prospect.load))
     if outlook.profit > fallback.profit { better.push((outlook, prospect.chance)) }
   }
 

@@ -1,4 +1,4 @@
-import ./samples { at_home, plan_of }
+import ./samples { at_home, terms_of }
 import ./truck { Truck }
 
 fn outlook_at(forecast: Forecast, town: Town, hour: Size) -> Outlook {
@@ -6,7 +6,7 @@ fn outlook_at(forecast: Forecast, town: Town, hour: Size) -> Outlook {
 }
 
 test "with just enough time to get home, the outlook is the empty run" {
-  forecast = Forecast(plan_of(3))
+  forecast = Forecast(terms_of(3))
   expect outlook_at(forecast, :hyderabad, 21) == Outlook { profit: -15_850.0, empty_km: 500.0 }
   expect forecast.choices(Spot { town: :hyderabad, hour: 21 }).map(each => each.move)
     == [:drive(:nagpur)]
@@ -17,7 +17,7 @@ test "with just enough time to get home, the outlook is the empty run" {
 test "with one round of calls left, the outlook is the average worked out by hand" {
   // Only the seeds to Nagpur fit the time. They cost ₹19,050 to haul, and pay ₹27,600, ₹24,000 or
   // ₹20,400. If none of the three is offered, the truck runs home empty.
-  forecast = Forecast(plan_of(2))
+  forecast = Forecast(terms_of(2))
   no_call = 0.85 * 0.85 * 0.85
   profit = 0.15 * 8550.0 + 0.85 * 0.15 * 4950.0 + 0.85 * 0.85 * 0.15 * 1350.0 - no_call * 15_850.0
   found = outlook_at(forecast, :hyderabad, 0)
@@ -26,13 +26,13 @@ test "with one round of calls left, the outlook is the average worked out by han
   expect found.idle_hours == 0.0
 
   // With a round more, it waits six hours whenever the first round brings nothing.
-  earlier = outlook_at(Forecast(plan_of(3)), :hyderabad, 6)
+  earlier = outlook_at(Forecast(terms_of(3)), :hyderabad, 6)
   expect (earlier.idle_hours - no_call * 6.0).abs() < 0.001
   expect (earlier.empty_km - no_call * no_call * 500.0).abs() < 0.001
 }
 
 test "a truck that can carry nothing is best left at home" {
-  forecast = Forecast(Plan { ..plan_of(5), truck: Truck { capacity: 1.0 } })
+  forecast = Forecast(Terms { ..terms_of(5), truck: Truck { capacity: 1.0 } })
   expect forecast.choices(at_home).first() == Choice { move: :finish, outlook: Outlook {} }
 }
 
@@ -43,14 +43,14 @@ test "there's an outlook just where home is in reach, and none is worse than run
   home: Town,
   days: FewDays,
 ) {
-  stated = Plan { ..plan_of(days), truck, home }
-  forecast = Forecast(stated)
-  for hour in 0..=stated.deadline() + 1 {
+  terms = Terms { ..terms_of(days), truck, home }
+  forecast = Forecast(terms)
+  for hour in 0..=terms.deadline() + 1 {
     for town in Town.all {
       spot = Spot { town, hour }
-      expect (forecast.at(spot) is not none) == stated.can_get_home(spot)
+      expect (forecast.at(spot) is not none) == terms.can_get_home(spot)
       if forecast.at(spot) is some(outlook) {
-        expect outlook.rupees() >= stated.way_home(spot).profit()
+        expect outlook.rupees() >= terms.way_home(spot).profit()
       }
     }
   }

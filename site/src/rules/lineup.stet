@@ -1,9 +1,9 @@
-// What README.md calls a plan: one load from now, or one and then a different, held one.
+// A lineup is one load from now, or one and then a different, held one.
 import ./forecast { Forecast, Outlook }
 import ./leg { Haul, Spot }
 import ./load { Load, Price }
-import ./plan { Plan, driving_hours, is_allowed, loading_hour }
 import ./roads
+import ./terms { Terms, driving_hours, is_allowed, loading_hour, no_detour_is_quicker }
 import ./truck { Truck }
 
 part proofs/lineup
@@ -34,18 +34,18 @@ pub fn Pair.hauls(self, truck: Truck, spot: Spot) -> (Haul, Haul) {
 
 // `passing` is what's hoped for without a load. This is none for a load that's ruled out.
 fn alone(forecast: Forecast, spot: Spot, load: Load, passing: Int) -> Lineup? {
-  claim (result is not none) == is_allowed(forecast.plan, spot, load)
+  claim (result is not none) == is_allowed(forecast.terms, spot, load)
   claim if result is some(single) {
-    drop = drop_of(forecast.plan, spot, load)
+    drop = drop_of(forecast.terms, spot, load)
     single.pair is none
       and is_outlook_at(single.after, forecast, drop)
       and single.edge
-        == load.price - cost_of(forecast.plan, spot, load) + hoped_after(forecast, drop) - passing
+        == load.price - cost_of(forecast.terms, spot, load) + hoped_after(forecast, drop) - passing
   }
 
-  if forecast.plan.obstacle(spot, load) is not none { return none }
-  haul = leg.haul(forecast.plan.truck, spot, load)
-  proof a_haul_is_as_stated(forecast.plan, spot, load)
+  if forecast.terms.obstacle(spot, load) is not none { return none }
+  haul = leg.haul(forecast.terms.truck, spot, load)
+  proof a_haul_is_as_stated(forecast.terms, spot, load)
   after = forecast.at(haul.carry.end) else panic("an allowed load ends in reach of home")
   Lineup { after, edge: haul.profit() + after.rupees() - passing }
 }
@@ -60,16 +60,16 @@ fn paired(
   passing: Int,
 ) -> Lineup? {
   proved require passing == hoped_by_passing(forecast, spot)
-  claim (result is not none) == is_pair(forecast.plan, spot, first, second)
+  claim (result is not none) == is_pair(forecast.terms, spot, first, second)
   claim (result?.edge else 0) == pair_gain(forecast, spot, first, second)
   claim if result is some(both) {
     pair = Pair { first, second, leads }
     identical(both.pair, some(pair)) and is_weighed(both, forecast, spot, pair)
   }
 
-  if not second.is_held() or forecast.plan.obstacle(spot, first) is not none { return none }
-  haul = leg.haul(forecast.plan.truck, spot, first)
-  proof a_haul_is_as_stated(forecast.plan, spot, first)
+  if not second.is_held() or forecast.terms.obstacle(spot, first) is not none { return none }
+  haul = leg.haul(forecast.terms.truck, spot, first)
+  proof a_haul_is_as_stated(forecast.terms, spot, first)
   rest = try alone(forecast, haul.carry.end, second, passing)
   Lineup { pair: Pair { first, second, leads }, after: rest.after, edge: haul.profit() + rest.edge }
 }
@@ -77,7 +77,7 @@ fn paired(
 // The best lineup that includes `load`. They're tried in the order that settles ties, so only a
 // better one replaces the best so far.
 pub fn best_with(forecast: Forecast, spot: Spot, load: Load, rivals: [Load]) -> Lineup {
-  proved require is_allowed(forecast.plan, spot, load)
+  proved require is_allowed(forecast.terms, spot, load)
   claim is_best_lineup(result, forecast, spot, load, rivals)
 
   passing = forecast.best_choice(spot).outlook.rupees()
@@ -140,22 +140,22 @@ pub fn best_edge(forecast: Forecast, spot: Spot, loads: [Load]) -> Int {
 }
 
 // Where and when a load that's begun at `spot` is unloaded. One that isn't allowed goes nowhere.
-spec fn drop_of(stated: Plan, spot: Spot, load: Load) -> Spot {
-  if not is_allowed(stated, spot, load) { return spot }
-  carrying = stated.truck.handling_hours + driving_hours(stated, load.from, load.to)
-  Spot { town: load.to, hour: loading_hour(stated, spot, load) + carrying }
+spec fn drop_of(terms: Terms, spot: Spot, load: Load) -> Spot {
+  if not is_allowed(terms, spot, load) { return spot }
+  carrying = terms.truck.handling_hours + driving_hours(terms, load.from, load.to)
+  Spot { town: load.to, hour: loading_hour(terms, spot, load) + carrying }
 }
 
 // What it costs to fetch a load, wait for it and carry it, stated from the road table.
-spec fn cost_of(stated: Plan, spot: Spot, load: Load) -> Int {
+spec fn cost_of(terms: Terms, spot: Spot, load: Load) -> Int {
   opaque
 
   (truck, empty, loaded) =
-    (stated.truck, roads.route(spot.town, load.from), roads.route(load.from, load.to))
+    (terms.truck, roads.route(spot.town, load.from), roads.route(load.from, load.to))
   diesel = truck.diesel_for(empty.km, false) + truck.diesel_for(loaded.km, true)
   wear = truck.wear_for(empty.km) + truck.wear_for(loaded.km)
   crew =
-    drop_of(stated, spot, load).hour * truck.crew_per_day / 12 - spot.hour * truck.crew_per_day / 12
+    drop_of(terms, spot, load).hour * truck.crew_per_day / 12 - spot.hour * truck.crew_per_day / 12
   diesel + wear + empty.tolls + loaded.tolls + crew
 }
 
@@ -178,12 +178,12 @@ spec fn is_outlook_at(after: Outlook, forecast: Forecast, drop: Spot) -> Bool {
   identical(forecast.at(drop), some(after))
 }
 
-spec fn is_pair(stated: Plan, spot: Spot, first: Load, second: Load) -> Bool {
+spec fn is_pair(terms: Terms, spot: Spot, first: Load, second: Load) -> Bool {
   opaque
 
   second.held_until is not none
-    and is_allowed(stated, spot, first)
-    and is_allowed(stated, drop_of(stated, spot, first), second)
+    and is_allowed(terms, spot, first)
+    and is_allowed(terms, drop_of(terms, spot, first), second)
 }
 
 // What a load books and what's hoped for after it, less what's hoped for with no load. It's nothing
@@ -191,10 +191,10 @@ spec fn is_pair(stated: Plan, spot: Spot, first: Load, second: Load) -> Bool {
 pub spec fn gain(forecast: Forecast, spot: Spot, load: Load) -> Int {
   opaque
 
-  if not is_allowed(forecast.plan, spot, load) { return 0 }
-  booked = load.price - cost_of(forecast.plan, spot, load)
+  if not is_allowed(forecast.terms, spot, load) { return 0 }
+  booked = load.price - cost_of(forecast.terms, spot, load)
   booked
-    + hoped_after(forecast, drop_of(forecast.plan, spot, load))
+    + hoped_after(forecast, drop_of(forecast.terms, spot, load))
     - hoped_by_passing(forecast, spot)
 }
 
@@ -202,14 +202,14 @@ pub spec fn gain(forecast: Forecast, spot: Spot, load: Load) -> Int {
 spec fn pair_gain(forecast: Forecast, spot: Spot, first: Load, second: Load) -> Int {
   opaque
 
-  if not is_pair(forecast.plan, spot, first, second) { return 0 }
-  drop = drop_of(forecast.plan, spot, first)
+  if not is_pair(forecast.terms, spot, first, second) { return 0 }
+  drop = drop_of(forecast.terms, spot, first)
   booked = first.price
-    - cost_of(forecast.plan, spot, first)
+    - cost_of(forecast.terms, spot, first)
     + second.price
-    - cost_of(forecast.plan, drop, second)
+    - cost_of(forecast.terms, drop, second)
   booked
-    + hoped_after(forecast, drop_of(forecast.plan, drop, second))
+    + hoped_after(forecast, drop_of(forecast.terms, drop, second))
     - hoped_by_passing(forecast, spot)
 }
 
@@ -251,7 +251,7 @@ pub spec fn is_best_gain(best: Int, forecast: Forecast, spot: Spot, loads: [Load
 
 // The two are a pair that gains at least `edge`.
 spec fn reaches(edge: Int, forecast: Forecast, spot: Spot, first: Load, second: Load) -> Bool {
-  is_pair(forecast.plan, spot, first, second) and pair_gain(forecast, spot, first, second) >= edge
+  is_pair(forecast.terms, spot, first, second) and pair_gain(forecast, spot, first, second) >= edge
 }
 
 // No lineup that includes `load` gains more than `best`, which is one of them and wins any tie.
@@ -282,7 +282,7 @@ spec fn wins_ties(
   rivals: [Load],
 ) -> Bool {
   pair = best.pair else return best.edge == gain(forecast, spot, load)
-    and is_outlook_at(best.after, forecast, drop_of(forecast.plan, spot, load))
+    and is_outlook_at(best.after, forecast, drop_of(forecast.terms, spot, load))
 
   is_weighed(best, forecast, spot, pair)
     and best.edge > gain(forecast, spot, load)
@@ -305,8 +305,8 @@ spec fn wins_ties(
 spec fn is_weighed(both: Lineup, forecast: Forecast, spot: Spot, pair: Pair) -> Bool {
   opaque
 
-  last_drop = drop_of(forecast.plan, drop_of(forecast.plan, spot, pair.first), pair.second)
-  is_pair(forecast.plan, spot, pair.first, pair.second)
+  last_drop = drop_of(forecast.terms, drop_of(forecast.terms, spot, pair.first), pair.second)
+  is_pair(forecast.terms, spot, pair.first, pair.second)
     and both.edge == pair_gain(forecast, spot, pair.first, pair.second)
     and is_outlook_at(both.after, forecast, last_drop)
 }
@@ -321,7 +321,7 @@ pub spec fn begins_a_best_lineup(
   opaque
 
   is_top(gain(forecast, spot, load), forecast, spot, load, rivals) or any next in rivals {
-    is_pair(forecast.plan, spot, load, next)
+    is_pair(forecast.terms, spot, load, next)
       and is_top(pair_gain(forecast, spot, load, next), forecast, spot, load, rivals)
   }
 }
@@ -337,29 +337,29 @@ spec fn is_top(edge: Int, forecast: Forecast, spot: Spot, load: Load, rivals: [L
 
 // Neither the load alone, nor either load of the pair in its turn, is too heavy, is loaded outside
 // the broker's times, or leaves the truck unable to get home on time.
-pub spec fn does_no_harm(stated: Plan, spot: Spot, load: Load, pair: Pair?) -> Bool {
-  is_safe(stated, leg.haul(stated.truck, spot, load))
+pub spec fn does_no_harm(terms: Terms, spot: Spot, load: Load, pair: Pair?) -> Bool {
+  is_safe(terms, leg.haul(terms.truck, spot, load))
     and if pair is some(both) {
-      (first, second) = both.hauls(stated.truck, spot)
-      is_safe(stated, first) and is_safe(stated, second)
+      (first, second) = both.hauls(terms.truck, spot)
+      is_safe(terms, first) and is_safe(terms, second)
     }
 }
 
-spec fn is_safe(stated: Plan, haul: Haul) -> Bool {
+spec fn is_safe(terms: Terms, haul: Haul) -> Bool {
   haul.carry.load is some(load)
-    and load.tonnes <= stated.truck.capacity
+    and load.tonnes <= terms.truck.capacity
     and (load.ready_from is not some(first) or first <= haul.carry.start.hour)
     and (load.held_until is not some(last) or haul.carry.start.hour <= last)
-    and stated.way_home(haul.carry.end).end.hour <= stated.days * 12
+    and terms.way_home(haul.carry.end).end.hour <= terms.days * 12
 }
 
 // An offer that's ruled out from now is in no pair, so it's no rival and isn't hoped for.
-pub proof fn both_of_a_pair_are_allowed_now(stated: Plan, spot: Spot, first: Load, second: Load) {
-  claim if is_pair(stated, spot, first, second) {
-    is_allowed(stated, spot, first) and is_allowed(stated, spot, second)
+pub proof fn both_of_a_pair_are_allowed_now(terms: Terms, spot: Spot, first: Load, second: Load) {
+  claim if is_pair(terms, spot, first, second) {
+    is_allowed(terms, spot, first) and is_allowed(terms, spot, second)
   }
 
   // The first load's pickup is one detour on the way to the second's, and its drop is another.
-  plan.no_detour_is_quicker(stated, spot.town, first.from, second.from)
-  plan.no_detour_is_quicker(stated, first.from, first.to, second.from)
+  no_detour_is_quicker(terms, spot.town, first.from, second.from)
+  no_detour_is_quicker(terms, first.from, first.to, second.from)
 }

@@ -17,24 +17,24 @@ pub fn suggest(last: Desk, today: time.Date) -> Outset {
   claim if last.seed is none and last.trip.legs.size > 0 {
     result.town == last.trip.now.town
       and by_calendar(result.day, result.hour)
-        == max(by_calendar(last.trip.plan.first_day, last.trip.now.hour), by_calendar(today, 0))
+        == max(by_calendar(last.trip.terms.first_day, last.trip.now.hour), by_calendar(today, 0))
   } else {
-    result == Outset { town: last.trip.plan.home, day: today, hour: 0 }
+    result == Outset { town: last.trip.terms.home, day: today, hour: 0 }
   }
 
-  (stated, end) = (last.trip.plan, last.trip.now)
-  if not has_real_bookings(last) { return Outset { town: stated.home, day: today, hour: 0 } }
+  (terms, end) = (last.trip.terms, last.trip.now)
+  if not has_real_bookings(last) { return Outset { town: terms.home, day: today, hour: 0 } }
   if not is_too_soon(last, today, 0) { return Outset { town: end.town, day: today, hour: 0 } }
 
   // A trip that's booked until 8 pm leaves the truck free the next morning.
-  Outset { town: end.town, day: stated.date(end.hour / hours_a_day), hour: end.hour % hours_a_day }
+  Outset { town: end.town, day: terms.date(end.hour / hours_a_day), hour: end.hour % hours_a_day }
 }
 
 // Whether a real trip that starts then needs a warning.
 pub fn is_too_soon(last: Desk, day: time.Date, hour: Hour) -> Bool {
   claim result == is_booked_past(last, day, hour)
 
-  morning = time.days_between(last.trip.plan.first_day, day) * hours_a_day
+  morning = time.days_between(last.trip.terms.first_day, day) * hours_a_day
   has_real_bookings(last) and morning + hour < last.trip.now.hour
 }
 
@@ -44,5 +44,5 @@ fn has_real_bookings(last: Desk) -> Bool { last.seed is none and not last.trip.l
 pub spec fn is_booked_past(last: Desk, day: time.Date, hour: Hour) -> Bool {
   last.seed is none
     and last.trip.legs.size > 0
-    and by_calendar(last.trip.plan.first_day, last.trip.now.hour) > by_calendar(day, hour)
+    and by_calendar(last.trip.terms.first_day, last.trip.now.hour) > by_calendar(day, hour)
 }

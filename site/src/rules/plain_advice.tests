@@ -1,18 +1,18 @@
-// A slow second working of the advice, from README.md's words. It lists every plan, and works out
+// A slow second working of the advice, from README.md's words. It lists every lineup, and works out
 // its own hours and costs, for the sample's truck. Only the forecast and the roads are shared.
 import ./advice { Verdict }
 import ./desk { Desk }
 import ./forecast { Forecast }
 import ./leg { Spot }
 import ./load { Load }
-import ./plan { Obstacle }
 import ./roads
-import ./samples { fresh_trip, plan_of, rice }
+import ./samples { fresh_trip, terms_of, rice }
+import ./terms { Obstacle }
 import ./towns { Town }
 
 const days = 7
 
-// There are few of each, so that loads join up and plans tie.
+// There are few of each, so that loads join up and lineups tie.
 const stops = [Town.nagpur, Town.raipur, Town.hyderabad]
 
 type Stop = Int where 0 <= it <= 2
@@ -24,7 +24,7 @@ data Heard { from: Stop, is_onward: Bool, tier: Tier, weight: Tier, ready: Shift
 type Queue = List<Heard> where it.size <= 6
 
 // `offers` are places in the queue.
-data PlainPlan { offers: List<Int>, edge: Int }
+data PlainLineup { offers: List<Int>, edge: Int }
 
 fn load_of(heard: Heard) -> Load {
   to = stops[(heard.from + (if heard.is_onward { 1 } else { 2 })) % 3]
@@ -56,7 +56,7 @@ fn carried(start: Spot, load: Load) -> (Int, Spot) {
   (load.price - cost, Spot { town: load.to, hour: end })
 }
 
-fn all_plans(forecast: Forecast, now: Spot, loads: [Load]) -> List<PlainPlan> {
+fn all_lineups(forecast: Forecast, now: Spot, loads: [Load]) -> List<PlainLineup> {
   var orders = List<List<Int>>()
   for first in 0..loads.size {
     orders.push([first])
@@ -74,7 +74,7 @@ fn all_plans(forecast: Forecast, now: Spot, loads: [Load]) -> List<PlainPlan> {
     }
 
     hoped = forecast.at(at) else panic("it's in reach")
-    some(PlainPlan {
+    some(PlainLineup {
       offers,
       edge: booked + hoped.rupees() - forecast.best_choice(now).outlook.rupees(),
     })
@@ -82,26 +82,26 @@ fn all_plans(forecast: Forecast, now: Spot, loads: [Load]) -> List<PlainPlan> {
 }
 
 fn expect_plain_advice(forecast: Forecast, now: Spot, loads: [Load]) -> List<Verdict> {
-  var desk = Desk(fresh_trip(forecast.plan, from: Spot { ..now, hour: 0 }), none)
+  var desk = Desk(fresh_trip(forecast.terms, from: Spot { ..now, hour: 0 }), none)
   for load in loads { desk.apply(:enter(load), now.hour) }
-  plans = all_plans(forecast, now, loads)
+  lineups = all_lineups(forecast, now, loads)
   passing = forecast.best_choice(now).outlook.rupees()
   expect desk.hoped_for(forecast, now.hour)
-    == passing + max(0, plans.map(it => it.edge).max() else 0)
+    == passing + max(0, lineups.map(it => it.edge).max() else 0)
 
   var verdicts = List<Verdict>()
   for i, load in loads {
     advised = desk.advice_on(desk.offers[i], forecast, now.hour)
     _ = carried(now, load) catch obstacle {
-      expect advised == :ruled_out(obstacle) and not plans.any(it => it.offers.has(i))
+      expect advised == :ruled_out(obstacle) and not lineups.any(it => it.offers.has(i))
       continue
     }
 
     // A pair's places add up to less if its partner was added earlier.
-    own = plans
+    own = lineups
       .filter(it => it.offers.has(i))
       .sorted_by(it => (-it.edge, it.offers[0] != i, it.offers.size, it.offers.sum()))[0]
-    without = plans.filter(it => not it.offers.has(i)).map(it => it.edge).max() else 0
+    without = lineups.filter(it => not it.offers.has(i)).map(it => it.edge).max() else 0
     break_even = load.price - own.edge + max(0, without)
     verdict: Verdict = if load.price >= break_even {
       if own.offers[0] == i { :accept } else { :next }
@@ -111,7 +111,7 @@ fn expect_plain_advice(forecast: Forecast, now: Spot, loads: [Load]) -> List<Ver
 
     :valued(worth) = advised else panic("it's allowed")
     expect (worth.verdict, worth.best.edge, worth.break_even) == (verdict, own.edge, break_even)
-    expect worth.edge_alone == plans.first_where(it => it.offers == [i])?.edge
+    expect worth.edge_alone == lineups.first_where(it => it.offers == [i])?.edge
     lined_up: List<Load> = if worth.best.pair is some(pair) {
       [pair.first, pair.second]
     } else {
@@ -135,7 +135,7 @@ fn expect_plain_advice(forecast: Forecast, now: Spot, loads: [Load]) -> List<Ver
   verdicts
 }
 
-test "the advice on any queue agrees with a plain list of every plan" (
+test "the advice on any queue agrees with a plain list of every lineup" (
   queue: Queue,
   stop: Stop,
   hour: Shift,
@@ -144,11 +144,11 @@ test "the advice on any queue agrees with a plain list of every plan" (
 
   // The goods tell apart two offers that are otherwise alike.
   loads = List.filled_by(queue.size, i => Load { ..load_of(queue[i]), goods: "Lot {i}" })
-  _ = expect_plain_advice(Forecast(plan_of(days)), Spot { town: stops[stop], hour }, loads)
+  _ = expect_plain_advice(Forecast(terms_of(days)), Spot { town: stops[stop], hour }, loads)
 }
 
-test "ties go to a plan that begins with the offer, then the shorter, then the earlier partner" {
-  (forecast, now) = (Forecast(plan_of(days)), Spot { town: :nagpur, hour: 1 })
+test "ties go to a lineup that begins with the offer, then the shorter, then the earlier partner" {
+  (forecast, now) = (Forecast(terms_of(days)), Spot { town: :nagpur, hour: 1 })
   out = rice(:nagpur, :raipur, 40_000)
   back = Load { ..rice(:raipur, :nagpur, 40_000), held_until: 16 }
   twins = [out, back, Load { ..out, goods: "Dal" }, Load { ..back, goods: "Dal" }]
@@ -161,7 +161,7 @@ test "ties go to a plan that begins with the offer, then the shorter, then the e
 
   // At one of these prices, the return load adds just nothing to the outward one.
   cheap = Load { ..back, price: 1 }
-  edges = all_plans(forecast, now, [out, cheap]).map(it => it.edge)
+  edges = all_lineups(forecast, now, [out, cheap]).map(it => it.edge)
   tie = 1 + edges[0] - edges[1]
   for price in tie - 1..=tie + 1 {
     expect expect_plain_advice(forecast, now, [out, Load { ..back, price }])

@@ -3,9 +3,9 @@
 import ./forecast { Forecast }
 import ./lanes
 import ./leg { Spot }
-import ./plan { Plan }
 import ./roads
-import ./samples { plan_of }
+import ./samples { terms_of }
+import ./terms { Terms }
 import ./towns { Town }
 import ./truck { Truck }
 
@@ -31,9 +31,9 @@ fn wages(rates: Truck, start: Int, end: Int) -> Int {
 }
 
 // What each move without a load is worth.
-fn moves(stated: Plan, values: Values, town: Town, hour: Int) -> List<F64> {
-  rates = stated.truck
-  var worths: List<F64> = if town == stated.home { [0.0] } else { [] }
+fn moves(terms: Terms, values: Values, town: Town, hour: Int) -> List<F64> {
+  rates = terms.truck
+  var worths: List<F64> = if town == terms.home { [0.0] } else { [] }
   for to in Town.all {
     end = if to == town { hour / 6 * 6 + 6 } else { hour + driving_time(rates, town, to) }
     later = values.get((to, end)) else continue
@@ -44,8 +44,8 @@ fn moves(stated: Plan, values: Values, town: Town, hour: Int) -> List<F64> {
 }
 
 // What each load that may be offered and can be taken is worth, with its percent chance.
-fn loads(stated: Plan, values: Values, town: Town, hour: Int) -> List<(F64, Int)> {
-  rates = stated.truck
+fn loads(terms: Terms, values: Values, town: Town, hour: Int) -> List<(F64, Int)> {
+  rates = terms.truck
   var worths = List<(F64, Int)>()
   for load in lanes.all {
     if load.tonnes > rates.capacity or roads.route(town, load.from).km > 300 { continue }
@@ -76,14 +76,14 @@ fn average_of_best(take offers: List<(F64, Int)>, without: F64) -> F64 {
   total + nothing_better * without
 }
 
-fn plain_values(stated: Plan) -> Values {
+fn plain_values(terms: Terms) -> Values {
   var values = Values()
-  for hour in reverse 0..=stated.days * 12 {
+  for hour in reverse 0..=terms.days * 12 {
     for town in Town.all {
-      if hour + driving_time(stated.truck, town, stated.home) > stated.days * 12 { continue }
+      if hour + driving_time(terms.truck, town, terms.home) > terms.days * 12 { continue }
       var without = -1.0e18
-      for worth in moves(stated, values, town, hour) { without = max(without, worth) }
-      offers = if hour % 6 == 0 { loads(stated, values, town, hour) } else { [] }
+      for worth in moves(terms, values, town, hour) { without = max(without, worth) }
+      offers = if hour % 6 == 0 { loads(terms, values, town, hour) } else { [] }
       values[(town, hour)] = average_of_best(offers, without)
     }
   }
@@ -92,10 +92,10 @@ fn plain_values(stated: Plan) -> Values {
 }
 
 // The towns and hours at which the two differ by a paisa or more, or only one has a value.
-fn differences(stated: Plan) -> List<(Town, Int)> {
-  (real, values) = (Forecast(stated), plain_values(stated))
+fn differences(terms: Terms) -> List<(Town, Int)> {
+  (real, values) = (Forecast(terms), plain_values(terms))
   var found = List<(Town, Int)>()
-  for hour in 0..=stated.days * 12 + 1 {
+  for hour in 0..=terms.days * 12 + 1 {
     for town in Town.all {
       is_same = match (real.at(Spot { town, hour }), values.get((town, hour))) {
         (some(outlook), some(value)) => (outlook.profit - value).abs() < 0.01
@@ -117,7 +117,7 @@ test "the forecast agrees with a plain one over the longest trip" {
     Truck { capacity: 9.0, pace: 555, handling_hours: 0, diesel_price: 61.37, crew_per_day: 1001 },
     Truck { capacity: 25.0, pace: 1000, empty_mileage: 7.3, wear_per_km: 0.33, crew_per_day: 0 },
   )
-  expect differences(Plan { ..plan_of(21), truck, home: each(Town.nagpur, Town.kochi) }) == []
+  expect differences(Terms { ..terms_of(21), truck, home: each(Town.nagpur, Town.kochi) }) == []
 }
 
 type FewDays = Int where 1 <= it <= 6
@@ -128,5 +128,5 @@ test "the forecast agrees with a plain one for any truck" (
   days: FewDays,
 ) {
   set_time_limit(120s)
-  expect differences(Plan { ..plan_of(days), truck, home }) == []
+  expect differences(Terms { ..terms_of(days), truck, home }) == []
 }

@@ -2,7 +2,7 @@ import time
 
 import ./leg { Spot }
 import ./load { Load, Price }
-import ./plan { Days, Plan }
+import ./terms { Days, Terms }
 import ./towns { Town }
 import ./trip { Trip, begin }
 import ./truck { Tonnes, Truck }
@@ -10,8 +10,8 @@ import ./truck { Tonnes, Truck }
 pub const at_home = Spot { town: :nagpur, hour: 0 }
 pub const in_hyderabad = Spot { town: :hyderabad, hour: 0 }
 
-pub fn plan_of(days: Days) -> Plan {
-  Plan {
+pub fn terms_of(days: Days) -> Terms {
+  Terms {
     truck: Truck {},
     home: :nagpur,
     first_day: time.Date { year: 2027, month: 1, day: 4 },
@@ -19,8 +19,8 @@ pub fn plan_of(days: Days) -> Plan {
   }
 }
 
-pub fn fresh_trip(plan: Plan, from: Spot = at_home) -> Trip {
-  begin(plan, from) else panic("a test starts in reach of home")
+pub fn fresh_trip(terms: Terms, from: Spot = at_home) -> Trip {
+  begin(terms, from) else panic("a test starts in reach of home")
 }
 
 pub fn rice(from: Town, to: Town, price: Price, tonnes: Tonnes = 15.0) -> Load {

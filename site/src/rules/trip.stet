@@ -4,18 +4,18 @@ import json { Json }
 
 import ./leg { Kind, Leg, Spot }
 import ./load { Load }
-import ./plan { Days, Obstacle, Plan, driving_hours, is_allowed }
+import ./terms { Days, Obstacle, Terms, driving_hours, is_allowed }
 import ./towns { Town }
 import ./truck { Truck }
 
 pub type Trip {
-  pub readonly plan: Plan,
+  pub readonly terms: Terms,
   pub readonly start: Spot,
   pub readonly now: Spot,
   pub readonly legs: List<Leg>,
 }
   // Whatever the owner has chosen, he can still get home on time.
-  claim @now.hour + driving_hours(@plan, @now.town, @plan.home) <= @plan.days * 12
+  claim @now.hour + driving_hours(@terms, @now.town, @terms.home) <= @terms.days * 12
   // The legs join up, so no kilometre and no hour is missing from the books.
   claim if @legs.is_empty() {
     @now == @start
@@ -25,18 +25,19 @@ pub type Trip {
   claim every i in 1..@legs.size { @legs[i].start == @legs[i - 1].end }
   claim every stretch in @legs { stretch.keeps_loading_times() }
 
-pub Trip is Json
+// Saved trips have an older name for the terms.
+pub Trip is Json { terms as "plan" }
 
 // Returns none if home is already too far away.
-pub fn begin(plan: Plan, start: Spot) -> Trip? {
+pub fn begin(terms: Terms, start: Spot) -> Trip? {
   claim (result is none)
-    == (start.hour + driving_hours(plan, start.town, plan.home) > plan.days * 12)
+    == (start.hour + driving_hours(terms, start.town, terms.home) > terms.days * 12)
   claim if result is some(fresh) {
-    fresh.plan == plan and fresh.now == start and fresh.legs.is_empty()
+    fresh.terms == terms and fresh.now == start and fresh.legs.is_empty()
   }
 
-  if not plan.can_get_home(start) { return none }
-  Trip { plan, start, now: start, legs: [] }
+  if not terms.can_get_home(start) { return none }
+  Trip { terms, start, now: start, legs: [] }
 }
 
 pub fn Trip.freight(self) -> Int { @legs.sum(each => each.freight()) }
@@ -51,28 +52,29 @@ pub fn Trip.idle_hours(self) -> Int {
   @legs.filter(each => each.kind() == :waiting).sum(each => each.hours())
 }
 
-pub fn Trip.spare_hours(self) -> Int { @plan.spare_hours(@now) }
+pub fn Trip.spare_hours(self) -> Int { @terms.spare_hours(@now) }
 
 // Here and in the next, the truck first stands for `idle` hours. That's booked as a wait,
 // unless the step is refused.
 pub fn Trip.carry(edit self, load: Load, idle: Size = 0) {
   spec start = old @after_standing(idle)
-  claim succeeds == is_allowed(old @plan, start, load)
+  claim succeeds == is_allowed(old @terms, start, load)
   claim if fails { identical(self, old self) }
   claim if succeeds {
     @freight() == old @freight() + load.price and @now.town == load.to
   }
 
   claim if succeeds {
-    @cost() == old @cost() + cost_until(old self, start) + leg.haul(@plan.truck, start, load).cost()
+    @cost()
+      == old @cost() + cost_until(old self, start) + leg.haul(@terms.truck, start, load).cost()
   }
 
   claim if succeeds { has_hauled(old self, self, start, load) }
 
-  if @plan.obstacle(@after_standing(idle), load) is some(obstacle) { fail obstacle }
-  haul = leg.haul(@plan.truck, @after_standing(idle), load)
+  if @terms.obstacle(@after_standing(idle), load) is some(obstacle) { fail obstacle }
+  haul = leg.haul(@terms.truck, @after_standing(idle), load)
   spec (run, stood) = (haul.approach.cost(), haul.stay?.cost() else 0)
-  if idle > 0 { @legs.push(leg.wait(@plan.truck, @now, idle)) }
+  if idle > 0 { @legs.push(leg.wait(@terms.truck, @now, idle)) }
   prove @legs.sum(each => each.cost()) == old @cost() + cost_until(old self, start)
   if load.from != @now.town { @legs.push(haul.approach) }
   prove if load.from == @now.town { run == 0 }
@@ -84,37 +86,37 @@ pub fn Trip.carry(edit self, load: Load, idle: Size = 0) {
 }
 
 pub fn Trip.drive_empty(edit self, to: Town, idle: Size = 0) {
-  spec run = leg.empty_run(old @plan.truck, old @after_standing(idle), to)
+  spec run = leg.empty_run(old @terms.truck, old @after_standing(idle), to)
   claim @freight() == old @freight() and @booked() <= old @booked()
   claim if succeeds {
     @booked() == old @booked() - cost_until(old self, run.start) + run.profit()
   }
 
-  claim succeeds == old @plan.can_get_home(run.end)
+  claim succeeds == old @terms.can_get_home(run.end)
   claim if succeeds { has_added(old self, self, [run]) } else { identical(self, old self) }
 
-  @add_if_in_time(idle, leg.empty_run(@plan.truck, @after_standing(idle), to))
+  @add_if_in_time(idle, leg.empty_run(@terms.truck, @after_standing(idle), to))
 }
 
 pub fn Trip.wait(edit self, hours: Size) {
   claim @freight() == old @freight() and @booked() <= old @booked()
 
-  spec stay = leg.wait(old @plan.truck, old @now, hours)
-  claim succeeds == old @plan.can_get_home(stay.end)
+  spec stay = leg.wait(old @terms.truck, old @now, hours)
+  claim succeeds == old @terms.can_get_home(stay.end)
   claim if succeeds { has_added(old self, self, [stay]) } else { identical(self, old self) }
 
-  @add_if_in_time(0, leg.wait(@plan.truck, @now, hours))
+  @add_if_in_time(0, leg.wait(@terms.truck, @now, hours))
 }
 
 // New costs apply from now on, and what's booked stays as it was.
 pub fn Trip.revise(edit self, truck: Truck, days: Days) {
   claim @legs == old @legs and @now == old @now and @start == old @start
-  claim succeeds == Plan { ..old @plan, truck, days }.can_get_home(@now)
-  claim @plan == if succeeds { Plan { ..old @plan, truck, days } } else { old @plan }
+  claim succeeds == Terms { ..old @terms, truck, days }.can_get_home(@now)
+  claim @terms == if succeeds { Terms { ..old @terms, truck, days } } else { old @terms }
 
-  revised = Plan { ..@plan, truck, days }
+  revised = Terms { ..@terms, truck, days }
   if not revised.can_get_home(@now) { fail Obstacle.too_late }
-  @plan = revised
+  @terms = revised
 }
 
 fn Trip.after_standing(self, hours: Size) -> Spot { Spot { ..@now, hour: @now.hour + hours } }
@@ -123,8 +125,8 @@ fn Trip.add_if_in_time(edit self, idle: Size, next: Leg) {
   proved require next.start.town == @now.town and next.start.hour == @now.hour + idle
   proved require next.load is none
 
-  if not @plan.can_get_home(next.end) { fail Obstacle.too_late }
-  if idle > 0 { @legs.push(leg.wait(@plan.truck, @now, idle)) }
+  if not @terms.can_get_home(next.end) { fail Obstacle.too_late }
+  if idle > 0 { @legs.push(leg.wait(@terms.truck, @now, idle)) }
   @legs.push(next)
   @now = next.end
 }
@@ -132,7 +134,7 @@ fn Trip.add_if_in_time(edit self, idle: Size, next: Leg) {
 // The wait from the trip's clock until `start`, if there's any time between them.
 spec fn wait_until(trip: Trip, start: Spot) -> Leg? {
   if start.hour <= trip.now.hour { return none }
-  leg.wait(trip.plan.truck, trip.now, start.hour - trip.now.hour)
+  leg.wait(trip.terms.truck, trip.now, start.hour - trip.now.hour)
 }
 
 pub spec fn cost_until(trip: Trip, start: Spot) -> Int { wait_until(trip, start)?.cost() else 0 }
@@ -144,13 +146,13 @@ pub spec fn has_added(before: Trip, after: Trip, added: [Leg]) -> Bool {
 
   stood: [Leg] = if wait_until(before, added[0].start) is some(stay) { [stay] } else { [] }
   after.legs == before.legs + stood + added
-    and after.plan == before.plan
+    and after.terms == before.terms
     and after.start == before.start
 }
 
 // The books have gained this load, begun at `start`, and any empty run to it and wait for it.
 pub spec fn has_hauled(before: Trip, after: Trip, start: Spot, load: Load) -> Bool {
-  haul = leg.haul(before.plan.truck, start, load)
+  haul = leg.haul(before.terms.truck, start, load)
   run: [Leg] = if load.from == start.town { [] } else { [haul.approach] }
   stood: [Leg] = if haul.stay is some(stay) { [stay] } else { [] }
   has_added(before, after, run + stood + [haul.carry])

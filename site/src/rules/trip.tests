@@ -1,7 +1,7 @@
-import ./samples { fresh_trip, in_hyderabad, plan_of, rice }
+import ./samples { fresh_trip, in_hyderabad, terms_of, rice }
 
 test "the books hold the freight, less every leg's cost" {
-  var trip = fresh_trip(plan_of(9))
+  var trip = fresh_trip(terms_of(9))
   trip.carry(rice(:raipur, :cuttack, 30_000))
   trip.wait(4)
   trip.drive_empty(:raipur)
@@ -11,7 +11,7 @@ test "the books hold the freight, less every leg's cost" {
 }
 
 test "neither a wait nor an empty run may strand the truck" {
-  var trip = fresh_trip(plan_of(3))
+  var trip = fresh_trip(terms_of(3))
   trip.drive_empty(:hyderabad)
   expect trip.drive_empty(:chennai) fails Obstacle.too_late
   expect trip.wait(7) fails Obstacle.too_late
@@ -21,7 +21,7 @@ test "neither a wait nor an empty run may strand the truck" {
 }
 
 test "new costs apply only to later legs" {
-  var trip = fresh_trip(plan_of(3))
+  var trip = fresh_trip(terms_of(3))
   trip.wait(2)
   trip.revise(Truck { crew_per_day: 2400 }, 3)
   trip.wait(2)
@@ -29,18 +29,18 @@ test "new costs apply only to later legs" {
 }
 
 test "a pace or a deadline that can't get the truck home is refused" {
-  expect begin(plan_of(1), in_hyderabad) is none
-  var trip = fresh_trip(plan_of(3))
+  expect begin(terms_of(1), in_hyderabad) is none
+  var trip = fresh_trip(terms_of(3))
   trip.drive_empty(:hyderabad)
   expect trip.revise(Truck {}, 2) fails Obstacle.too_late
   expect trip.revise(Truck { pace: 250 }, 3) fails Obstacle.too_late
-  expect trip.plan == plan_of(3)
+  expect trip.terms == terms_of(3)
 }
 
 test "the truck drives to the pickup, and is paid to wait there until the load is ready" {
   // It stands for two hours, and is in Raipur nine hours later.
   (ready_from, hours) = each((0, 0), (11, 0), (12, 1), (30, 19))
-  var trip = fresh_trip(plan_of(9))
+  var trip = fresh_trip(terms_of(9))
   trip.carry(Load { ..rice(:raipur, :cuttack, 30_000), ready_from }, idle: 2)
   expect trip.legs.size == (if hours == 0 { 3 } else { 4 })
   expect trip.legs[2].start == Spot { town: :raipur, hour: 11 }
@@ -49,8 +49,8 @@ test "the truck drives to the pickup, and is paid to wait there until the load i
 }
 
 test "a load that can't be reached in time books nothing" {
-  var trip = fresh_trip(plan_of(9))
+  var trip = fresh_trip(terms_of(9))
   load = Load { ..rice(:raipur, :cuttack, 30_000), held_until: 10 }
   expect trip.carry(load, idle: 2) fails Obstacle.cannot_reach
-  expect trip == fresh_trip(plan_of(9))
+  expect trip == fresh_trip(terms_of(9))
 }

@@ -22,7 +22,7 @@ pub data Truck {
   crew_per_day: DayRate = 1800,
 }
 
-// This rounds up, so that no plan counts on driving faster than the stated pace.
+// This rounds up, so that no advice counts on driving faster than the stated pace.
 pub fn Truck.hours_to_drive(self, km: Km) -> Hour {
   claim (result - 1) * @pace < km * hours_a_day <= result * @pace
 

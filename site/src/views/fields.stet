@@ -2,7 +2,7 @@
 import time
 import widgets/dialog
 
-import ../rules/plan { Days, max_days }
+import ../rules/terms { Days, max_days }
 import ../rules/towns { Town }
 
 pub const deadline_hint = "Choose a day to be home that makes the trip 1 to {max_days} days long."

@@ -16,14 +16,14 @@ pub view Homecoming() {
 
   <article class="panel decision" class.tone-take={is_ahead} class.tone-pass={not is_ahead}>
     <header id="verdict">
-      <small>"Home on time: {words.end_time(trip.plan, trip.now.hour)}"</small>
+      <small>"Home on time: {words.end_time(trip.terms, trip.now.hour)}"</small>
       <h2>
         "This trip {if is_ahead { "cleared" } else { "lost" }} {words.rupees(trip.booked().abs())}"
       </h2>
       <p>{mileage(trip)}</p>
     </header>
     if state.desk.seed is some(seed) {
-      if state.desk.terms is some(terms) and begin(terms, trip.start) is some(fresh) {
+      if state.desk.driven_under is some(terms) and begin(terms, trip.start) is some(fresh) {
         <Comparison fresh={Desk(fresh, seed)}/>
       } else {
         <small>
@@ -42,7 +42,7 @@ pub view Homecoming() {
 }
 
 view Comparison(fresh: Desk) {
-  live forecast = Forecast(fresh.trip.plan)
+  live forecast = Forecast(fresh.trip.terms)
   live advised = drive(:follows_advice, fresh, @forecast)
   live chased = drive(:chases_rates, fresh, @forecast)
   live amounts = [0, state.trip.booked(), @advised.booked(), @chased.booked()]

@@ -4,8 +4,8 @@ import test_tabs { css, open_tab }
 import ../rules/drivers { Driver }
 import ../rules/forecast { Forecast }
 import ../rules/leg { Spot }
-import ../rules/plan { Plan }
-import ../rules/samples { fresh_trip, plan_of }
+import ../rules/samples { fresh_trip, terms_of }
+import ../rules/terms { Terms }
 import ../rules/truck { Truck }
 import ./helpers {
   add_back, add_out, booked_and_hoped, change_setting, go_without_a_load, open_real_trip,
@@ -13,8 +13,8 @@ import ./helpers {
 }
 
 test "a practice trip is compared with two others from the same start" with test_tabs {
-  away = fresh_trip(plan_of(10), from: Spot { town: :hyderabad, hour: 3 })
-  (fresh, forecast) = (Desk(away, 7), Forecast(away.plan))
+  away = fresh_trip(terms_of(10), from: Spot { town: :hyderabad, hour: 3 })
+  (fresh, forecast) = (Desk(away, 7), Forecast(away.terms))
   advised = drive(:follows_advice, fresh, forecast).booked()
   chased = drive(:chases_rates, fresh, forecast).booked()
   expect advised != chased
@@ -42,8 +42,8 @@ test "costs that are entered for the next trip don't change the last one's compa
 test "a trip is compared only on the terms that all of it was driven on" with test_tabs {
   set_time_limit(120s)
   (label, text, terms) = each(
-    ("Diesel, ₹ a litre", "80", Plan { ..plan_of(10), truck: Truck { diesel_price: 80.0 } }),
-    ("Home by 8 pm on", "2027-03-07", plan_of(7)),
+    ("Diesel, ₹ a litre", "80", Terms { ..terms_of(10), truck: Truck { diesel_price: 80.0 } }),
+    ("Home by 8 pm on", "2027-03-07", terms_of(7)),
   )
   changed = each("before", "during", "after")
 
@@ -58,13 +58,13 @@ test "a trip is compared only on the terms that all of it was driven on" with te
   shown = tab.texts(css(".result .figure"))
   match changed {
     "before" => expect shown[1..] == other_two(terms)
-    "after" => expect shown[1..] == other_two(plan_of(10))
+    "after" => expect shown[1..] == other_two(terms_of(10))
     else => expect shown.is_empty()
   }
 }
 
 // What the two drivers make of the sample's calls.
-fn other_two(terms: Plan) -> List<Text> {
+fn other_two(terms: Terms) -> List<Text> {
   fresh = Desk(fresh_trip(terms), 904)
   Driver.all.map(driver => words.rupees(drive(driver, fresh, Forecast(terms)).booked()))
 }

@@ -3,7 +3,7 @@
 import ../rules/clock { Hour, hours_a_day }
 import ../rules/desk { Offer, Step }
 import ../rules/leg { Spot }
-import ../rules/plan { Plan, max_days }
+import ../rules/terms { Terms, max_days }
 import ../rules/towns { Town }
 import ../state
 import ../words
@@ -19,30 +19,30 @@ fn Journey.step(self, hour: Hour) -> Step {
 }
 
 // Why it can't have begun at `start`, if there's a reason.
-fn Journey.problem(self, plan: Plan, start: Spot) -> Text? {
+fn Journey.problem(self, terms: Terms, start: Spot) -> Text? {
   match self {
-    :empty(town) => lateness(plan, leg.empty_run(plan.truck, start, town).end)
+    :empty(town) => lateness(terms, leg.empty_run(terms.truck, start, town).end)
     :loaded(Offer { load, .. }) => {
-      haul = leg.haul(plan.truck, start, load)
-      match try plan.obstacle(start, load) {
+      haul = leg.haul(terms.truck, start, load)
+      match try terms.obstacle(start, load) {
         :too_heavy => "it's too heavy for your truck"
         :cannot_reach => {
           missed_by = words.span(load.missed_by(haul.approach.end.hour))
           "you'd be too late to load in {load.from.label} by {missed_by}"
         }
-        :too_late => lateness(plan, haul.carry.end)
+        :too_late => lateness(terms, haul.carry.end)
       }
     }
   }
 }
 
-fn lateness(plan: Plan, end: Spot) -> Text? {
-  if plan.can_get_home(end) { return none }
-  "you'd be home {words.span(-plan.spare_hours(end))} late"
+fn lateness(terms: Terms, end: Spot) -> Text? {
+  if terms.can_get_home(end) { return none }
+  "you'd be home {words.span(-terms.spare_hours(end))} late"
 }
 
 pub view LateLoad(offer: Offer) {
-  if state.plan.obstacle(state.trip.now, offer.load) is none {
+  if state.terms.obstacle(state.trip.now, offer.load) is none {
     <LateRecord key={(offer.id, state.trip)} journey={:loaded(offer)}>
       "Took this load earlier?"
     </LateRecord>
@@ -51,13 +51,13 @@ pub view LateLoad(offer: Offer) {
 
 // It lists every town that the trip's clock allows, even one that it's now too late to start for.
 pub view LateRun() {
-  var chosen = state.plan.home
+  var chosen = state.terms.home
   live towns = Town.all.filter(town => {
-    run = leg.empty_run(state.plan.truck, state.trip.now, town)
-    town != run.start.town and state.plan.can_get_home(run.end)
+    run = leg.empty_run(state.terms.truck, state.trip.now, town)
+    town != run.start.town and state.terms.can_get_home(run.end)
   })
 
-  live goal = [@chosen, state.plan.home].first_where(town => @towns.has(town)) else @towns.first()
+  live goal = [@chosen, state.terms.home].first_where(town => @towns.has(town)) else @towns.first()
 
   if @goal is some(goal) {
     <LateRecord key={state.trip} journey={:empty(goal)}>
@@ -75,7 +75,7 @@ pub view LateRun() {
 // one offer or trip is never used for another.
 view LateRecord(journey: Journey, children: view()) {
   var chosen: Hour? = none
-  live problem = journey.problem(state.plan, Spot { ..state.trip.now, hour: try @chosen })
+  live problem = journey.problem(state.terms, Spot { ..state.trip.now, hour: try @chosen })
 
   <section id="late" aria-label="Record it late">
     children()
@@ -85,7 +85,7 @@ view LateRecord(journey: Journey, children: view()) {
         <option value="">"Choose when"</option>
         // The real clock may be years ahead, but no deadline is past the trip's last possible day.
         for hour in state.trip.now.hour..min(state.now.hour, max_days * hours_a_day) {
-          <option value="{hour}">{words.working_hour(state.plan, hour)}</option>
+          <option value="{hour}">{words.working_hour(state.terms, hour)}</option>
         }
       </select>
     </label>

@@ -65,7 +65,7 @@ live loads = {
 }
 
 live lines = {
-  (here, home) = (state.trip.now.town, state.plan.home)
+  (here, home) = (state.trip.now.town, state.terms.home)
   var found =
     state.trip.legs.map(each => Line { from: each.start.town, to: each.end.town, way: :driven })
   if @loads.last() is some(last) {
@@ -114,7 +114,7 @@ view TownMark(town: Town) {
   is_named = town == state.trip.now.town or @loads.any(load => load.to == town)
 
   <g class="town" class.named={is_named}>
-    if town == state.plan.home { <circle class="home" cx={at.x} cy={at.y} r="9.5"/> }
+    if town == state.terms.home { <circle class="home" cx={at.x} cy={at.y} r="9.5"/> }
     <circle class="trade-{town.trade.name}" cx={at.x} cy={at.y} r="5.5"/>
     <text class={label_side(town)} x={at.x} y={at.y}>{town.label}</text>
   </g>

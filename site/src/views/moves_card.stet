@@ -2,7 +2,7 @@
 import ../rules/clock
 import ../rules/forecast { Choice, Move }
 import ../rules/leg { Spot }
-import ../rules/plan { Plan }
+import ../rules/terms { Terms }
 import ../state
 import ../words
 import ./late_record { LateRun }
@@ -20,10 +20,10 @@ pub view MovesCard() {
     best = state.best_choice
     <header id="verdict" aria-live="polite">
       <small>"Without a load, your best move is to"</small>
-      <h2>{move_label(state.plan, state.now, best.move)}</h2>
+      <h2>{move_label(state.terms, state.now, best.move)}</h2>
       <p>
         if state.is_late {
-          "It's {move_detail(state.plan, state.now, best.move)}. "
+          "It's {move_detail(state.terms, state.now, best.move)}. "
           "Nothing can be booked from now until you move the deadline, under Costs and deadline."
         } else if best.move == :finish {
           "More calls aren't likely to pay for the wait."
@@ -38,7 +38,7 @@ pub view MovesCard() {
         if @shows_all
             or rank < shortlist_size
             or choice.move is not :drive(_)
-            or choice.move == :drive(state.plan.home) {
+            or choice.move == :drive(state.terms.home) {
           <MoveRow choice={choice} is_best={rank == 0}/>
         }
       }
@@ -56,7 +56,7 @@ pub view MovesCard() {
 }
 
 view MoveRow(choice: Choice, is_best: Bool) {
-  label = move_label(state.plan, state.now, choice.move)
+  label = move_label(state.terms, state.now, choice.move)
   is_real_wait = choice.move == :wait and not state.is_practice
 
   <li class="move">
@@ -66,7 +66,7 @@ view MoveRow(choice: Choice, is_best: Bool) {
       } else {
         <StepButton step={:move(choice.move)} class.primary={is_best}>{label}</StepButton>
       }
-      <small>{move_detail(state.plan, state.now, choice.move)}</small>
+      <small>{move_detail(state.terms, state.now, choice.move)}</small>
       if is_real_wait {
         <small>
           "There's nothing to press. Your standing is booked with your next load or run."
@@ -79,28 +79,28 @@ view MoveRow(choice: Choice, is_best: Bool) {
   </li>
 }
 
-pub fn move_label(plan: Plan, now: Spot, move: Move) -> Text {
+pub fn move_label(terms: Terms, now: Spot, move: Move) -> Text {
   match move {
     :finish => "End the trip"
     :wait => {
       hour = now.hour + clock.hours_until_next_calls(now.hour)
       "Wait for the {words.time_of_day(hour % clock.hours_a_day)} calls"
     }
-    :drive(_) if plan.is_late(now) => "Leave for home at once"
-    :drive(town) if town == plan.home => "Drive home empty"
+    :drive(_) if terms.is_late(now) => "Leave for home at once"
+    :drive(town) if town == terms.home => "Drive home empty"
     :drive(town) => "Drive empty to {town.label}"
   }
 }
 
-fn move_detail(plan: Plan, now: Spot, move: Move) -> Text {
+fn move_detail(terms: Terms, now: Spot, move: Move) -> Text {
   match move {
     :finish => "You're home, and the costs stop."
     :wait => {
-      stay = leg.wait(plan.truck, now, clock.hours_until_next_calls(now.hour))
+      stay = leg.wait(terms.truck, now, clock.hours_until_next_calls(now.hour))
       "{words.span(stay.hours())}, costing {words.rupees(stay.cost())}"
     }
     :drive(town) => {
-      run = leg.empty_run(plan.truck, now, town)
+      run = leg.empty_run(terms.truck, now, town)
       "{words.km(run.km())} in {words.span(run.hours())}, costing {words.rupees(run.cost())}"
     }
   }

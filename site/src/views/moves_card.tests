@@ -1,7 +1,7 @@
 import test_tabs { css, open_tab }
 
 import ../rules/forecast { Forecast }
-import ../rules/samples { at_home, plan_of }
+import ../rules/samples { at_home, terms_of }
 import ./helpers {
   add_offer, go_without_a_load, highlighted, open_real_trip, put_away_for, reopen_with_wait,
   sheet_rows, start_new_trip, start_small_in_hyderabad, take_the_oranges,
@@ -86,7 +86,7 @@ test "each move shows its own cost and what's hoped for after it" {
 }
 
 test "the best move gives the forecast's likely wait and empty run" {
-  best = Forecast(plan_of(10)).best_choice(at_home).outlook
+  best = Forecast(terms_of(10)).best_choice(at_home).outlook
   expect (best.likely_wait(), best.likely_empty_km()) == (24, 240)
 
   tab = open_tab("/")

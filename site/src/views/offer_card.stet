@@ -6,13 +6,13 @@ import ../rules/desk { Offer }
 import ../rules/leg { Haul }
 import ../rules/lineup { Pair }
 import ../rules/load { Load, Price }
-import ../rules/plan { Obstacle }
+import ../rules/terms { Obstacle }
 import ../state
 import ../words
 import ./balance { Amount, Balance }
 import ./late_record { LateLoad }
 import ./offer_form { OfferForm }
-import ./pair_plan { PairPlan }
+import ./pair_lineup { PairLineup }
 import ./queue { stamp_for }
 import ./reckoning { HopedFor, Ledger }
 import ./step_button { StepButton }
@@ -20,7 +20,7 @@ import ./step_button { StepButton }
 pub view OfferCard(offer: Offer) {
   live advice = state.desk.advice_on(offer, state.forecast, state.real_hour)
   live stamp = stamp_for(@advice)
-  live haul = leg.haul(state.plan.truck, state.now, offer.load)
+  live haul = leg.haul(state.terms.truck, state.now, offer.load)
 
   // Keeping a held offer costs nothing, and it may be worth taking later or on the next trip.
   live can_stay = not state.is_practice and offer.load.is_held() and @stamp is :pass | :too_late
@@ -31,14 +31,16 @@ pub view OfferCard(offer: Offer) {
         "{words.lane(offer.load)} · {words.km(offer.load.km())} · {words.rupees(offer.load.price)}"
         if offer.broker != :real { " · a practice call" }
       </small>
-      for time in words.loading_times(state.plan, offer.load) { <small class="time">{time}</small> }
+      for time in words.loading_times(state.terms, offer.load) {
+        <small class="time">{time}</small>
+      }
       match @advice {
         :ruled_out(obstacle) => <RuledOut obstacle={obstacle} load={offer.load} haul={@haul}/>
         :valued(worth) => <Verdict worth={worth} haul={@haul} can_stay={@can_stay}/>
       }
       if @can_stay and offer.load.held_until is some(last) {
         <p class="stay">
-          "You can leave it in the queue until {words.working_hour(state.plan, last)}. “Pass” removes it."
+          "You can leave it in the queue until {words.working_hour(state.terms, last)}. “Pass” removes it."
         </p>
       }
     </header>
@@ -62,7 +64,7 @@ pub view OfferCard(offer: Offer) {
 }
 
 view RuledOut(obstacle: Obstacle, load: Load, haul: Haul) {
-  truck = state.plan.truck
+  truck = state.terms.truck
 
   match obstacle {
     :too_heavy => {
@@ -80,7 +82,7 @@ view RuledOut(obstacle: Obstacle, load: Load, haul: Haul) {
       </p>
     }
     :too_late => {
-      late_by = -state.plan.spare_hours(haul.carry.end)
+      late_by = -state.terms.spare_hours(haul.carry.end)
       <h2>"You'd be home late"</h2>
       <p>
         "At {words.km(truck.pace)} a day, you'd miss your deadline by {words.span(late_by)}, "
@@ -133,12 +135,12 @@ fn the_two(pair: Pair, is_next: Bool) -> Text {
 
 view Reasons(offer: Offer, worth: Worth, haul: Haul) {
   (pair, after) = (worth.best.pair, worth.best.after)
-  last = pair.map(it => it.hauls(state.plan.truck, state.now).1) else haul
+  last = pair.map(it => it.hauls(state.terms.truck, state.now).1) else haul
   onward = Amount { label: "Then from {last.carry.end.town.label}", rupees: after.rupees() }
 
   <Balance amounts={loads_of(worth, haul) + [onward]} passing={state.best_choice.outlook.rupees()}/>
   <Counteroffer offer={offer} worth={worth}/>
-  if pair is some(both) { <PairPlan pair={both} edge_alone={worth.edge_alone}/> }
+  if pair is some(both) { <PairLineup pair={both} edge_alone={worth.edge_alone}/> }
   <div class="sides">
     <Ledger haul={haul} is_out_of_turn={not worth.best.begins_with_it()}/>
     <HopedFor haul={last} after={after}/>
@@ -149,7 +151,7 @@ view Reasons(offer: Offer, worth: Worth, haul: Haul) {
 fn loads_of(worth: Worth, haul: Haul) -> List<Amount> {
   this = Amount { label: "This load", rupees: haul.profit(), is_hoped: false }
   pair = worth.best.pair else return [this]
-  (first, second) = pair.hauls(state.plan.truck, state.now)
+  (first, second) = pair.hauls(state.terms.truck, state.now)
   if pair.leads {
     return [this, Amount { label: "The second load", rupees: second.profit() }]
   }

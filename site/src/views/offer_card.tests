@@ -4,7 +4,7 @@ import test_tabs { BrowserTab, css, open_tab, wait }
 import ../rules/desk { Desk }
 import ../rules/forecast { Forecast }
 import ../rules/leg { Spot }
-import ../rules/samples { plan_of }
+import ../rules/samples { terms_of }
 import ./helpers {
   add_back, add_direct, add_offer, change_setting, change_time, highlighted, open_real_trip,
   put_away_for, record_late, saved_desk, sheet_rows, start_small_in_hyderabad, take_the_oranges,
@@ -24,7 +24,7 @@ test "the first offer shows what it books apart from what's hoped for" {
 }
 
 test "the hoped-for figures are the forecast's, and the chart adds up to the verdict" {
-  patna = Forecast(plan_of(10)).at(Spot { town: :patna, hour: 36 }) else panic("it's in reach")
+  patna = Forecast(terms_of(10)).at(Spot { town: :patna, hour: 36 }) else panic("it's in reach")
   expect (patna.likely_wait(), patna.likely_empty_km(), patna.rupees()) == (14, 580, -12_550)
 
   tab = open_tab("/")

@@ -4,7 +4,7 @@ import unicode
 import ../rules/clock { Hour, hours_a_day }
 import ../rules/desk { Offer, Step }
 import ../rules/load { Load, LoadingHour, Price, are_in_order }
-import ../rules/plan { Plan, max_days }
+import ../rules/terms { Terms, max_days }
 import ../rules/towns { Town }
 import ../rules/truck { Tonnes }
 import ../state
@@ -22,7 +22,7 @@ fn TimeDraft.is_half(self) -> Bool { (@day is none) != (@hour is none) }
 fn TimeDraft.time(self) -> LoadingHour? { (try @day) * hours_a_day + (try @hour) }
 
 // Why these times can't be saved, if there's a reason.
-fn times_problem(ready: TimeDraft, held: TimeDraft, plan: Plan, clock: Hour) -> Text? {
+fn times_problem(ready: TimeDraft, held: TimeDraft, terms: Terms, clock: Hour) -> Text? {
   if ready.is_half() {
     return "Give “Ready from” both a day and an hour, or neither."
   }
@@ -36,16 +36,16 @@ fn times_problem(ready: TimeDraft, held: TimeDraft, plan: Plan, clock: Hour) -> 
   }
 
   if (try held.time()) >= clock { return none }
-  "“Held until” can't be before the trip's clock, which says {words.start_time(plan, clock)}."
+  "“Held until” can't be before the trip's clock, which says {words.start_time(terms, clock)}."
 }
 
 pub view OfferForm(existing: Offer? = none, on.close) {
-  var opened_on = existing
+  var offer_at_opening = existing
 
-  // The days in the form count from this plan's first, even if another tab starts a new trip.
-  var calendar = state.plan
+  // The days in the form count from these terms' first day, even if another tab starts a new trip.
+  var terms_at_opening = state.terms
   var from: Town = existing?.load.from else state.trip.now.town
-  var to: Town = existing?.load.to else state.plan.home
+  var to: Town = existing?.load.to else state.terms.home
   var tonnes: Tonnes? = existing?.load.tonnes
   var price: Price? = existing?.load.price
   var goods: Text = existing?.load.goods else ""
@@ -54,12 +54,12 @@ pub view OfferForm(existing: Offer? = none, on.close) {
   var problem = ""
 
   fn save() {
-    if existing != @opened_on {
+    if existing != @offer_at_opening {
       @problem = changed_hint
       return
     }
 
-    if state.plan.first_day != @calendar.first_day {
+    if state.terms.first_day != @terms_at_opening.first_day {
       @problem = "The trip was changed in another tab. Cancel, and open it again."
       return
     }
@@ -70,7 +70,7 @@ pub view OfferForm(existing: Offer? = none, on.close) {
       return
     }
 
-    if times_problem(@ready, @held, state.plan, state.trip.now.hour) is some(reason) {
+    if times_problem(@ready, @held, state.terms, state.trip.now.hour) is some(reason) {
       @problem = reason
       return
     }
@@ -99,8 +99,8 @@ pub view OfferForm(existing: Offer? = none, on.close) {
     </div>
     <label>"Goods (optional)" <input maxlength="40" value={edit @goods}/></label>
     <div class="field-grid">
-      <TimeField label="Ready from" plan={@calendar} draft={edit @ready}/>
-      <TimeField label="Held until" plan={@calendar} draft={edit @held}/>
+      <TimeField label="Ready from" terms={@terms_at_opening} draft={edit @ready}/>
+      <TimeField label="Held until" terms={@terms_at_opening} draft={edit @held}/>
     </div>
     <small class="muted">
       "These are optional: the earliest and the latest that loading can begin. "
@@ -118,7 +118,7 @@ fn days_to_list(given: Int?) -> List<Int> {
   days.sorted()
 }
 
-view TimeField(label: Str, plan: Plan, edit draft: TimeDraft) {
+view TimeField(label: Str, terms: Terms, edit draft: TimeDraft) {
   var days = days_to_list(@draft.day)
 
   <label>
@@ -126,7 +126,7 @@ view TimeField(label: Str, plan: Plan, edit draft: TimeDraft) {
     <select value={edit @draft.day}>
       <option value="">"Not given"</option>
       for day in @days {
-        <option value="{day}">{words.date(plan, day)}</option>
+        <option value="{day}">{words.date(terms, day)}</option>
       }
     </select>
   </label>

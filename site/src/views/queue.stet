@@ -70,7 +70,7 @@ view Ticket(offer: Offer) {
     <strong class="price">{words.rupees(offer.load.price)}</strong>
     <small class="goods">"{offer.load.goods}, {words.tonnes(offer.load.tonnes)}"</small>
     <small class="rate">"{words.rupees(offer.load.rate_per_km())} a km"</small>
-    for time in words.loading_times(state.plan, offer.load) { <small class="time">{time}</small> }
+    for time in words.loading_times(state.terms, offer.load) { <small class="time">{time}</small> }
     <span class="verdict">
       <span class="stamp">{@stamp.label}</span>
       if @advice is :valued(worth) {
@@ -87,7 +87,7 @@ view NoLoadTicket() {
     on.click={show(:no_load)}
   >
     <strong>"Pass on them all"</strong>
-    <small>{move_label(state.plan, state.now, state.best_choice.move)}</small>
+    <small>{move_label(state.terms, state.now, state.best_choice.move)}</small>
   </button>
 }
 

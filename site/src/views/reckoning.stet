@@ -33,13 +33,13 @@ pub view Ledger(haul: Haul, is_out_of_turn: Bool) {
       />
       <Line class="total" label="This load" figure={words.rupees(haul.profit())}/>
     </dl>
-    <p>"Unloaded by {words.end_time(state.plan, carry.end.hour)}."</p>
+    <p>"Unloaded by {words.end_time(state.terms, carry.end.hour)}."</p>
   </section>
 }
 
 pub view HopedFor(haul: Haul, after: Outlook) {
   <section id="after" class="hoped">
-    way_home = state.plan.way_home(haul.carry.end)
+    way_home = state.terms.way_home(haul.carry.end)
     <h3>"Hoped for after {haul.carry.end.town.label}"</h3>
     <dl>
       <Line label="Return freight" figure={haul.carry.end.town.trade.label}/>

@@ -11,15 +11,15 @@ pub view Summary() {
       <dd class="figure">{trip.now.town.label}</dd>
       <dd>
         if state.desk.is_finished {
-          "{words.end_time(trip.plan, trip.now.hour)}"
+          "{words.end_time(trip.terms, trip.now.hour)}"
         } else {
-          "{words.start_time(trip.plan, state.now.hour)}"
+          "{words.start_time(trip.terms, state.now.hour)}"
         }
       </dd>
     </div>
     <div id="deadline">
-      <dt>"Home to {trip.plan.home.label} by"</dt>
-      <dd class="figure">{words.date(trip.plan, trip.plan.days - 1)}</dd>
+      <dt>"Home to {trip.terms.home.label} by"</dt>
+      <dd class="figure">{words.date(trip.terms, trip.terms.days - 1)}</dd>
       <dd>
         if state.is_late {
           <strong class="danger">"{words.span(-state.spare_hours)} late at best"</strong>
@@ -39,7 +39,7 @@ pub view Summary() {
       <dt>"Hoped for"</dt>
       <dd class="figure">{words.rupees(state.desk.hoped_for(state.forecast, state.real_hour))}</dd>
       <dd>"An average, from now until home"</dd>
-      if not state.desk.is_finished and not market.has_load_for(trip.plan.truck) {
+      if not state.desk.is_finished and not market.has_load_for(trip.terms.truck) {
         <dd class="warning">
           <strong>"No typical load fits your truck, "</strong>
           "so its offers are compared with running home empty."

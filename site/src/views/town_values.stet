@@ -27,8 +27,8 @@ pub view TownValues() {
 
   // A day's column is named by its number.
   live columns = [column("town", "Empty at 8 am in", sortable: false)] + List.filled_by(
-    state.plan.days,
-    day => column("{day}", words.short_date(state.plan, day), numeric: true, has_data: false),
+    state.terms.days,
+    day => column("{day}", words.short_date(state.terms, day), numeric: true, has_data: false),
   )
   live table = data_table.table(@rows, row => row.town.name, @columns)
 

@@ -4,7 +4,7 @@ import time
 import ../rules/clock { Hour, hours_a_day }
 import ../rules/leg { Spot }
 import ../rules/outset
-import ../rules/plan { FirstDay, Plan }
+import ../rules/terms { FirstDay, Terms }
 import ../rules/trip { begin }
 import ../state
 import ../words
@@ -13,10 +13,10 @@ import ./fields { FormDialog, FormEnd, TownField, days_through, deadline_hint }
 pub view TripForm(on.close) {
   var suggested = outset.suggest(state.desk, state.today())
   var town = @suggested.town
-  var home = state.plan.home
+  var home = state.terms.home
   var first_day: FirstDay? = FirstDay.of(@suggested.day)
   var hour: Hour = @suggested.hour
-  var last_day: time.Date? = @suggested.day.plus_days(state.plan.days - 1)
+  var last_day: time.Date? = @suggested.day.plus_days(state.terms.days - 1)
   var is_practice = state.is_practice
   var problem = ""
 
@@ -31,10 +31,10 @@ pub view TripForm(on.close) {
       return
     }
 
-    stated = Plan { truck: state.plan.truck, home: @home, first_day: first, days }
+    terms = Terms { truck: state.terms.truck, home: @home, first_day: first, days }
     spot = Spot { town: @town, hour: @hour }
-    fresh = begin(stated, spot) else {
-      @problem = words.too_far(stated, spot)
+    fresh = begin(terms, spot) else {
+      @problem = words.too_far(terms, spot)
       return
     }
 
@@ -58,7 +58,7 @@ pub view TripForm(on.close) {
     </div>
     if @is_warned {
       <p role="alert" class="alert warning">
-        "The truck is booked until {words.end_time(state.plan, state.trip.now.hour)}. "
+        "The truck is booked until {words.end_time(state.terms, state.trip.now.hour)}. "
         "If you start earlier, the advice takes it to be free before then."
       </p>
     }

@@ -1,7 +1,7 @@
 // The owner's costs and deadline, which can change in the middle of a trip.
 import time
 
-import ../rules/plan { Plan }
+import ../rules/terms { Terms }
 import ../rules/truck {
   DayRate, DieselPrice, HandlingHours, KmADay, KmALitre, Tonnes, Truck, WearRate,
 }
@@ -10,16 +10,16 @@ import ../words
 import ./fields { FormDialog, FormEnd, changed_hint, days_through, deadline_hint }
 
 pub view TruckForm(on.close) {
-  var opened_on = state.plan
-  var last_day: time.Date? = state.plan.date(state.plan.days - 1)
-  var capacity: Tonnes? = state.plan.truck.capacity
-  var pace: KmADay? = state.plan.truck.pace
-  var handling_hours: HandlingHours? = state.plan.truck.handling_hours
-  var diesel_price: DieselPrice? = state.plan.truck.diesel_price
-  var loaded_mileage: KmALitre? = state.plan.truck.loaded_mileage
-  var empty_mileage: KmALitre? = state.plan.truck.empty_mileage
-  var wear_per_km: WearRate? = state.plan.truck.wear_per_km
-  var crew_per_day: DayRate? = state.plan.truck.crew_per_day
+  var terms_at_opening = state.terms
+  var last_day: time.Date? = state.terms.date(state.terms.days - 1)
+  var capacity: Tonnes? = state.terms.truck.capacity
+  var pace: KmADay? = state.terms.truck.pace
+  var handling_hours: HandlingHours? = state.terms.truck.handling_hours
+  var diesel_price: DieselPrice? = state.terms.truck.diesel_price
+  var loaded_mileage: KmALitre? = state.terms.truck.loaded_mileage
+  var empty_mileage: KmALitre? = state.terms.truck.empty_mileage
+  var wear_per_km: WearRate? = state.terms.truck.wear_per_km
+  var crew_per_day: DayRate? = state.terms.truck.crew_per_day
   var problem = ""
 
   fn entered_truck() -> Truck? {
@@ -36,18 +36,18 @@ pub view TruckForm(on.close) {
   }
 
   fn save() {
-    if state.plan != @opened_on {
+    if state.terms != @terms_at_opening {
       @problem = changed_hint
       return
     }
 
     truck = entered_truck() else return
-    days = days_through(state.plan.first_day, @last_day) else {
+    days = days_through(state.terms.first_day, @last_day) else {
       @problem = deadline_hint
       return
     }
 
-    revised = Plan { ..state.plan, truck, days }
+    revised = Terms { ..state.terms, truck, days }
     if not revised.can_get_home(state.trip.now) {
       // A truck that's at home is late only by when it got there.
       from = if revised.is_late(state.now) { state.now } else { state.trip.now }

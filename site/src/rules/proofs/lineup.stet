@@ -1,13 +1,13 @@
 part of lineup
 
-proof fn a_haul_is_as_stated(stated: Plan, spot: Spot, load: Load) {
-  spec haul = leg.haul(stated.truck, spot, load)
+proof fn a_haul_is_as_stated(terms: Terms, spot: Spot, load: Load) {
+  spec haul = leg.haul(terms.truck, spot, load)
 
-  require is_allowed(stated, spot, load)
+  require is_allowed(terms, spot, load)
 
-  claim identical(haul.carry.end, drop_of(stated, spot, load))
-  claim haul.cost() == cost_of(stated, spot, load)
-  claim is_safe(stated, haul)
+  claim identical(haul.carry.end, drop_of(terms, spot, load))
+  claim haul.cost() == cost_of(terms, spot, load)
+  claim is_safe(terms, haul)
 }
 
 pub proof fn the_best_does_no_harm(
@@ -17,17 +17,17 @@ pub proof fn the_best_does_no_harm(
   load: Load,
   rivals: [Load],
 ) {
-  require is_allowed(forecast.plan, spot, load)
+  require is_allowed(forecast.terms, spot, load)
     and is_best_lineup(best, forecast, spot, load, rivals)
-  claim does_no_harm(forecast.plan, spot, load, best.pair)
+  claim does_no_harm(forecast.terms, spot, load, best.pair)
 
-  a_haul_is_as_stated(forecast.plan, spot, load)
+  a_haul_is_as_stated(forecast.terms, spot, load)
   if best.pair is some(pair) {
-    prove is_pair(forecast.plan, spot, pair.first, pair.second)
-    a_haul_is_as_stated(forecast.plan, spot, pair.first)
+    prove is_pair(forecast.terms, spot, pair.first, pair.second)
+    a_haul_is_as_stated(forecast.terms, spot, pair.first)
     a_haul_is_as_stated(
-      forecast.plan,
-      leg.haul(forecast.plan.truck, spot, pair.first).carry.end,
+      forecast.terms,
+      leg.haul(forecast.terms.truck, spot, pair.first).carry.end,
       pair.second,
     )
   }
@@ -66,7 +66,7 @@ pub proof fn a_price_changes_no_choice(
 ) {
   spec raised = Load { ..load, price }
 
-  require is_allowed(forecast.plan, spot, load)
+  require is_allowed(forecast.terms, spot, load)
   require is_best_lineup(before, forecast, spot, load, rivals)
   require is_best_lineup(after, forecast, spot, raised, rivals)
 
@@ -105,15 +105,16 @@ spec fn is_moved_by(
   new_first: Load,
   new_second: Load,
 ) -> Bool {
-  is_pair(forecast.plan, spot, new_first, new_second) == is_pair(forecast.plan, spot, first, second)
-    and if is_pair(forecast.plan, spot, first, second) {
+  is_pair(forecast.terms, spot, new_first, new_second)
+      == is_pair(forecast.terms, spot, first, second)
+    and if is_pair(forecast.terms, spot, first, second) {
       pair_gain(forecast, spot, new_first, new_second)
         == pair_gain(forecast, spot, first, second) + rise
     }
 }
 
 proof fn a_price_moves_a_gain(forecast: Forecast, spot: Spot, load: Load, price: Price) {
-  require is_allowed(forecast.plan, spot, load)
+  require is_allowed(forecast.terms, spot, load)
   claim gain(forecast, spot, Load { ..load, price })
     == gain(forecast, spot, load) + price - load.price
 }

@@ -5,8 +5,8 @@ import ../rules/load { Load }
 import ../state
 import ../words
 
-pub view PairPlan(pair: Pair, edge_alone: Int) {
-  (first, second) = pair.hauls(state.plan.truck, state.now)
+pub view PairLineup(pair: Pair, edge_alone: Int) {
+  (first, second) = pair.hauls(state.terms.truck, state.now)
 
   <section id="pair" class="hoped">
     <h3>"Hoped for from the two loads"</h3>
@@ -38,7 +38,7 @@ view Stages(haul: Haul, load: Load, order: Str, is_this: Bool) {
       if is_this { "This offer: " }
       {words.cargo_and_price(load)}
     </small>
-    <small>"Unloaded by {words.end_time(state.plan, haul.carry.end.hour)}"</small>
+    <small>"Unloaded by {words.end_time(state.terms, haul.carry.end.hour)}"</small>
   </Stage>
 }
 

@@ -1,103 +1,0 @@
-// What the owner has stated, and the limits that it puts on a load.
-import time
-
-import ./clock { Hour, hours_a_day }
-import ./leg { Leg, Spot }
-import ./load { Load }
-import ./roads
-import ./towns { Town }
-import ./truck { Truck }
-
-pub const max_days = 21
-
-pub type Days = Int where 1 <= it <= max_days
-pub type FirstDay = time.Date where it.year <= 9000
-
-// The truck has to be home by 8 pm on the last of its `days`, which include `first_day`.
-pub data Plan { truck: Truck, home: Town, first_day: FirstDay, days: Days }
-
-pub type Obstacle = too_heavy | cannot_reach | too_late
-
-pub fn Plan.deadline(self) -> Hour { @days * hours_a_day }
-
-// `day` counts from zero.
-pub fn Plan.date(self, day: Int) -> time.Date {
-  @first_day.plus_days(day) else panic("a trip is far from the calendar's end")
-}
-
-pub fn Plan.way_home(self, spot: Spot) -> Leg { leg.empty_run(@truck, spot, @home) }
-
-// How long a truck at `spot` can stand before it has to start for home.
-pub fn Plan.spare_hours(self, spot: Spot) -> Int { @deadline() - @way_home(spot).end.hour }
-
-pub fn Plan.can_get_home(self, spot: Spot) -> Bool {
-  claim result == (spot.hour + driving_hours(self, spot.town, @home) <= @days * 12)
-
-  @spare_hours(spot) >= 0
-}
-
-// A truck that's at home isn't late, however long it stands there.
-pub fn Plan.is_late(self, spot: Spot) -> Bool { spot.town != @home and not @can_get_home(spot) }
-
-// Why a truck at `spot` mustn't take this load, if there's a reason.
-pub fn Plan.obstacle(self, spot: Spot, load: Load) -> Obstacle? {
-  claim (result is none) == is_allowed(self, spot, load)
-  claim (result == :too_heavy) == (load.tonnes > @truck.capacity)
-  claim (result == :cannot_reach)
-    == (load.tonnes <= @truck.capacity and not is_in_reach(self, spot, load))
-
-  if load.tonnes > @truck.capacity { return :too_heavy }
-  haul = leg.haul(@truck, spot, load)
-  if load.missed_by(haul.approach.end.hour) > 0 { return :cannot_reach }
-  if not @can_get_home(haul.carry.end) { return :too_late }
-  none
-}
-
-pub spec fn driving_hours(plan: Plan, from: Town, to: Town) -> Int {
-  (roads.route(from, to).km * 12 + plan.truck.pace - 1) / plan.truck.pace
-}
-
-// The truck can be at the pickup while the broker still holds the load.
-pub spec fn is_in_reach(plan: Plan, spot: Spot, load: Load) -> Bool {
-  load.held_until is not some(last) or spot.hour + driving_hours(plan, spot.town, load.from) <= last
-}
-
-// The truck is at the pickup, and the load is ready.
-pub spec fn loading_hour(plan: Plan, spot: Spot, load: Load) -> Int {
-  max(spot.hour + driving_hours(plan, spot.town, load.from), load.ready_from else 0)
-}
-
-// The brief's rule, stated from the road table alone: the load fits and is in reach, and there's
-// time to fetch it, wait until it's ready, load it, carry it, unload it and drive home.
-pub spec fn is_allowed(plan: Plan, spot: Spot, load: Load) -> Bool {
-  driving = driving_hours(plan, load.from, load.to) + driving_hours(plan, load.to, plan.home)
-  load.tonnes <= plan.truck.capacity
-    and is_in_reach(plan, spot, load)
-    and loading_hour(plan, spot, load) + driving + plan.truck.handling_hours <= plan.days * 12
-}
-
-// An allowed load never leaves the driver more road than his pace covers in the hours he has.
-pub proof fn never_needs_speeding(plan: Plan, spot: Spot, load: Load) {
-  require is_allowed(plan, spot, load)
-
-  spec km = roads.route(spot.town, load.from).km
-    + roads.route(load.from, load.to).km
-    + roads.route(load.to, plan.home).km
-  claim km * 12 <= (plan.days * 12 - spot.hour - plan.truck.handling_hours) * plan.truck.pace
-}
-
-// A truck that can't get somewhere in time can't do it by way of another town either.
-pub proof fn no_detour_is_quicker(plan: Plan, from: Town, via: Town, to: Town) {
-  claim driving_hours(plan, from, to)
-    <= driving_hours(plan, from, via) + driving_hours(plan, via, to)
-
-  roads.no_detour_is_shorter(from, via, to)
-}
-
-pub proof fn no_load_is_a_shortcut(plan: Plan, spot: Spot, load: Load) {
-  claim if is_allowed(plan, spot, load) { plan.can_get_home(spot) }
-
-  // The pickup is one detour, and the drop is another.
-  no_detour_is_quicker(plan, spot.town, load.from, plan.home)
-  no_detour_is_quicker(plan, load.from, load.to, plan.home)
-}
