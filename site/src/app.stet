@@ -121,7 +121,7 @@ view ClockWarning() {
           <strong>"Leave for home now. {words.too_far(state.terms, now)} "</strong>
         }
         "The trip's clock is {words.span(now.hour - recorded.hour)} behind the real one, so the truck "
-        "is taken to have stood in {now.town.label} since {words.start_time(state.terms, recorded.hour)}. "
+        "is taken to have stood in {now.town.label} since {words.start_time_or_deadline(state.terms, recorded.hour)}. "
         "The crew's pay for that is {words.rupees(pay)}, which is neither booked nor hoped for. "
         if now.town == state.terms.home { "Ending the trip doesn't book it. " }
         if state.spare_hours >= 0 { "It's booked when you next take a load or drive." }

@@ -110,7 +110,7 @@ fn total(terms: Terms, legs: [Leg]) -> Row {
     kind: none,
     title: "Total",
     cargo: "Booked only",
-    times: "{words.start_time(terms, start)} to {words.end_time(terms, end)}",
+    times: "{words.start_time_or_deadline(terms, start)} to {words.end_time(terms, end)}",
     km: legs.sum(each => Int(each.km())),
     freight: legs.sum(each => each.freight()),
     running: legs.sum(each => each.diesel + each.wear),

@@ -61,10 +61,9 @@ pub fn short_date(terms: Terms, day: Int) -> Text {
   zone.format("%a %-d", terms.date(day).start_of_day())
 }
 
-// The hour between two days is the morning for something that starts then, unless the trip is over.
-pub fn start_time(terms: Terms, hour: Hour) -> Text {
-  if hour == terms.deadline() { return end_time(terms, hour) }
-  time_on(terms, hour / hours_a_day, hour)
+// The hour between two days is the morning for something that starts then.
+pub fn start_time(terms: Terms, hour: Int) -> Text {
+  time_on(terms, hour.floor_div(hours_a_day), hour)
 }
 
 // The hour between two days is the evening for something that ends then.
@@ -72,15 +71,16 @@ pub fn end_time(terms: Terms, hour: Hour) -> Text {
   time_on(terms, max(hour - 1, 0) / hours_a_day, hour)
 }
 
-// The hour between two days is always the morning, even at the deadline.
-pub fn working_hour(terms: Terms, hour: Int) -> Text {
-  time_on(terms, hour.floor_div(hours_a_day), hour)
+// This is for the trip's own hours. One that's at the deadline is written as the deadline is, since
+// the next morning would look late.
+pub fn start_time_or_deadline(terms: Terms, hour: Hour) -> Text {
+  if hour == terms.deadline() { end_time(terms, hour) } else { start_time(terms, hour) }
 }
 
 // The broker's times for a load.
 pub fn loading_times(terms: Terms, load: Load) -> List<Text> {
   [("Ready from", load.ready_from), ("Held until", load.held_until)].filter_map(((label, time)) => {
-    time.map(hour => "{label} {working_hour(terms, hour)}")
+    time.map(hour => "{label} {start_time(terms, hour)}")
   })
 }
 

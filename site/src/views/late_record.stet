@@ -85,7 +85,7 @@ view LateRecord(journey: Journey, children: view()) {
         <option value="">"Choose when"</option>
         // The real clock may be years ahead, but no deadline is past the trip's last possible day.
         for hour in state.trip.now.hour..min(state.now.hour, max_days * hours_a_day) {
-          <option value="{hour}">{words.working_hour(state.terms, hour)}</option>
+          <option value="{hour}">{words.start_time(state.terms, hour)}</option>
         }
       </select>
     </label>

@@ -40,7 +40,7 @@ pub view OfferCard(offer: Offer) {
       }
       if @can_stay and offer.load.held_until is some(last) {
         <p class="stay">
-          "You can leave it in the queue until {words.working_hour(state.terms, last)}. “Pass” removes it."
+          "You can leave it in the queue until {words.start_time(state.terms, last)}. “Pass” removes it."
         </p>
       }
     </header>

@@ -36,7 +36,7 @@ fn times_problem(ready: TimeDraft, held: TimeDraft, terms: Terms, clock: Hour) -
   }
 
   if (try held.time()) >= clock { return none }
-  "“Held until” can't be before the trip's clock, which says {words.start_time(terms, clock)}."
+  "“Held until” can't be before the trip's clock, which says {words.start_time_or_deadline(terms, clock)}."
 }
 
 pub view OfferForm(existing: Offer? = none, on.close) {

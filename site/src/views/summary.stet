@@ -13,7 +13,7 @@ pub view Summary() {
         if state.desk.is_finished {
           "{words.end_time(trip.terms, trip.now.hour)}"
         } else {
-          "{words.start_time(trip.terms, state.now.hour)}"
+          "{words.start_time_or_deadline(trip.terms, state.now.hour)}"
         }
       </dd>
     </div>
