@@ -2,6 +2,7 @@
 // hoped for.
 import fields
 
+import ./rules/desk { Mode }
 import ./rules/leg { Kind, Leg, Spot }
 import ./rules/terms { Terms }
 import ./rules/trip { Trip }
@@ -59,8 +60,8 @@ pub fn rows(trip: Trip) -> List<Row> {
   found
 }
 
-pub fn heading(is_practice: Bool) -> Str {
-  if is_practice { "Trip sheet for a practice trip" } else { "Trip sheet" }
+pub fn heading(mode: Mode) -> Str {
+  if mode == :real { "Trip sheet" } else { "Trip sheet for a practice trip" }
 }
 
 // The total leaves out the way home, and the hours that the truck has stood until `now`, until
@@ -81,9 +82,9 @@ pub fn warning(trip: Trip, now: Spot) -> Text? {
 }
 
 // Plain text to send to the driver.
-pub fn message(trip: Trip, now: Spot, is_practice: Bool) -> Text {
+pub fn message(trip: Trip, now: Spot, mode: Mode) -> Text {
   deadline = words.end_time(trip.terms, trip.terms.deadline())
-  var text = "{heading(is_practice)}: home to {trip.terms.home.label} by {deadline}"
+  var text = "{heading(mode)}: home to {trip.terms.home.label} by {deadline}"
   for row in rows(trip) {
     text.add("\n\n{row.title} ({row.cargo}), {words.km(row.km)}\n{row.times}\n")
     text.add("Freight {words.rupees(row.freight)}, diesel and wear {words.rupees(row.running)}, ")

@@ -6,7 +6,7 @@ import extra/undo
 import widgets/toasts
 
 import ./rules/clock
-import ./rules/desk { Desk, Handover, Step }
+import ./rules/desk { Desk, Handover, Mode, Step }
 import ./rules/forecast { Forecast }
 import ./rules/leg { Spot }
 import ./rules/outset { is_booked_past }
@@ -32,7 +32,7 @@ live saved = storage.slot("desk", @sample, on.outside_change: @history.clear())
 
 pub live desk = @saved.value
 pub live is_sample = @saved.found is none
-pub live is_practice = @desk.seed is not none
+pub live mode = @desk.mode()
 pub live is_unreadable = @saved.is_unreadable
 pub live can_undo = @history.can_undo()
 pub live trip = @desk.trip
@@ -81,7 +81,7 @@ pub fn today() -> time.Date { time.date(read_local_time()) }
 fn sample_desk() -> Desk {
   sample_terms = Terms { truck: Truck {}, home: :nagpur, first_day: today(), days: 10 }
   fresh = begin(sample_terms, Spot { town: :nagpur, hour: 0 }) else panic("it starts at home")
-  Desk(fresh, sample_seed)
+  Desk(fresh, :practice(sample_seed))
 }
 
 pub fn select(chosen: Selection) { @selection = chosen }
@@ -123,8 +123,8 @@ pub fn start_trip(fresh: Trip, is_practice: Bool, was_warned: Bool) -> Bool {
     or was_warned
     or not is_booked_past(@desk, fresh.terms.first_day, fresh.now.hour)
 
-  seed: u32? = if is_practice { u32(Random.below(1 << 32)) } else { none }
-  Handover { next, brought, left_behind } = @desk.hand_over(fresh, seed)
+  next_mode: Mode = if is_practice { :practice(u32(Random.below(1 << 32))) } else { :real }
+  Handover { next, brought, left_behind } = @desk.hand_over(fresh, next_mode)
   if not replace_desk(next) { return false }
   @selection = :first
   if brought + left_behind > 0 {

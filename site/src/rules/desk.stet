@@ -43,10 +43,14 @@ pub fn Step.starts_now(self) -> Bool {
 
 pub type Refusal = offer_gone | not_home | trip_over | not_an_unrecorded_hour | wait_on_real_trip
 
-// `seed` makes up practice calls, and is none if the owner only enters real ones.
+// A real trip has only the offers that the owner enters, and follows the real clock. A practice
+// trip also has calls that are made up from `seed`.
+pub type Mode = real | practice(seed: u32)
+
 pub type Desk {
   pub readonly trip: Trip,
-  pub readonly seed: u32?,
+  // This is how the mode is saved. Read it with `mode()`.
+  seed: u32?,
   pub readonly offers: List<Offer> = [],
   pub readonly is_finished: Bool = false,
   // The costs and the deadline that every leg was driven under, or none if they weren't all alike.
@@ -64,43 +68,45 @@ pub type Desk {
 // Saved trips have an older name for this field.
 pub Desk is Json { driven_under as "terms" }
 
-pub fn Desk.new(trip: Trip, seed: u32?) -> Desk {
-  claim result.trip == trip and result.seed == seed and not result.is_finished
-  claim if seed is none { result.offers.is_empty() }
+pub fn Desk.new(trip: Trip, mode: Mode) -> Desk {
+  claim result.trip == trip and result.mode() == mode and not result.is_finished
+  claim if mode == :real { result.offers.is_empty() }
   claim every offer in result.offers { offer.broker is :made_up(_) }
 
+  seed: u32? = if mode is :practice(number) { number } else { none }
   driven_under: Terms? = if trip.legs.is_empty() { trip.terms } else { none }
   var desk = Desk { trip, seed, driven_under }
   desk.hear_calls()
   desk
 }
 
+pub fn Desk.mode(self) -> Mode { :practice(@seed else return :real) }
+
 // A new trip's desk, and what became of the held offers if the old trip was real.
 pub data Handover { next: Desk, brought: Int, left_behind: Int }
 
-pub fn Desk.hand_over(self, fresh: Trip, seed: u32?) -> Handover {
-  spec is_real = @seed is none
+pub fn Desk.hand_over(self, fresh: Trip, mode: Mode) -> Handover {
   spec coming = @offers.filter(offer => is_held_at_start(offer.load, @trip.terms, fresh))
 
-  claim result.next.trip == fresh and result.next.seed == seed and not result.next.is_finished
+  claim result.next.trip == fresh and result.next.mode() == mode and not result.next.is_finished
 
   // From one real trip to another come just the offers that are held until the start or later, in
   // their old order.
-  claim if is_real and seed is none {
+  claim if @mode() == :real and mode == :real {
     result.next.offers.size == coming.size and every i in 0..coming.size {
       is_same_offer(coming[i], @trip.terms, result.next.offers[i], fresh.terms)
     }
   }
 
   // Nothing comes to or from a practice trip.
-  claim if seed is not none {
+  claim if mode != :real {
     every offer in result.next.offers { offer.broker is :made_up(_) }
   }
 
-  claim if not is_real and seed is none { result.next.offers.is_empty() }
+  claim if @mode() != :real and mode == :real { result.next.offers.is_empty() }
 
   // He's never shown an offer that he no longer had, nor one whose hold was over before he started.
-  claim if seed is none {
+  claim if mode == :real {
     every offer in result.next.offers {
       (any open in @offers { open.id == offer.id })
         and offer.load.held_until is some(last)
@@ -108,14 +114,15 @@ pub fn Desk.hand_over(self, fresh: Trip, seed: u32?) -> Handover {
     }
   }
 
-  claim result.brought == if is_real and seed is none { result.next.offers.size } else { 0 }
+  claim result.brought
+    == if @mode() == :real and mode == :real { result.next.offers.size } else { 0 }
   claim result.brought + result.left_behind
-    == if is_real { @offers.count(offer => offer.load.held_until is not none) } else { 0 }
+    == if @mode() == :real { @offers.count(offer => offer.load.held_until is not none) } else { 0 }
 
-  var next = Desk(fresh, seed)
-  if @seed is not none { return Handover { next, brought: 0, left_behind: 0 } }
+  var next = Desk(fresh, mode)
+  if @mode() != :real { return Handover { next, brought: 0, left_behind: 0 } }
   held = @offers.count(offer => offer.load.is_held())
-  if seed is not none { return Handover { next, brought: 0, left_behind: held } }
+  if mode != :real { return Handover { next, brought: 0, left_behind: held } }
 
   // Each trip counts its hours from its own first morning.
   morning = time.days_between(@trip.terms.first_day, fresh.terms.first_day) * hours_a_day
@@ -131,13 +138,13 @@ pub fn Desk.hand_over(self, fresh: Trip, seed: u32?) -> Handover {
 // stopped. `real_hour` is the time by the real clock, which a practice or a finished trip ignores.
 pub fn Desk.now(self, real_hour: Hour) -> Spot {
   claim result.town == @trip.now.town
-  claim if @seed is none and not @is_finished {
+  claim if @mode() == :real and not @is_finished {
     result.hour == max(@trip.now.hour, real_hour)
   } else {
     result.hour == @trip.now.hour
   }
 
-  if @seed is not none or @is_finished or real_hour <= @trip.now.hour { return @trip.now }
+  if @mode() != :real or @is_finished or real_hour <= @trip.now.hour { return @trip.now }
   Spot { ..@trip.now, hour: real_hour }
 }
 
@@ -167,7 +174,7 @@ pub fn Desk.apply(edit self, step: Step, real_hour: Hour) {
   }
 
   // No driving is booked before he really set out, which is now unless he gives another hour.
-  claim if @seed is none {
+  claim if @mode() == :real {
     every i in old @trip.legs.size..@trip.legs.size {
       @trip.legs[i].kind() == :waiting or @trip.legs[i].start.hour >= set_out_at(step, real_hour)
     }
@@ -175,7 +182,7 @@ pub fn Desk.apply(edit self, step: Step, real_hour: Hour) {
 
   // A real broker may ring at any hour, so no standing is booked ahead, except for a load that he
   // has taken and that isn't ready.
-  claim if @seed is none and step is not :accept(_) | :took_earlier(_, _) {
+  claim if @mode() == :real and step is not :accept(_) | :took_earlier(_, _) {
     every i in old @trip.legs.size..@trip.legs.size {
       @trip.legs[i].kind() != :waiting or @trip.legs[i].end.hour <= now.hour
     }
@@ -204,7 +211,7 @@ pub fn Desk.apply(edit self, step: Step, real_hour: Hour) {
 
   // Ending a real trip keeps just its held offers, and ending a practice trip keeps none.
   claim if step == :move(:finish) and succeeds {
-    @offers == (old @offers).filter(offer => @seed is none and offer.load.held_until is not none)
+    @offers == (old @offers).filter(offer => @mode() == :real and offer.load.held_until is not none)
   }
 
   // No load can be booked twice.
@@ -213,14 +220,14 @@ pub fn Desk.apply(edit self, step: Step, real_hour: Hour) {
   }
 
   // A real trip stays real, and gets no made-up call.
-  claim @seed == old @seed
-  claim if @seed is none and @trip.now != old @trip.now {
+  claim @mode() == old @mode()
+  claim if @mode() == :real and @trip.now != old @trip.now {
     every offer in @offers { (old @offers).has(offer) }
   }
 
   // The truck can still be changed afterward, since the next trip starts with it.
   if @is_finished and step is not :revise(_, _) { fail Refusal.trip_over }
-  if @seed is none and step is :move(:wait) | :wait_an_hour { fail Refusal.wait_on_real_trip }
+  if @mode() == :real and step is :move(:wait) | :wait_an_hour { fail Refusal.wait_on_real_trip }
   (before, start) = (@trip.now, @start_of(step, real_hour))
   idle = start.hour - before.hour
   match step {
@@ -276,7 +283,7 @@ pub fn Desk.advice_on(self, offer: Offer, forecast: Forecast, real_hour: Hour) -
 
   // However little the owner has recorded, he's never sent after a load that he couldn't start on
   // now and still be home on time.
-  claim if result is :valued(_) and @seed is none and not @is_finished {
+  claim if result is :valued(_) and @mode() == :real and not @is_finished {
     is_allowed(@trip.terms, Spot { town: @trip.now.town, hour: real_hour }, offer.load)
   }
 
@@ -335,7 +342,7 @@ pub proof fn an_unrecorded_wait_changes_no_advice(
   forecast: Forecast,
   real_hour: Hour,
 ) {
-  require desk.seed is none and not desk.is_finished and not recorded.is_finished
+  require desk.mode() == :real and not desk.is_finished and not recorded.is_finished
   require desk.trip.terms == forecast.terms and recorded.trip.terms == forecast.terms
   require recorded.trip.now == Spot { ..desk.trip.now, hour: max(desk.trip.now.hour, real_hour) }
   require identical(recorded.offers, desk.offers)
@@ -460,13 +467,14 @@ fn Desk.hear_calls(edit self) {
     if offer.load.held_until is some(last) and @trip.now.hour <= last { @offers.has(offer) }
   }
 
-  claim if @seed is none {
+  claim if @mode() == :real {
     every offer in @offers { (old @offers).has(offer) }
   }
 
   hour = @trip.now.hour
   @offers.retain(offer => offer.load.is_held() and offer.load.missed_by(hour) == 0)
-  for call in market.calls(@seed else return, @trip.now) { @add(call.load, :made_up(call.limit)) }
+  :practice(seed) = @mode() else return
+  for call in market.calls(seed, @trip.now) { @add(call.load, :made_up(call.limit)) }
 }
 
 fn Desk.add(edit self, load: Load, broker: Broker) {
@@ -491,7 +499,7 @@ fn Desk.revise(edit self, truck: Truck, days: Days) {
 // A real trip's held offers are kept for the next one.
 fn Desk.finish(edit self) {
   if @trip.now.town != @trip.terms.home { fail Refusal.not_home }
-  if @seed is none { @offers.retain(offer => offer.load.is_held()) } else { @offers.clear() }
+  if @mode() == :real { @offers.retain(offer => offer.load.is_held()) } else { @offers.clear() }
   @is_finished = true
 }
 
@@ -526,11 +534,11 @@ spec fn is_possible(desk: Desk, step: Step, now: Spot) -> Bool {
     :pass(id) | :haggle(id, _) | :correct(id, _) => any offer in desk.offers { offer.id == id }
     :enter(_) => true
     :move(:finish) => now.town == terms.home
-    :move(:wait) => desk.seed is not none and terms.spare_hours(now) >= 6 - now.hour % 6
+    :move(:wait) => desk.mode() != :real and terms.spare_hours(now) >= 6 - now.hour % 6
     :move(:drive(town)) => terms.can_get_home(leg.empty_run(terms.truck, now, town).end)
     :drove_earlier(town, hour) => recorded.hour <= hour < now.hour
       and terms.can_get_home(leg.empty_run(terms.truck, Spot { ..now, hour }, town).end)
-    :wait_an_hour => desk.seed is not none and terms.spare_hours(now) >= 1
+    :wait_an_hour => desk.mode() != :real and terms.spare_hours(now) >= 1
     :revise(truck, days) => Terms { ..terms, truck, days }.can_get_home(recorded)
   }
 }

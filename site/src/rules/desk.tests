@@ -4,10 +4,10 @@ import ./leg { Spot }
 import ./samples { at_home, fresh_trip, in_hyderabad, terms_of, rice }
 import ./terms { Obstacle }
 
-fn desk_with(seed: u32?) -> Desk { Desk(fresh_trip(terms_of(9)), seed) }
+fn desk_with(mode: Mode) -> Desk { Desk(fresh_trip(terms_of(9)), mode) }
 
 test "taking one offer lets the others lapse, and it can't be taken twice" {
-  var desk = desk_with(none)
+  var desk = desk_with(:real)
   desk.apply(:enter(rice(:nagpur, :pune, 30_000)), 0)
   desk.apply(:enter(rice(:nagpur, :mumbai, 40_000)), 0)
   desk.apply(:accept(1), 0)
@@ -16,7 +16,7 @@ test "taking one offer lets the others lapse, and it can't be taken twice" {
 }
 
 test "the best allowed offer is recommended, and the next best once that's passed" {
-  var desk = desk_with(none)
+  var desk = desk_with(:real)
   forecast = Forecast(desk.trip.terms)
   desk.apply(:enter(rice(:nagpur, :mumbai, 99_000, tonnes: 20.0)), 0)
   desk.apply(:enter(rice(:nagpur, :mumbai, 60_000)), 0)
@@ -43,7 +43,7 @@ test "a made-up broker agrees up to his limit, and answers only once" {
 }
 
 test "a trip ends only at home, and then nothing more can be done" {
-  var desk = desk_with(1)
+  var desk = desk_with(:practice(1))
   desk.apply(:move(:drive(:raipur)), 0)
   expect desk.apply(:move(:finish), 0) fails Refusal.not_home
   desk.apply(:move(:drive(:nagpur)), 0)
@@ -53,7 +53,7 @@ test "a trip ends only at home, and then nothing more can be done" {
 }
 
 test "talk about one offer leaves the books, the clock and the other offers alone" {
-  var desk = desk_with(904)
+  var desk = desk_with(:practice(904))
   desk.apply(:move(:wait), 0)
   desk.apply(:enter(rice(:nagpur, :pune, 30_000)), 0)
   desk.apply(:enter(rice(:nagpur, :mumbai, 40_000)), 0)
@@ -74,7 +74,7 @@ test "talk about one offer leaves the books, the clock and the other offers alon
 }
 
 test "an offer is booked by its id and at its latest price, wherever it is in the queue" {
-  var desk = desk_with(none)
+  var desk = desk_with(:real)
   desk.apply(:enter(rice(:nagpur, :pune, 10_000)), 0)
   desk.apply(:enter(rice(:raipur, :cuttack, 20_000)), 0)
   desk.apply(:enter(rice(:nagpur, :mumbai, 40_000)), 0)
@@ -86,7 +86,7 @@ test "an offer is booked by its id and at its latest price, wherever it is in th
 }
 
 test "an offer that has lapsed isn't mistaken for a later one" {
-  var desk = desk_with(none)
+  var desk = desk_with(:real)
   desk.apply(:enter(rice(:nagpur, :pune, 30_000)), 0)
   desk.apply(:move(:drive(:raipur)), 0)
   desk.apply(:enter(rice(:nagpur, :mumbai, 40_000)), 0)
@@ -96,7 +96,7 @@ test "an offer that has lapsed isn't mistaken for a later one" {
 test "a broker's answer turns Counter into Pass, and changes no other verdict" {
   // As advice.tests works out, a load home from here breaks even at ₹3,200.
   fresh = fresh_trip(terms_of(2), from: in_hyderabad)
-  (desk, forecast) = (Desk(fresh, none), Forecast(fresh.terms))
+  (desk, forecast) = (Desk(fresh, :real), Forecast(fresh.terms))
   (broker, expected) = each(
     (Broker.real, [Verdict.accept, :counter, :pass]),
     (Broker.made_up(4000), [Verdict.accept, :counter, :pass]),
@@ -112,7 +112,7 @@ test "a broker's answer turns Counter into Pass, and changes no other verdict" {
 
 test "an offer is weighed against the others in the queue, and not against itself" {
   fresh = fresh_trip(terms_of(2), from: in_hyderabad)
-  var desk = Desk(fresh, none)
+  var desk = Desk(fresh, :real)
   forecast = Forecast(fresh.terms)
   for price in [9000, 20_000, 12_000] { desk.apply(:enter(rice(:hyderabad, :nagpur, price)), 0) }
   for i, break_even in [20_000, 12_000, 20_000] {
@@ -135,7 +135,7 @@ test "a trip that was saved before its terms were kept is read as it was" {
     + `"load":{"goods":"Goods","from":"hyderabad","to":"nagpur","tonnes":7.5,"price":21000},`
     + `"broker":"real"}],"is_finished":false,"next_id":6}`
   desk = json.decode_saved<Desk>(text)
-  expect desk.trip.booked() == 8550 and desk.driven_under is none
+  expect desk.trip.booked() == 8550 and desk.mode() == :practice(904) and desk.driven_under is none
   expect desk.offers.map(offer => offer.load.price) == [21_000]
   expect desk.offers[0].load.ready_from is none and desk.offers[0].load.held_until is none
 }
@@ -151,12 +151,12 @@ test "a real trip is read and written with the names that earlier versions saved
     + `"terms":`
     + terms
     + `,"next_id":0}`
-  expect json.decode_saved<Desk>(text) == desk_with(none) and json.encode(desk_with(none)) == text
+  expect json.decode_saved<Desk>(text) == desk_with(:real) and json.encode(desk_with(:real)) == text
 }
 
 test "a step that's refused doesn't book the wait before it" {
   fresh = fresh_trip(terms_of(5), from: in_hyderabad)
-  var desk = Desk(fresh, none)
+  var desk = Desk(fresh, :real)
   desk.apply(:enter(rice(:hyderabad, :nagpur, 12_000)), 0)
   before = copy desk
 
@@ -168,14 +168,14 @@ test "a step that's refused doesn't book the wait before it" {
 }
 
 test "a real trip books no wait, however much time there is" {
-  var desk = desk_with(none)
+  var desk = desk_with(:real)
   (step, real_hour) = (each(Step.move(:wait), Step.wait_an_hour), each(0, 45, 1000))
   expect desk.apply(step, real_hour) fails Refusal.wait_on_real_trip
-  expect desk == desk_with(none)
+  expect desk == desk_with(:real)
 }
 
 test "a late record can begin only from the trip's clock to before now" {
-  var desk = desk_with(none)
+  var desk = desk_with(:real)
   desk.apply(:move(:drive(:raipur)), 0)
   desk.apply(:enter(rice(:raipur, :nagpur, 12_000)), 0)
   before = copy desk
@@ -194,11 +194,11 @@ test "a late record can begin only from the trip's clock to before now" {
 
 test "whatever he has done and however late it is, what's advised can be done" (
   town: Town,
-  seed: u32?,
+  mode: Mode,
   steps: List<(Step, u8)>,
   hour: u8,
 ) {
-  var desk = Desk(trip.begin(terms_of(9), Spot { town, hour: 0 }) else return, seed)
+  var desk = Desk(trip.begin(terms_of(9), Spot { town, hour: 0 }) else return, mode)
   for (step, pressed_at) in steps {
     if step != :move(:finish) {
       _ = desk.apply(step, Int(pressed_at) / 2) catch _ {}
@@ -208,7 +208,7 @@ test "whatever he has done and however late it is, what's advised can be done" (
   (terms, forecast, real_hour) = (desk.trip.terms, Forecast(desk.trip.terms), Int(hour))
   now = desk.now(real_hour)
   for choice in forecast.choices(now) {
-    if choice.move == :wait and seed is none {
+    if choice.move == :wait and mode == :real {
       // He waits without booking it, and can still drive home when the calls come.
       var waited = copy desk
       waited.apply(:move(:drive(terms.home)), now.hour + clock.hours_until_next_calls(now.hour))
@@ -237,8 +237,8 @@ test "a held offer stays through every kind of step, until the clock is past its
   )
 
   // Only a practice trip books a wait, and its made-up calls are left out here.
-  var desk = desk_with(none)
-  if step is :move(:wait) | :wait_an_hour { desk.seed = 904 }
+  var desk = desk_with(if step is :move(:wait) | :wait_an_hour { :practice(904) } else { :real })
+  desk.offers.clear()
   load = rice(:nagpur, :hyderabad, 30_000)
   desk.apply(:enter(load), 0)
   desk.apply(:enter(Load { ..load, ready_from: 50 }), 0)
@@ -253,15 +253,15 @@ test "a held offer stays through every kind of step, until the clock is past its
 }
 
 test "a held offer goes when it's taken or passed" {
-  var desk = desk_with(none)
+  var desk = desk_with(:real)
   desk.apply(:enter(Load { ..rice(:nagpur, :raipur, 30_000), held_until: 100 }), 0)
   desk.apply(each(Step.accept(0), Step.took_earlier(0, 0), Step.pass(0)), 1)
   expect desk.offers.is_empty()
 }
 
 test "ending a trip keeps just its held offers, and only if it's real" {
-  seed: u32? = each(none, 904)
-  var desk = desk_with(seed)
+  mode: Mode = each(:real, :practice(904))
+  var desk = desk_with(mode)
   load = rice(:nagpur, :raipur, 90_000)
   held = [Load { ..load, held_until: 100 }, Load { ..load, held_until: 0 }]
   for heard in [held[0], load, Load { ..load, ready_from: 5 }, held[1]] {
@@ -270,7 +270,7 @@ test "ending a trip keeps just its held offers, and only if it's real" {
 
   desk.apply(:move(:finish), 7)
   desk.apply(:revise(desk.trip.terms.truck, 10), 7)
-  expect desk.loads() == if seed is none { held[..] } else { [] }
+  expect desk.loads() == if mode == :real { held[..] } else { [] }
   expect desk.hoped_for(Forecast(desk.trip.terms), 7) == 0
   for offer in copy desk.offers {
     expect desk.apply(:accept(offer.id), 7) fails Refusal.trip_over
@@ -278,7 +278,7 @@ test "ending a trip keeps just its held offers, and only if it's real" {
 }
 
 test "on a practice trip, the new calls have no times, and come after what's held" {
-  var desk = desk_with(904)
+  var desk = desk_with(:practice(904))
   desk.apply(:enter(Load { ..rice(:nagpur, :raipur, 30_000), held_until: 100 }), 0)
   held = desk.offers.last()
   desk.apply(:move(:wait), 0)
@@ -294,7 +294,7 @@ fn trip_from(days_later: Int, hour: Hour) -> Trip {
 }
 
 test "held offers keep their order and their times by the calendar, whenever the next trip starts" {
-  var desk = desk_with(none)
+  var desk = desk_with(:real)
   load = rice(:nagpur, :raipur, 30_000)
   times: List<(Int?, Int?)> = [(3, 30), (none, none), (none, 25), (40, none), (26, 26)]
   for (ready_from, held_until) in times {
@@ -312,7 +312,7 @@ test "held offers keep their order and their times by the calendar, whenever the
     (-30, 11, "0: 363 to 390, 2: to 385, 4: 386 to 386"),
   )
 
-  Handover { next, brought, left_behind } = desk.hand_over(trip_from(days_later, hour), none)
+  Handover { next, brought, left_behind } = desk.hand_over(trip_from(days_later, hour), :real)
   expect next.offers.map(spelled).join(", ") == expected
   expect brought == next.offers.size and brought + left_behind == 3
   expect next.trip.booked() == 0 and not next.is_finished
@@ -325,26 +325,27 @@ fn spelled(offer: Offer) -> Text {
 
 test "an offer is unchanged by a round of trips between the ends of the calendar" {
   (first, last) = (trip_from(-739_000, 0), trip_from(2_547_000, 0))
-  var desk = Desk(last, none)
+  var desk = Desk(last, :real)
   desk.apply(:enter(Load { ..rice(:nagpur, :raipur, 30_000), ready_from: 0, held_until: 251 }), 0)
-  early = desk.hand_over(first, none).next
+  early = desk.hand_over(first, :real).next
   expect early.advice_on(early.offers[0], Forecast(first.terms), 0) == :ruled_out(:too_late)
-  expect early.hand_over(last, none).next.offers == desk.offers
+  expect early.hand_over(last, :real).next.offers == desk.offers
 }
 
 test "nothing comes to or from a practice trip" {
-  (old_seed, new_seed, left): (u32?, u32?, Int) = each((none, 904, 1), (904, none, 0), (904, 7, 0))
-  var desk = desk_with(old_seed)
+  (old_mode, new_mode, left): (Mode, Mode, Int) =
+    each((:real, :practice(904), 1), (:practice(904), :real, 0), (:practice(904), :practice(7), 0))
+  var desk = desk_with(old_mode)
   desk.apply(:enter(Load { ..rice(:nagpur, :raipur, 30_000), held_until: 100 }), 0)
-  expect desk.hand_over(trip_from(0, 0), new_seed)
-    == Handover { next: desk_with(new_seed), brought: 0, left_behind: left }
+  expect desk.hand_over(trip_from(0, 0), new_mode)
+    == Handover { next: desk_with(new_mode), brought: 0, left_behind: left }
 }
 
 test "an offer that's added to the new trip isn't mistaken for one that came along" {
-  var desk = desk_with(none)
+  var desk = desk_with(:real)
   held = Load { ..rice(:nagpur, :raipur, 30_000), held_until: 100 }
   desk.apply(:enter(held), 0)
-  var next = desk.hand_over(trip_from(0, 0), none).next
+  var next = desk.hand_over(trip_from(0, 0), :real).next
   next.apply(:enter(rice(:nagpur, :pune, 40_000)), 0)
   next.apply(:pass(next.offers[1].id), 0)
   expect next.loads() == [held]

@@ -9,7 +9,7 @@ pub type Driver = follows_advice | chases_rates
 
 pub fn drive(driver: Driver, take desk: Desk, forecast: Forecast) -> Trip {
   // Both of them book waits, which only a practice trip allows.
-  require desk.seed is not none
+  require desk.mode() != :real
 
   while not desk.is_finished {
     step = match driver {

@@ -6,7 +6,7 @@ import ./truck { Truck }
 
 fn many_trips(driver: Driver, forecast: Forecast) -> List<Trip> {
   fresh = fresh_trip(forecast.terms)
-  List.filled_by(2000, seed => drive(driver, Desk(fresh, u32(seed)), forecast))
+  List.filled_by(2000, seed => drive(driver, Desk(fresh, :practice(u32(seed))), forecast))
 }
 
 fn average(trips: [Trip], figure: fn(Trip) -> Int) -> F64 {
@@ -43,13 +43,13 @@ test "any truck can be driven home from anywhere in reach" (
   set_time_limit(120s)
   terms = Terms { ..terms_of(days), truck }
   fresh = trip.begin(terms, Spot { town, hour: 0 }) else return
-  done = drive(driver, Desk(fresh, seed), Forecast(terms))
+  done = drive(driver, Desk(fresh, :practice(seed)), Forecast(terms))
   expect done.now.town == :nagpur and done.now.hour <= days * 12
   expect done.km(:loaded) + done.km(:empty) <= days * truck.pace
 }
 
 test "the rate chaser takes the best rate a km that's allowed, and not the biggest price" {
-  var queue = Desk(fresh_trip(terms_of(10)), none)
+  var queue = Desk(fresh_trip(terms_of(10)), :real)
   queue.apply(:enter(rice(:nagpur, :mumbai, 50 * 800)), 0)
   queue.apply(:enter(rice(:nagpur, :hyderabad, 60 * 500)), 0)
   queue.apply(:enter(rice(:nagpur, :hyderabad, 70 * 500, tonnes: 20.0)), 0)
@@ -60,7 +60,7 @@ test "with no load, the rate chaser waits for one round of calls before he goes 
   // No made-up load fits this truck.
   terms = Terms { ..terms_of(10), truck: Truck { capacity: 6.0 } }
   away = fresh_trip(terms, from: in_hyderabad)
-  done = drive(:chases_rates, Desk(away, 904), Forecast(away.terms))
+  done = drive(:chases_rates, Desk(away, :practice(904)), Forecast(away.terms))
   expect done.legs.map(stretch => (stretch.end.town, stretch.end.hour))
     == [(:hyderabad, 6), (:nagpur, 21), (:nagpur, 24)]
 }

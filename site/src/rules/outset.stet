@@ -14,7 +14,7 @@ pub fn suggest(last: Desk, today: time.Date) -> Outset {
   claim not is_booked_past(last, result.day, result.hour)
   claim result.hour < 12 and result.day.day_number() >= today.day_number()
 
-  claim if last.seed is none and last.trip.legs.size > 0 {
+  claim if last.mode() == :real and last.trip.legs.size > 0 {
     result.town == last.trip.now.town
       and by_calendar(result.day, result.hour)
         == max(by_calendar(last.trip.terms.first_day, last.trip.now.hour), by_calendar(today, 0))
@@ -38,11 +38,11 @@ pub fn is_too_soon(last: Desk, day: time.Date, hour: Hour) -> Bool {
   has_real_bookings(last) and morning + hour < last.trip.now.hour
 }
 
-fn has_real_bookings(last: Desk) -> Bool { last.seed is none and not last.trip.legs.is_empty() }
+fn has_real_bookings(last: Desk) -> Bool { last.mode() == :real and not last.trip.legs.is_empty() }
 
 // A trip that started then would count on hours for which the truck is really booked.
 pub spec fn is_booked_past(last: Desk, day: time.Date, hour: Hour) -> Bool {
-  last.seed is none
+  last.mode() == :real
     and last.trip.legs.size > 0
     and by_calendar(last.trip.terms.first_day, last.trip.now.hour) > by_calendar(day, hour)
 }

@@ -82,7 +82,7 @@ fn all_lineups(forecast: Forecast, now: Spot, loads: [Load]) -> List<PlainLineup
 }
 
 fn expect_plain_advice(forecast: Forecast, now: Spot, loads: [Load]) -> List<Verdict> {
-  var desk = Desk(fresh_trip(forecast.terms, from: Spot { ..now, hour: 0 }), none)
+  var desk = Desk(fresh_trip(forecast.terms, from: Spot { ..now, hour: 0 }), :real)
   for load in loads { desk.apply(:enter(load), now.hour) }
   lineups = all_lineups(forecast, now, loads)
   passing = forecast.best_choice(now).outlook.rupees()

@@ -126,7 +126,7 @@ pub fn reopen_with_wait(tab: BrowserTab, hours: Size) {
   before = saved_desk(tab)
   var trip = copy before.trip
   trip.wait(hours)
-  var desk = Desk(trip, none)
+  var desk = Desk(trip, :real)
   for offer in before.offers { desk.apply(:enter(offer.load), 0) }
   tab.store(:local, "desk", json.encode(desk))
   tab.reload()

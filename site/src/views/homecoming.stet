@@ -22,9 +22,9 @@ pub view Homecoming() {
       </h2>
       <p>{mileage(trip)}</p>
     </header>
-    if state.desk.seed is some(seed) {
+    if state.mode is :practice(seed) {
       if state.desk.driven_under is some(terms) and begin(terms, trip.start) is some(fresh) {
-        <Comparison fresh={Desk(fresh, seed)}/>
+        <Comparison fresh={Desk(fresh, :practice(seed))}/>
       } else {
         <small>
           "A trip is compared with others only if its costs and deadline never changed."

@@ -14,7 +14,7 @@ import ./helpers {
 
 test "a practice trip is compared with two others from the same start" with test_tabs {
   away = fresh_trip(terms_of(10), from: Spot { town: :hyderabad, hour: 3 })
-  (fresh, forecast) = (Desk(away, 7), Forecast(away.terms))
+  (fresh, forecast) = (Desk(away, :practice(7)), Forecast(away.terms))
   advised = drive(:follows_advice, fresh, forecast).booked()
   chased = drive(:chases_rates, fresh, forecast).booked()
   expect advised != chased
@@ -65,7 +65,7 @@ test "a trip is compared only on the terms that all of it was driven on" with te
 
 // What the two drivers make of the sample's calls.
 fn other_two(terms: Terms) -> List<Text> {
-  fresh = Desk(fresh_trip(terms), 904)
+  fresh = Desk(fresh_trip(terms), :practice(904))
   Driver.all.map(driver => words.rupees(drive(driver, fresh, Forecast(terms)).booked()))
 }
 

@@ -44,7 +44,7 @@ pub view MovesCard() {
       }
     </ul>
     <p class="row">
-      if state.is_practice and state.spare_hours > 0 {
+      if state.mode != :real and state.spare_hours > 0 {
         <button class="link" on.click={state.apply(:wait_an_hour)}>"Wait just an hour"</button>
       }
       if not @shows_all and @choices.size > shortlist_size {
@@ -57,7 +57,7 @@ pub view MovesCard() {
 
 view MoveRow(choice: Choice, is_best: Bool) {
   label = move_label(state.terms, state.now, choice.move)
-  is_real_wait = choice.move == :wait and not state.is_practice
+  is_real_wait = choice.move == :wait and state.mode == :real
 
   <li class="move">
     <div>

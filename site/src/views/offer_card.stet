@@ -23,7 +23,7 @@ pub view OfferCard(offer: Offer) {
   live haul = leg.haul(state.terms.truck, state.now, offer.load)
 
   // Keeping a held offer costs nothing, and it may be worth taking later or on the next trip.
-  live can_stay = not state.is_practice and offer.load.is_held() and @stamp is :pass | :too_late
+  live can_stay = state.mode == :real and offer.load.is_held() and @stamp is :pass | :too_late
 
   <article id="decision" class="panel decision {@stamp.tone}" aria-label="Selected offer">
     <header id="verdict" aria-live="polite">

@@ -317,7 +317,7 @@ test "he's steered to Pass for just those offers that there's no use in keeping"
   (is_real, is_held) = (each(true, false), each(true, false))
   tab = open_real_trip()
   if not is_real {
-    tab.store(:local, "desk", json.encode(Desk(saved_desk(tab).trip, 1)))
+    tab.store(:local, "desk", json.encode(Desk(saved_desk(tab).trip, :practice(1))))
     tab.reload()
     while tab.count(css("li .ticket")) > 0 { tab.click("Pass") }
   }

@@ -44,7 +44,7 @@ pub view Queue() {
       </button>
     </header>
     if @is_adding { <OfferForm on.close={@is_adding = false}/> }
-    if state.is_practice {
+    if state.mode != :real {
       <small>
         "This trip has made-up calls, and any offer that you add competes with them. "
         "For real offers, turn them off under New trip."
@@ -94,7 +94,7 @@ view NoLoadTicket() {
 view Silence() {
   <p class="silence">
     <Icon name={icons.phone_off}/>
-    if state.desk.seed is none {
+    if state.mode == :real {
       "When a broker rings, add his offer here."
     } else if clock.is_calling_time(state.trip.now.hour) {
       "Nothing is on offer in {state.trip.now.town.label} this round."

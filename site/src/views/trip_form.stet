@@ -17,7 +17,7 @@ pub view TripForm(on.close) {
   var first_day: FirstDay? = FirstDay.of(@suggested.day)
   var hour: Hour = @suggested.hour
   var last_day: time.Date? = @suggested.day.plus_days(state.terms.days - 1)
-  var is_practice = state.is_practice
+  var is_practice = state.mode != :real
   var problem = ""
 
   // Another tab may book more while the form is open, so this follows the trip.

@@ -9,7 +9,7 @@ import ../words
 action copy_sheet() {
   skip if running
 
-  if await Clipboard.write(sheet.message(state.trip, state.now, state.is_practice)) {
+  if await Clipboard.write(sheet.message(state.trip, state.now, state.mode)) {
     toasts.show("The trip sheet is copied.", kind: :success)
   } else {
     toasts.show("This browser wouldn't copy it.", kind: :error)
@@ -33,7 +33,7 @@ pub view TripSheet() {
   <section id="sheet" class="stack">
     <header class="row">
       <hgroup>
-        <h2>{sheet.heading(state.is_practice)}</h2>
+        <h2>{sheet.heading(state.mode)}</h2>
         <p>
           "Only what's booked is here, at the costs that you stated. Nothing hoped for is counted."
         </p>
