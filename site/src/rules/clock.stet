@@ -1,5 +1,7 @@
 // A trip's time is counted in working hours, from 8 am on its first day. A day has twelve of them
 // and the nights are left out, so hour 12 is both 8 pm on the first day and 8 am on the second.
+import time
+
 pub const hours_a_day = 12
 pub const day_starts_at = 8
 
@@ -23,6 +25,19 @@ pub fn first_hour_from(day: Int, minute: Int) -> Hour {
 
   worked = (minute.ceil_div(60) - day_starts_at).clamp(0, hours_a_day)
   max(0, day * hours_a_day + worked)
+}
+
+// Each trip counts its hours from its own first morning. This is where another trip's morning falls
+// among the hours of one that began on `first_day`, which is below zero if it's earlier.
+pub fn morning_of(day: time.Date, first_day: time.Date) -> Int {
+  claim by_calendar(first_day, result) == by_calendar(day, 0)
+
+  time.days_between(first_day, day) * hours_a_day
+}
+
+// A trip's working hour, counted from a day that's the same for every trip.
+pub spec fn by_calendar(first_day: time.Date, hour: Int) -> Int {
+  first_day.day_number() * 12 + hour
 }
 
 // When a working hour starts, in minutes from the midnight before the trip.

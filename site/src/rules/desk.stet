@@ -1,9 +1,8 @@
 // A trip together with the offers that are open now, and all that the owner can do about them.
 import json { Json }
-import time
 
 import ./advice { Advice, Worth, is_counteroffer }
-import ./clock { Hour, hours_a_day }
+import ./clock { Hour, by_calendar }
 import ./forecast { Forecast, Move }
 import ./leg { Spot }
 import ./lineup { does_no_harm }
@@ -124,8 +123,7 @@ pub fn Desk.hand_over(self, fresh: Trip, mode: Mode) -> Handover {
   held = @offers.count(offer => offer.load.is_held())
   if mode != :real { return Handover { next, brought: 0, left_behind: held } }
 
-  // Each trip counts its hours from its own first morning.
-  morning = time.days_between(@trip.terms.first_day, fresh.terms.first_day) * hours_a_day
+  morning = clock.morning_of(fresh.terms.first_day, @trip.terms.first_day)
   next.next_id = @next_id
   next.offers = @offers
     .filter(offer => offer.load.held_until is some(last) and last >= morning + fresh.now.hour)
@@ -572,11 +570,6 @@ spec fn outlasts(offer: Offer, step: Step, now: Spot) -> Bool {
   offer.load.held_until is some(last)
     and now.hour <= last
     and not (step is :accept(id) | :took_earlier(id, _) and id == offer.id)
-}
-
-// A trip's working hour, counted from a day that's the same for every trip.
-pub spec fn by_calendar(first_day: time.Date, hour: Int) -> Int {
-  first_day.day_number() * 12 + hour
 }
 
 spec fn is_held_at_start(load: Load, old_terms: Terms, fresh: Trip) -> Bool {

@@ -1,8 +1,8 @@
 // Where and when the next trip can start, given what's booked on this one.
 import time
 
-import ./clock { Hour, hours_a_day }
-import ./desk { Desk, by_calendar }
+import ./clock { Hour, by_calendar, hours_a_day }
+import ./desk { Desk }
 import ./towns { Town }
 
 // `hour` counts from 8 am on `day`.
@@ -34,7 +34,7 @@ pub fn suggest(last: Desk, today: time.Date) -> Outset {
 pub fn is_too_soon(last: Desk, day: time.Date, hour: Hour) -> Bool {
   claim result == is_booked_past(last, day, hour)
 
-  morning = time.days_between(last.trip.terms.first_day, day) * hours_a_day
+  morning = clock.morning_of(day, last.trip.terms.first_day)
   has_real_bookings(last) and morning + hour < last.trip.now.hour
 }
 
