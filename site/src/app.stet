@@ -112,7 +112,7 @@ view Welcome() {
 
 view ClockWarning() {
   (recorded, now) = (state.trip.now, state.now)
-  pay = state.terms.truck.crew_between(recorded.hour, now.hour)
+  pay = state.trip.unrecorded_pay(now)
 
   if state.is_behind {
     <p id="behind" class="alert warning">

@@ -69,7 +69,7 @@ pub fn heading(mode: Mode) -> Str {
 pub fn warning(trip: Trip, now: Spot) -> Text? {
   way_home = trip.terms.way_home(now)
   if way_home.km() == 0 { return none }
-  pay = trip.terms.truck.crew_between(trip.now.hour, now.hour)
+  pay = trip.unrecorded_pay(now)
   counting = if pay > 0 {
     ", counting {words.rupees(pay)} of unrecorded pay for the crew"
   } else {

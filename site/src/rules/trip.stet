@@ -54,6 +54,16 @@ pub fn Trip.idle_hours(self) -> Int {
 
 pub fn Trip.spare_hours(self) -> Int { @terms.spare_hours(@now) }
 
+// The crew's pay for the hours from the trip's clock until `now`.
+pub fn Trip.unrecorded_pay(self, now: Spot) -> Int {
+  require now.hour >= @now.hour
+
+  // It's just what a load or a run that starts then will book for them.
+  claim result == cost_until(self, now)
+
+  leg.wait(@terms.truck, @now, now.hour - @now.hour).cost()
+}
+
 // Here and in the next, the truck first stands for `idle` hours. That's booked as a wait,
 // unless the step is refused.
 pub fn Trip.carry(edit self, load: Load, idle: Size = 0) {
