@@ -1,4 +1,4 @@
-import ./rules/samples { fresh_trip, terms_of, rice }
+import ./rules/samples { fresh_trip, rice, terms_of }
 
 test "only waits that follow one another share a row" {
   var trip = fresh_trip(terms_of(21))

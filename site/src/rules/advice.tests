@@ -1,6 +1,6 @@
 import ./forecast { Outlook }
 import ./load { Price }
-import ./samples { at_home, in_hyderabad, terms_of, rice }
+import ./samples { at_home, in_hyderabad, rice, terms_of }
 import ./towns { Town }
 
 fn worth_of(advice: Advice) -> Worth {

@@ -1,5 +1,5 @@
 import ./leg { Spot }
-import ./samples { at_home, fresh_trip, in_hyderabad, terms_of, rice }
+import ./samples { at_home, fresh_trip, in_hyderabad, rice, terms_of }
 import ./terms { Days, Terms }
 import ./towns { Town }
 import ./truck { Truck }

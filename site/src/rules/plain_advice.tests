@@ -6,7 +6,7 @@ import ./forecast { Forecast }
 import ./leg { Spot }
 import ./load { Load }
 import ./roads
-import ./samples { fresh_trip, terms_of, rice }
+import ./samples { fresh_trip, rice, terms_of }
 import ./terms { Obstacle }
 import ./towns { Town }
 

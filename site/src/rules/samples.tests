@@ -1,5 +1,6 @@
 import time
 
+import ./desk { Desk, Mode }
 import ./leg { Spot }
 import ./load { Load, Price }
 import ./terms { Days, Terms }
@@ -22,6 +23,8 @@ pub fn terms_of(days: Days) -> Terms {
 pub fn fresh_trip(terms: Terms, from: Spot = at_home) -> Trip {
   begin(terms, from) else panic("a test starts in reach of home")
 }
+
+pub fn desk_with(mode: Mode) -> Desk { Desk(fresh_trip(terms_of(9)), mode) }
 
 pub fn rice(from: Town, to: Town, price: Price, tonnes: Tonnes = 15.0) -> Load {
   Load { goods: "Rice", from, to, tonnes, price }

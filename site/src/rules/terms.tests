@@ -1,4 +1,4 @@
-import ./samples { at_home, terms_of, rice }
+import ./samples { at_home, rice, terms_of }
 
 test "a load may weigh just what the truck carries, and no more" {
   expect terms_of(9).obstacle(at_home, rice(:nagpur, :pune, 1, tonnes: 16.0)) is none

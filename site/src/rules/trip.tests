@@ -1,4 +1,4 @@
-import ./samples { fresh_trip, in_hyderabad, terms_of, rice }
+import ./samples { fresh_trip, in_hyderabad, rice, terms_of }
 
 test "the books hold the freight, less every leg's cost" {
   var trip = fresh_trip(terms_of(9))
