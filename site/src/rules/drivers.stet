@@ -1,7 +1,7 @@
 // Two ways of driving a whole trip unattended. They check the forecast, and give the owner
 // something to compare a practice trip with.
 import ./clock
-import ./desk { Desk, Step }
+import ./desk { Desk, Step, step_for }
 import ./forecast { Forecast }
 import ./trip { Trip }
 
@@ -26,8 +26,8 @@ pub fn drive(driver: Driver, take desk: Desk, forecast: Forecast) -> Trip {
 }
 
 fn advised_step(desk: Desk, forecast: Forecast) -> Step {
-  if desk.recommended(forecast) is some(offer) { return :accept(offer.id) }
-  :move(forecast.best_choice(desk.trip.now).move)
+  if desk.recommended(forecast) is some(offer) { return :accept(offer.id, :now) }
+  step_for(forecast.best_choice(desk.trip.now).move)
 }
 
 // Takes the allowed load with the highest rate for each km. If there's none, it waits for one more
@@ -35,12 +35,14 @@ fn advised_step(desk: Desk, forecast: Forecast) -> Step {
 fn chasing_step(desk: Desk) -> Step {
   (terms, now) = (desk.trip.terms, desk.trip.now)
   allowed = desk.offers.filter(offer => terms.obstacle(now, offer.load) is none)
-  if allowed.max_by(offer => offer.load.rate_per_km()) is some(offer) { return :accept(offer.id) }
+  if allowed.max_by(offer => offer.load.rate_per_km()) is some(offer) {
+    return :accept(offer.id, :now)
+  }
 
   has_waited = desk.trip.legs.last()?.kind() == :waiting
   if not has_waited and desk.trip.spare_hours() >= clock.hours_until_next_calls(now.hour) {
-    return :move(:wait)
+    return :wait_for_calls
   }
 
-  :move(if now.town == terms.home { :finish } else { :drive(terms.home) })
+  if now.town == terms.home { :finish } else { :drive(terms.home, :now) }
 }

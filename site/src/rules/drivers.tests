@@ -53,7 +53,7 @@ test "the rate chaser takes the best rate a km that's allowed, and not the bigge
   queue.apply(:enter(rice(:nagpur, :mumbai, 50 * 800)), 0)
   queue.apply(:enter(rice(:nagpur, :hyderabad, 60 * 500)), 0)
   queue.apply(:enter(rice(:nagpur, :hyderabad, 70 * 500, tonnes: 20.0)), 0)
-  expect chasing_step(queue) == :accept(1)
+  expect chasing_step(queue) == :accept(1, :now)
 }
 
 test "with no load, the rate chaser waits for one round of calls before he goes home or stops" {

@@ -127,7 +127,7 @@ fn expect_plain_advice(forecast: Forecast, now: Spot, loads: [Load]) -> List<Ver
       expect desk.advice_on(first, forecast, now.hour) is :valued(named)
         and named.verdict == :accept
       var tried = copy desk
-      for offer in [first, desk.offers[i]] { tried.apply(:accept(offer.id), now.hour) }
+      for offer in [first, desk.offers[i]] { tried.apply(:accept(offer.id, :now), now.hour) }
       expect tried.trip.booked() + now.hour * 150 + worth.best.after.rupees() - passing == own.edge
     }
   }

@@ -13,8 +13,8 @@ type Journey = loaded(Offer) | empty(Town)
 
 fn Journey.step(self, hour: Hour) -> Step {
   match self {
-    :loaded(offer) => :took_earlier(offer.id, hour)
-    :empty(town) => :drove_earlier(town, hour)
+    :loaded(offer) => :accept(offer.id, :earlier(hour))
+    :empty(town) => :drive(town, :earlier(hour))
   }
 }
 

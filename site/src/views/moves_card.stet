@@ -1,5 +1,6 @@
 // What the owner can do without a load: wait, move on empty, or go home.
 import ../rules/clock
+import ../rules/desk { step_for }
 import ../rules/forecast { Choice, Move }
 import ../rules/leg { Spot }
 import ../rules/terms { Terms }
@@ -64,7 +65,7 @@ view MoveRow(choice: Choice, is_best: Bool) {
       if is_real_wait {
         <strong>{label}</strong>
       } else {
-        <StepButton step={:move(choice.move)} class.primary={is_best}>{label}</StepButton>
+        <StepButton step={step_for(choice.move)} class.primary={is_best}>{label}</StepButton>
       }
       <small>{move_detail(state.terms, state.now, choice.move)}</small>
       if is_real_wait {

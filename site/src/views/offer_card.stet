@@ -47,7 +47,7 @@ pub view OfferCard(offer: Offer) {
     if @advice is :valued(worth) { <Reasons offer={offer} worth={worth} haul={@haul}/> }
     <footer>
       if @advice is :valued(_) {
-        <StepButton step={:accept(offer.id)} class.primary={@stamp == :accept}>
+        <StepButton step={:accept(offer.id, :now)} class.primary={@stamp == :accept}>
           "Take this load"
         </StepButton>
       }

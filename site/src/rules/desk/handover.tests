@@ -14,7 +14,7 @@ test "held offers keep their order and their times by the calendar, whenever the
     desk.apply(:enter(Load { ..load, ready_from, held_until }), 0)
   }
 
-  if each(false, true) { desk.apply(:move(:finish), 0) }
+  if each(false, true) { desk.apply(:finish, 0) }
 
   (days_later, hour, expected) = each(
     (0, 0, "0: 3 to 30, 2: to 25, 4: 26 to 26"),

@@ -4,61 +4,68 @@ part of desk
 // A counteroffer may be above the highest Price.
 pub type Ask = Int where 1 <= it
 
+// When the truck sets out. If he's recording the step late, he gives the hour.
+pub type Departure = now | earlier(Hour)
+
 pub type Step =
-  | accept(id: Int)
-  | pass(id: Int)
-  | haggle(id: Int, ask: Ask)
+  // These move the trip's clock.
+  | accept(id: Int, departure: Departure)
+  | drive(town: Town, departure: Departure)
+  | wait_for_calls
+  | wait_an_hour
+  // These are only talk.
   | enter(Load)
   | correct(id: Int, load: Load)
-  | move(Move)
-  | wait_an_hour
+  | haggle(id: Int, ask: Ask)
+  | pass(id: Int)
+  // These are about the trip as a whole.
   | revise(Truck, Days)
-  // He's recording these late, and says at what hour he set out.
-  | took_earlier(id: Int, hour: Hour)
-  | drove_earlier(town: Town, hour: Hour)
+  | finish
+
+// The step that makes one of the forecast's moves.
+pub fn step_for(move: Move) -> Step {
+  match move {
+    :drive(town) => :drive(town, :now)
+    :wait => :wait_for_calls
+    :finish => :finish
+  }
+}
 
 // Whether the truck sets out now, after the hours that it has stood unrecorded.
 pub fn Step.starts_now(self) -> Bool {
-  self is :accept(_) | :move(:wait | :drive(_)) | :wait_an_hour
+  self is :accept(_, :now) | :drive(_, :now) | :wait_for_calls | :wait_an_hour
 }
 
 pub type Refusal = offer_gone | not_home | trip_over | not_an_unrecorded_hour | wait_on_real_trip
 
 pub fn Desk.apply(edit self, step: Step, real_hour: Hour) {
   spec now = old @now(real_hour)
-  spec outset = Spot { ..now, hour: set_out_at(step, now.hour) }
+  spec start = Spot { ..now, hour: hour_given(step) else now.hour }
 
   // Only a load that's taken adds to the freight that's booked.
-  claim if step is not :accept(_) | :took_earlier(_, _) { @trip.freight() == old @trip.freight() }
+  claim if step is not :accept(_, _) { @trip.freight() == old @trip.freight() }
   claim succeeds == is_possible(old self, step, now)
   claim if fails { identical(self, old self) }
-  claim @is_finished == (old @is_finished or (succeeds and step == :move(:finish)))
+  claim @is_finished == (old @is_finished or (succeeds and step == :finish))
 
   // Taking an offer books that very load, at the price and the costs of the haul that's shown.
-  claim if step is :accept(id) and succeeds {
+  claim if step is :accept(id, _) and succeeds {
     every offer in old @offers {
-      if offer.id == id { is_booked(old @trip, @trip, now, offer.load) }
-    }
-  }
-
-  claim if step is :took_earlier(id, hour) and succeeds {
-    every offer in old @offers {
-      if offer.id == id {
-        is_booked(old @trip, @trip, Spot { ..now, hour }, offer.load)
-      }
+      if offer.id == id { is_booked(old @trip, @trip, start, offer.load) }
     }
   }
 
   // No driving is booked before he really set out, which is now unless he gives another hour.
   claim if @mode() == :real {
     every i in old @trip.legs.size..@trip.legs.size {
-      @trip.legs[i].kind() == :waiting or @trip.legs[i].start.hour >= set_out_at(step, real_hour)
+      @trip.legs[i].kind() == :waiting
+        or @trip.legs[i].start.hour >= (hour_given(step) else real_hour)
     }
   }
 
   // A real broker may ring at any hour, so no standing is booked ahead, except for a load that he
   // has taken and that isn't ready.
-  claim if @mode() == :real and step is not :accept(_) | :took_earlier(_, _) {
+  claim if @mode() == :real and step is not :accept(_, _) {
     every i in old @trip.legs.size..@trip.legs.size {
       @trip.legs[i].kind() != :waiting or @trip.legs[i].end.hour <= now.hour
     }
@@ -69,7 +76,7 @@ pub fn Desk.apply(edit self, step: Step, real_hour: Hour) {
     identical(@trip, old @trip) and @is_finished == old @is_finished
   }
 
-  claim if succeeds { has_taken_step(old @trip, @trip, step, outset) }
+  claim if succeeds { has_taken_step(old @trip, @trip, step, start) }
   claim if succeeds and @trip.now == old @trip.now { has_updated_queue(old @offers, @offers, step) }
 
   // Only a held offer outlasts the hour and the town that it was heard in, and it stays as it was.
@@ -86,12 +93,12 @@ pub fn Desk.apply(edit self, step: Step, real_hour: Hour) {
   }
 
   // Ending a real trip keeps just its held offers, and ending a practice trip keeps none.
-  claim if step == :move(:finish) and succeeds {
+  claim if step == :finish and succeeds {
     @offers == (old @offers).filter(offer => @mode() == :real and offer.load.held_until is not none)
   }
 
   // No load can be booked twice.
-  claim if step is :accept(id) | :took_earlier(id, _) and succeeds {
+  claim if step is :accept(id, _) and succeeds {
     every offer in @offers { offer.id != id }
   }
 
@@ -103,35 +110,35 @@ pub fn Desk.apply(edit self, step: Step, real_hour: Hour) {
 
   // The truck can still be changed afterward, since the next trip starts with it.
   if @is_finished and step is not :revise(_, _) { fail Refusal.trip_over }
-  if @mode() == :real and step is :move(:wait) | :wait_an_hour { fail Refusal.wait_on_real_trip }
-  (before, start) = (@trip.now, @start_of(step, real_hour))
-  idle = start.hour - before.hour
+  if @mode() == :real and step is :wait_for_calls | :wait_an_hour { fail Refusal.wait_on_real_trip }
+  before = @trip.now
+  idle = @start_of(step, real_hour).hour - before.hour
   match step {
-    :accept(id) | :took_earlier(id, _) => @carry(id, idle)
+    :accept(id, _) => @carry(id, idle)
     :pass(id) => _ = @offers.remove(@position(id))
     :haggle(id, ask) => @offers[@position(id)].haggle(ask)
     :enter(load) => @add(load, :real)
     :correct(id, load) => @offers[@position(id)].load = load
-    :move(:finish) => @finish()
-    :move(:wait) => @trip.wait(clock.hours_until_next_calls(start.hour))
-    :move(:drive(town)) | :drove_earlier(town, _) => @trip.drive_empty(town, idle: idle)
+    :finish => @finish()
+    :wait_for_calls => @trip.wait(clock.hours_until_next_calls(before.hour))
+    :drive(town, _) => @trip.drive_empty(town, idle: idle)
     :wait_an_hour => @trip.wait(1)
     :revise(truck, days) => @revise(truck, days)
   }
 
   // The truck can't have stood past the deadline, or the step would have been refused.
-  spec sets_out = step.starts_now() or step is :took_earlier(_, _) | :drove_earlier(_, _)
-  prove if sets_out { outset.hour <= 21 * 12 }
+  spec sets_out = step is :accept(_, _) | :drive(_, _) | :wait_for_calls | :wait_an_hour
+  prove if sets_out { start.hour <= 21 * 12 }
 
   // Only the wait for the unrecorded hours is booked before he sets out.
   prove if sets_out {
     every i in old @trip.legs.size..@trip.legs.size {
-      @trip.legs[i].kind() == :waiting or @trip.legs[i].start.hour >= outset.hour
+      @trip.legs[i].kind() == :waiting or @trip.legs[i].start.hour >= start.hour
     }
   }
 
   // Ending the trip or changing its terms books no leg at all.
-  prove if step is :move(:finish) | :revise(_, _) { @trip.legs.size == old @trip.legs.size }
+  prove if step is :finish | :revise(_, _) { @trip.legs.size == old @trip.legs.size }
 
   // A step that moves the clock has at most taken an offer out of the queue.
   prove if @trip.now != before {
@@ -150,7 +157,7 @@ pub fn Desk.apply(edit self, step: Step, real_hour: Hour) {
 // A step begins now, unless he's recording it late.
 fn Desk.start_of(self, step: Step, real_hour: Hour) -> Spot {
   now = @now(real_hour)
-  if step is :took_earlier(_, hour) | :drove_earlier(_, hour) {
+  if step is :accept(_, :earlier(hour)) | :drive(_, :earlier(hour)) {
     if not (@trip.now.hour <= hour < now.hour) { fail Refusal.not_an_unrecorded_hour }
     return Spot { ..now, hour }
   }

@@ -6,9 +6,9 @@ test "taking one offer lets the others lapse, and it can't be taken twice" {
   var desk = desk_with(:real)
   desk.apply(:enter(rice(:nagpur, :pune, 30_000)), 0)
   desk.apply(:enter(rice(:nagpur, :mumbai, 40_000)), 0)
-  desk.apply(:accept(1), 0)
+  desk.apply(:accept(1, :now), 0)
   expect desk.offers.is_empty() and desk.trip.freight() == 40_000
-  expect desk.apply(:accept(1), 0) fails Refusal.offer_gone
+  expect desk.apply(:accept(1, :now), 0) fails Refusal.offer_gone
 }
 
 test "a made-up broker agrees up to his limit, and answers only once" {
@@ -26,17 +26,17 @@ test "a made-up broker agrees up to his limit, and answers only once" {
 
 test "a trip ends only at home, and then nothing more can be done" {
   var desk = desk_with(:practice(1))
-  desk.apply(:move(:drive(:raipur)), 0)
-  expect desk.apply(:move(:finish), 0) fails Refusal.not_home
-  desk.apply(:move(:drive(:nagpur)), 0)
-  desk.apply(:move(:finish), 0)
+  desk.apply(:drive(:raipur, :now), 0)
+  expect desk.apply(:finish, 0) fails Refusal.not_home
+  desk.apply(:drive(:nagpur, :now), 0)
+  desk.apply(:finish, 0)
   expect desk.offers.is_empty()
   expect desk.apply(:wait_an_hour, 0) fails Refusal.trip_over
 }
 
 test "talk about one offer leaves the books, the clock and the other offers alone" {
   var desk = desk_with(:practice(904))
-  desk.apply(:move(:wait), 0)
+  desk.apply(:wait_for_calls, 0)
   desk.apply(:enter(rice(:nagpur, :pune, 30_000)), 0)
   desk.apply(:enter(rice(:nagpur, :mumbai, 40_000)), 0)
   before = copy desk
@@ -62,7 +62,7 @@ test "an offer is booked by its id and at its latest price, wherever it is in th
   desk.apply(:enter(rice(:nagpur, :mumbai, 40_000)), 0)
   desk.apply(:pass(0), 0)
   desk.apply(:correct(1, rice(:raipur, :cuttack, 30_000)), 0)
-  desk.apply(:accept(1), 0)
+  desk.apply(:accept(1, :now), 0)
   expect desk.trip.legs.map(stretch => stretch.load) == [none, rice(:raipur, :cuttack, 30_000)]
   expect desk.trip.booked() == 1024
 }
@@ -70,9 +70,9 @@ test "an offer is booked by its id and at its latest price, wherever it is in th
 test "an offer that has lapsed isn't mistaken for a later one" {
   var desk = desk_with(:real)
   desk.apply(:enter(rice(:nagpur, :pune, 30_000)), 0)
-  desk.apply(:move(:drive(:raipur)), 0)
+  desk.apply(:drive(:raipur, :now), 0)
   desk.apply(:enter(rice(:nagpur, :mumbai, 40_000)), 0)
-  expect desk.apply(:accept(0), 0) fails Refusal.offer_gone
+  expect desk.apply(:accept(0, :now), 0) fails Refusal.offer_gone
 }
 
 test "a step that's refused doesn't book the wait before it" {
@@ -83,27 +83,27 @@ test "a step that's refused doesn't book the wait before it" {
 
   // The way home takes 15 of the 60 hours, so the wait alone would be allowed until hour 45.
   real_hour = each(45, 46, 1000)
-  step = each(Step.accept(0), Step.move(:drive(:pune)))
+  step = each(Step.accept(0, :now), Step.drive(:pune, :now))
   expect desk.apply(step, real_hour) fails Obstacle.too_late
   expect desk == before
 }
 
 test "a real trip books no wait, however much time there is" {
   var desk = desk_with(:real)
-  (step, real_hour) = (each(Step.move(:wait), Step.wait_an_hour), each(0, 45, 1000))
+  (step, real_hour) = (each(Step.wait_for_calls, Step.wait_an_hour), each(0, 45, 1000))
   expect desk.apply(step, real_hour) fails Refusal.wait_on_real_trip
   expect desk == desk_with(:real)
 }
 
 test "a late record can begin only from the trip's clock to before now" {
   var desk = desk_with(:real)
-  desk.apply(:move(:drive(:raipur)), 0)
+  desk.apply(:drive(:raipur, :now), 0)
   desk.apply(:enter(rice(:raipur, :nagpur, 12_000)), 0)
   before = copy desk
 
   // The trip's clock is at hour 9, and the real one at 14.
   hour = each(8, 9, 13, 14)
-  step = each(Step.took_earlier(0, hour), Step.drove_earlier(:nagpur, hour))
+  step = each(Step.accept(0, :earlier(hour)), Step.drive(:nagpur, :earlier(hour)))
   if hour is 8 | 14 {
     expect desk.apply(step, 14) fails Refusal.not_an_unrecorded_hour
     expect desk == before
@@ -115,16 +115,16 @@ test "a late record can begin only from the trip's clock to before now" {
 
 test "a held offer stays through every kind of step, until the clock is past its hour" {
   (step, real_hour, ends_at) = each(
-    (Step.accept(0), 0, 21),
-    (Step.took_earlier(0, 2), 5, 23),
-    (Step.move(:drive(:raipur)), 0, 9),
-    (Step.drove_earlier(:raipur, 2), 5, 11),
-    (Step.move(:wait), 0, 6),
+    (Step.accept(0, :now), 0, 21),
+    (Step.accept(0, :earlier(2)), 5, 23),
+    (Step.drive(:raipur, :now), 0, 9),
+    (Step.drive(:raipur, :earlier(2)), 5, 11),
+    (Step.wait_for_calls, 0, 6),
     (Step.wait_an_hour, 0, 1),
   )
 
   // Only a practice trip books a wait, and its made-up calls are left out here.
-  var desk = desk_with(if step is :move(:wait) | :wait_an_hour { :practice(904) } else { :real })
+  var desk = desk_with(if step is :wait_for_calls | :wait_an_hour { :practice(904) } else { :real })
   desk.offers.clear()
   load = rice(:nagpur, :hyderabad, 30_000)
   desk.apply(:enter(load), 0)
@@ -142,7 +142,7 @@ test "a held offer stays through every kind of step, until the clock is past its
 test "a held offer goes when it's taken or passed" {
   var desk = desk_with(:real)
   desk.apply(:enter(Load { ..rice(:nagpur, :raipur, 30_000), held_until: 100 }), 0)
-  desk.apply(each(Step.accept(0), Step.took_earlier(0, 0), Step.pass(0)), 1)
+  desk.apply(each(Step.accept(0, :now), Step.accept(0, :earlier(0)), Step.pass(0)), 1)
   expect desk.offers.is_empty()
 }
 
@@ -155,12 +155,12 @@ test "ending a trip keeps just its held offers, and only if it's real" {
     desk.apply(:enter(heard), 0)
   }
 
-  desk.apply(:move(:finish), 7)
+  desk.apply(:finish, 7)
   desk.apply(:revise(desk.trip.terms.truck, 10), 7)
   expect desk.loads() == if mode == :real { held[..] } else { [] }
   expect desk.hoped_for(Forecast(desk.trip.terms), 7) == 0
   for offer in copy desk.offers {
-    expect desk.apply(:accept(offer.id), 7) fails Refusal.trip_over
+    expect desk.apply(:accept(offer.id, :now), 7) fails Refusal.trip_over
   }
 }
 
@@ -168,7 +168,7 @@ test "on a practice trip, the new calls have no times, and come after what's hel
   var desk = desk_with(:practice(904))
   desk.apply(:enter(Load { ..rice(:nagpur, :raipur, 30_000), held_until: 100 }), 0)
   held = desk.offers.last()
-  desk.apply(:move(:wait), 0)
+  desk.apply(:wait_for_calls, 0)
   expect desk.offers.size > 1 and desk.offers.first() == held
   expect desk.offers[1..].all(offer => offer.id > 5 and offer.broker is :made_up(_))
   expect lanes.all.all(load => load.ready_from is none and load.held_until is none)

@@ -1,27 +1,25 @@
 // The spec functions that `Desk.apply` is proved against. They state the rules apart from its code.
 part of desk
 
-spec fn set_out_at(step: Step, now: Hour) -> Hour {
-  if step is :took_earlier(_, hour) | :drove_earlier(_, hour) { hour } else { now }
+// When he says that he set out, if he's recording the step late.
+spec fn hour_given(step: Step) -> Hour? {
+  if step is :accept(_, :earlier(hour)) | :drive(_, :earlier(hour)) { hour } else { none }
 }
 
 spec fn is_possible(desk: Desk, step: Step, now: Spot) -> Bool {
   (terms, recorded) = (desk.trip.terms, desk.trip.now)
   if desk.is_finished and step is not :revise(_, _) { return false }
+  if hour_given(step) is some(hour) and not (recorded.hour <= hour < now.hour) { return false }
+  start = Spot { ..now, hour: hour_given(step) else now.hour }
   match step {
-    :accept(id) => any offer in desk.offers {
-      offer.id == id and is_allowed(terms, now, offer.load)
-    }
-    :took_earlier(id, hour) => recorded.hour <= hour < now.hour and any offer in desk.offers {
-      offer.id == id and is_allowed(terms, Spot { ..now, hour }, offer.load)
+    :accept(id, _) => any offer in desk.offers {
+      offer.id == id and is_allowed(terms, start, offer.load)
     }
     :pass(id) | :haggle(id, _) | :correct(id, _) => any offer in desk.offers { offer.id == id }
     :enter(_) => true
-    :move(:finish) => now.town == terms.home
-    :move(:wait) => desk.mode() != :real and terms.spare_hours(now) >= 6 - now.hour % 6
-    :move(:drive(town)) => terms.can_get_home(leg.empty_run(terms.truck, now, town).end)
-    :drove_earlier(town, hour) => recorded.hour <= hour < now.hour
-      and terms.can_get_home(leg.empty_run(terms.truck, Spot { ..now, hour }, town).end)
+    :finish => now.town == terms.home
+    :wait_for_calls => desk.mode() != :real and terms.spare_hours(now) >= 6 - now.hour % 6
+    :drive(town, _) => terms.can_get_home(leg.empty_run(terms.truck, start, town).end)
     :wait_an_hour => desk.mode() != :real and terms.spare_hours(now) >= 1
     :revise(truck, days) => Terms { ..terms, truck, days }.can_get_home(recorded)
   }
@@ -38,12 +36,10 @@ spec fn is_booked(before: Trip, after: Trip, start: Spot, load: Load) -> Bool {
 spec fn has_taken_step(before: Trip, after: Trip, step: Step, start: Spot) -> Bool {
   rates = before.terms.truck
   match step {
-    :move(:drive(town)) | :drove_earlier(town, _) => {
-      has_added(before, after, [leg.empty_run(rates, start, town)])
-    }
-    :move(:wait) => has_added(before, after, [leg.wait(rates, start, 6 - start.hour % 6)])
+    :drive(town, _) => has_added(before, after, [leg.empty_run(rates, start, town)])
+    :wait_for_calls => has_added(before, after, [leg.wait(rates, start, 6 - start.hour % 6)])
     :wait_an_hour => has_added(before, after, [leg.wait(rates, start, 1)])
-    :move(:finish) => after == before
+    :finish => after == before
     :revise(truck, days) => after.terms == Terms { ..before.terms, truck, days }
       and after.legs == before.legs
       and after.now == before.now
@@ -55,7 +51,7 @@ spec fn has_taken_step(before: Trip, after: Trip, step: Step, start: Spot) -> Bo
 spec fn outlasts(offer: Offer, step: Step, now: Spot) -> Bool {
   offer.load.held_until is some(last)
     and now.hour <= last
-    and not (step is :accept(id) | :took_earlier(id, _) and id == offer.id)
+    and not (step is :accept(id, _) and id == offer.id)
 }
 
 // A step changes only the offer that it names.

@@ -163,7 +163,7 @@ pub proof fn a_late_truck_is_sent_nowhere(
     no_load_is_a_shortcut(desk.trip.terms, now, load)
   }
 
-  if step is :move(:drive(town)) {
+  if step is :drive(town, _) {
     no_detour_is_quicker(desk.trip.terms, now.town, town, desk.trip.terms.home)
   }
 }

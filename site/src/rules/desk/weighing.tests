@@ -13,7 +13,7 @@ test "the best allowed offer is recommended, and the next best once that's passe
   expect desk.recommended(forecast)?.id == 1
   desk.apply(:pass(1), 0)
   expect desk.recommended(forecast) is none
-  expect desk.apply(:accept(0), 0) fails Obstacle.too_heavy
+  expect desk.apply(:accept(0, :now), 0) fails Obstacle.too_heavy
 }
 
 test "a broker's answer turns Counter into Pass, and changes no other verdict" {
@@ -55,7 +55,7 @@ test "whatever he has done and however late it is, what's advised can be done" (
 ) {
   var desk = Desk(trip.begin(terms_of(9), Spot { town, hour: 0 }) else return, mode)
   for (step, pressed_at) in steps {
-    if step != :move(:finish) {
+    if step != :finish {
       _ = desk.apply(step, Int(pressed_at) / 2) catch _ {}
     }
   }
@@ -66,10 +66,10 @@ test "whatever he has done and however late it is, what's advised can be done" (
     if choice.move == :wait and mode == :real {
       // He waits without booking it, and can still drive home when the calls come.
       var waited = copy desk
-      waited.apply(:move(:drive(terms.home)), now.hour + clock.hours_until_next_calls(now.hour))
+      waited.apply(:drive(terms.home, :now), now.hour + clock.hours_until_next_calls(now.hour))
     } else {
       var tried = copy desk
-      tried.apply(:move(choice.move), real_hour)
+      tried.apply(step_for(choice.move), real_hour)
     }
   }
 
