@@ -77,25 +77,12 @@ pub fn Desk.now(self, real_hour: Hour) -> Spot {
   Spot { ..@trip.now, hour: real_hour }
 }
 
-// When time moves on, the open offers lapse, apart from those that are still held.
+// On a practice trip, this adds the calls that are made up for the truck's town and hour.
 fn Desk.hear_calls(edit self) {
-  claim every offer in @offers {
-    offer.id >= old @next_id
-      or ((old @offers).has(offer)
-        and offer.load.held_until is some(last)
-        and @trip.now.hour <= last)
-  }
+  claim every offer in @offers { offer.id >= old @next_id or (old @offers).has(offer) }
+  claim every offer in old @offers { @offers.has(offer) }
+  claim if @mode() == :real { identical(@offers, old @offers) }
 
-  claim every offer in old @offers {
-    if offer.load.held_until is some(last) and @trip.now.hour <= last { @offers.has(offer) }
-  }
-
-  claim if @mode() == :real {
-    every offer in @offers { (old @offers).has(offer) }
-  }
-
-  hour = @trip.now.hour
-  @offers.retain(offer => offer.load.is_held() and offer.load.missed_by(hour) == 0)
   :practice(seed) = @mode() else return
   for call in market.calls(seed, @trip.now) { @add(call.load, :made_up(call.limit)) }
 }

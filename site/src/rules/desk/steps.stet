@@ -38,21 +38,34 @@ pub fn Step.starts_now(self) -> Bool {
 
 pub type Refusal = offer_gone | not_home | trip_over | not_an_unrecorded_hour | wait_on_real_trip
 
+// The claims say whether a step is taken, then what it books, and then what becomes of the queue.
+// `carry_out`, below, has what each step does.
 pub fn Desk.apply(edit self, step: Step, real_hour: Hour) {
   spec now = old @now(real_hour)
   spec start = Spot { ..now, hour: hour_given(step) else now.hour }
 
-  // Only a load that's taken adds to the freight that's booked.
-  claim if step is not :accept(_, _) { @trip.freight() == old @trip.freight() }
+  // A step is taken just when it's possible, and one that's refused changes nothing.
   claim succeeds == is_possible(old self, step, now)
   claim if fails { identical(self, old self) }
+
+  // Only `finish` ends a trip, and a real trip stays real.
   claim @is_finished == (old @is_finished or (succeeds and step == :finish))
+  claim @mode() == old @mode()
 
   // Taking an offer books that very load, at the price and the costs of the haul that's shown.
   claim if step is :accept(id, _) and succeeds {
     every offer in old @offers {
       if offer.id == id { is_booked(old @trip, @trip, start, offer.load) }
     }
+  }
+
+  // Any other step books just its own run or wait, and no freight.
+  claim if succeeds { has_taken_step(old @trip, @trip, step, start) }
+  claim if step is not :accept(_, _) { @trip.freight() == old @trip.freight() }
+
+  // Talk costs nothing, and takes no time.
+  claim if step is :pass(_) | :haggle(_, _) | :enter(_) | :correct(_, _) {
+    identical(@trip, old @trip) and @is_finished == old @is_finished
   }
 
   // No driving is booked before he really set out, which is now unless he gives another hour.
@@ -71,15 +84,16 @@ pub fn Desk.apply(edit self, step: Step, real_hour: Hour) {
     }
   }
 
-  // Talk costs nothing, and takes no time.
-  claim if step is :pass(_) | :haggle(_, _) | :enter(_) | :correct(_, _) {
-    identical(@trip, old @trip) and @is_finished == old @is_finished
+  // An offer that's taken leaves the queue, so no load can be booked twice.
+  claim if step is :accept(id, _) and succeeds {
+    every offer in @offers { offer.id != id }
   }
 
-  claim if succeeds { has_taken_step(old @trip, @trip, step, start) }
+  // While the clock stands still, a step changes only the offer that it names.
   claim if succeeds and @trip.now == old @trip.now { has_updated_queue(old @offers, @offers, step) }
 
-  // Only a held offer outlasts the hour and the town that it was heard in, and it stays as it was.
+  // When it moves, only a held offer outlasts the hour and the town that it was heard in, and it
+  // stays as it was.
   claim if @trip.now != old @trip.now {
     every offer in @offers {
       offer.id >= old @next_id or ((old @offers).has(offer) and outlasts(offer, step, @trip.now))
@@ -92,77 +106,48 @@ pub fn Desk.apply(edit self, step: Step, real_hour: Hour) {
     }
   }
 
+  // A real trip gets no made-up call.
+  claim if @mode() == :real and @trip.now != old @trip.now {
+    every offer in @offers { (old @offers).has(offer) }
+  }
+
   // Ending a real trip keeps just its held offers, and ending a practice trip keeps none.
   claim if step == :finish and succeeds {
     @offers == (old @offers).filter(offer => @mode() == :real and offer.load.held_until is not none)
   }
 
-  // No load can be booked twice.
-  claim if step is :accept(id, _) and succeeds {
-    every offer in @offers { offer.id != id }
-  }
-
-  // A real trip stays real, and gets no made-up call.
-  claim @mode() == old @mode()
-  claim if @mode() == :real and @trip.now != old @trip.now {
-    every offer in @offers { (old @offers).has(offer) }
-  }
-
-  // The truck can still be changed afterward, since the next trip starts with it.
-  if @is_finished and step is not :revise(_, _) { fail Refusal.trip_over }
-  if @mode() == :real and step is :wait_for_calls | :wait_an_hour { fail Refusal.wait_on_real_trip }
   before = @trip.now
-  idle = @start_of(step, real_hour).hour - before.hour
-  match step {
-    :accept(id, _) => @carry(id, idle)
-    :pass(id) => _ = @offers.remove(@position(id))
-    :haggle(id, ask) => @offers[@position(id)].haggle(ask)
-    :enter(load) => @add(load, :real)
-    :correct(id, load) => @offers[@position(id)].load = load
-    :finish => @finish()
-    :wait_for_calls => @trip.wait(clock.hours_until_next_calls(before.hour))
-    :drive(town, _) => @trip.drive_empty(town, idle: idle)
-    :wait_an_hour => @trip.wait(1)
-    :revise(truck, days) => @revise(truck, days)
+  @carry_out(step, real_hour)
+  if @trip.now != before {
+    @lapse_offers()
+    @hear_calls()
   }
-
-  // The truck can't have stood past the deadline, or the step would have been refused.
-  spec sets_out = step is :accept(_, _) | :drive(_, _) | :wait_for_calls | :wait_an_hour
-  prove if sets_out { start.hour <= 21 * 12 }
-
-  // Only the wait for the unrecorded hours is booked before he sets out.
-  prove if sets_out {
-    every i in old @trip.legs.size..@trip.legs.size {
-      @trip.legs[i].kind() == :waiting or @trip.legs[i].start.hour >= start.hour
-    }
-  }
-
-  // Ending the trip or changing its terms books no leg at all.
-  prove if step is :finish | :revise(_, _) { @trip.legs.size == old @trip.legs.size }
-
-  // A step that moves the clock has at most taken an offer out of the queue.
-  prove if @trip.now != before {
-    every offer in @offers { (old @offers).has(offer) }
-  }
-
-  prove if @trip.now != before {
-    every offer in old @offers {
-      if outlasts(offer, step, @trip.now) { @offers.has(offer) }
-    }
-  }
-
-  if @trip.now != before { @hear_calls() }
 }
 
-// A step begins now, unless he's recording it late.
-fn Desk.start_of(self, step: Step, real_hour: Hour) -> Spot {
-  now = @now(real_hour)
-  if step is :accept(_, :earlier(hour)) | :drive(_, :earlier(hour)) {
-    if not (@trip.now.hour <= hour < now.hour) { fail Refusal.not_an_unrecorded_hour }
-    return Spot { ..now, hour }
-  }
+fn Desk.carry_out(edit self, step: Step, real_hour: Hour) {
+  // The truck can still be changed afterward, since the next trip starts with it.
+  if @is_finished and step is not :revise(_, _) { fail Refusal.trip_over }
 
-  now
+  match step {
+    :accept(id, departure) => @carry(id, @idle_until(departure, real_hour))
+    :drive(town, departure) => @trip.drive_empty(town, idle: @idle_until(departure, real_hour))
+    :wait_for_calls => @wait(clock.hours_until_next_calls(@trip.now.hour))
+    :wait_an_hour => @wait(1)
+    :enter(load) => @add(load, :real)
+    :correct(id, load) => @offers[@position(id)].load = load
+    :haggle(id, ask) => @offers[@position(id)].haggle(ask)
+    :pass(id) => _ = @offers.remove(@position(id))
+    :revise(truck, days) => @revise(truck, days)
+    :finish => @finish()
+  }
+}
+
+// How many unrecorded hours the truck has stood when it sets out.
+fn Desk.idle_until(self, departure: Departure, real_hour: Hour) -> Size {
+  (recorded, now) = (@trip.now.hour, @now(real_hour).hour)
+  :earlier(hour) = departure else return now - recorded
+  if not (recorded <= hour < now) { fail Refusal.not_an_unrecorded_hour }
+  hour - recorded
 }
 
 fn Desk.carry(edit self, id: Int, idle: Size) {
@@ -174,6 +159,13 @@ fn Desk.carry(edit self, id: Int, idle: Size) {
   at = @position(id)
   @trip.carry(@offers[at].load, idle: idle)
   _ = @offers.remove(at)
+}
+
+fn Desk.wait(edit self, hours: Size) {
+  proved require not @is_finished
+
+  if @mode() == :real { fail Refusal.wait_on_real_trip }
+  @trip.wait(hours)
 }
 
 fn Desk.position(self, id: Int) -> Int {
@@ -201,4 +193,18 @@ fn Offer.haggle(edit self, ask: Ask) {
   :made_up(limit) = @broker else return
   @load.price = min(ask, limit)
   @broker = if ask <= limit { :agreed } else { :firm }
+}
+
+// When time moves on, the open offers lapse, apart from those that are still held.
+fn Desk.lapse_offers(edit self) {
+  claim every offer in @offers {
+    (old @offers).has(offer) and offer.load.held_until is some(last) and @trip.now.hour <= last
+  }
+
+  claim every offer in old @offers {
+    if offer.load.held_until is some(last) and @trip.now.hour <= last { @offers.has(offer) }
+  }
+
+  hour = @trip.now.hour
+  @offers.retain(offer => offer.load.is_held() and offer.load.missed_by(hour) == 0)
 }
