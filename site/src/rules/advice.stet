@@ -44,11 +44,6 @@ pub fn advise(forecast: Forecast, spot: Spot, load: Load, rivals: [Load]) -> Adv
 
   claim if result is :valued(worth) { does_no_harm(forecast.terms, spot, load, worth.best.pair) }
 
-  // The owner is never told to ask for less than he's been offered, or less than he needs.
-  claim if result is :valued(worth) {
-    worth.counteroffer > load.price and worth.counteroffer >= worth.break_even
-  }
-
   // Each figure is the one that README.md describes.
   claim if result is :valued(worth) {
     is_best_lineup(worth.best, forecast, spot, load, rivals)

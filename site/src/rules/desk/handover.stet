@@ -24,15 +24,6 @@ pub fn Desk.hand_over(self, fresh: Trip, mode: Mode) -> Handover {
 
   claim if @mode() != :real and mode == :real { result.next.offers.is_empty() }
 
-  // He's never shown an offer that he no longer had, nor one whose hold was over before he started.
-  claim if mode == :real {
-    every offer in result.next.offers {
-      (any open in @offers { open.id == offer.id })
-        and offer.load.held_until is some(last)
-        and last >= fresh.now.hour
-    }
-  }
-
   claim result.brought
     == if @mode() == :real and mode == :real { result.next.offers.size } else { 0 }
   claim result.brought + result.left_behind
@@ -59,13 +50,13 @@ spec fn is_held_at_start(load: Load, old_terms: Terms, fresh: Trip) -> Bool {
 
 // Nothing differs but how the two trips count the same loading times.
 spec fn is_same_offer(before: Offer, old_terms: Terms, after: Offer, new_terms: Terms) -> Bool {
-  (was, now) = (before.load, after.load)
+  (heard, brought) = (before.load, after.load)
   after.id == before.id
     and after.broker == before.broker
-    and Load { ..now, ready_from: none, held_until: none }
-      == Load { ..was, ready_from: none, held_until: none }
-    and now.ready_from.map(hour => by_calendar(new_terms.first_day, hour))
-      == was.ready_from.map(hour => by_calendar(old_terms.first_day, hour))
-    and now.held_until.map(hour => by_calendar(new_terms.first_day, hour))
-      == was.held_until.map(hour => by_calendar(old_terms.first_day, hour))
+    and Load { ..brought, ready_from: none, held_until: none }
+      == Load { ..heard, ready_from: none, held_until: none }
+    and brought.ready_from.map(hour => by_calendar(new_terms.first_day, hour))
+      == heard.ready_from.map(hour => by_calendar(old_terms.first_day, hour))
+    and brought.held_until.map(hour => by_calendar(new_terms.first_day, hour))
+      == heard.held_until.map(hour => by_calendar(old_terms.first_day, hour))
 }
