@@ -1,6 +1,7 @@
 // The selected offer: the advice on it, the reasons, and the buttons to answer it.
 import icons { Icon }
 
+import ../card { stamp_for }
 import ../rules/advice { Worth }
 import ../rules/desk { Offer }
 import ../rules/leg { Haul }
@@ -13,7 +14,6 @@ import ./balance { Amount, Balance }
 import ./late_record { LateLoad }
 import ./offer_form { OfferForm }
 import ./pair_lineup { PairLineup }
-import ./queue { stamp_for }
 import ./reckoning { HopedFor, Ledger }
 import ./step_button { StepButton }
 
@@ -21,9 +21,8 @@ pub view OfferCard(offer: Offer) {
   live advice = state.desk.advice_on(offer, state.forecast, state.real_hour)
   live stamp = stamp_for(@advice)
   live haul = leg.haul(state.terms.truck, state.now, offer.load)
-
-  // Keeping a held offer costs nothing, and it may be worth taking later or on the next trip.
-  live can_stay = state.mode == :real and offer.load.is_held() and @stamp is :pass | :too_late
+  live can_stay = card.can_stay(offer.load, @stamp, state.mode)
+  live highlight = card.highlight(@stamp, @can_stay)
 
   <article id="decision" class="panel decision {@stamp.tone}" aria-label="Selected offer">
     <header id="verdict" aria-live="polite">
@@ -44,19 +43,18 @@ pub view OfferCard(offer: Offer) {
         </p>
       }
     </header>
-    if @advice is :valued(worth) { <Reasons offer={offer} worth={worth} haul={@haul}/> }
+    if @advice is :valued(worth) {
+      <Reasons worth={worth} haul={@haul}>
+        <Counteroffer offer={offer} worth={worth} is_highlighted={@highlight == :counter}/>
+      </Reasons>
+    }
     <footer>
       if @advice is :valued(_) {
-        <StepButton step={:accept(offer.id, :now)} class.primary={@stamp == :accept}>
+        <StepButton step={:accept(offer.id, :now)} class.primary={@highlight == :accept}>
           "Take this load"
         </StepButton>
       }
-      <StepButton
-        step={:pass(offer.id)}
-        class.primary={not @can_stay and @stamp is not :accept | :next | :counter}
-      >
-        "Pass"
-      </StepButton>
+      <StepButton step={:pass(offer.id)} class.primary={@highlight == :pass}>"Pass"</StepButton>
       if offer.broker == :real { <EditButton key={offer.id} offer={offer}/> }
     </footer>
     if state.is_behind { <LateLoad offer={offer}/> }
@@ -133,13 +131,14 @@ fn the_two(pair: Pair, is_next: Bool) -> Text {
   "Take {words.lane(pair.first)} first ({words.cargo_and_price(pair.first)}). The two"
 }
 
-view Reasons(offer: Offer, worth: Worth, haul: Haul) {
+// `children` go between the chart and the workings.
+view Reasons(worth: Worth, haul: Haul, children: view()) {
   (pair, after) = (worth.best.pair, worth.best.after)
   last = pair.map(it => it.hauls(state.terms.truck, state.now).1) else haul
   onward = Amount { label: "Then from {last.carry.end.town.label}", rupees: after.rupees() }
 
   <Balance amounts={loads_of(worth, haul) + [onward]} passing={state.best_choice.outlook.rupees()}/>
-  <Counteroffer offer={offer} worth={worth}/>
+  children()
   if pair is some(both) { <PairLineup pair={both} edge_alone={worth.edge_alone}/> }
   <div class="sides">
     <Ledger haul={haul} is_out_of_turn={not worth.best.begins_with_it()}/>
@@ -162,7 +161,7 @@ fn loads_of(worth: Worth, haul: Haul) -> List<Amount> {
   ]
 }
 
-view Counteroffer(offer: Offer, worth: Worth) {
+view Counteroffer(offer: Offer, worth: Worth, is_highlighted: Bool) {
   <section class="counteroffer" aria-label="Counteroffer">
     if not offer.is_settled() {
       <div>
@@ -178,10 +177,10 @@ view Counteroffer(offer: Offer, worth: Worth) {
       }
     </p>
     match offer.broker {
-      :real => <AgreedButton offer={offer} worth={worth}/>
+      :real => <AgreedButton offer={offer} worth={worth} is_highlighted={is_highlighted}/>
       :made_up(_) => <StepButton
         step={:haggle(offer.id, worth.counteroffer)}
-        class.primary={worth.verdict == :counter}
+        class.primary={is_highlighted}
       >
         <Icon name={icons.phone}/>"Ask for it"
       </StepButton>
@@ -196,11 +195,11 @@ view Counteroffer(offer: Offer, worth: Worth) {
 }
 
 // The owner does the haggling on the phone, and says here how it went.
-view AgreedButton(offer: Offer, worth: Worth) {
+view AgreedButton(offer: Offer, worth: Worth, is_highlighted: Bool) {
   if Price.of(worth.counteroffer) is some(price) {
     <StepButton
       step={:correct(offer.id, Load { ..offer.load, price })}
-      class.primary={worth.verdict == :counter}
+      class.primary={is_highlighted}
     >
       "He agreed"
     </StepButton>

@@ -70,6 +70,7 @@ test "a broker who won't meet the counteroffer names his last price" {
   tab = open_tab("/")
   tab.click(css(".ticket.tone-counter"))
   expect tab.texts(css("#verdict h2")) == ["Counter at ₹37,500"]
+  expect highlighted(tab) == ["Ask for it"]
   tab.click("Ask for it")
   expect tab.is_visible("Last price: ₹36,450") and not tab.is_visible("Ask for it")
   expect tab.texts(css("#verdict h2")) == ["Let this one go"]

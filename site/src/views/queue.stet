@@ -1,37 +1,13 @@
 // The open offers, in the order that they were heard.
 import icons { Icon }
 
-import ../rules/advice { Advice }
+import ../card { stamp_for }
 import ../rules/clock
 import ../rules/desk { Offer }
 import ../state { Selection }
 import ../words
 import ./moves_card { move_label }
 import ./offer_form { OfferForm }
-
-pub table Stamp | label: Str    | tone: Literal {
-  accept        | "Take"        | "tone-take"
-  next          | "Next"        | "tone-hope"
-  counter       | "Counter"     | "tone-counter"
-  pass          | "Pass"        | "tone-pass"
-  too_heavy     | "Too heavy"   | "tone-ruled-out"
-  cannot_reach  | "Can't reach" | "tone-ruled-out"
-  too_late      | "Home late"   | "tone-ruled-out"
-}
-
-pub fn stamp_for(advice: Advice) -> Stamp {
-  match advice {
-    :ruled_out(:too_heavy) => :too_heavy
-    :ruled_out(:cannot_reach) => :cannot_reach
-    :ruled_out(:too_late) => :too_late
-    :valued(worth) => match worth.verdict {
-      :accept => :accept
-      :next => :next
-      :counter => :counter
-      :pass => :pass
-    }
-  }
-}
 
 pub view Queue() {
   var is_adding = false
