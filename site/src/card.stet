@@ -1,7 +1,9 @@
 // What an offer's ticket and card make of the advice on it. The views only draw this.
 import ./rules/advice { Advice }
 import ./rules/desk { Mode }
+import ./rules/leg { Haul, Spot }
 import ./rules/load { Load }
+import ./rules/truck { Truck }
 
 pub table Stamp | label: Str    | tone: Literal {
   accept        | "Take"        | "tone-take"
@@ -42,4 +44,21 @@ pub table highlight(stamp: Stamp, can_stay: Bool) -> Button? {
   :next    | _     => none
   _        | true  => none
   _        | false => :pass
+}
+
+// The offer's haul if it's taken now, and both hauls in their order if its best lineup is a pair.
+pub data Hauls { alone: Haul, pair: (Haul, Haul)? = none }
+
+pub fn hauls(load: Load, advice: Advice, truck: Truck, now: Spot) -> Hauls {
+  alone = leg.haul(truck, now, load)
+  :valued(worth) = advice else return Hauls { alone }
+  Hauls { alone, pair: worth.best.pair?.hauls(truck, now) }
+}
+
+// These two are about the best lineup.
+pub fn Hauls.last(self) -> Haul { @pair.map(((_, second)) => second) else @alone }
+
+pub fn Hauls.profit(self) -> Int {
+  (first, second) = @pair else return @alone.profit()
+  first.profit() + second.profit()
 }

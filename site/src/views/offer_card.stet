@@ -1,11 +1,11 @@
 // The selected offer: the advice on it, the reasons, and the buttons to answer it.
 import icons { Icon }
 
-import ../card { stamp_for }
+import ../card { Hauls, stamp_for }
 import ../rules/advice { Worth }
 import ../rules/desk { Offer }
 import ../rules/leg { Haul }
-import ../rules/lineup { Pair }
+import ../rules/lineup { Lineup, Pair }
 import ../rules/load { Load, Price }
 import ../rules/terms { Obstacle }
 import ../state
@@ -20,7 +20,7 @@ import ./step_button { StepButton }
 pub view OfferCard(offer: Offer) {
   live advice = state.desk.advice_on(offer, state.forecast, state.real_hour)
   live stamp = stamp_for(@advice)
-  live haul = leg.haul(state.terms.truck, state.now, offer.load)
+  live hauls = card.hauls(offer.load, @advice, state.terms.truck, state.now)
   live can_stay = card.can_stay(offer.load, @stamp, state.mode)
   live highlight = card.highlight(@stamp, @can_stay)
 
@@ -34,8 +34,12 @@ pub view OfferCard(offer: Offer) {
         <small class="time">{time}</small>
       }
       match @advice {
-        :ruled_out(obstacle) => <RuledOut obstacle={obstacle} load={offer.load} haul={@haul}/>
-        :valued(worth) => <Verdict worth={worth} haul={@haul} can_stay={@can_stay}/>
+        :ruled_out(obstacle) => <RuledOut
+          obstacle={obstacle}
+          load={offer.load}
+          haul={@hauls.alone}
+        />
+        :valued(worth) => <Verdict worth={worth} profit={@hauls.profit()} can_stay={@can_stay}/>
       }
       if @can_stay and offer.load.held_until is some(last) {
         <p class="stay">
@@ -44,7 +48,7 @@ pub view OfferCard(offer: Offer) {
       }
     </header>
     if @advice is :valued(worth) {
-      <Reasons worth={worth} haul={@haul}>
+      <Reasons worth={worth} hauls={@hauls}>
         <Counteroffer offer={offer} worth={worth} is_highlighted={@highlight == :counter}/>
       </Reasons>
     }
@@ -91,7 +95,8 @@ view RuledOut(obstacle: Obstacle, load: Load, haul: Haul) {
   }
 }
 
-view Verdict(worth: Worth, haul: Haul, can_stay: Bool) {
+// `profit` is what the loads of its best lineup would book.
+view Verdict(worth: Worth, profit: Int, can_stay: Bool) {
   <h2>
     match worth.verdict {
       :accept => "Take it"
@@ -101,10 +106,9 @@ view Verdict(worth: Worth, haul: Haul, can_stay: Bool) {
       :pass => "Let this one go"
     }
   </h2>
-  <p>{reason(worth, loads_of(worth, haul).sum(load => load.rupees))}</p>
+  <p>{reason(worth, profit)}</p>
 }
 
-// `profit` is what the loads of its best lineup would book.
 fn reason(worth: Worth, profit: Int) -> Text {
   is_profitable = profit >= 0
   is_better = worth.best.edge >= 0
@@ -132,32 +136,32 @@ fn the_two(pair: Pair, is_next: Bool) -> Text {
 }
 
 // `children` go between the chart and the workings.
-view Reasons(worth: Worth, haul: Haul, children: view()) {
-  (pair, after) = (worth.best.pair, worth.best.after)
-  last = pair.map(it => it.hauls(state.terms.truck, state.now).1) else haul
-  onward = Amount { label: "Then from {last.carry.end.town.label}", rupees: after.rupees() }
-
-  <Balance amounts={loads_of(worth, haul) + [onward]} passing={state.best_choice.outlook.rupees()}/>
+view Reasons(worth: Worth, hauls: Hauls, children: view()) {
+  <Balance amounts={amounts(worth.best, hauls)} passing={state.best_choice.outlook.rupees()}/>
   children()
-  if pair is some(both) { <PairLineup pair={both} edge_alone={worth.edge_alone}/> }
+  if worth.best.pair is some(pair) and hauls.pair is some((first, second)) {
+    <PairLineup pair={pair} first={first} second={second} edge_alone={worth.edge_alone}/>
+  }
   <div class="sides">
-    <Ledger haul={haul} is_out_of_turn={not worth.best.begins_with_it()}/>
-    <HopedFor haul={last} after={after}/>
+    <Ledger haul={hauls.alone} is_out_of_turn={not worth.best.begins_with_it()}/>
+    <HopedFor haul={hauls.last()} after={worth.best.after}/>
   </div>
 }
 
-// What each load of the offer's best lineup would book. `haul` is the offer alone.
-fn loads_of(worth: Worth, haul: Haul) -> List<Amount> {
-  this = Amount { label: "This load", rupees: haul.profit(), is_hoped: false }
-  pair = worth.best.pair else return [this]
-  (first, second) = pair.hauls(state.terms.truck, state.now)
-  if pair.leads {
-    return [this, Amount { label: "The second load", rupees: second.profit() }]
+// What each load of the offer's best lineup would book, and what's hoped for after the last.
+fn amounts(best: Lineup, hauls: Hauls) -> List<Amount> {
+  this = Amount { label: "This load", rupees: hauls.alone.profit(), is_hoped: false }
+  last_drop = hauls.last().carry.end.town
+  onward = Amount { label: "Then from {last_drop.label}", rupees: best.after.rupees() }
+  (first, second) = hauls.pair else return [this, onward]
+  if best.begins_with_it() {
+    return [this, Amount { label: "The second load", rupees: second.profit() }, onward]
   }
 
   [
     Amount { label: "The first load", rupees: first.profit() },
     Amount { label: "This load, second", rupees: second.profit() },
+    onward,
   ]
 }
 

@@ -5,9 +5,7 @@ import ../rules/load { Load }
 import ../state
 import ../words
 
-pub view PairLineup(pair: Pair, edge_alone: Int) {
-  (first, second) = pair.hauls(state.terms.truck, state.now)
-
+pub view PairLineup(pair: Pair, first: Haul, second: Haul, edge_alone: Int) {
   <section id="pair" class="hoped">
     <h3>"Hoped for from the two loads"</h3>
     <ol>
