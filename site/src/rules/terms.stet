@@ -54,6 +54,14 @@ pub fn Terms.obstacle(self, spot: Spot, load: Load) -> Obstacle? {
   none
 }
 
+// By how many hours a load that's begun at `spot` is missed. If it's in reach, this is how late it
+// would bring the truck home.
+pub fn Terms.hours_short(self, spot: Spot, load: Load) -> Int {
+  haul = leg.haul(@truck, spot, load)
+  missed_by = load.missed_by(haul.approach.end.hour)
+  if missed_by > 0 { missed_by } else { -@spare_hours(haul.carry.end) }
+}
+
 pub spec fn driving_hours(terms: Terms, from: Town, to: Town) -> Int {
   (roads.route(from, to).km * 12 + terms.truck.pace - 1) / terms.truck.pace
 }

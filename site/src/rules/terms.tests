@@ -36,3 +36,10 @@ test "being out of reach comes after being too heavy, and before being home late
   expect terms_of(1).obstacle(at_home, load) == :cannot_reach
   expect terms_of(1).obstacle(at_home, Load { ..load, tonnes: 16.1 }) == :too_heavy
 }
+
+test "a load falls short by the hours that it's missed, or else by those that it's home late" {
+  // It takes nine hours to fetch, six to load and unload, and nine to carry home.
+  load = rice(:raipur, :nagpur, 30_000)
+  expect terms_of(1).hours_short(at_home, Load { ..load, held_until: 7 }) == 2
+  expect terms_of(1).hours_short(at_home, Load { ..load, held_until: 9 }) == 12
+}

@@ -21,25 +21,22 @@ fn Journey.step(self, hour: Hour) -> Step {
 // Why it can't have begun at `start`, if there's a reason.
 fn Journey.problem(self, terms: Terms, start: Spot) -> Text? {
   match self {
-    :empty(town) => lateness(terms, leg.empty_run(terms.truck, start, town).end)
+    :empty(town) => {
+      spare = terms.spare_hours(leg.empty_run(terms.truck, start, town).end)
+      if spare < 0 { lateness(-spare) } else { none }
+    }
     :loaded(Offer { load, .. }) => {
-      haul = leg.haul(terms.truck, start, load)
+      short_by = terms.hours_short(start, load)
       match try terms.obstacle(start, load) {
         :too_heavy => "it's too heavy for your truck"
-        :cannot_reach => {
-          missed_by = words.span(load.missed_by(haul.approach.end.hour))
-          "you'd be too late to load in {load.from.label} by {missed_by}"
-        }
-        :too_late => lateness(terms, haul.carry.end)
+        :cannot_reach => "you'd be too late to load in {load.from.label} by {words.span(short_by)}"
+        :too_late => lateness(short_by)
       }
     }
   }
 }
 
-fn lateness(terms: Terms, end: Spot) -> Text? {
-  if terms.can_get_home(end) { return none }
-  "you'd be home {words.span(-terms.spare_hours(end))} late"
-}
+fn lateness(hours: Int) -> Text { "you'd be home {words.span(hours)} late" }
 
 pub view LateLoad(offer: Offer) {
   if state.terms.obstacle(state.trip.now, offer.load) is none {

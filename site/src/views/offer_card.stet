@@ -67,6 +67,7 @@ pub view OfferCard(offer: Offer) {
 
 view RuledOut(obstacle: Obstacle, load: Load, haul: Haul) {
   truck = state.terms.truck
+  short_by = words.span(state.terms.hours_short(state.now, load))
 
   match obstacle {
     :too_heavy => {
@@ -76,18 +77,16 @@ view RuledOut(obstacle: Obstacle, load: Load, haul: Haul) {
       </p>
     }
     :cannot_reach => {
-      arrival = haul.approach.end
       <h2>"You can't reach it in time"</h2>
       <p>
-        "Even starting now, you'd be too late to load in {arrival.town.label} by "
-        "{words.span(load.missed_by(arrival.hour))}. No price changes that."
+        "Even starting now, you'd be too late to load in {load.from.label} by "
+        "{short_by}. No price changes that."
       </p>
     }
     :too_late => {
-      late_by = -state.terms.spare_hours(haul.carry.end)
       <h2>"You'd be home late"</h2>
       <p>
-        "At {words.km(truck.pace)} a day, you'd miss your deadline by {words.span(late_by)}, "
+        "At {words.km(truck.pace)} a day, you'd miss your deadline by {short_by}, "
         if haul.stay is some(stay) { "counting {words.span(stay.hours())} until it's ready, " }
         "even with no other load or wait. No price changes that."
       </p>
