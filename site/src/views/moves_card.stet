@@ -46,6 +46,8 @@ pub view MovesCard() {
     </ul>
     <p class="row">
       if state.mode != :real and state.spare_hours > 0 {
+        // This isn't a StepButton, since it's pressed several times running to wait several hours.
+        // That would ignore the quick presses, and scroll this out from under his finger.
         <button class="link" on.click={state.apply(:wait_an_hour)}>"Wait just an hour"</button>
       }
       if not @shows_all and @choices.size > shortlist_size {

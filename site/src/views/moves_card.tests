@@ -21,6 +21,13 @@ test "waiting moves the clock, pays the crew and lets the offers lapse" {
   expect tab.is_visible("Brokers ring at 8 am and 2 pm.")
 }
 
+test "each quick press of “Wait just an hour” counts" {
+  tab = open_tab("/")
+  go_without_a_load(tab, "Wait just an hour")
+  tab.double_click("Wait just an hour")
+  expect tab.texts(css("#now dd")) == ["Nagpur", "Mon 1 Mar, 11 am"]
+}
+
 test "when the time runs out, driving home is the only move left" {
   tab = open_tab("/")
   take_the_oranges(tab)
