@@ -1,8 +1,8 @@
 import test_tabs { becomes_true, css, open_blank_tab, open_tab, role, wait }
 
 import ./views/helpers {
-  add_offer, change_setting, go_without_a_load, record_late, reopen_with_wait, start_new_trip,
-  start_small_in_hyderabad, take_the_oranges,
+  add_offer, change_setting, go_without_a_load, record_late, reopen_with_wait, sheet_rows,
+  start_new_trip, start_small_in_hyderabad, take_the_oranges,
 }
 
 with test_tabs
@@ -14,6 +14,25 @@ test "the sample queue recommends a modest load over the highest rate" {
     == ["₹60 a km", "₹55 a km", "₹55 a km", "₹51 a km", "₹41 a km"]
   expect tab.texts(css(".ticket .stamp")) == ["Pass", "Too heavy", "Take", "Pass", "Counter"]
   expect tab.texts(css("#booked dd")) == ["₹0", "₹0 freight, less ₹0 costs"]
+}
+
+test "README.md's example comes out as shown, on any date and at any hour" {
+  set_time_limit(120s)
+
+  // That's 1 March at 9 am and 11:59 pm, New Year's Eve at 7:30 pm, and a leap day at 3 am.
+  wait(each(0h, 14h + 59m, 24h * 305 + 10h + 30m, 24h * 365 - 6h))
+  tab = open_tab("/")
+  start_small_in_hyderabad(tab)
+  add_offer(tab, "Pune", "Mumbai", "30000", tonnes: "5")
+  expect tab.texts(css("#verdict h2")) == ["Counter at ₹34,500"]
+  expect tab.texts(css("#balance strong")) == ["+₹5,806", "−₹25,920", "−₹15,850"]
+  expect tab.texts(css(".ticket .edge")) == ["−₹4,264 against passing"]
+  expect tab.is_visible("Below ₹34,264, you have a better choice.")
+
+  tab.click("He agreed")
+  expect tab.texts(css("#verdict h2")) == ["Take it"]
+  tab.click("Take this load")
+  expect sheet_rows(tab).any(row => row.starts_with("Pune → Mumbai Goods, 5 t|"))
 }
 
 test "the dates are the owner's own, wherever he is" {

@@ -127,7 +127,6 @@ test "in the middle of a trip and at new costs, a load is booked just as its led
   expect tab.texts(css("#now dd")) == ["Chennai", "Sun 7 Mar, 4 pm"]
 }
 
-// README.md works this one through.
 test "every figure on an offer counts the empty runs before and after it" {
   tab = open_tab("/")
   start_small_in_hyderabad(tab)
